@@ -1,0 +1,3 @@
+# punchstrip
+
+Turns melodies, typed as one row for each note, into punch strips for a music box.
