@@ -1,0 +1,59 @@
+// The Linnet 20, an invented music box. Its comb has twenty teeth: the white keys from C4 to D6,
+// with F sharp and B flat so that it can also play in G and in F.
+
+pub const tooth_count = 20
+
+// Teeth are counted from the lowest note, which is at the left of the strip.
+pub type Tooth = Int where 0 <= it < tooth_count
+
+// Semitones above C0.
+pub type Pitch = Int
+
+pub const note_names: List<Text> = [
+  "C4", "D4", "E4", "F4", "F#4", "G4", "A4", "Bb4", "B4",
+  "C5", "D5", "E5", "F5", "F#5", "G5", "A5", "Bb5", "B5",
+  "C6", "D6",
+]
+
+const pitches: List<Pitch> = note_names.map(name => parse_pitch(name) else panic("not a note"))
+
+table semitones_above_c(letter: u8) -> Int? {
+  'c'  => 0
+  'd'  => 2
+  'e'  => 4
+  'f'  => 5
+  'g'  => 7
+  'a'  => 9
+  'b'  => 11
+  else => none
+}
+
+// Reads a name such as C4, F#5 or Bb4, whether or not the box can play it.
+pub fn parse_pitch(name: [u8]) -> Pitch? {
+  (letter, accidental, octave) = match name {
+    [letter, octave] => (letter, 0, octave)
+    [letter, '#', octave] => (letter, 1, octave)
+    [letter, 'b', octave] => (letter, -1, octave)
+    else => return none
+  }
+
+  12 * (try octave.to_digit(10)) + (try semitones_above_c(letter.lower_ascii())) + accidental
+}
+
+pub fn tooth_for(pitch: Pitch) -> Tooth? {
+  // No note is moved to a tooth that sounds another, and none that the box has is refused.
+  claim if result is some(tooth) { pitches[tooth] == pitch } else { not pitches.has(pitch) }
+
+  pitches.find(pitch).map(at => Tooth(at))
+}
+
+// Returns the names of the box's closest notes below and above a pitch, where it has them.
+pub fn neighbors(pitch: Pitch) -> List<Text> {
+  var names = List<Text>()
+  if pitches.find_last_where(other => other < pitch) is some(below) {
+    names.push(note_names[below])
+  }
+
+  if pitches.find_where(other => other > pitch) is some(above) { names.push(note_names[above]) }
+  names
+}
