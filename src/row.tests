@@ -1,0 +1,58 @@
+table Key | byte: u8 | is_marked: Bool? {
+  mark    | 'x'      | true
+  capital | 'X'      | true
+  dot     | '.'      | false
+  dash    | '-'      | false
+  bar     | '|'      | none
+  space   | ' '      | none
+  tab     | '\t'     | none
+}
+
+fn packed(typed: [u8]) -> List<Run> {
+  var runs: List<Run> = [Run { beats: 1, marks: 1 }]  // This is left over from an earlier row.
+  pack(typed, edit runs)
+  runs
+}
+
+test "bar lines and spaces take no time" {
+  expect packed("|x..x| .x-X|") == [Run { beats: 8, marks: 0b1010_1001 }]
+  expect packed("") == []
+}
+
+test "a block can be all marks, or have one at its very end" {
+  expect packed("x".repeat(64)) == [Run { beats: 64, marks: u64.max_value() }]
+  expect packed("|".repeat(63) + "x") == [Run { beats: 1, marks: 1 }]
+}
+
+// The keys are repeated so that a row crosses several blocks, at a different place each time.
+test "packing agrees with reading one key at a time" (pattern: List<Key>, size: u8) {
+  keys = if pattern.is_empty() {
+    pattern
+  } else {
+    List.filled_by(size, at => pattern[at % pattern.size])
+  }
+
+  var beats = List<Bool>()
+  for run in packed(keys.map(key => key.byte)) {
+    expect run.marks.bit_width() <= run.beats
+    for bit in 0..run.beats { beats.push((run.marks >> bit) & 1 == 1) }
+  }
+
+  expect beats == keys.filter_map(key => key.is_marked)
+}
+
+test "every other byte is refused, at its own offset" {
+  for offset in [0, 31, 32, 63, 64, 129] {
+    for byte in 0..256 {
+      if Key.all.any(key => key.byte == byte) { continue }
+      var typed = List.filled(130, u8('.'))
+      typed[offset] = u8(byte)
+      _ = packed(typed) catch stray {
+        expect stray.offset == offset
+        continue
+      }
+
+      panic("byte {byte} was accepted")
+    }
+  }
+}
