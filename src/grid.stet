@@ -22,6 +22,8 @@ fn tiles_for(beats: Size) -> Int { (beats + 7) / 8 * tiles_across }
 
 fn tile_index(tooth: Size, beat: Size) -> Int { beat / 8 * tiles_across + tooth / 8 }
 
+pub fn Melody.new() -> Melody { Melody {} }
+
 // Adds silent beats at the end.
 pub fn Melody.lengthen(edit self, beats: Size) {
   @beats += beats

@@ -2,7 +2,7 @@
 data Run { tooth: Tooth, first_beat: u8, marks: u64 }
 
 fn melody_of(runs: [Run]) -> Melody {
-  var melody = Melody {}
+  var melody = Melody()
   for run in runs {
     melody.lengthen(max(run.first_beat + run.marks.bit_width() - melody.beats, 0))
     melody.add_marks(run.tooth, run.first_beat, run.marks)
@@ -31,7 +31,7 @@ test "transposing back recovers the melody" (runs: List<Run>) {
 
 test "padding stays empty beside a melody that's all marks" {
   beats = each(1..=17)
-  var melody = Melody {}
+  var melody = Melody()
   melody.lengthen(beats)
   for tooth in 0..tooth_count { melody.add_marks(tooth, 0, (u64(1) << beats) - 1) }
   expect melody.to_strip().tiles.sum(tile => tile.count_ones()) == tooth_count * beats

@@ -1,0 +1,32 @@
+// The mistakes that a typed songbook can have, and what the user is told about each.
+import ./box
+
+// Lines and columns are counted from 1.
+pub data Problem { line: Size, column: Size, reason: Reason }
+
+pub type Reason =
+  | unplayable(name: Text, pitch: box.Pitch)
+  | not_a_note
+  | stray
+  | repeated_note(first_line: Size)
+  | empty_row
+  | uneven_row(beats: Size, first_line: Size, first_beats: Size)
+  | bad_title
+  | empty_tune
+  | no_tunes
+
+pub fn Reason.message(self) -> Text {
+  match self {
+    :unplayable(name, pitch) =>
+      "the box can't play {name} (nearest: {box.neighbors(pitch).join(" or ")})"
+    :not_a_note => "expected a note such as C4, F#4 or Bb4, and then a space or a bar line"
+    :stray => "expected x for a mark, . or - for a rest, or a bar line"
+    :repeated_note(first_line) =>
+      "line {first_line} already has this note (a blank line starts a new stave)"
+    :empty_row => "this row has no beats"
+    :uneven_row(beats, first_line, first_beats) => "this row has {beats.with_noun("beat", "beats")}, but line {first_line} has {first_beats.with_commas()}"
+    :bad_title => "a title has to be UTF-8, with no control characters"
+    :empty_tune => "this tune has no rows"
+    :no_tunes => "there's no tune here"
+  }
+}

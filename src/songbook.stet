@@ -1,0 +1,127 @@
+// Reads typed tunes, a line at a time. README.md describes the format.
+import ./box { Tooth, tooth_count }
+import ./grid { Melody }
+import ./problem { Problem, Reason }
+import ./row
+
+pub const title_prefix = "tune:"
+const untitled = "Untitled"
+const name_ends = ascii_set("| \t")
+
+pub data Tune { title: Text, first_beat: Size, beats: Size = 0 }
+
+// The tunes lie end to end in one melody, so that even short ones are transposed together.
+pub data Songbook { tunes: List<Tune> = [], melody: Melody = Melody() }
+
+// Every problem in a songbook, in the order of its lines.
+pub data Rejected { problems: List<Problem> }
+
+// Rows that are played together. The first of them sets the number of beats.
+type Stave {
+  first_line: Size,
+  first_beat: Size,
+  beats: Size,
+  line_of_tooth: [Size?; tooth_count] = [none; tooth_count],
+}
+
+pub type Reader {
+  book: Songbook = Songbook {},
+  problems: List<Problem> = [],
+  line: Size = 0,
+  stave: Stave? = none,
+  line_of_bare_title: Size? = none,  // The latest title, until a row follows it.
+  runs: List<row.Run> = [],          // The latest row's beats.
+}
+
+pub fn Reader.new() -> Reader { Reader {} }
+
+pub fn Reader.add_line(edit self, line: [u8]) {
+  @line += 1
+  text = line.trim_start()
+  column = line.size - text.size + 1
+  if text.is_empty() {
+    @stave = none
+  } else if text.strip_prefix(title_prefix) is some(title) {
+    @start_tune(title, column)
+  } else if not text.starts_with("#") {
+    @add_row(text, column)
+  }
+}
+
+pub fn Reader.finish(take self) -> Songbook fails Rejected {
+  @end_tune()
+  if @book.tunes.is_empty() {
+    @problems.push(Problem { line: 1, column: 1, reason: :no_tunes })
+  }
+
+  if not @problems.is_empty() { fail Rejected { problems: take @problems } }
+  take @book
+}
+
+// Returns none for a title that couldn't be printed safely.
+pub fn parse_title(typed: [u8]) -> Text? {
+  title = try typed.trim().utf8()
+  if title.chars.any(char => char.is_unsafe_to_print()) { return none }
+  if title.is_empty() { untitled } else { title }
+}
+
+fn Reader.start_tune(edit self, typed_title: [u8], column: Size) {
+  @end_tune()
+  title = parse_title(typed_title)
+  if title is none { @report(column, :bad_title) }
+  @book.tunes.push(Tune { title: title else untitled, first_beat: @book.melody.beats })
+  @line_of_bare_title = @line
+}
+
+fn Reader.end_tune(edit self) {
+  @stave = none
+  if @line_of_bare_title is some(line) {
+    @problems.push(Problem { line, column: 1, reason: :empty_tune })
+  }
+}
+
+fn Reader.add_row(edit self, text: [u8], column: Size) {
+  if @book.tunes.is_empty() { @start_tune(untitled, column) }
+  @line_of_bare_title = none
+
+  name = text[..text.find_in_or_end(name_ends)]
+  pitch = box.parse_pitch(name) else return @report(column, :not_a_note)
+  tooth = box.tooth_for(pitch)
+  if tooth is none { @report(column, :unplayable(name.utf8_lossy(), pitch)) }
+
+  row.pack(text[name.size..], edit @runs) catch stray {
+    return @report(column + name.size + stray.offset, :stray)
+  }
+
+  @place_row(tooth) catch reason { @report(column, reason) }
+}
+
+// Puts the latest row in its stave. A row with no tooth only has its length checked.
+fn Reader.place_row(edit self, playable: Tooth?) fails Reason {
+  beats = @runs.sum(run => run.beats)
+  if beats == 0 { fail :empty_row }
+  if @stave is none { @start_stave(beats) }
+  edit stave = @stave else panic("a stave has just been started")
+  if beats != stave.beats { fail :uneven_row(beats, stave.first_line, stave.beats) }
+
+  // Two rows for one tooth could put two marks in one hole.
+  tooth = playable else return
+  if stave.line_of_tooth[tooth] is some(first_line) { fail :repeated_note(first_line) }
+  stave.line_of_tooth[tooth] = @line
+
+  var beat = stave.first_beat
+  for run in @runs {
+    @book.melody.add_marks(tooth, beat, run.marks)
+    beat += run.beats
+  }
+}
+
+fn Reader.start_stave(edit self, beats: Size) {
+  @stave = Stave { first_line: @line, first_beat: @book.melody.beats, beats }
+  @book.melody.lengthen(beats)
+  @book.tunes[@book.tunes.size - 1].beats += beats
+}
+
+fn Reader.report(edit self, column: Size, take reason: Reason) {
+  @problems.push(Problem { line: @line, column, reason })
+}

@@ -1,0 +1,67 @@
+fn read(typed: [u8]) -> Songbook {
+  var reader = Reader()
+  for line in typed.lines() { reader.add_line(line) }
+  reader.finish()
+}
+
+fn holes_in(typed: Str) -> List<u32> {
+  strip = read(typed).melody.to_strip()
+  List.filled_by(strip.beats, beat => u32(strip.holes_at(beat)))
+}
+
+fn problems_in(typed: [u8]) -> List<Text> {
+  _ = read(typed) catch rejected {
+    return rejected.problems.map(found => "{found.line}:{found.column}: {found.reason.message()}")
+  }
+
+  []
+}
+
+test "a stave's rows sound together, and staves follow each other" {
+  expect holes_in("E4 |x.x|\n# a comment\n  C4|xx.\n\n \nD6\t.x\n") == [0b101, 1, 0b100, 0, 1 << 19]
+}
+
+test "a title starts a tune, and the first tune doesn't need one" {
+  expect read("C4 x..\ntune:  Für Elise \nC4 x\n\nC4 ..\ntune:\nC4 .").tunes == [
+    Tune { title: "Untitled", first_beat: 0, beats: 3 },
+    Tune { title: "Für Elise", first_beat: 3, beats: 3 },
+    Tune { title: "Untitled", first_beat: 6, beats: 1 },
+  ]
+}
+
+test "every note that the box can't play is reported where it was typed" {
+  expect problems_in("tune: a\nC4 x.\n  Eb4 .x\n\ntune: b\nb3 x\nC7 .") == [
+    "3:3: the box can't play Eb4 (nearest: D4 or E4)",
+    "6:1: the box can't play b3 (nearest: C4)",
+    "7:1: the box can't play C7 (nearest: D6)",
+  ]
+}
+
+test "a row with an unplayable note still has its other mistakes found" {
+  expect problems_in("C3 x.\nC4 x\nC7 ?") == [
+    "1:1: the box can't play C3 (nearest: C4)",
+    "2:1: this row has 1 beat, but line 1 has 2",
+    "3:1: the box can't play C7 (nearest: D6)",
+    "3:4: expected x for a mark, . or - for a rest, or a bar line",
+  ]
+}
+
+test "two marks can't share a hole, however their note is spelled" {
+  expect problems_in("A#4 x\nBb4 x")
+    == ["2:1: line 1 already has this note (a blank line starts a new stave)"]
+}
+
+test "each other mistake is named" {
+  expect problems_in(" H4 x")
+    == ["1:2: expected a note such as C4, F#4 or Bb4, and then a space or a bar line"]
+  expect problems_in("C4 ||") == ["1:1: this row has no beats"]
+  expect problems_in("C4 x\nD4 .x") == ["2:1: this row has 2 beats, but line 1 has 1"]
+  expect problems_in("tune: a\ntune: b\nC4 x\ntune: c")
+    == ["1:1: this tune has no rows", "4:1: this tune has no rows"]
+  expect problems_in(each("", "# only a comment\n\n")) == ["1:1: there's no tune here"]
+}
+
+test "a title can't send commands to a printer or a terminal" {
+  expect problems_in(concat(["tune: a", [each(u8(0x1b), u8(0xff))], "b\nC4 x"]))
+    == ["1:1: a title has to be UTF-8, with no control characters"]
+}
