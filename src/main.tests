@@ -1,0 +1,86 @@
+// These tests run the real main on a simulated machine.
+import server/scenarios { CommandResult, run_command, start_command }
+
+const waltz = """
+  tune: Waltz
+  D6  |...|..x|
+  F#4 |.xx|...|
+  C4  |x..|..x|
+
+  Bb5 |x
+
+  """
+
+const waltz_strip = """
+  tune: Waltz
+    C D E F F G A B B C D E F F G A B B C D
+            #     b           #     b
+    4 4 4 4 4 4 4 4 4 5 5 5 5 5 5 5 5 5 6 6
+  +-------------- this end in --------------+
+  | O . . . . . . . . . . . . . . . . . . . | 1
+  | . . . . O . . . . . . . . . . . . . . . | 2
+  | . . . . O . . . . . . . . . . . . . . . | 3
+  | . . . . . . . . . . . . . . . . . . . . | 4
+  | . . . . . . . . . . . . . . . . . . . . | 5
+  | O . . . . . . . . . . . . . . . . . . O | 6
+  | . . . . . . . . . . . . . . . . O . . . | 7
+  +-----------------------------------------+
+  7 beats, 6 holes
+
+  """
+
+const wrong = "C4 x\n\ntune: Wrong\n C#4 x\nA3 x\n"
+
+fn with_tool(scene: fn()) {
+  scenarios.run(main, autostart: false, files: [("waltz.txt", waltz), ("wrong.txt", wrong)], scene)
+}
+
+test "a tune is read from a file or from standard input" with scenarios {
+  with_tool(() => {
+    expect run_command("waltz.txt") == CommandResult { stdout: waltz_strip }
+    expect run_command("", input: waltz) == CommandResult { stdout: waltz_strip }
+  })
+}
+
+test "each tune of a songbook gets a strip of its own" with scenarios {
+  with_tool(() => {
+    expect run_command("", input: waltz + waltz)
+      == CommandResult { stdout: "{waltz_strip}\n{waltz_strip}" }
+  })
+}
+
+test "a file from Windows gives the same strip" with scenarios {
+  typed = "\u{feff}" + waltz.replace("\n", "\r\n").trim_end()
+  with_tool(() => {
+    expect run_command("", input: typed) == CommandResult { stdout: waltz_strip }
+  })
+}
+
+test "unplayable notes are reported with their places, and no strip is printed" with scenarios {
+  report = """
+    wrong.txt:4:2: the box can't play C#4 (nearest: C4 or D4)
+    wrong.txt:5:1: the box can't play A3 (nearest: C4)
+
+    """
+  with_tool(() => {
+    expect run_command("wrong.txt") == CommandResult { exit_code: 1, stderr: report }
+    expect run_command("", input: "")
+      == CommandResult { exit_code: 1, stderr: "<stdin>:1:1: there's no tune here\n" }
+  })
+}
+
+test "a missing file or a wrong option exits with 2" with scenarios {
+  with_tool(() => {
+    expect run_command("x")
+      == CommandResult { exit_code: 2, stderr: "punchstrip: \"x\": no such file or folder\n" }
+    expect run_command("--loud").exit_code == 2
+  })
+}
+
+test "a reader that goes away ends the tool with 141" with scenarios {
+  with_tool(() => {
+    process = start_command("waltz.txt")
+    process.close_output()
+    expect process.wait_for_exit(1m) == 141
+  })
+}
