@@ -1,0 +1,74 @@
+#!/usr/bin/env python3
+"""Runs made-up songbooks of a few million beats through the built program, $PROGRAM, and compares
+all that it prints with strips that were made here by moving one mark at a time."""
+import os
+import random
+import subprocess
+import time
+
+NOTES = "C4 D4 E4 F4 F#4 G4 A4 Bb4 B4 C5 D5 E5 F5 F#5 G5 A5 Bb5 B5 C6 D6".split()
+HEADING = """\
+  C D E F F G A B B C D E F F G A B B C D
+          #     b           #     b
+  4 4 4 4 4 4 4 4 4 5 5 5 5 5 5 5 5 5 6 6
++-------------- this end in --------------+
+"""
+MAX_SECONDS = 10
+
+rng = random.Random(20)
+
+
+def make_stave(beats):
+    """Returns the typed rows of a stave, by note, and the strip's line for each of its beats."""
+    bar = rng.choice([3, 4, 6, 8, beats])
+    rows = {}
+    cells = [["."] * len(NOTES) for _ in range(beats)]
+    for tooth, note in enumerate(NOTES):
+        marks = "".join(rng.choices("x.", weights=[1, 7], k=beats))
+        rows[note] = "|" + "|".join(marks[at:at + bar] for at in range(0, beats, bar)) + "|"
+        for beat, mark in enumerate(marks):
+            if mark == "x":
+                cells[beat][tooth] = "O"
+    return rows, [" ".join(line) for line in cells]
+
+
+def write_tune(typed, strip, title, staves):
+    typed.write(f"tune: {title}\n")
+    lines = []
+    for rows, stave_lines in staves:
+        typed.writelines(f"{note} {row}\n" for note, row in rows.items())
+        typed.write("\n")
+        lines += stave_lines
+
+    holes = sum(line.count("O") for line in lines)
+    if strip.tell() > 0:
+        strip.write("\n")
+    strip.write(f"tune: {title}\n{HEADING}")
+    strip.writelines(f"| {line} | {number}\n" for number, line in enumerate(lines, 1))
+    strip.write(f"+{'-' * 41}+\n{len(lines):,} beats, {holes:,} holes\n")
+
+
+def run(arguments, output):
+    with open(output, "wb") as out:
+        start = time.monotonic()
+        subprocess.run([os.environ["PROGRAM"], *arguments], stdout=out, check=True)
+        seconds = time.monotonic() - start
+    print(f"{' '.join(arguments)}: {seconds:.2f} s")
+    assert seconds < MAX_SECONDS
+
+
+def check(name, tunes):
+    with open(name, "w") as typed, open("expected", "w") as strip:
+        for number, staves in enumerate(tunes, 1):
+            write_tune(typed, strip, f"No. {number}", staves)
+
+    run([name], "strip")
+    subprocess.run(["cmp", "expected", "strip"], check=True)
+
+
+# Staves of every size put the start and end of a tune at every place in a tile.
+staves = [make_stave(beats) for beats in range(5, 156)]
+check("many-tunes", (rng.choices(staves, k=5) for _ in range(10_000)))
+
+rows, lines = make_stave(1001)
+check("one-long-stave", [[({note: row * 3001 for note, row in rows.items()}, lines * 3001)]])
