@@ -1,0 +1,82 @@
+// These tests go from typed text to printed text. The model works from README.md's description,
+// moves one mark at a time, and uses none of the program's code or tables.
+import sim
+
+const model_notes = "C4 D4 E4 F4 F#4 G4 A4 Bb4 B4 C5 D5 E5 F5 F#5 G5 A5 Bb5 B5 C6 D6"
+
+// Some typed tunes, and the lines that their strips should have for their beats.
+data Sample { typed: Text = "", beat_lines: List<Text> = [], marks: Int = 0 }
+
+fn any_sample(size: u8) -> Sample {
+  var sample = Sample {}
+  for tune in 0..=size % 3 {
+    sample.typed.add("tune: No. {tune}\n")
+    var beats_so_far = 0
+    for _ in 0..=Sim.below(3) {
+      beats = 1 + Sim.below(Int(size) / 2 + 1)
+      sample.add_stave(beats_so_far, beats)
+      beats_so_far += beats
+    }
+  }
+
+  sample
+}
+
+fn Sample.add_stave(edit self, beats_so_far: Int, beats: Int) {
+  notes = model_notes.words().list()
+  var cells = List.filled(beats, List.filled(notes.size, "."))
+  first_tooth = Sim.below(notes.size)
+  for step in 0..=Sim.below(4) {
+    tooth = (first_tooth + 7 * step) % notes.size
+    @typed.add("{notes[tooth]} ")
+    for beat in 0..beats {
+      key = sim.one_of([".", "x", "-", "X", "|.", "|x", " | x"])
+      @typed.add(key)
+      if key.lower_ascii().ends_with("x") {
+        cells[beat][tooth] = "O"
+        @marks += 1
+      }
+    }
+
+    @typed.add("\n")
+  }
+
+  @typed.add("\n")
+  for beat, line in cells {
+    @beat_lines.push("| {line.join(" ")} | {beats_so_far + beat + 1}")
+  }
+}
+
+fn punched(typed: [u8]) -> Text {
+  var reader = songbook.Reader()
+  for line in typed.lines() { reader.add_line(line) }
+  book = reader.finish()
+  var out = List<u8>()
+  print(book.tunes, book.melody.to_strip(), piece => out.extend(piece))
+  out.into_text() else panic("the strip isn't UTF-8")
+}
+
+test "the printed strip is the model's, with one hole for each mark" (size: u8) {
+  sample = any_sample(size)
+  trace(sample.typed)
+  printed = punched(sample.typed)
+  expect printed.lines().filter(line => line.starts_with("|")).join("\n")
+    == sample.beat_lines.join("\n")
+  expect printed.count("O") == sample.marks
+}
+
+test "a strip that's written in several pieces loses no beat" {
+  lines = punched("C4 " + "x..".repeat(1000)).lines().map(line => "{line}")
+  expect lines.size == 3007 and lines[3006] == "3,000 beats, 1,000 holes"
+  for beat in 0..3000 { expect lines[5 + beat].ends_with("| {beat + 1}") }
+}
+
+test "a damaged songbook gives a strip or names a line of its own" (position: u8, byte: u8?) {
+  var typed = copy "# a\ntune: b\nF#4 |x.|-X|\nC4 .. xx\n\nBb5 x\n".bytes
+  at = Int(position) % typed.size
+  if byte is some(new) { typed[at] = new } else { typed.truncate(at) }
+  _ = punched(typed) catch rejected {
+    expect not rejected.problems.is_empty()
+    for found in rejected.problems { expect 1 <= found.line <= max(typed.lines().size, 1) }
+  }
+}
