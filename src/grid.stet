@@ -15,7 +15,7 @@ pub type Holes = u32 where it < 1 << tooth_count
 pub type Melody { pub readonly beats: Size = 0, tiles: List<u64> = [] }
   claim @tiles.size == tiles_for(@beats)
 
-pub type Strip { pub readonly beats: Size, tiles: List<u64> }
+pub type Strip { pub readonly beats: Size = 0, tiles: List<u64> = [] }
   claim @tiles.size == tiles_for(@beats)
 
 fn tiles_for(beats: Size) -> Int { (beats + 7) / 8 * tiles_across }
@@ -48,6 +48,18 @@ pub fn Melody.to_strip(take self) -> Strip {
   var moved = tiles
   transpose_all(edit moved)
   Strip { beats, tiles: moved }
+}
+
+pub fn Strip.new() -> Strip { Strip {} }
+
+pub fn Strip.add_beat(edit self, holes: Holes) {
+  beat = @beats
+  @beats += 1
+  @tiles.grow_to(tiles_for(@beats), 0)
+  for across in 0..tiles_across {
+    row = u8.wrap(holes >> (8 * across))
+    @tiles[tile_index(8 * across, beat)] |= u64(row) << (8 * (beat % 8))
+  }
 }
 
 pub fn Strip.to_melody(take self) -> Melody {

@@ -7,14 +7,14 @@ const hole = "O "
 const no_hole = ". "
 
 // Each note's name runs down its column, above the strip's leading edge.
-const heading: List<Text> = [
+pub const heading: List<Text> = [
   name_line(name => name[..1]),
   name_line(name => if name.size == 3 { name[1..2] } else { " " }),
   name_line(name => name[name.size - 1..]),
   "+-------------- this end in --------------+",
 ]
 
-const last_edge = "+-----------------------------------------+"
+pub const last_edge = "+-----------------------------------------+"
 
 // The eight bytes that are printed for each pattern of holes in four teeth.
 const four_teeth: List<u64> = List.filled_by(16, holes => {
@@ -61,13 +61,23 @@ fn add_line(edit out: List<u8>, line: Str) {
   out.push('\n')
 }
 
-fn add_beat(edit out: List<u8>, holes: Holes, number: Int) {
+pub fn add_beat(edit out: List<u8>, holes: Holes, number: Int) {
   out.extend("| ")
   for tooth in 0..tooth_count by 4 { out.put_le64(four_teeth[(holes >> tooth) & 0xf]) }
   out.extend("| ")
   out.extend_number(number, 10)
 }
 
-fn tally(beats: Size, holes: Int) -> Text {
+// Returns the holes that a beat's line shows. The rest of the line isn't looked at.
+pub fn holes_in(line: [u8]) -> Holes {
+  var holes = u32(0)
+  for tooth in 0..tooth_count {
+    holes |= u32(Int(line.get(2 + 2 * tooth) == hole[0])) << tooth
+  }
+
+  holes
+}
+
+pub fn tally(beats: Size, holes: Int) -> Text {
   "{beats.with_noun("beat", "beats")}, {holes.with_noun("hole", "holes")}"
 }

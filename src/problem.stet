@@ -1,4 +1,5 @@
-// The mistakes that a typed songbook can have, and what the user is told about each.
+// The mistakes that a typed songbook or a printed strip can have, and what the user is told about
+// each.
 import ./box
 
 // Lines and columns are counted from 1.
@@ -14,6 +15,8 @@ pub type Reason =
   | bad_title
   | empty_tune
   | no_tunes
+  | damaged_strip(expected: Text)
+  | unfinished_strip
 
 pub fn Reason.message(self) -> Text {
   match self {
@@ -28,5 +31,7 @@ pub fn Reason.message(self) -> Text {
     :bad_title => "a title has to be UTF-8, with no control characters"
     :empty_tune => "this tune has no rows"
     :no_tunes => "there's no tune here"
+    :damaged_strip(expected) => "this isn't a strip as it was printed: expected \"{expected}\""
+    :unfinished_strip => "the strip is cut short"
   }
 }

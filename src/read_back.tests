@@ -1,0 +1,56 @@
+fn typed_book(typed: Str) -> Songbook {
+  var reader = songbook.Reader()
+  for line in typed.lines() { reader.add_line(line) }
+  reader.finish()
+}
+
+fn printed(book: Songbook) -> List<u8> {
+  var out = List<u8>()
+  paper.print(book.tunes, book.melody.to_strip(), piece => out.extend(piece))
+  out
+}
+
+fn read(strips: [u8]) -> Songbook {
+  var reader = Reader()
+  for line in strips.lines() { reader.add_line(line) }
+  reader.finish()
+}
+
+fn problem_in(strips: [u8]) -> Text? {
+  _ = read(strips) catch rejected {
+    found = rejected.problems[0]
+    return "{found.line}:{found.column}: {found.reason.message()}"
+  }
+
+  none
+}
+
+const two_tunes = "tune: a\nC4 x..\nD6 .xx\ntune: b\nF5 x.x.x.x.x.x\n"
+
+test "printed strips read back as the tunes that were typed" {
+  book = typed_book(two_tunes)
+  expect read(printed(book)) == book
+}
+
+test "a lost beat, a lost hole and a stray character are each noticed" {
+  strips = printed(typed_book(two_tunes))
+  damaged = "this isn't a strip as it was printed: expected"
+  second_beat = "| . . . . . . . . . . . . . . . . . . . O | 2"
+  expect problem_in(strips.replace("{second_beat}\n", "")) == "7:45: {damaged} \"{second_beat}\""
+  expect problem_in(strips.replace("| O", "| .")) == "10:10: {damaged} \"3 beats, 2 holes\""
+  expect problem_in(strips.replace("| .", "| ?")) == "7:3: {damaged} \"{second_beat}\""
+  expect problem_in("C4 x") == "1:1: {damaged} \"tune:\""
+}
+
+test "a strip that's cut short anywhere is refused" {
+  strip = printed(typed_book("C4 x.x"))
+  for size in 0..strip.size - 1 { expect problem_in(strip[..size]) is not none }
+}
+
+test "no change to one byte reads back as another melody" (position: u16, byte: u8) {
+  book = typed_book(two_tunes)
+  var strips = printed(book)
+  strips[Int(position) % strips.size] = byte
+  recovered = read(strips) catch _ { return }
+  expect recovered.melody == book.melody
+}
