@@ -43,6 +43,21 @@ pub fn Melody.add_marks(edit self, tooth: Tooth, first_beat: Size, marks: u64) {
   }
 }
 
+// Returns a tooth's marks at up to 64 beats. The lowest bit stands for `first_beat`.
+pub fn Melody.marks_at(self, tooth: Tooth, first_beat: Size, beats: Size) -> u64 {
+  require 1 <= beats <= 64, first_beat + beats <= @beats
+
+  var marks = u64(0), done = 0
+  while done < beats {
+    beat = first_beat + done
+    row = (@tiles[tile_index(tooth, beat)] >> (8 * (tooth % 8))) & 0xff
+    marks |= (row >> (beat % 8)) <<% done
+    done += 8 - beat % 8
+  }
+
+  marks & (u64.max_value() >> (64 - beats))
+}
+
 pub fn Melody.to_strip(take self) -> Strip {
   Melody { beats, tiles } = take self
   var moved = tiles

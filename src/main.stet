@@ -4,11 +4,14 @@ import cli
 import io
 import system
 import ./paper
+import ./read_back
+import ./retype
 import ./songbook { Rejected }
 
 // Turns tunes that are typed as one row for each note into punch strips for the Linnet 20.
 data Options {
-  file: cli.File?,  // the typed tunes, which are otherwise read from standard input
+  back: Bool,       // read printed strips, and type out their tunes
+  file: cli.File?,  // the file to read, in place of standard input
 }
 
 Options is cli.Cli { file as "FILE" }
@@ -25,6 +28,18 @@ fn punch(take input: io.Reader) {
   }
 }
 
+fn recover(take input: io.Reader) {
+  var reader = read_back.Reader()
+  input.each_line(line => reader.add_line(line))
+  book = reader.finish()
+  io.with_stdout(write => retype.print(book, write)) catch cause { fail OutputLost { cause } }
+}
+
+fn run(options: Options) {
+  input = io.reader_or_stdin(options.file?.path())
+  if options.back { recover(input) } else { punch(input) }
+}
+
 fn report_problems(source: Str, rejected: Rejected) -> u8 {
   for found in rejected.problems {
     line = "{source}:{found.line}:{found.column}: {found.reason.message()}"
@@ -37,7 +52,7 @@ fn report_problems(source: Str, rejected: Rejected) -> u8 {
 fn main() -> u8 {
   options = cli.read<Options>("punchstrip") catch e { return cli.report(e) }
   source = if options.file is some(file) { file.text() } else { "<stdin>" }
-  punch(io.reader_or_stdin(options.file?.path())) catch failure {
+  run(options) catch failure {
     return match failure {
       Rejected(rejected) => report_problems(source, rejected)
       io.Error(cause) => io.report(2, "punchstrip: {cause}")

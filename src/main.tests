@@ -69,6 +69,22 @@ test "unplayable notes are reported with their places, and no strip is printed" 
   })
 }
 
+test "--back types out the tune on a strip" with scenarios {
+  typed = """
+    tune: Waltz
+    D6  |.....x.|
+    Bb5 |......x|
+    F#4 |.xx....|
+    C4  |x....x.|
+
+    """
+  with_tool(() => {
+    expect run_command("--back", input: waltz_strip) == CommandResult { stdout: typed }
+    expect run_command("--back", input: "tune: Waltz\n")
+      == CommandResult { exit_code: 1, stderr: "<stdin>:1:1: the strip is cut short\n" }
+  })
+}
+
 test "a missing file or a wrong option exits with 2" with scenarios {
   with_tool(() => {
     expect run_command("x")

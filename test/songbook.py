@@ -1,6 +1,7 @@
 #!/usr/bin/env python3
 """Runs made-up songbooks of a few million beats through the built program, $PROGRAM, and compares
-all that it prints with strips that were made here by moving one mark at a time."""
+all that it prints with strips that were made here by moving one mark at a time. Then it
+reads the strips back, and punches the recovered tunes again."""
 import os
 import random
 import subprocess
@@ -63,6 +64,9 @@ def check(name, tunes):
             write_tune(typed, strip, f"No. {number}", staves)
 
     run([name], "strip")
+    subprocess.run(["cmp", "expected", "strip"], check=True)
+    run(["--back", "strip"], "recovered")
+    run(["recovered"], "strip")
     subprocess.run(["cmp", "expected", "strip"], check=True)
 
 

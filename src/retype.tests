@@ -1,0 +1,40 @@
+fn read(typed: Str) -> Songbook {
+  var reader = songbook.Reader()
+  for line in typed.lines() { reader.add_line(line) }
+  reader.finish()
+}
+
+fn retyped(book: Songbook) -> Text {
+  var out = List<u8>()
+  print(book, piece => out.extend(piece))
+  out.into_text() else panic("the tunes aren't UTF-8")
+}
+
+test "a silent stave keeps its beats" {
+  expect retyped(read("G5 x{".".repeat(73)}")) == """
+    tune: Untitled
+    G5  |x.......|........|........|........|........|........|........|........|
+
+    C4  |........|..|
+
+    """
+}
+
+// One row of a stave of its own, whose marks repeat every 64 beats.
+data Phrase { starts_tune: Bool, tooth: Tooth, marks: u64, last_beat: u8 }
+
+test "what's typed out reads as the same songbook" (first: Phrase, rest: List<Phrase>) {
+  var typed = ""
+  for at, phrase in [first] + rest {
+    if phrase.starts_tune { typed.add("tune: No. {at}\n") }
+    typed.add("{note_names[phrase.tooth]} ")
+    for beat in 0..=Int(phrase.last_beat) {
+      typed.add(if (phrase.marks >> (beat % 64)) & 1 == 1 { "x" } else { "." })
+    }
+
+    typed.add("\n\n")
+  }
+
+  book = read(typed)
+  expect read(retyped(book)) == book
+}
