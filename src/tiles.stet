@@ -5,6 +5,20 @@ must not panic
 
 pub spec fn has_cell(tile: u64, row: Int, column: Int) -> Bool { has_bit(tile, 8 * row + column) }
 
+// Sets the cells of a row that `bits` picks, from `first_column` to the tile's edge.
+pub inline fn with_cells(tile: u64, row: Int, first_column: Int, bits: u64) -> u64 {
+  require 0 <= row < 8, 0 <= first_column < 8
+
+  claim every other in 0..8 {
+    every column in 0..8 {
+      is_new = other == row and has_bit(bits, column - first_column)
+      has_cell(result, other, column) == (is_new or has_cell(tile, other, column))
+    }
+  } by bits
+
+  tile | (((bits <<% first_column) & 0xff) << (8 * row))
+}
+
 // Transposes each tile where it is. Tiles don't depend on each other, so each takes one vector
 // lane.
 pub simd fn transpose_all(edit tiles: [u64]) {
