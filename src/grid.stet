@@ -79,11 +79,7 @@ pub fn Melody.add_marks(edit self, tooth: Tooth, first_beat: Size, marks: u64) {
 
   var left = marks, beat = first_beat
   while left != 0 {
-    invariant beat >= first_beat
     invariant every at in 0..64 { has_bit(left, at) == has_bit(marks, beat - first_beat + at) }
-    invariant if left == 0 {
-      every at in beat - first_beat..64 { not has_bit(marks, at) }
-    }
 
     invariant every other: Int {
       every done: Int {
