@@ -11,3 +11,16 @@
 4. Transposing the strip back gives my melody.
 5. If I type a note that the box can't play, I'm told which one and where, and I get no strip.
 6. A songbook of a few million beats takes seconds at most.
+
+## Other rules that a user would notice
+- A row for a note that the box can't play is a mistake even if it has no marks.
+- Two spellings of a note, such as A#4 and Bb4, are one note, and can't both have a row in a stave. A note's letter may be in lower case.
+- Only the number of beats in a stave's rows has to agree. Their bar lines needn't line up.
+- A comment takes a whole line, and doesn't end a stave.
+- Rows before any title, or under an empty one, are a tune called "Untitled".
+- A title has to be UTF-8 with no control characters, tabs included.
+- A row with no beats, a tune with no rows and input with no tunes are mistakes. A tune of nothing but rests isn't.
+- Every row with a mistake is reported. Apart from an unplayable note, that's just the row's first mistake.
+- A tune's strip is one length, with no page breaks, and its beats are numbered from 1.
+- `--back` takes strips only as they were printed, apart from their titles and the blank lines between them, and stops at the first line that differs. So a hole that's added by hand is refused unless the strip's count is changed too.
+- `--back` doesn't recover comments, spellings, bar lines or staves. It types 64 beats to a stave and 8 to a bar.
