@@ -1,5 +1,7 @@
 // These tests run the real main on a simulated machine.
 import server/scenarios { CommandResult, run_command, start_command }
+import ./plain { Outcome }
+import ./samples
 
 const waltz = """
   tune: Waltz
@@ -98,5 +100,36 @@ test "a reader that goes away ends the tool with 141" with scenarios {
     process = start_command("waltz.txt")
     process.close_output()
     expect process.wait_for_exit(1m) == 141
+  })
+}
+
+fn as_command(outcome: Outcome) -> CommandResult {
+  var stderr = ""
+  for found in outcome.problems {
+    stderr.add("<stdin>:{found.line}:{found.column}: {found.reason.message()}\n")
+  }
+
+  CommandResult {
+    exit_code: if stderr.is_empty() { 0 } else { 1 },
+    stdout: outcome.printed,
+    stderr,
+  }
+}
+
+test "the command punches as the plain version does" (size: u8, is_damaged: Bool) with scenarios {
+  typed = samples.any_songbook(size)
+  input = if is_damaged { samples.damaged(typed) } else { copy typed.bytes }
+  trace(input.utf8_lossy())
+  with_tool(() => {
+    expect run_command("", input) == as_command(plain.punch(input))
+  })
+}
+
+test "--back recovers as the plain version does" (size: u8, is_damaged: Bool) with scenarios {
+  strips = samples.with_any_line_ends(plain.punch(samples.any_songbook(size)).printed)
+  input = if is_damaged { samples.damaged(strips) } else { copy strips.bytes }
+  trace(input.utf8_lossy())
+  with_tool(() => {
+    expect run_command("--back", input) == as_command(plain.recover(input))
   })
 }

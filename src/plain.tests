@@ -1,0 +1,187 @@
+// The whole program, written plainly, for the tests to compare the fast one with. It works from
+// README.md and NOTES.md, and moves one mark at a time. It shares only the box and the wording of
+// the problems with the program.
+import ./box { note_names, tooth_count }
+import ./problem { Problem, Reason }
+
+// Each beat says which teeth are played.
+pub data Tune { title: Text, beats: List<List<Bool>> = [] }
+
+// Nothing is printed if there's a problem.
+pub data Outcome { printed: Text = "", problems: List<Problem> = [] }
+
+const heading: List<Text> = [
+  "  C D E F F G A B B C D E F F G A B B C D",
+  "          #     b           #     b",
+  "  4 4 4 4 4 4 4 4 4 5 5 5 5 5 5 5 5 5 6 6",
+  "+-------------- this end in --------------+",
+]
+
+const last_edge = "+-----------------------------------------+"
+
+fn lines_of(input: [u8]) -> List<[u8]> { (input.strip_prefix("\u{feff}") else input).lines() }
+
+fn title_in(typed: [u8]) -> Text? {
+  title = try typed.trim().utf8()
+  if title.chars.any(char => char.is_unsafe_to_print()) { return none }
+  if title.is_empty() { "Untitled" } else { title }
+}
+
+fn beat_line(beat: [Bool], number: Int) -> Text {
+  "| {beat.map(is_played => if is_played { "O" } else { "." }).join(" ")} | {number}"
+}
+
+fn tally(tune: Tune) -> Text {
+  holes = tune.beats.sum(beat => beat.count(is_played => is_played))
+  "{tune.beats.size.with_noun("beat")}, {holes.with_noun("hole")}"
+}
+
+data Row { tooth: Int?, line: Size, beats: Size }
+
+type Typist {
+  tunes: List<Tune> = [],
+  problems: List<Problem> = [],
+  line: Size = 0,
+  stave: List<Row> = [],
+  line_of_bare_title: Size? = none,
+}
+
+fn Typist.report(edit self, column: Size, take reason: Reason) {
+  @problems.push(Problem { line: @line, column, reason })
+}
+
+fn Typist.end_tune(edit self) {
+  @stave = []
+  if @line_of_bare_title is some(line) {
+    @problems.push(Problem { line, column: 1, reason: :empty_tune })
+  }
+}
+
+fn Typist.add_row(edit self, text: [u8], column: Size) {
+  if @tunes.is_empty() { @tunes.push(Tune { title: "Untitled" }) }
+  @line_of_bare_title = none
+  name = text[..text.find_where(key => key is '|' | ' ' | '\t') else text.size]
+  pitch = box.parse_pitch(name) else return @report(column, :not_a_note)
+  tooth = box.tooth_for(pitch).map(found => Int(found))
+  if tooth is none { @report(column, :unplayable(name.utf8_lossy(), pitch)) }
+
+  var marks = List<Bool>()
+  for at in name.size..text.size {
+    match text[at] {
+      'x' | 'X' => marks.push(true)
+      '.' | '-' => marks.push(false)
+      '|' | ' ' | '\t' => {}
+      else => return @report(column + at, :stray)
+    }
+  }
+
+  if marks.is_empty() { return @report(column, :empty_row) }
+  if @stave.first() is some(first) and first.beats != marks.size {
+    return @report(column, :uneven_row(marks.size, first.line, first.beats))
+  }
+
+  if tooth is not none and @stave.first_where(row => row.tooth == tooth) is some(earlier) {
+    return @report(column, :repeated_note(earlier.line))
+  }
+
+  edit beats = @tunes[@tunes.size - 1].beats
+  if @stave.is_empty() { beats.grow_by(marks.size, List.filled(tooth_count, false)) }
+  @stave.push(Row { tooth, line: @line, beats: marks.size })
+  played = tooth else return
+  for at, is_marked in marks { beats[beats.size - marks.size + at][played] = is_marked }
+}
+
+pub fn punch(input: [u8]) -> Outcome {
+  var typist = Typist {}
+  for line in lines_of(input) {
+    typist.line += 1
+    text = line.trim_start()
+    column = line.size - text.size + 1
+    if text.is_empty() {
+      typist.stave = []
+    } else if text.strip_prefix("tune:") is some(typed) {
+      typist.end_tune()
+      if title_in(typed) is none { typist.report(column, :bad_title) }
+      typist.tunes.push(Tune { title: title_in(typed) else "" })
+      typist.line_of_bare_title = typist.line
+    } else if text[0] != '#' {
+      typist.add_row(text, column)
+    }
+  }
+
+  typist.end_tune()
+  if typist.tunes.is_empty() { return refusal(1, 1, :no_tunes) }
+  if not typist.problems.is_empty() { return Outcome { problems: typist.problems } }
+  Outcome { printed: typist.tunes.map(tune => strip_of(tune)).join("\n") }
+}
+
+fn strip_of(tune: Tune) -> Text {
+  var strip = "tune: {tune.title}\n{heading.join("\n")}\n"
+  for at, beat in tune.beats { strip.add("{beat_line(beat, at + 1)}\n") }
+  "{strip}{last_edge}\n{tally(tune)}\n"
+}
+
+fn refusal(line: Size, column: Size, take reason: Reason) -> Outcome {
+  Outcome { problems: [Problem { line, column, reason }] }
+}
+
+pub fn recover(input: [u8]) -> Outcome {
+  lines = lines_of(input)
+  var tunes = List<Tune>(), lines_in_strip = 0, has_edge = false
+  for at, line in lines {
+    if lines_in_strip == 0 {
+      if line.is_empty() { continue }
+      typed = line.strip_prefix("tune:") else return refusal(at + 1, 1, :damaged_strip("tune:"))
+      tunes.push(Tune { title: title_in(typed) else return refusal(at + 1, 1, :bad_title) })
+      lines_in_strip = 1
+      continue
+    }
+
+    edit tune = tunes[tunes.size - 1]
+    var expected = ""
+    lines_in_strip += 1
+    if lines_in_strip - 2 < heading.size {
+      expected = heading[lines_in_strip - 2]
+    } else if has_edge {
+      (expected, lines_in_strip, has_edge) = (tally(tune), 0, false)
+    } else if line.starts_with("+") and not tune.beats.is_empty() {
+      (expected, has_edge) = (last_edge, true)
+    } else {
+      beat = List.filled_by(tooth_count, tooth => line.get(2 + 2 * tooth) == 'O')
+      expected = beat_line(beat, tune.beats.size + 1)
+      tune.beats.push(beat)
+    }
+
+    if line != expected.bytes {
+      return refusal(at + 1, line.common_prefix(expected).size + 1, :damaged_strip(expected))
+    }
+  }
+
+  if lines_in_strip > 0 { return refusal(lines.size, 1, :unfinished_strip) }
+  if tunes.is_empty() { return refusal(1, 1, :no_tunes) }
+  Outcome { printed: tunes.map(tune => typed_out(tune)).join("\n") }
+}
+
+fn typed_out(tune: Tune) -> Text {
+  "tune: {tune.title}\n{tune.beats.chunks(64).map(stave => typed_stave(stave)).join("\n")}"
+}
+
+fn typed_stave(beats: [List<Bool>]) -> Text {
+  var typed = ""
+  for tooth in reverse 0..tooth_count {
+    is_last_chance = tooth == 0 and typed.is_empty()
+    if not is_last_chance and not beats.any(beat => beat[tooth]) { continue }
+    typed.add("{note_names[tooth].pad_end(3)} |")
+    for bar in beats.chunks(8) {
+      for beat in bar {
+        typed.add(if beat[tooth] { "x" } else { "." })
+      }
+
+      typed.add("|")
+    }
+
+    typed.add("\n")
+  }
+
+  typed
+}

@@ -1,0 +1,79 @@
+// Generates songbooks as people type them, mostly with the bar lines of a stave lined up, and
+// damages them.
+import random
+import sim
+import ./box { note_names, tooth_count }
+
+fn one_in(count: Int) -> Bool { Sim.below(count) == count - 1 }
+
+// Returns a songbook that has no mistakes.
+pub fn any_songbook(size: u8) -> Text {
+  var typed = ""
+  for tune in 0..=size % 4 {
+    if tune > 0 or not one_in(4) {
+      typed.add(sim.one_of(["tune: No. {tune}\n", "tune:\n", "tune:Für Elise \n\n", " tune: a\n"]))
+    }
+
+    for stave in 0..=Sim.below(3) {
+      if stave > 0 { typed.add(sim.one_of(["\n", "\n", " \t\n", "\n# verse\n"])) }
+      typed.add(any_stave(1 + Sim.below(sim.one_of([9, 64, 64, 140]))))
+    }
+
+    if one_in(2) { typed.add("\n") }
+  }
+
+  with_any_line_ends(typed)
+}
+
+pub fn with_any_line_ends(text: Str) -> Text {
+  changed = if one_in(5) { text.replace("\n", "\r\n") } else { "{text}" }
+  "{if one_in(8) { "\u{feff}" } else { "" }}{if one_in(4) { changed.trim_end() } else { changed }}"
+}
+
+fn any_stave(beats: Int) -> Text {
+  keys = sim.one_of(["x......", "x.", "xX.-", "x", "."])
+  bar_line = sim.one_of(["|", "|", " ", " | ", "\t"])
+  bar = sim.one_of([8, 6, 4, 3, 1, beats])
+  (name_width, opening) = sim.one_of([(0, " |"), (3, " |"), (0, "|"), (0, " "), (7, "|")])
+  closing = sim.one_of(["|", "", "| "])
+  first_tooth = Sim.below(tooth_count)
+  var typed = "", rng = random.new(u64(Sim.below(1000)))
+  for step in 0..=Sim.below(sim.one_of([3, 8, tooth_count])) {
+    if one_in(40) { typed.add(sim.one_of(["# a comment\n", " "])) }
+    typed.add(any_spelling((first_tooth + 7 * step) % tooth_count).pad_end(name_width) + opening)
+    own_bar = if one_in(40) { bar + 1 } else { bar }
+    for beat in 0..beats {
+      if beat > 0 and beat % own_bar == 0 { typed.add(bar_line) }
+      typed.push_char(Char(keys[rng.below(keys.size)]))
+    }
+
+    typed.add("{closing}\n")
+  }
+
+  typed
+}
+
+fn any_spelling(tooth: Int) -> Text {
+  name = note_names[tooth]
+  match Sim.below(10) {
+    8 => name.lower_ascii()
+    9 => name.replace("Bb", "A#").replace("F#", "Gb").replace("C5", "B#4").replace("E4", "Fb4")
+    else => name
+  }
+}
+
+// Changes, adds or drops a byte or a line, or cuts the input short.
+pub fn damaged(input: [u8]) -> List<u8> {
+  at = Sim.below(input.size)
+  byte = if one_in(4) { u8(Sim.below(256)) } else { sim.one_of("xO.-| \n\r\t#+b45C0".bytes) }
+  start = input[..at].find_last('\n').map(end => end + 1) else 0
+  end = min(at + input[at..].find_or_end('\n') + 1, input.size)
+  match Sim.below(7) {
+    0 | 1 => concat([input[..at], [byte], input[at + 1..]])
+    2 => concat([input[..at], [byte], input[at..]])
+    3 => concat([input[..at], input[at + 1..]])
+    4 => concat([input[..start], input[end..]])
+    5 => concat([input[..end], input[start..]])
+    else => copy input[..at]
+  }
+}
