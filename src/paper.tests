@@ -71,6 +71,14 @@ test "a strip that's written in several pieces loses no beat" {
   for beat in 0..3000 { expect lines[5 + beat].ends_with("| {beat + 1}") }
 }
 
+test "lines are numbered past the end of the table of numbers" {
+  for number in [1, 9, 10, 9_999, 10_000, 123_456_789_012] {
+    var out = Buffer()
+    add_beat(edit out, 1 << 19, number)
+    expect out.written() == "| {". ".repeat(19)}O | {number}\n".bytes
+  }
+}
+
 test "a damaged songbook gives a strip or names a line of its own" (position: u8, byte: u8?) {
   var typed = copy "# a\ntune: b\nF#4 |x.|-X|\nC4 .. xx\n\nBb5 x\n".bytes
   at = Int(position) % typed.size

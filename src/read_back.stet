@@ -1,5 +1,6 @@
 // Reads printed strips, a line at a time. It stops at the first line that differs from what would
 // have been printed, so that a damaged strip isn't taken for another tune.
+import ./buffer { Buffer }
 import ./grid { Strip }
 import ./paper
 import ./problem { Problem, Reason }
@@ -13,8 +14,8 @@ pub type Reader {
   strip: Strip = Strip(),
   line: Size = 0,
   next: Part = :title,
-  hole_count: Size = 0,      // In the latest tune.
-  reprinted: List<u8> = [],  // The latest beat's line, as it should be.
+  hole_count: Size = 0,          // In the latest tune.
+  reprinted: Buffer = Buffer(),  // The latest line, as it should be.
 }
 
 pub fn Reader.new() -> Reader { Reader {} }
@@ -34,7 +35,9 @@ pub fn Reader.add_line(edit self, line: [u8]) fails Rejected {
       @add_beat(line)
     }
     :tally => {
-      @check(line, paper.tally(@latest_tune().beats, @hole_count))
+      @reprinted.clear()
+      paper.add_tally(edit @reprinted, @latest_tune().beats, @hole_count)
+      @check_reprinted(line)
       @next = :title
     }
   }
@@ -60,7 +63,7 @@ fn Reader.add_beat(edit self, line: [u8]) {
   holes = paper.holes_in(line)
   @reprinted.clear()
   paper.add_beat(edit @reprinted, holes, @latest_tune().beats + 1)
-  @check(line, @reprinted)
+  @check_reprinted(line)
 
   @strip.add_beat(holes)
   @latest_tune().beats += 1
@@ -68,6 +71,11 @@ fn Reader.add_beat(edit self, line: [u8]) {
 }
 
 fn Reader.latest_tune(self) -> edit Tune { @tunes[@tunes.size - 1] }
+
+// Compares a line with the reprinted one, apart from its line feed.
+fn Reader.check_reprinted(self, line: [u8]) {
+  @check(line, @reprinted.written()[..@reprinted.size - 1])
+}
 
 fn Reader.check(self, line: [u8], expected: [u8]) {
   if line != expected {
