@@ -1,68 +1,47 @@
-// A melody and its strip, as bits in tiles.
+// A melody and its strip, as bits, up to 64 beats at a time.
 //
-// Each run of eight beats has three tiles, from the low teeth to the high ones. In a melody a
-// tile's rows are teeth, and in a strip they're beats. A tile has the same place in both lists, so
-// one becomes the other by transposing every tile where it is. The four teeth that the third tile
-// has to spare, and any beats after the last, are padding.
+// A strip's columns are its left edge and then the teeth. Each eight columns and eight beats are a
+// tile. In a stave a tile's rows are columns, and in a strip they're beats, so one becomes the
+// other by transposing every tile where it is. Columns that have no tooth are padding, as are any
+// beats after the last.
 import ./box { Tooth, tooth_count }
-import ./tiles { has_cell, transpose_all, transposed, with_cells }
+import ./tiles { Tiles, tile_count, transposed }
 
-const tiles_across = 3
+pub const max_beats = 64
+pub type Beats = Int where 1 <= it <= max_beats
 
-// The holes of one beat, with a bit for each tooth.
-pub type Holes = u32 where it < 1 << tooth_count
+// The marks of each tooth. A row's lowest bit is the first beat.
+pub data Stave { beats: Beats, rows: [u64; tooth_count] }
 
-pub type Melody { pub readonly beats: Size = 0, tiles: List<u64> = [] }
-  claim @tiles.size == tiles_for(@beats)
+// The holes of one beat, with a bit for each column. Tooth 0 is column 1.
+pub type Holes = u32
 
+pub type Strip { pub readonly beats: Beats, tiles: Tiles }
+
+// A stave as it's typed, which can have any number of beats. A row may stop after its last mark.
+pub type Melody { pub readonly beats: Size = 0, rows: [List<u64>; tooth_count] }
   // The padding has no marks.
-  claim every tooth: Int {
-    every beat: Int {
-      if has_mark(@tiles, tooth, beat) { tooth < tooth_count and beat < @beats }
-    }
+  tested claim every tooth in 0..tooth_count {
+    every beat in @beats..64 * @rows[tooth].size { not has_mark(@rows[tooth], beat) }
   }
 
-pub type Strip { pub readonly beats: Size = 0, tiles: List<u64> = [] }
-  claim @tiles.size == tiles_for(@beats)
-
-  // The padding has no holes.
-  claim every tooth: Int {
-    every beat: Int {
-      if has_hole(@tiles, tooth, beat) { tooth < tooth_count and beat < @beats }
-    }
-  }
-
-// These three say what the bits mean, the padding's included, for the claims.
-spec fn has_mark(tiles: [u64], tooth: Int, beat: Int) -> Bool {
-  has_cell(tile_at(tiles, tooth, beat), tooth % 8, beat % 8)
+// These two say what the bits mean, the padding's included, for the claims.
+spec fn has_mark(row: [u64], beat: Int) -> Bool {
+  0 <= beat < 64 * row.size and has_bit(row[beat / 64], beat % 64)
 }
 
-spec fn has_hole(tiles: [u64], tooth: Int, beat: Int) -> Bool {
-  has_cell(tile_at(tiles, tooth, beat), beat % 8, tooth % 8)
+spec fn has_hole(tiles: Tiles, column: Int, beat: Int) -> Bool {
+  require 0 <= column < 32, 0 <= beat < 64
+
+  has_bit(tiles[beat % 8][column / 8 * 8 + beat / 8], column % 8)
 }
 
-spec fn tile_at(tiles: [u64], tooth: Int, beat: Int) -> u64 {
-  at = beat / 8 * 3 + tooth / 8
-  if 0 <= tooth < 24 and 0 <= beat and at < tiles.size { tiles[at] } else { 0 }
-}
+pub fn Melody.new() -> Melody { Melody { rows: [[]; tooth_count] } }
 
-fn tiles_for(beats: Size) -> Int { (beats + 7) / 8 * tiles_across }
-
-fn tile_index(tooth: Size, beat: Size) -> Int { beat / 8 * tiles_across + tooth / 8 }
-
-pub fn Melody.new() -> Melody { Melody {} }
-
-// Adds silent beats at the end.
-pub fn Melody.lengthen(edit self, beats: Size) {
-  claim @beats == old @beats + beats
-  claim every tooth: Int {
-    every beat: Int {
-      has_mark(@tiles, tooth, beat) == has_mark(old @tiles, tooth, beat)
-    }
-  }
-
-  @beats += beats
-  @tiles.grow_to(tiles_for(@beats), 0)
+// Makes it all rests. Its memory is kept for the new marks.
+pub fn Melody.reset(edit self, beats: Size) {
+  @beats = beats
+  for edit row in @rows { row.clear() }
 }
 
 // Marks a tooth at up to 64 beats. The lowest bit of `marks` stands for `first_beat`.
@@ -70,112 +49,98 @@ pub fn Melody.add_marks(edit self, tooth: Tooth, first_beat: Size, marks: u64) {
   require first_beat + marks.bit_width() <= @beats
 
   // Exactly these marks are added, and none is lost.
-  claim every other: Int {
-    every beat: Int {
+  tested claim every other in 0..tooth_count {
+    every beat in 0..@beats {
       is_new = other == tooth and has_bit(marks, beat - first_beat)
-      has_mark(@tiles, other, beat) == (is_new or has_mark(old @tiles, other, beat))
+      has_mark(@rows[other], beat) == (is_new or has_mark((old @rows)[other], beat))
     }
   }
 
-  var left = marks, beat = first_beat
-  while left != 0 {
-    invariant every at in 0..64 { has_bit(left, at) == has_bit(marks, beat - first_beat + at) }
-
-    invariant every other: Int {
-      every done: Int {
-        is_new = other == tooth and done < beat and has_bit(marks, done - first_beat)
-        has_mark(@tiles, other, done) == (is_new or has_mark(old @tiles, other, done))
-      }
-    }
-
-    column = beat % 8
-    mark_one_tile(edit @tiles, tooth, beat, left)
-    left >>= 8 - column
-    beat += 8 - column
-  }
+  edit row = @rows[tooth]
+  (at, shift) = (first_beat / 64, first_beat % 64)
+  while row.size < at + 2 { row.push(0) }
+  row[at] |= marks <<% shift
+  row[at + 1] |= (marks >> 1) >> (63 - shift)
 }
 
-// Adds as many of the marks as there's room for in the tile that has `first_beat`.
-inline fn mark_one_tile(edit tiles: [u64], tooth: Tooth, first_beat: Size, marks: u64) {
-  claim every other: Int {
-    every beat: Int {
-      is_new = other == tooth and beat / 8 == first_beat / 8 and has_bit(marks, beat - first_beat)
-      has_mark(tiles, other, beat) == (is_new or has_mark(old tiles, other, beat))
+pub fn Melody.stave_count(self) -> Size { @beats.ceil_div(max_beats) }
+
+// Returns the beats from `64 * at` on.
+pub inline fn Melody.stave(self, at: Size) -> Stave {
+  require max_beats * at < @beats
+
+  tested claim every tooth in 0..tooth_count {
+    every beat in 0..64 {
+      has_bit(result.rows[tooth], beat) == has_mark(@rows[tooth], 64 * at + beat)
     }
   }
 
-  at = tile_index(tooth, first_beat)
-  tiles[at] = with_cells(tiles[at], tooth % 8, first_beat % 8, marks)
-}
-
-// Returns a tooth's marks at up to 64 beats. The lowest bit stands for `first_beat`.
-pub fn Melody.marks_at(self, tooth: Tooth, first_beat: Size, beats: Size) -> u64 {
-  require 1 <= beats <= 64, first_beat + beats <= @beats
-
-  var marks = u64(0), done = 0
-  while done < beats {
-    beat = first_beat + done
-    row = (@tiles[tile_index(tooth, beat)] >> (8 * (tooth % 8))) & 0xff
-    marks |= (row >> (beat % 8)) <<% done
-    done += 8 - beat % 8
+  var rows = [u64(0); tooth_count]
+  for tooth in 0..tooth_count {
+    if at < @rows[tooth].size { rows[tooth] = @rows[tooth][at] }
   }
 
-  marks & (u64.max_value() >> (64 - beats))
+  Stave { beats: min(max_beats, @beats - max_beats * at), rows }
 }
 
-pub fn Melody.to_strip(take self) -> Strip {
+pub inline fn Stave.to_strip(self) -> Strip {
   // There's a hole where there was a mark, and nowhere else.
-  claim result.beats == old @beats
-  claim every tooth: Int {
-    every beat: Int {
-      has_hole(result.tiles, tooth, beat) == has_mark(old @tiles, tooth, beat)
+  tested claim result.beats == @beats
+  tested claim every column in 0..32 {
+    every beat in 0..64 {
+      is_marked = 1 <= column <= tooth_count and has_bit(@rows[column - 1], beat)
+      has_hole(result.tiles, column, beat) == is_marked
     }
   }
 
-  Melody { beats, tiles } = take self
-  var moved = tiles
-  transpose_all(edit moved)
-  Strip { beats, tiles: moved }
-}
-
-pub fn Strip.new() -> Strip { Strip {} }
-
-pub fn Strip.add_beat(edit self, holes: Holes) {
-  beat = @beats
-  @beats += 1
-  @tiles.grow_to(tiles_for(@beats), 0)
-  for across in 0..tiles_across {
-    row = u8.wrap(holes >> (8 * across))
-    @tiles[tile_index(8 * across, beat)] |= u64(row) << (8 * (beat % 8))
-  }
-}
-
-pub fn Strip.to_melody(take self) -> Melody {
-  Strip { beats, tiles } = take self
-  var moved = tiles
-  transpose_all(edit moved)
-  Melody { beats, tiles: moved }
-}
-
-pub fn Strip.holes_at(self, beat: Size) -> Holes {
-  require beat < @beats
-
-  claim every tooth in 0..32 { has_bit(result, tooth) == has_hole(@tiles, tooth, beat) }
-
-  var holes = u32(0)
-  for across in 0..tiles_across {
-    row = u8.wrap(@tiles[tile_index(8 * across, beat)] >> (8 * (beat % 8)))
-    holes |= u32(row) << (8 * across)
+  var tiles: Tiles = [[0; tile_count]; 8]
+  for tooth in 0..tooth_count {
+    column = tooth + 1
+    tiles[column % 8].store_le64(column / 8 * 8, @rows[tooth])
   }
 
-  holes
+  Strip { beats: @beats, tiles: transposed(tiles) }
 }
 
-pub proof fn transposing_back_recovers(melody: Melody) {
-  claim melody.to_strip().to_melody() == melody
-
-  recovered = melody.to_strip().to_melody()
-  prove every at in 0..melody.tiles.size { recovered.tiles[at] == melody.tiles[at] } by {
-    tiles.transposing_twice_restores(melody.tiles[at])
+pub inline fn Strip.to_stave(self) -> Stave {
+  tiles = transposed(@tiles)
+  var rows = [u64(0); tooth_count]
+  for tooth in 0..tooth_count {
+    column = tooth + 1
+    rows[tooth] = tiles[column % 8].load_le64(column / 8 * 8)
   }
+
+  Stave { beats: @beats, rows }
+}
+
+// Returns the holes of a beat in the eight columns from `8 * across` on.
+pub inline fn Strip.holes_at(self, bar: Int, beat_in_bar: Int, across: Int) -> u8 {
+  require 0 <= bar < 8, 0 <= beat_in_bar < 8, 0 <= across < 3
+
+  tested claim every at in 0..8 {
+    has_bit(result, at) == has_hole(@tiles, 8 * across + at, 8 * bar + beat_in_bar)
+  }
+
+  @tiles[beat_in_bar][8 * across + bar]
+}
+
+// The holes of up to 64 beats, as they're read from paper. Beats that aren't set have none.
+pub type Punches { holes: [[u8; 32]; 8] = [[0; 32]; 8] }
+
+pub fn Punches.new() -> Punches { Punches {} }
+
+pub inline fn Punches.set(edit self, beat: Int, holes: Holes) {
+  require 0 <= beat < max_beats
+
+  @holes[beat % 8].store_le32(beat / 8 * 4, holes)
+}
+
+pub inline fn Punches.to_strip(self, beats: Beats) -> Strip {
+  var tiles: Tiles = [[0; tile_count]; 8]
+  for row in 0..8 {
+    holes = @holes[row]
+    for tile in 0..tile_count { tiles[row][tile] = holes[tile % 8 * 4 + tile / 8] }
+  }
+
+  Strip { beats, tiles }
 }

@@ -3,36 +3,59 @@ data Run { tooth: Tooth, first_beat: u8, marks: u64 }
 
 fn melody_of(runs: [Run]) -> Melody {
   var melody = Melody()
-  for run in runs {
-    melody.lengthen(max(run.first_beat + run.marks.bit_width() - melody.beats, 0))
-    melody.add_marks(run.tooth, run.first_beat, run.marks)
-  }
-
+  melody.reset(runs.map(run => run.first_beat + run.marks.bit_width()).max() else 0)
+  for run in runs { melody.add_marks(run.tooth, run.first_beat, run.marks) }
   melody
 }
 
+fn strips_of(melody: Melody) -> List<Strip> {
+  List.filled_by(melody.stave_count(), at => melody.stave(at).to_strip())
+}
+
+fn holes_of(strip: Strip, beat: Size) -> Holes {
+  var holes = u32(0)
+  for across in 0..3 {
+    holes |= u32(strip.holes_at(beat / 8, beat % 8, across)) << (8 * across)
+  }
+
+  holes
+}
+
+// This counts those in the padding too.
+fn count_holes(strips: [Strip]) -> Int {
+  strips.sum(strip => strip.tiles.sum(row => row.sum(byte => byte.count_ones())))
+}
+
 test "the strip is the one made by moving marks one at a time" (runs: List<Run>) {
-  strip = melody_of(runs).to_strip()
-  var expected = List.filled(strip.beats, u32(0))
+  melody = melody_of(runs)
+  strips = strips_of(melody)
+  expect strips.sum(strip => strip.beats) == melody.beats
+  var expected = List.filled(melody.beats, u32(0))
   for run in runs {
     for bit in 0..64 {
-      if (run.marks >> bit) & 1 == 1 { expected[run.first_beat + bit] |= u32(1) << run.tooth }
+      if (run.marks >> bit) & 1 == 1 { expected[run.first_beat + bit] |= u32(2) << run.tooth }
     }
   }
 
-  for beat, holes in expected { expect strip.holes_at(beat) == holes }
-  expect strip.tiles.sum(tile => tile.count_ones()) == expected.sum(holes => holes.count_ones())
+  for beat, holes in expected { expect holes_of(strips[beat / 64], beat % 64) == holes }
+  expect count_holes(strips) == expected.sum(holes => holes.count_ones())
 }
 
-test "transposing back recovers the melody" (runs: List<Run>) {
-  melody = melody_of(runs)
-  expect melody.to_strip().to_melody() == melody
+test "transposing back recovers the melody" (stave: Stave) {
+  expect stave.to_strip().to_stave() == stave
+}
+
+test "a strip that's read a beat at a time is the same strip" (stave: Stave) {
+  strip = stave.to_strip()
+  var punches = Punches()
+  for beat in 0..max_beats { punches.set(beat, holes_of(strip, beat)) }
+  expect punches.to_strip(stave.beats) == strip
 }
 
 test "padding stays empty beside a melody that's all marks" {
   beats = each(1..=17)
   var melody = Melody()
-  melody.lengthen(beats)
+  melody.reset(beats)
   for tooth in 0..tooth_count { melody.add_marks(tooth, 0, (u64(1) << beats) - 1) }
-  expect melody.to_strip().tiles.sum(tile => tile.count_ones()) == tooth_count * beats
+  expect count_holes(strips_of(melody)) == tooth_count * beats
 }

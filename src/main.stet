@@ -3,6 +3,8 @@
 import cli
 import io
 import system
+import ./buffer { Buffer }
+import ./pages { Page }
 import ./paper
 import ./read_back
 import ./retype
@@ -18,21 +20,31 @@ Options is cli.Cli { file as "FILE" }
 
 data OutputLost { cause: io.Error }
 
+fn print(book: [Page], add_page: fn(edit Buffer, Page)) {
+  var out = Buffer()
+  io.with_stdout(
+    write => for at, page in book {
+      out.clear()
+      add_page(edit out, page)
+
+      // The first tune has no blank line before it.
+      write(out.written()[Int(at == 0)..])
+    }
+  ) catch cause {
+    fail OutputLost { cause }
+  }
+}
+
 fn punch(take input: io.Reader) {
   var reader = songbook.Reader()
   input.each_line(line => reader.add_line(line))
-  book = reader.finish()
-  strip = book.melody.to_strip()
-  io.with_stdout(write => paper.print(book.tunes, strip, write)) catch cause {
-    fail OutputLost { cause }
-  }
+  print(reader.finish(), paper.add_page)
 }
 
 fn recover(take input: io.Reader) {
   var reader = read_back.Reader()
   input.each_line(line => reader.add_line(line))
-  book = reader.finish()
-  io.with_stdout(write => retype.print(book, write)) catch cause { fail OutputLost { cause } }
+  print(reader.finish(), retype.add_page)
 }
 
 fn run(options: Options) {

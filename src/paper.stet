@@ -1,8 +1,9 @@
 // How a strip looks on paper: a title, a column for each tooth and a numbered line for each beat.
 import ./box { note_names, tooth_count }
 import ./buffer { Buffer }
-import ./grid { Holes, Strip }
-import ./songbook { Tune, title_prefix }
+import ./grid { Holes, Strip, max_beats }
+import ./pages { Page }
+import ./songbook { title_prefix }
 
 const hole = "O "
 const no_hole = ". "
@@ -34,8 +35,10 @@ const line_ends: List<u64> = List.filled_by(10_000, number => {
   end.bytes.load_le64_padded() | (u64(cells_size + end.size) << 56)
 })
 
-// Output is passed on in pieces of about this size, so that a long strip is never held as text.
-const piece_size = 1 << 16
+const max_line_size = cells_size + 5
+
+// This is enough for eight lines whatever their top bytes say, so their stores need no guards.
+const bar_room = 8 * 256
 
 fn name_line(part: fn(Str) -> Str) -> Text {
   "  {note_names.map(name => "{part(name)}").join(" ").trim_end()}"
@@ -54,34 +57,64 @@ fn cells_from(first_column: Int) -> [[u8; 16]; 256] {
   cells
 }
 
-// Prints each tune's part of the strip, with a blank line between tunes.
-pub fn print<E>(tunes: [Tune], strip: Strip, write: fn([u8]) fails E) fails E {
-  var out = Buffer()
-  for at, tune in tunes {
-    if at > 0 { out.add("\n") }
-    add_title(edit out, tune.title)
-    out.add(heading_text)
+// Prints a page. Each tune has a blank line before it.
+pub simd fn add_page(edit out: Buffer, page: Page) {
+  page.each_entry(entry => match entry {
+    :title(title) => {
+      add_title(edit out, title)
+      out.add(heading_text)
+    }
+    :stave(stave, beats_before) => add_beats(edit out, stave.unpack().to_strip(), beats_before)
+    :tally(beats, holes) => {
+      out.add(last_edge)
+      out.add("\n")
+      add_tally(edit out, beats, holes)
+    }
+  })
+}
 
-    var hole_count = 0
-    for beat in 0..tune.beats {
-      holes = strip.holes_at(tune.first_beat + beat)
-      hole_count += holes.count_ones()
-      add_beat(edit out, holes, beat + 1)
-      if out.size >= piece_size {
-        write(out.written())
-        out.clear()
-      }
+// Writes lines eight at a time, and drops those after the last beat.
+inline fn add_beats(edit out: Buffer, strip: Strip, beats_before: Size) {
+  ends = line_ends_after(beats_before) else return add_late_beats(edit out, strip, beats_before)
+  edit room = out.room(max_beats * max_line_size + bar_room)
+  var at = 0
+  for bar in 0..(strip.beats + 7) / 8 {
+    edit lines = room[at..at + bar_room]
+    var size = 0
+    for beat in 0..8 {
+      end = ends[8 * bar + beat]
+      put_cells(edit lines[size..size + 48], strip, bar, beat)
+      lines.store_le64(size + cells_size, end)
+      size += Int(end >> 56)
     }
 
-    out.add(last_edge)
-    out.add("\n")
-    add_tally(edit out, tune.beats, hole_count)
+    at += size
   }
 
-  write(out.written())
+  out.keep(size_of_lines(beats_before + strip.beats) - size_of_lines(beats_before))
+}
+
+fn add_late_beats(edit out: Buffer, strip: Strip, beats_before: Size) {
+  for beat in 0..strip.beats {
+    put_cells(edit out.room(48), strip, beat / 8, beat % 8)
+    end_line(edit out, beats_before + beat + 1)
+  }
+}
+
+// Returns the ends of the next 64 lines, if the table has them.
+inline fn line_ends_after(beats: Size) -> [u64]? {
+  line_ends.slice(beats + 1, beats + 1 + max_beats)
+}
+
+// Returns the size of a strip's first lines.
+inline fn size_of_lines(count: Size) -> Int {
+  require count < 10_000
+
+  (cells_size + 2) * count + max(count - 9, 0) + max(count - 99, 0) + max(count - 999, 0)
 }
 
 pub fn add_title(edit out: Buffer, title: [u8]) {
+  out.add("\n")
   out.add(title_prefix)
   out.add(" ")
   out.add(title)
@@ -89,21 +122,27 @@ pub fn add_title(edit out: Buffer, title: [u8]) {
 }
 
 pub fn add_beat(edit out: Buffer, holes: Holes, number: Size) {
-  columns = holes << 1
-  edit line = out.room(cells_size + 8)
-  put_cells(edit line, u8.wrap(columns), u8.wrap(columns >> 8), u8.wrap(columns >> 16))
-  if line_ends.get(number) is some(end) {
-    line.store_le64(cells_size, end)
-    out.keep(Int(end >> 56))
-  } else {
-    out.keep(cells_size)
-    out.add_number(u64(number))
-    out.add("\n")
-  }
+  put_columns(edit out.room(48), u8.wrap(holes), u8.wrap(holes >> 8), u8.wrap(holes >> 16))
+  end_line(edit out, number)
+}
+
+inline fn end_line(edit out: Buffer, number: Size) {
+  out.keep(cells_size)
+  out.add_number(u64(number))
+  out.add("\n")
+}
+
+inline fn put_cells(edit line: [u8], strip: Strip, bar: Int, beat: Int) {
+  put_columns(
+    edit line,
+    strip.holes_at(bar, beat, 0),
+    strip.holes_at(bar, beat, 1),
+    strip.holes_at(bar, beat, 2),
+  )
 }
 
 // Writes all of a beat's line but its number, and four bytes too many.
-inline fn put_cells(edit line: [u8], low: u8, middle: u8, high: u8) {
+inline fn put_columns(edit line: [u8], low: u8, middle: u8, high: u8) {
   line[..16].copy_from(low_cells[low])
   line[16..32].copy_from(middle_cells[middle])
   line[32..48].copy_from(high_cells[high])
@@ -113,7 +152,7 @@ inline fn put_cells(edit line: [u8], low: u8, middle: u8, high: u8) {
 pub fn holes_in(line: [u8]) -> Holes {
   var holes = u32(0)
   for tooth in 0..tooth_count {
-    holes |= u32(Int(line.get(2 + 2 * tooth) == hole[0])) << tooth
+    holes |= u32(Int(line.get(2 + 2 * tooth) == hole[0])) << (tooth + 1)
   }
 
   holes

@@ -50,10 +50,7 @@ fn Sample.add_stave(edit self, beats_so_far: Int, beats: Int) {
 fn punched(typed: [u8]) -> Text {
   var reader = songbook.Reader()
   for line in typed.lines() { reader.add_line(line) }
-  book = reader.finish()
-  var out = List<u8>()
-  print(book.tunes, book.melody.to_strip(), piece => out.extend(piece))
-  out.into_text() else panic("the strip isn't UTF-8")
+  pages.text_of(reader.finish(), add_page)
 }
 
 test "the printed strip is the model's, with one hole for each mark" (size: u8) {
@@ -66,15 +63,15 @@ test "the printed strip is the model's, with one hole for each mark" (size: u8) 
 }
 
 test "a strip that's written in several pieces loses no beat" {
-  lines = punched("C4 " + "x..".repeat(1000)).lines().map(line => "{line}")
-  expect lines.size == 3007 and lines[3006] == "3,000 beats, 1,000 holes"
-  for beat in 0..3000 { expect lines[5 + beat].ends_with("| {beat + 1}") }
+  lines = punched("C4 " + "x..".repeat(4000)).lines().map(line => "{line}")
+  expect lines.size == 12_007 and lines[12_006] == "12,000 beats, 4,000 holes"
+  for beat in 0..12_000 { expect lines[5 + beat].ends_with("| {beat + 1}") }
 }
 
 test "lines are numbered past the end of the table of numbers" {
   for number in [1, 9, 10, 9_999, 10_000, 123_456_789_012] {
     var out = Buffer()
-    add_beat(edit out, 1 << 19, number)
+    add_beat(edit out, 1 << 20, number)
     expect out.written() == "| {". ".repeat(19)}O | {number}\n".bytes
   }
 }

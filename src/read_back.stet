@@ -1,20 +1,21 @@
 // Reads printed strips, a line at a time. It stops at the first line that differs from what would
 // have been printed, so that a damaged strip isn't taken for another tune.
 import ./buffer { Buffer }
-import ./grid { Strip }
+import ./grid { Punches, max_beats }
+import ./pages { Book, Page }
 import ./paper
 import ./problem { Problem, Reason }
-import ./songbook { Rejected, Songbook, Tune, title_prefix }
+import ./songbook { Rejected, title_prefix }
 
 // The part of a strip that the next line should be.
 type Part = title | heading(Size) | beat_or_edge | tally
 
 pub type Reader {
-  tunes: List<Tune> = [],
-  strip: Strip = Strip(),
+  book: Book = Book(),
   line: Size = 0,
   next: Part = :title,
-  hole_count: Size = 0,          // In the latest tune.
+  beats: Size = 0,               // In the latest tune.
+  punches: Punches = Punches(),  // Its beats that aren't in the book yet.
   reprinted: Buffer = Buffer(),  // The latest line, as it should be.
 }
 
@@ -28,49 +29,53 @@ pub fn Reader.add_line(edit self, line: [u8]) fails Rejected {
       @check(line, paper.heading[at])
       @next = if at + 1 < paper.heading.size { :heading(at + 1) } else { :beat_or_edge }
     }
-    :beat_or_edge => if line.starts_with("+") and @latest_tune().beats > 0 {
+    :beat_or_edge => if line.starts_with("+") and @beats > 0 {
       @check(line, paper.last_edge)
+      if @beats > @book.beats { @end_stave() }
       @next = :tally
     } else {
       @add_beat(line)
     }
     :tally => {
       @reprinted.clear()
-      paper.add_tally(edit @reprinted, @latest_tune().beats, @hole_count)
+      paper.add_tally(edit @reprinted, @book.beats, @book.holes)
       @check_reprinted(line)
       @next = :title
     }
   }
 }
 
-// Transposes the strips back into their melody.
-pub fn Reader.finish(take self) -> Songbook fails Rejected {
+pub fn Reader.finish(take self) -> List<Page> fails Rejected {
   if @next is not :title { fail rejection(@line, 1, :unfinished_strip) }
-  if @tunes.is_empty() { fail rejection(1, 1, :no_tunes) }
-  Songbook { tunes: take @tunes, melody: (take @strip).to_melody() }
+  if @book.is_empty() { fail rejection(1, 1, :no_tunes) }
+  (take @book).finish()
 }
 
 fn Reader.start_tune(edit self, line: [u8]) {
   typed_title =
     line.strip_prefix(title_prefix) else fail rejection(@line, 1, :damaged_strip(title_prefix))
   title = songbook.parse_title(typed_title) else fail rejection(@line, 1, :bad_title)
-  @tunes.push(Tune { title, first_beat: @strip.beats })
-  @hole_count = 0
+  @book.start_tune(title)
+  @beats = 0
   @next = :heading(0)
 }
 
 fn Reader.add_beat(edit self, line: [u8]) {
   holes = paper.holes_in(line)
   @reprinted.clear()
-  paper.add_beat(edit @reprinted, holes, @latest_tune().beats + 1)
+  paper.add_beat(edit @reprinted, holes, @beats + 1)
   @check_reprinted(line)
 
-  @strip.add_beat(holes)
-  @latest_tune().beats += 1
-  @hole_count += holes.count_ones()
+  @punches.set(@beats % max_beats, holes)
+  @beats += 1
+  if @beats % max_beats == 0 { @end_stave() }
 }
 
-fn Reader.latest_tune(self) -> edit Tune { @tunes[@tunes.size - 1] }
+// Transposes the latest beats back into their melody.
+simd fn Reader.end_stave(edit self) {
+  @book.add_stave(@punches.to_strip(@beats - @book.beats).to_stave())
+  @punches = Punches()
+}
 
 // Compares a line with the reprinted one, apart from its line feed.
 fn Reader.check_reprinted(self, line: [u8]) {

@@ -1,16 +1,12 @@
-fn typed_book(typed: Str) -> Songbook {
+fn typed_book(typed: Str) -> List<Page> {
   var reader = songbook.Reader()
   for line in typed.lines() { reader.add_line(line) }
   reader.finish()
 }
 
-fn printed(book: Songbook) -> List<u8> {
-  var out = List<u8>()
-  paper.print(book.tunes, book.melody.to_strip(), piece => out.extend(piece))
-  out
-}
+fn printed(book: [Page]) -> List<u8> { pages.text_of(book, paper.add_page).into_bytes() }
 
-fn read(strips: [u8]) -> Songbook {
+fn read(strips: [u8]) -> List<Page> {
   var reader = Reader()
   for line in strips.lines() { reader.add_line(line) }
   reader.finish()
@@ -29,7 +25,7 @@ const two_tunes = "tune: a\nC4 x..\nD6 .xx\ntune: b\nF5 x.x.x.x.x.x\n"
 
 test "printed strips read back as the tunes that were typed" {
   book = typed_book(two_tunes)
-  expect read(printed(book)) == book
+  expect pages.tunes_in(read(printed(book))) == pages.tunes_in(book)
 }
 
 test "a lost beat, a lost hole and a stray character are each noticed" {
@@ -52,5 +48,6 @@ test "no change to one byte reads back as another melody" (position: u16, byte: 
   var strips = printed(book)
   strips[Int(position) % strips.size] = byte
   recovered = read(strips) catch _ { return }
-  expect recovered.melody == book.melody
+  expect pages.tunes_in(recovered).map(tune => tune.beats)
+    == pages.tunes_in(book).map(tune => tune.beats)
 }

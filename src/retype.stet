@@ -1,13 +1,12 @@
 // Writes a songbook as it might have been typed. A strip doesn't record bar lines or staves, so
 // they're put at regular places.
-import ./box { Tooth, note_names, tooth_count }
+import ./box { Tooth, note_names }
 import ./buffer { Buffer }
-import ./grid { Melody }
+import ./grid { Beats }
+import ./pages { PackedStave, Page }
 import ./paper
-import ./songbook { Songbook }
 
 const beats_in_bar = 8
-const beats_in_stave = 64
 
 const label_size = 5
 const labels: List<u64> = note_names.map(name => "{name.pad_end(3)} |".bytes.load_le64_padded())
@@ -26,39 +25,33 @@ fn all_bars() -> [[u8; 16]; 256] {
   keys
 }
 
-pub fn print<E>(book: Songbook, write: fn([u8]) fails E) fails E {
-  var out = Buffer()
-  for at, tune in book.tunes {
-    if at > 0 { out.add("\n") }
-    paper.add_title(edit out, tune.title)
-    for done in 0..tune.beats by beats_in_stave {
-      if done > 0 { out.add("\n") }
-      beats = min(beats_in_stave, tune.beats - done)
-      add_stave(edit out, book.melody, tune.first_beat + done, beats)
-      write(out.written())
-      out.clear()
+// Types out a page. Each tune has a blank line before it.
+pub simd fn add_page(edit out: Buffer, page: Page) {
+  page.each_entry(entry => match entry {
+    :title(title) => paper.add_title(edit out, title)
+    :stave(stave, beats_before) => {
+      if beats_before > 0 { out.add("\n") }
+      add_stave(edit out, stave)
     }
-  }
+    :tally(_, _) => {}
+  })
 }
 
 // Adds a row for each note that's played, from the highest down.
-fn add_stave(edit out: Buffer, melody: Melody, first_beat: Size, beats: Size) {
-  var is_silent = true
-  for tooth in reverse 0..tooth_count {
-    marks = melody.marks_at(tooth, first_beat, beats)
-    if marks == 0 { continue }
-    add_row(edit out, tooth, marks, beats)
-    is_silent = false
-  }
-
+inline fn add_stave(edit out: Buffer, stave: PackedStave) {
   // Without a row, the stave's beats would be lost.
-  if is_silent { add_row(edit out, 0, 0, beats) }
+  if stave.teeth == 0 { return add_row(edit out, 0, 0, stave.beats) }
+
+  var teeth = stave.teeth
+  for rank in reverse 0..teeth.count_ones() {
+    tooth = teeth.bit_width() - 1
+    add_row(edit out, tooth, stave.row(rank), stave.beats)
+    teeth ^= u32(1) << tooth
+  }
 }
 
 // Writes all eight bars, and then ends the row after its last beat.
-inline fn add_row(edit out: Buffer, tooth: Tooth, marks: u64, beats: Size) {
-  require 1 <= beats <= beats_in_stave
-
+inline fn add_row(edit out: Buffer, tooth: Tooth, marks: u64, beats: Beats) {
   edit row = out.room(96)
   row.store_le64(0, labels[tooth])
   for bar in 0..8 {

@@ -1,14 +1,12 @@
-fn read(typed: Str) -> Songbook {
+import ./songbook
+
+fn read(typed: Str) -> List<Page> {
   var reader = songbook.Reader()
   for line in typed.lines() { reader.add_line(line) }
   reader.finish()
 }
 
-fn retyped(book: Songbook) -> Text {
-  var out = List<u8>()
-  print(book, piece => out.extend(piece))
-  out.into_text() else panic("the tunes aren't UTF-8")
-}
+fn retyped(book: [Page]) -> Text { pages.text_of(book, add_page) }
 
 test "a silent stave keeps its beats" {
   expect retyped(read("G5 x{".".repeat(73)}")) == """
@@ -36,5 +34,5 @@ test "what's typed out reads as the same songbook" (first: Phrase, rest: List<Ph
   }
 
   book = read(typed)
-  expect read(retyped(book)) == book
+  expect pages.tunes_in(read(retyped(book))) == pages.tunes_in(book)
 }

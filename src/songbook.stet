@@ -1,6 +1,7 @@
 // Reads typed tunes, a line at a time. README.md describes the format.
 import ./box { Tooth, tooth_count }
 import ./grid { Melody }
+import ./pages { Book, Page }
 import ./problem { Problem, Reason }
 import ./row
 
@@ -8,27 +9,18 @@ pub const title_prefix = "tune:"
 const untitled = "Untitled"
 const name_ends = ascii_set("| \t")
 
-pub data Tune { title: Text, first_beat: Size, beats: Size = 0 }
-
-// The tunes lie end to end in one melody, so that even short ones are transposed together.
-pub data Songbook { tunes: List<Tune> = [], melody: Melody = Melody() }
-
 // Every problem in a songbook, in the order of its lines.
 pub data Rejected { problems: List<Problem> }
 
 // Rows that are played together. The first of them sets the number of beats.
-type Stave {
-  first_line: Size,
-  first_beat: Size,
-  beats: Size,
-  line_of_tooth: [Size?; tooth_count] = [none; tooth_count],
-}
+type Stave { first_line: Size, line_of_tooth: [Size?; tooth_count] = [none; tooth_count] }
 
 pub type Reader {
-  book: Songbook = Songbook {},
+  book: Book = Book(),
   problems: List<Problem> = [],
   line: Size = 0,
   stave: Stave? = none,
+  melody: Melody = Melody(),         // The marks of that stave.
   line_of_bare_title: Size? = none,  // The latest title, until a row follows it.
   runs: List<row.Run> = [],          // The latest row's beats.
 }
@@ -40,7 +32,7 @@ pub fn Reader.add_line(edit self, line: [u8]) {
   text = line.trim_start()
   column = line.size - text.size + 1
   if text.is_empty() {
-    @stave = none
+    @end_stave()
   } else if text.strip_prefix(title_prefix) is some(title) {
     @start_tune(title, column)
   } else if not text.starts_with("#") {
@@ -48,18 +40,18 @@ pub fn Reader.add_line(edit self, line: [u8]) {
   }
 }
 
-pub fn Reader.finish(take self) -> Songbook fails Rejected {
+pub fn Reader.finish(take self) -> List<Page> fails Rejected {
   @end_tune()
-  if @book.tunes.is_empty() {
+  if @book.is_empty() {
     @problems.push(Problem { line: 1, column: 1, reason: :no_tunes })
   }
 
   if not @problems.is_empty() { fail Rejected { problems: take @problems } }
-  take @book
+  (take @book).finish()
 }
 
 // Returns none for a title that couldn't be printed safely.
-pub fn parse_title(typed: [u8]) -> Text? {
+pub fn parse_title(typed: [u8]) -> Str? {
   title = try typed.trim().utf8()
   if title.chars.any(char => char.is_unsafe_to_print()) { return none }
   if title.is_empty() { untitled } else { title }
@@ -69,19 +61,19 @@ fn Reader.start_tune(edit self, typed_title: [u8], column: Size) {
   @end_tune()
   title = parse_title(typed_title)
   if title is none { @report(column, :bad_title) }
-  @book.tunes.push(Tune { title: title else untitled, first_beat: @book.melody.beats })
+  @book.start_tune(title else untitled)
   @line_of_bare_title = @line
 }
 
 fn Reader.end_tune(edit self) {
-  @stave = none
+  @end_stave()
   if @line_of_bare_title is some(line) {
     @problems.push(Problem { line, column: 1, reason: :empty_tune })
   }
 }
 
 fn Reader.add_row(edit self, text: [u8], column: Size) {
-  if @book.tunes.is_empty() { @start_tune(untitled, column) }
+  if not @book.is_in_tune { @start_tune(untitled, column) }
   @line_of_bare_title = none
 
   name = text[..text.find_in_or_end(name_ends)]
@@ -102,24 +94,29 @@ fn Reader.place_row(edit self, playable: Tooth?) fails Reason {
   if beats == 0 { fail :empty_row }
   if @stave is none { @start_stave(beats) }
   edit stave = @stave else panic("a stave has just been started")
-  if beats != stave.beats { fail :uneven_row(beats, stave.first_line, stave.beats) }
+  if beats != @melody.beats { fail :uneven_row(beats, stave.first_line, @melody.beats) }
 
   // Two rows for one tooth could put two marks in one hole.
   tooth = playable else return
   if stave.line_of_tooth[tooth] is some(first_line) { fail :repeated_note(first_line) }
   stave.line_of_tooth[tooth] = @line
 
-  var beat = stave.first_beat
+  var beat = 0
   for run in @runs {
-    @book.melody.add_marks(tooth, beat, run.marks)
+    @melody.add_marks(tooth, beat, run.marks)
     beat += run.beats
   }
 }
 
 fn Reader.start_stave(edit self, beats: Size) {
-  @stave = Stave { first_line: @line, first_beat: @book.melody.beats, beats }
-  @book.melody.lengthen(beats)
-  @book.tunes[@book.tunes.size - 1].beats += beats
+  @stave = Stave { first_line: @line }
+  @melody.reset(beats)
+}
+
+simd fn Reader.end_stave(edit self) {
+  if @stave is none { return }
+  for at in 0..@melody.stave_count() { @book.add_stave(@melody.stave(at)) }
+  @stave = none
 }
 
 fn Reader.report(edit self, column: Size, take reason: Reason) {

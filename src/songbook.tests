@@ -1,12 +1,15 @@
-fn read(typed: [u8]) -> Songbook {
+fn read(typed: [u8]) -> List<Page> {
   var reader = Reader()
   for line in typed.lines() { reader.add_line(line) }
   reader.finish()
 }
 
 fn holes_in(typed: Str) -> List<u32> {
-  strip = read(typed).melody.to_strip()
-  List.filled_by(strip.beats, beat => u32(strip.holes_at(beat)))
+  pages.tunes_in(read(typed)).flat_map(tune => tune.beats).map(beat => {
+    var holes = u32(0)
+    for tooth, is_played in beat { holes |= u32(Int(is_played)) << tooth }
+    holes
+  })
 }
 
 fn problems_in(typed: [u8]) -> List<Text> {
@@ -22,11 +25,9 @@ test "a stave's rows sound together, and staves follow each other" {
 }
 
 test "a title starts a tune, and the first tune doesn't need one" {
-  expect read("C4 x..\ntune:  Für Elise \nC4 x\n\nC4 ..\ntune:\nC4 .").tunes == [
-    Tune { title: "Untitled", first_beat: 0, beats: 3 },
-    Tune { title: "Für Elise", first_beat: 3, beats: 3 },
-    Tune { title: "Untitled", first_beat: 6, beats: 1 },
-  ]
+  tunes = pages.tunes_in(read("C4 x..\ntune:  Für Elise \nC4 x\n\nC4 ..\ntune:\nC4 ."))
+  expect tunes.map(tune => tune.title) == ["Untitled", "Für Elise", "Untitled"]
+  expect tunes.map(tune => tune.beats.size) == [3, 3, 1]
 }
 
 test "every note that the box can't play is reported where it was typed" {

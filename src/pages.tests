@@ -1,0 +1,64 @@
+import ./grid { max_beats }
+import ./plain { Tune }
+
+// Returns the tunes in a book, and checks their tallies and the beats that come before each stave.
+pub fn tunes_in(book: [Page]) -> List<Tune> {
+  var tunes = List<Tune>()
+  for page in book {
+    page.each_entry(entry => match entry {
+      :title(title) => tunes.push(Tune { title: title.utf8_lossy() })
+      :stave(packed, beats_before) => {
+        edit beats = tunes[tunes.size - 1].beats
+        expect beats_before == beats.size
+        beats.append(beats_of(packed.unpack()))
+      }
+      :tally(beats, holes) => {
+        tune = tunes[tunes.size - 1]
+        expect beats == tune.beats.size
+        expect holes == tune.beats.sum(beat => beat.count(is_played => is_played))
+      }
+    })
+  }
+
+  tunes
+}
+
+// Returns what the command would print.
+pub fn text_of(book: [Page], add_page: fn(edit Buffer, Page)) -> Text {
+  var out = Buffer()
+  for page in book { add_page(edit out, page) }
+  out.written()[1..].utf8() else panic("the output isn't UTF-8")
+}
+
+fn beats_of(stave: Stave) -> List<List<Bool>> {
+  List.filled_by(stave.beats, beat => stave.rows.map(row => (row >> beat) & 1 == 1))
+}
+
+data Step { starts_tune: Bool, stave: Stave }
+
+test "a book gives back the tunes that were put in it" (steps: List<Step>) {
+  var book = Book(), expected = List<Tune>()
+  for at, step in steps {
+    if at == 0 or step.starts_tune {
+      book.start_tune("No. {at}")
+      expected.push(Tune { title: "No. {at}" })
+    }
+
+    var stave = step.stave
+    for edit row in stave.rows { row &= u64.max_value() >> (max_beats - stave.beats) }
+    book.add_stave(stave)
+    expected[expected.size - 1].beats.append(beats_of(stave))
+  }
+
+  expect tunes_in(book.finish()) == expected
+}
+
+test "a long tune runs on over several pages" {
+  stave = Stave { beats: 61, rows: [0x1234_5678_9abc_def1; tooth_count] }
+  var book = Book()
+  book.start_tune("a")
+  for _ in 0..140 { book.add_stave(stave) }
+  pages = book.finish()
+  expect pages.size == 2
+  expect tunes_in(pages) == [Tune { title: "a", beats: beats_of(stave).repeat(140) }]
+}
