@@ -4,11 +4,13 @@ import cli
 import io
 import system
 import ./buffer { Buffer }
+import ./lines { LineReader, Splitter }
 import ./pages { Page }
 import ./paper
+import ./problem { Rejected }
 import ./read_back
 import ./retype
-import ./songbook { Rejected }
+import ./songbook
 
 // Turns tunes that are typed as one row for each note into punch strips for the Linnet 20.
 data Options {
@@ -35,21 +37,23 @@ fn print(book: [Page], add_page: fn(edit Buffer, Page)) {
   }
 }
 
-fn punch(take input: io.Reader) {
-  var reader = songbook.Reader()
-  input.each_line(line => reader.add_line(line))
-  print(reader.finish(), paper.add_page)
-}
+fn read<R: LineReader>(take input: io.Reader, take reader: R) -> List<Page> {
+  var splitter = Splitter(reader)
+  while input.fill(1) > 0 {
+    splitter.add(input.buffered())
+    input.skip(input.buffered().size)
+  }
 
-fn recover(take input: io.Reader) {
-  var reader = read_back.Reader()
-  input.each_line(line => reader.add_line(line))
-  print(reader.finish(), retype.add_page)
+  splitter.finish()
 }
 
 fn run(options: Options) {
   input = io.reader_or_stdin(options.file?.path())
-  if options.back { recover(input) } else { punch(input) }
+  if options.back {
+    print(read(input, read_back.Reader()), retype.add_page)
+  } else {
+    print(read(input, songbook.Reader()), paper.add_page)
+  }
 }
 
 fn report_problems(source: Str, rejected: Rejected) -> u8 {

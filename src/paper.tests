@@ -49,7 +49,7 @@ fn Sample.add_stave(edit self, beats_so_far: Int, beats: Int) {
 
 fn punched(typed: [u8]) -> Text {
   var reader = songbook.Reader()
-  for line in typed.lines() { reader.add_line(line) }
+  reader.add_lines(typed)
   pages.text_of(reader.finish(), add_page)
 }
 

@@ -5,6 +5,9 @@ import ./box
 // Lines and columns are counted from 1.
 pub data Problem { line: Size, column: Size, reason: Reason }
 
+// Every problem in a songbook, in the order of its lines.
+pub data Rejected { problems: List<Problem> }
+
 pub type Reason =
   | unplayable(name: Text, pitch: box.Pitch)
   | not_a_note

@@ -2,10 +2,11 @@
 // have been printed, so that a damaged strip isn't taken for another tune.
 import ./buffer { Buffer }
 import ./grid { Punches, max_beats }
+import ./lines { LineReader }
 import ./pages { Book, Page }
 import ./paper
-import ./problem { Problem, Reason }
-import ./songbook { Rejected, title_prefix }
+import ./problem { Problem, Reason, Rejected }
+import ./songbook { title_prefix }
 
 // The part of a strip that the next line should be.
 type Part = title | heading(Size) | beat_or_edge | tally
@@ -21,7 +22,20 @@ pub type Reader {
 
 pub fn Reader.new() -> Reader { Reader {} }
 
-pub fn Reader.add_line(edit self, line: [u8]) fails Rejected {
+pub Reader is LineReader {
+  fn add_lines(edit self, text: [u8]) fails Rejected {
+    var at: Size = 0
+    while at < text.size { @add_line(lines.next_line(text, edit at)) }
+  }
+
+  fn finish(take self) -> List<Page> fails Rejected {
+    if @next is not :title { fail rejection(@line, 1, :unfinished_strip) }
+    if @book.is_empty() { fail rejection(1, 1, :no_tunes) }
+    (take @book).finish()
+  }
+}
+
+fn Reader.add_line(edit self, line: [u8]) fails Rejected {
   @line += 1
   match @next {
     :title => if not line.is_empty() { @start_tune(line) }
@@ -43,12 +57,6 @@ pub fn Reader.add_line(edit self, line: [u8]) fails Rejected {
       @next = :title
     }
   }
-}
-
-pub fn Reader.finish(take self) -> List<Page> fails Rejected {
-  if @next is not :title { fail rejection(@line, 1, :unfinished_strip) }
-  if @book.is_empty() { fail rejection(1, 1, :no_tunes) }
-  (take @book).finish()
 }
 
 fn Reader.start_tune(edit self, line: [u8]) {

@@ -1,6 +1,6 @@
 fn typed_book(typed: Str) -> List<Page> {
   var reader = songbook.Reader()
-  for line in typed.lines() { reader.add_line(line) }
+  reader.add_lines(typed)
   reader.finish()
 }
 
@@ -8,7 +8,7 @@ fn printed(book: [Page]) -> List<u8> { pages.text_of(book, paper.add_page).into_
 
 fn read(strips: [u8]) -> List<Page> {
   var reader = Reader()
-  for line in strips.lines() { reader.add_line(line) }
+  reader.add_lines(strips)
   reader.finish()
 }
 

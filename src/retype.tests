@@ -2,7 +2,7 @@ import ./songbook
 
 fn read(typed: Str) -> List<Page> {
   var reader = songbook.Reader()
-  for line in typed.lines() { reader.add_line(line) }
+  reader.add_lines(typed)
   reader.finish()
 }
 

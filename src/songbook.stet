@@ -1,16 +1,15 @@
 // Reads typed tunes, a line at a time. README.md describes the format.
+import ./aligned
 import ./box { Tooth, tooth_count }
 import ./grid { Melody }
+import ./lines { LineReader }
 import ./pages { Book, Page }
-import ./problem { Problem, Reason }
+import ./problem { Problem, Reason, Rejected }
 import ./row
 
 pub const title_prefix = "tune:"
 const untitled = "Untitled"
 const name_ends = ascii_set("| \t")
-
-// Every problem in a songbook, in the order of its lines.
-pub data Rejected { problems: List<Problem> }
 
 // Rows that are played together. The first of them sets the number of beats.
 type Stave { first_line: Size, line_of_tooth: [Size?; tooth_count] = [none; tooth_count] }
@@ -27,7 +26,40 @@ pub type Reader {
 
 pub fn Reader.new() -> Reader { Reader {} }
 
-pub fn Reader.add_line(edit self, line: [u8]) {
+pub Reader is LineReader {
+  fn add_lines(edit self, text: [u8]) {
+    var at: Size = 0
+    while at < text.size {
+      if @book.is_in_tune and @stave is none { at = @add_aligned_staves(text, at) }
+      if at < text.size { @add_line(lines.next_line(text, edit at)) }
+    }
+  }
+
+  fn finish(take self) -> List<Page> fails Rejected {
+    @end_tune()
+    if @book.is_empty() {
+      @problems.push(Problem { line: 1, column: 1, reason: :no_tunes })
+    }
+
+    if not @problems.is_empty() { fail Rejected { problems: take @problems } }
+    (take @book).finish()
+  }
+}
+
+// Returns where the first line is that has to be read by itself.
+simd fn Reader.add_aligned_staves(edit self, text: [u8], start: Size) -> Size {
+  var at = start
+  while aligned.read_stave(text, at) is some(found) {
+    @book.add_stave(found.stave)
+    @line += found.lines
+    @line_of_bare_title = none
+    at = found.end
+  }
+
+  at
+}
+
+fn Reader.add_line(edit self, line: [u8]) {
   @line += 1
   text = line.trim_start()
   column = line.size - text.size + 1
@@ -38,16 +70,6 @@ pub fn Reader.add_line(edit self, line: [u8]) {
   } else if not text.starts_with("#") {
     @add_row(text, column)
   }
-}
-
-pub fn Reader.finish(take self) -> List<Page> fails Rejected {
-  @end_tune()
-  if @book.is_empty() {
-    @problems.push(Problem { line: 1, column: 1, reason: :no_tunes })
-  }
-
-  if not @problems.is_empty() { fail Rejected { problems: take @problems } }
-  (take @book).finish()
 }
 
 // Returns none for a title that couldn't be printed safely.

@@ -1,6 +1,6 @@
 fn read(typed: [u8]) -> List<Page> {
   var reader = Reader()
-  for line in typed.lines() { reader.add_line(line) }
+  reader.add_lines(typed)
   reader.finish()
 }
 

@@ -1,0 +1,56 @@
+import ./lines { LineReader }
+import ./pages
+import ./paper
+import ./plain { Outcome }
+import ./samples
+import ./songbook
+
+// This comes after a sample, so that its last stave isn't too near the end to be read at once.
+const filler = "#{"-".repeat(reach)}\n"
+
+const narrow = "C4 |x..|.X|\nF#4 |-.x|..|\nbb5   |...|x.|\n"
+const wide = "D6|{"x.......|".repeat(8)}\r\nGb4|{".......x|".repeat(8)}\r\n"
+
+fn punched(typed: [u8]) -> Outcome {
+  var reader = songbook.Reader()
+  reader.add_lines(typed)
+  book = reader.finish() catch rejected { return Outcome { problems: rejected.problems } }
+  Outcome { printed: pages.text_of(book, paper.add_page) }
+}
+
+test "ordinary staves are read at once" {
+  var rows = [u64(0); tooth_count]
+  (rows[0], rows[4], rows[16]) = (0b10001, 0b00100, 0b01000)
+  expect read_stave("{narrow}\n{filler}", 0)
+    == Found { stave: Stave { beats: 5, rows }, end: narrow.size + 1, lines: 4 }
+  expect read_stave("{narrow}tune: b\n{filler}", 0)?.end == narrow.size
+  expect read_stave("{wide}\r\n{filler}", 0)?.stave.rows[4] == 0x8080_8080_8080_8080
+  expect read_stave("C4 x..x\nD4  ....\n\n{filler}", 0)?.stave.rows[0] == 0b1001
+}
+
+test "a row's line feed can be anywhere in either window" {
+  for beats in 1..=66 {
+    for spaces_after in [0, 1, 61, 62, 63] {
+      row = "{"x.x".repeat(beats)[..beats]}{" ".repeat(spaces_after)}\n"
+      typed = "tune: a\nC4 {row}A#4 {row}\n{filler}"
+      expect punched(typed) == plain.punch(typed)
+    }
+  }
+}
+
+test "a stave with any one byte changed is read as the plain version reads it" {
+  stave = each("{narrow}\n", "C4 x.\nD4 .x\n\n", "{wide}\r\n")
+  byte = each("xX.,/-| \t\r\n#b48\u{0}@`".bytes)
+  for at in 0..stave.size {
+    typed = concat(["tune: a\n", stave[..at], [byte], stave[at + 1..], filler])
+    expect punched(typed) == plain.punch(typed)
+  }
+}
+
+test "generated songbooks are read as the plain version reads them" (size: u8, mistakes: u8) {
+  var typed = concat(["\n", samples.any_songbook(size).trim_prefix("\u{feff}"), "\n"])
+  for _ in 0..mistakes % 3 { typed = concat([samples.damaged(typed), "\n"]) }
+  typed.extend(filler)
+  trace(typed.utf8_lossy())
+  expect punched(typed) == plain.punch(typed)
+}
