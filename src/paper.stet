@@ -1,7 +1,8 @@
 // How a strip looks on paper: a title, a column for each tooth and a numbered line for each beat.
+import masks
 import ./box { note_names, tooth_count }
 import ./buffer { Buffer }
-import ./grid { Holes, Strip, max_beats }
+import ./grid { Holes, Punches, Strip, max_beats }
 import ./pages { Page }
 import ./songbook { title_prefix }
 
@@ -19,14 +20,18 @@ pub const heading: List<Text> = [
 
 pub const last_edge = "+-----------------------------------------+"
 
-const heading_text = "{heading.join("\n")}\n"
+pub const heading_text = "{heading.join("\n")}\n"
 
 // A beat's line has 22 columns of two bytes before its number: the left edge, the teeth and the
 // right edge. These tables have the text of eight columns each, for every pattern of holes.
 const cells_size = 44
+const all_columns: u32 = (1 << (tooth_count + 2)) - 1
+const tooth_columns: u32 = ((1 << tooth_count) - 1) << 1
 const low_cells = cells_from(0)
 const middle_cells = cells_from(8)
 const high_cells = cells_from(16)
+
+const silent_line = "{edge}{no_hole.repeat(tooth_count)}{edge}".pad_end(64)
 
 // The ends of the first lines of a strip. Each has a beat's number and a line feed in its low
 // bytes, and the size of the whole line in its top byte.
@@ -146,6 +151,38 @@ inline fn put_columns(edit line: [u8], low: u8, middle: u8, high: u8) {
   line[..16].copy_from(low_cells[low])
   line[16..32].copy_from(middle_cells[middle])
   line[32..48].copy_from(high_cells[high])
+}
+
+// Reads beats' lines from `at` on, as far as the end of a stave, and returns how many it read. It
+// stops at a line that isn't exactly as it would be printed, and may leave others too.
+pub inline fn read_beats(
+  text: [u8],
+  edit at: Size,
+  beats_before: Size,
+  edit punches: Punches,
+) -> Size {
+  first = beats_before % max_beats
+  ends = line_ends_after(beats_before - first) else return 0
+  var start = at, beat = first
+  while beat < max_beats and start + 64 <= text.size {
+    line = text[start..start + 64]
+    holes = tooth_columns
+      & masks.bitmask_x32(column => line.load_le16(2 * column) == hole.bytes.load_le16(0))
+    others = masks.bitmask_x32(
+      column => line.load_le16(2 * column) == silent_line.bytes.load_le16(2 * column)
+    )
+    if ~(holes | others) & all_columns != 0 { break }
+
+    end = ends[beat]
+    size = Int(end >> 56)
+    if cells_size + (line.load_le64(cells_size) ^ end).trailing_zeros() / 8 < size { break }
+    punches.set(beat, holes)
+    start += size
+    beat += 1
+  }
+
+  at = start
+  beat - first
 }
 
 // Returns the holes that a beat's line shows. The rest of the line isn't looked at.

@@ -25,13 +25,34 @@ pub fn Reader.new() -> Reader { Reader {} }
 pub Reader is LineReader {
   fn add_lines(edit self, text: [u8]) fails Rejected {
     var at: Size = 0
-    while at < text.size { @add_line(lines.next_line(text, edit at)) }
+    while at < text.size {
+      if @next == :heading(0) and text[at..].starts_with(paper.heading_text) {
+        at += paper.heading_text.size
+        @line += paper.heading.size
+        @next = :beat_or_edge
+      }
+
+      if @next is :beat_or_edge { at = @add_printed_beats(text, at) }
+      if at < text.size { @add_line(lines.next_line(text, edit at)) }
+    }
   }
 
   fn finish(take self) -> List<Page> fails Rejected {
     if @next is not :title { fail rejection(@line, 1, :unfinished_strip) }
     if @book.is_empty() { fail rejection(1, 1, :no_tunes) }
     (take @book).finish()
+  }
+}
+
+// Returns where the first line is that has to be read by itself.
+simd fn Reader.add_printed_beats(edit self, text: [u8], start: Size) -> Size {
+  var at = start
+  loop {
+    count = paper.read_beats(text, edit at, @beats, edit @punches)
+    @line += count
+    @beats += count
+    if @beats - @book.beats < max_beats { return at }
+    @end_stave()
   }
 }
 
@@ -76,7 +97,7 @@ fn Reader.add_beat(edit self, line: [u8]) {
 
   @punches.set(@beats % max_beats, holes)
   @beats += 1
-  if @beats % max_beats == 0 { @end_stave() }
+  if @beats - @book.beats == max_beats { @end_stave() }
 }
 
 // Transposes the latest beats back into their melody.

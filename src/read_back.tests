@@ -1,3 +1,6 @@
+import ./plain { Outcome }
+import ./retype
+
 fn typed_book(typed: Str) -> List<Page> {
   var reader = songbook.Reader()
   reader.add_lines(typed)
@@ -50,4 +53,32 @@ test "no change to one byte reads back as another melody" (position: u16, byte: 
   recovered = read(strips) catch _ { return }
   expect pages.tunes_in(recovered).map(tune => tune.beats)
     == pages.tunes_in(book).map(tune => tune.beats)
+}
+
+fn recovered(strips: [u8]) -> Outcome {
+  book = read(strips) catch rejected { return Outcome { problems: rejected.problems } }
+  Outcome { printed: pages.text_of(book, retype.add_page) }
+}
+
+test "ordinary lines are read many at once" {
+  strip = plain.punch("C4 {"x.".repeat(100)}").printed
+  var at: Size = strip.find_bytes("| O") else panic("no beats"), punches = Punches()
+  expect paper.read_beats(strip, edit at, 0, edit punches) == 64
+  expect paper.read_beats(strip, edit at, 64, edit punches) == 64
+  expect strip[at..].starts_with("| O {". ".repeat(19)}| 129\n")
+}
+
+test "a line with any one byte changed is read as the plain version reads it" {
+  strip = plain.punch("C4 {"x.".repeat(6)}\nD6 {"x..".repeat(4)}").printed.bytes
+  start = (strip.find_bytes("| 9\n") else panic("no ninth beat")) + 2
+  byte = each("O.| 1\r\n".bytes)
+  for at in start..start + 50 {
+    changed = concat([strip[..at], [byte], strip[at + 1..]])
+    expect recovered(changed) == plain.recover(changed)
+  }
+}
+
+test "a strip is read past the end of the table of numbers" {
+  book = typed_book("G5 {"x..".repeat(3400)}")
+  expect pages.text_of(read(printed(book)), retype.add_page) == pages.text_of(book, retype.add_page)
 }
