@@ -1,4 +1,4 @@
-import ./lines { LineReader }
+import ./lines
 import ./pages
 import ./paper
 import ./plain { Outcome }
@@ -12,9 +12,10 @@ const narrow = "C4 |x..|.X|\nF#4 |-.x|..|\nbb5   |...|x.|\n"
 const wide = "D6|{"x.......|".repeat(8)}\r\nGb4|{".......x|".repeat(8)}\r\n"
 
 fn punched(typed: [u8]) -> Outcome {
-  var reader = songbook.Reader()
-  reader.add_lines(typed)
-  book = reader.finish() catch rejected { return Outcome { problems: rejected.problems } }
+  book = lines.read_tunes<songbook.Reader>(typed).pages catch rejected {
+    return Outcome { problems: rejected.problems }
+  }
+
   Outcome { printed: pages.text_of(book, paper.add_page) }
 }
 

@@ -2,38 +2,65 @@
 import ./pages { Page }
 import ./problem { Rejected }
 
-pub trait LineReader {
+// Whole tunes with no mistakes, and the number of lines that they took.
+pub data Tunes { pages: List<Page>, lines: Size }
+
+pub trait LineReader: Owned {
+  new() -> Self
+
   // Reads lines that each end with a line feed, except perhaps the last of the input.
   add_lines(edit self, text: [u8]) fails Rejected
-  finish(take self) -> List<Page> fails Rejected
+  finish(take self) -> Tunes fails Rejected
+
+  // Returns where some lines of `piece` start and end that a new reader would read just as one that
+  // had accepted everything before them. A line feed comes before them.
+  whole_tunes_in(piece: [u8]) -> (Size, Size)?
+
+  // Goes on as if it had read those lines itself.
+  add_tunes(edit self, take tunes: Tunes)
 }
 
 const byte_order_mark = "\u{feff}"
 
-pub type Splitter<R> { reader: R, part_line: List<u8> = [], is_at_start: Bool = true }
+pub type Splitter<R> { reader: R, waiting: List<u8> = [], is_at_start: Bool = true }
 
 pub fn Splitter.new<R: LineReader>(take reader: R) -> Splitter<R> { Splitter { reader } }
 
 pub fn Splitter.add<R: LineReader>(edit self, piece: [u8]) {
-  first_end = piece.find('\n') else return @part_line.extend(piece)
-  @part_line.extend(piece[..=first_end])
-  @end_line()
+  first_end = piece.find('\n') else return @waiting.extend(piece)
+  @waiting.extend(piece[..=first_end])
+  @read_waiting()
   last_end = piece.find_last('\n') else first_end
   @reader.add_lines(piece[first_end + 1..=last_end])
-  @part_line.extend(piece[last_end + 1..])
+  @waiting.extend(piece[last_end + 1..])
+}
+
+// Adds a piece whose middle has been read. The tail waits for the rest of its tune, since a stave
+// that's cut in two would be read slowly.
+pub fn Splitter.add_around<R: LineReader>(edit self, head: [u8], take middle: Tunes, tail: [u8]) {
+  @waiting.extend(head)
+  @read_waiting()
+  @reader.add_tunes(middle)
+  @waiting.extend(tail)
 }
 
 pub fn Splitter.finish<R: LineReader>(take self) -> List<Page> {
   var last = self
-  last.end_line()
-  (take last.reader).finish()
+  last.read_waiting()
+  (take last.reader).finish().pages
 }
 
-fn Splitter.end_line<R: LineReader>(edit self) {
-  has_mark = @is_at_start and @part_line.starts_with(byte_order_mark)
-  @reader.add_lines(@part_line[if has_mark { byte_order_mark.size } else { 0 }..])
-  @part_line.clear()
+fn Splitter.read_waiting<R: LineReader>(edit self) {
+  has_mark = @is_at_start and @waiting.starts_with(byte_order_mark)
+  @reader.add_lines(@waiting[if has_mark { byte_order_mark.size } else { 0 }..])
+  @waiting.clear()
   @is_at_start = false
+}
+
+pub fn read_tunes<R: LineReader>(text: [u8]) -> Tunes {
+  var reader = R.new()
+  reader.add_lines(text)
+  reader.finish()
 }
 
 // Returns the line that begins at `at`, without its LF or CR LF, and moves `at` past it.

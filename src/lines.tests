@@ -7,7 +7,10 @@ Echo is LineReader {
     while at < text.size { @seen.push(next_line(text, edit at).utf8_lossy()) }
   }
 
-  fn finish(take self) -> List<Page> { [] }
+  fn new() -> Echo { Echo {} }
+  fn finish(take self) -> Tunes { Tunes { pages: [], lines: @seen.size } }
+  fn whole_tunes_in(_piece: [u8]) -> (Size, Size)? { none }
+  fn add_tunes(edit self, take _tunes: Tunes) {}
 }
 
 test "lines are the same wherever the input is cut" {
@@ -16,6 +19,6 @@ test "lines are the same wherever the input is cut" {
   second = each(first..=input.size)
   var splitter = Splitter(Echo {})
   for piece in [input[..first], input[first..second], input[second..]] { splitter.add(piece) }
-  splitter.end_line()
+  splitter.read_waiting()
   expect splitter.reader.seen == ["a", "", "\u{feff}b\r", "c\r"]
 }

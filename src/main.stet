@@ -4,7 +4,7 @@ import cli
 import io
 import system
 import ./buffer { Buffer }
-import ./lines { LineReader, Splitter }
+import ./input
 import ./pages { Page }
 import ./paper
 import ./problem { Rejected }
@@ -37,22 +37,12 @@ fn print(book: [Page], add_page: fn(edit Buffer, Page)) {
   }
 }
 
-fn read<R: LineReader>(take input: io.Reader, take reader: R) -> List<Page> {
-  var splitter = Splitter(reader)
-  while input.fill(1) > 0 {
-    splitter.add(input.buffered())
-    input.skip(input.buffered().size)
-  }
-
-  splitter.finish()
-}
-
 fn run(options: Options) {
-  input = io.reader_or_stdin(options.file?.path())
+  path = options.file?.path()
   if options.back {
-    print(read(input, read_back.Reader()), retype.add_page)
+    print(input.read<read_back.Reader>(path), retype.add_page)
   } else {
-    print(read(input, songbook.Reader()), paper.add_page)
+    print(input.read<songbook.Reader>(path), paper.add_page)
   }
 }
 

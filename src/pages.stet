@@ -75,6 +75,13 @@ pub inline fn Book.add_stave(edit self, stave: Stave) {
   @holes += holes
 }
 
+// The pages have to hold whole tunes.
+pub fn Book.append(edit self, take pages: List<Page>) {
+  @end_tune()
+  @turn_page()
+  @pages.append(pages)
+}
+
 pub fn Book.finish(take self) -> List<Page> {
   @end_tune()
   @turn_page()

@@ -1,6 +1,7 @@
 // These tests go from typed text to printed text. The model works from README.md's description,
 // moves one mark at a time, and uses none of the program's code or tables.
 import sim
+import ./lines
 
 const model_notes = "C4 D4 E4 F4 F#4 G4 A4 Bb4 B4 C5 D5 E5 F5 F#5 G5 A5 Bb5 B5 C6 D6"
 
@@ -48,9 +49,7 @@ fn Sample.add_stave(edit self, beats_so_far: Int, beats: Int) {
 }
 
 fn punched(typed: [u8]) -> Text {
-  var reader = songbook.Reader()
-  reader.add_lines(typed)
-  pages.text_of(reader.finish(), add_page)
+  pages.text_of(lines.read_tunes<songbook.Reader>(typed).pages, add_page)
 }
 
 test "the printed strip is the model's, with one hole for each mark" (size: u8) {

@@ -2,8 +2,8 @@
 // have been printed, so that a damaged strip isn't taken for another tune.
 import ./buffer { Buffer }
 import ./grid { Punches, max_beats }
-import ./lines { LineReader }
-import ./pages { Book, Page }
+import ./lines { LineReader, Tunes }
+import ./pages { Book }
 import ./paper
 import ./problem { Problem, Reason, Rejected }
 import ./songbook { title_prefix }
@@ -20,9 +20,9 @@ pub type Reader {
   reprinted: Buffer = Buffer(),  // The latest line, as it should be.
 }
 
-pub fn Reader.new() -> Reader { Reader {} }
-
 pub Reader is LineReader {
+  fn new() -> Reader { Reader {} }
+
   fn add_lines(edit self, text: [u8]) fails Rejected {
     var at: Size = 0
     while at < text.size {
@@ -37,10 +37,22 @@ pub Reader is LineReader {
     }
   }
 
-  fn finish(take self) -> List<Page> fails Rejected {
+  fn finish(take self) -> Tunes fails Rejected {
     if @next is not :title { fail rejection(@line, 1, :unfinished_strip) }
     if @book.is_empty() { fail rejection(1, 1, :no_tunes) }
-    (take @book).finish()
+    Tunes { lines: @line, pages: (take @book).finish() }
+  }
+
+  // A blank line is only accepted between strips.
+  fn whole_tunes_in(piece: [u8]) -> (Size, Size)? {
+    blank = if piece[..piece.find_or_end('\n')].ends_with("\r") { "\n\r\n" } else { "\n\n" }
+    start = (try piece.find_bytes(blank)) + blank.size
+    (start, start + (try piece[start..].find_last_bytes(blank)) + blank.size)
+  }
+
+  fn add_tunes(edit self, take tunes: Tunes) {
+    @line += tunes.lines
+    @book.append(take tunes.pages)
   }
 }
 

@@ -1,10 +1,7 @@
 import ./songbook
+import ./lines
 
-fn read(typed: Str) -> List<Page> {
-  var reader = songbook.Reader()
-  reader.add_lines(typed)
-  reader.finish()
-}
+fn read(typed: Str) -> List<Page> { lines.read_tunes<songbook.Reader>(typed).pages }
 
 fn retyped(book: [Page]) -> Text { pages.text_of(book, add_page) }
 

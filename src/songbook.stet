@@ -2,12 +2,13 @@
 import ./aligned
 import ./box { Tooth, tooth_count }
 import ./grid { Melody }
-import ./lines { LineReader }
-import ./pages { Book, Page }
+import ./lines { LineReader, Tunes }
+import ./pages { Book }
 import ./problem { Problem, Reason, Rejected }
 import ./row
 
 pub const title_prefix = "tune:"
+const title_line = "\n{title_prefix}"
 const untitled = "Untitled"
 const name_ends = ascii_set("| \t")
 
@@ -24,9 +25,9 @@ pub type Reader {
   runs: List<row.Run> = [],          // The latest row's beats.
 }
 
-pub fn Reader.new() -> Reader { Reader {} }
-
 pub Reader is LineReader {
+  fn new() -> Reader { Reader {} }
+
   fn add_lines(edit self, text: [u8]) {
     var at: Size = 0
     while at < text.size {
@@ -35,14 +36,26 @@ pub Reader is LineReader {
     }
   }
 
-  fn finish(take self) -> List<Page> fails Rejected {
+  fn finish(take self) -> Tunes fails Rejected {
     @end_tune()
     if @book.is_empty() {
       @problems.push(Problem { line: 1, column: 1, reason: :no_tunes })
     }
 
     if not @problems.is_empty() { fail Rejected { problems: take @problems } }
-    (take @book).finish()
+    Tunes { lines: @line, pages: (take @book).finish() }
+  }
+
+  // A title ends whatever came before it.
+  fn whole_tunes_in(piece: [u8]) -> (Size, Size)? {
+    start = (try piece.find_bytes(title_line)) + 1
+    (start, start + (try piece[start..].find_last_bytes(title_line)) + 1)
+  }
+
+  fn add_tunes(edit self, take tunes: Tunes) {
+    @end_tune()
+    @line += tunes.lines
+    @book.append(take tunes.pages)
   }
 }
 
@@ -89,7 +102,7 @@ fn Reader.start_tune(edit self, typed_title: [u8], column: Size) {
 
 fn Reader.end_tune(edit self) {
   @end_stave()
-  if @line_of_bare_title is some(line) {
+  if @line_of_bare_title.take() is some(line) {
     @problems.push(Problem { line, column: 1, reason: :empty_tune })
   }
 }

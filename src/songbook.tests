@@ -1,8 +1,4 @@
-fn read(typed: [u8]) -> List<Page> {
-  var reader = Reader()
-  reader.add_lines(typed)
-  reader.finish()
-}
+fn read(typed: [u8]) -> List<pages.Page> { lines.read_tunes<Reader>(typed).pages }
 
 fn holes_in(typed: Str) -> List<u32> {
   pages.tunes_in(read(typed)).flat_map(tune => tune.beats).map(beat => {

@@ -1,0 +1,77 @@
+// Reads the input on all cores. It's cut into pieces of one size, and any core reads the whole
+// tunes in the middle of a piece. What's left at the seams goes through one reader, in order, and
+// so does any piece that has a mistake. So only that reader reports problems, and it knows their
+// lines.
+import cores
+import io
+import ./lines { LineReader, Splitter, Tunes }
+import ./pages { Page }
+import ./spare { Shelves, Spare }
+
+// A piece stays in a core's own cache from when it's read until it's packed.
+const usual_piece_size = 1 << 18
+
+type Piece = unread(List<u8>) | read(head: List<u8>, middle: Tunes, tail: List<u8>)
+
+// Reads a file, or else standard input, with the reader `R`.
+pub fn read<R: LineReader>(path: Path?, piece_size: Size = usual_piece_size) -> List<Page> {
+  file = if path is some(named) {
+    io.open(named)
+  } else {
+    io.open_stdin() else return read_stream<R>(io.stdin(), piece_size)
+  }
+
+  stat = file.stat()
+  if stat.kind is :file and stat.size > 2 * piece_size {
+    read_file<R>(file, stat.size, piece_size)
+  } else {
+    read_stream<R>(file.into_reader(), piece_size)
+  }
+}
+
+fn read_file<R: LineReader>(file: io.File, size: Size, piece_size: Size) -> List<Page> {
+  starts = List.filled_by(size.ceil_div(piece_size), at => at * piece_size)
+  with Spare = Shelves() {
+    cores
+      .fold(starts, :in_order, Splitter(R.new()), start => {
+        var loan = spare.borrow()
+        edit bytes = loan.buffer.room(min(piece_size, size - start))
+        if file.read_at(start, edit bytes) < bytes.size { fail file.error(:busy) }
+        piece = read_piece<R>(bytes)
+        Spare.give_back(loan)
+        piece
+      }, add_piece)
+      .finish()
+  }
+}
+
+// A short input isn't worth starting the other cores for.
+fn read_stream<R: LineReader>(take input: io.Reader, piece_size: Size) -> List<Page> {
+  var splitter = Splitter(R.new())
+  while input.position() < 2 * piece_size {
+    splitter.add(input.next() else return splitter.finish())
+  }
+
+  (whole, _) = cores.fold_stream(
+    input,
+    (edit source) => source.next(),
+    :in_order,
+    splitter,
+    bytes => read_piece<R>(bytes),
+    add_piece,
+  )
+  whole.finish()
+}
+
+fn read_piece<R: LineReader>(bytes: [u8]) -> Piece {
+  (start, end) = R.whole_tunes_in(bytes) else return :unread(copy bytes)
+  middle = lines.read_tunes<R>(bytes[start..end]) catch _ { return :unread(copy bytes) }
+  :read(copy bytes[..start], middle, copy bytes[end..])
+}
+
+fn add_piece<R: LineReader>(edit splitter: Splitter<R>, take piece: Piece) {
+  match take piece {
+    :unread(bytes) => splitter.add(bytes)
+    :read(head, middle, tail) => splitter.add_around(head, middle, tail)
+  }
+}

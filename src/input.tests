@@ -1,0 +1,77 @@
+// Pieces are tiny here, so that a small songbook is cut in many places and shared among the cores.
+import system { FakeDisk, FakeStdin }
+import ./buffer { Buffer }
+import ./paper
+import ./plain { Outcome }
+import ./problem { Rejected }
+import ./read_back
+import ./retype
+import ./samples
+import ./songbook
+
+with Fs, Disk, FileInfo, FileControl = FakeDisk.new()
+
+fn outcome_of(
+  read_book: fn() -> List<Page> fails Rejected | io.Error,
+  add_page: fn(edit Buffer, Page),
+) -> Outcome {
+  book = read_book() catch Rejected(rejected) { return Outcome { problems: rejected.problems } }
+  Outcome { printed: pages.text_of(book, add_page) }
+}
+
+// Reads the input both at offsets and in order.
+fn check<R: LineReader>(
+  input: [u8],
+  piece_size: Size,
+  add_page: fn(edit Buffer, Page),
+  expected: Outcome,
+) {
+  io.save("book", input)
+  expect outcome_of(() => read_file<R>(io.open("book"), input.size, piece_size), add_page)
+    == expected
+  expect outcome_of(() => read_stream<R>(io.reader("book"), piece_size), add_page) == expected
+}
+
+fn with_mistakes(input: [u8], count: Int) -> List<u8> {
+  var changed = copy input
+  for _ in 0..count {
+    if not changed.is_empty() { changed = samples.damaged(changed) }
+  }
+
+  changed
+}
+
+test "a songbook that's read in pieces is the plain version's" (size: u8, piece: u8, mistakes: u8) {
+  typed = "{samples.any_songbook(size)}\n{"tune: a\nC4 x.\n\nD4 .\n".repeat(size % 32)}"
+  input = with_mistakes(typed, mistakes % 3)
+  trace(input.utf8_lossy())
+  check<songbook.Reader>(input, 1 + 3 * Int(piece), paper.add_page, plain.punch(input))
+}
+
+test "strips that are read in pieces are the plain version's" (size: u8, piece: u8, mistakes: u8) {
+  strips = plain.punch("tune: a\nC4 x.\nD6 xx\ntune: b\nG4 x\n".repeat(1 + size % 12)).printed
+  input = with_mistakes(samples.with_any_line_ends(strips), mistakes % 3)
+  trace(input.utf8_lossy())
+  check<read_back.Reader>(input, 1 + 8 * Int(piece), retype.add_page, plain.recover(input))
+}
+
+test "mistakes keep their order and their lines beside tunes that other cores have read" {
+  tunes = "tune: a\nC4 x\n".repeat(4)
+  typed = "{tunes}tune: bare\n{tunes}C4 x\n{tunes}D4 xx\n{tunes}tune: last"
+  expect plain.punch(typed).problems.map(found => found.line) == [9, 18, 27, 36]
+  check<songbook.Reader>(typed, each(1..=80), paper.add_page, plain.punch(typed))
+}
+
+test "the middle of an ordinary piece is read by the core that has it" {
+  typed = "tune: a\nC4 x\n".repeat(4)
+  expect read_piece<songbook.Reader>(typed) is :read(_, Tunes { lines: 4, .. }, _)
+  strips = plain.punch(typed).printed
+  for piece in [strips, strips.replace("\n", "\r\n")] {
+    expect read_piece<read_back.Reader>(piece) is :read(_, Tunes { lines: 18, .. }, _)
+  }
+}
+
+test "a file that has become shorter isn't taken for a whole songbook" {
+  io.save("book", "C4 x\n")
+  expect read_file<songbook.Reader>(io.open("book"), 9, 2) fails io.Error { reason: :busy, .. }
+}
