@@ -3,9 +3,8 @@
 import cli
 import io
 import system
-import ./buffer { Buffer }
 import ./input
-import ./pages { Page }
+import ./output { OutputLost }
 import ./paper
 import ./problem { Rejected }
 import ./read_back
@@ -20,29 +19,12 @@ data Options {
 
 Options is cli.Cli { file as "FILE" }
 
-data OutputLost { cause: io.Error }
-
-fn print(book: [Page], add_page: fn(edit Buffer, Page)) {
-  var out = Buffer()
-  io.with_stdout(
-    write => for at, page in book {
-      out.clear()
-      add_page(edit out, page)
-
-      // The first tune has no blank line before it.
-      write(out.written()[Int(at == 0)..])
-    }
-  ) catch cause {
-    fail OutputLost { cause }
-  }
-}
-
 fn run(options: Options) {
   path = options.file?.path()
   if options.back {
-    print(input.read<read_back.Reader>(path), retype.add_page)
+    output.print(input.read<read_back.Reader>(path), retype.add_page)
   } else {
-    print(input.read<songbook.Reader>(path), paper.add_page)
+    output.print(input.read<songbook.Reader>(path), paper.add_page)
   }
 }
 

@@ -133,3 +133,16 @@ test "--back recovers as the plain version does" (size: u8, is_damaged: Bool) wi
     expect run_command("--back", input) == as_command(plain.recover(input))
   })
 }
+
+test "tunes that are printed on several cores come out in order" with scenarios {
+  var typed = ""
+  for number in 0..40 { typed.add("tune: No. {number}\nG5 {"x..".repeat(200)}\n") }
+  with_tool(() => {
+    lines = run_command("", input: typed).stdout.lines().map(line => "{line}")
+    expect lines.size == 40 * 608 - 1
+    for number in 0..40 {
+      expect lines[608 * number] == "tune: No. {number}"
+      expect lines[608 * number + 606] == "600 beats, 200 holes"
+    }
+  })
+}
