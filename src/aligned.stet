@@ -62,6 +62,7 @@ inline fn read_rows(
   var rows = [u64(0); tooth_count], right_rows = [u64(0); tooth_count], teeth = u32(0), at = start
   loop {
     if at + reach > text.size { return none }
+    text.prefetch(at + 512)
     (tooth, label_size) = read_label(text.load_le64(at)) else break
     body = text[at + label_size - overlap..][..2 * window_size]
     if (teeth >> tooth) & 1 == 1 { return none }

@@ -1,8 +1,8 @@
 // A melody and its strip, as bits, up to 64 beats at a time.
 //
-// A strip's columns are its left edge and then the teeth. Each eight columns and eight beats are a
-// tile. In a stave a tile's rows are columns, and in a strip they're beats, so one becomes the
-// other by transposing every tile where it is. Columns that have no tooth are padding, as are any
+// A strip's columns are its left edge and then the teeth. Each eight columns by a bar of eight
+// beats is a tile. In `Marks` a tile's rows are columns, and in a `Strip` they're beats, so one
+// becomes the other by transposing every tile. Columns that have no tooth are padding, as are any
 // beats after the last.
 import ./box { Tooth, tooth_count }
 import ./tiles { Tiles, tile_count, transposed }
@@ -16,7 +16,18 @@ pub data Stave { beats: Beats, rows: [u64; tooth_count] }
 // The holes of one beat, with a bit for each column. Tooth 0 is column 1.
 pub type Holes = u32
 
-pub type Strip { pub readonly beats: Beats, tiles: Tiles }
+// A stave's marks, ready to be transposed. The tiles of each eight columns are next to each other,
+// so a tooth's row is one word.
+pub type Marks { tiles: Tiles }
+  // The padding has no marks.
+  tested claim every column in 0..32 {
+    every beat in 0..64 {
+      if has_cell(@tiles, column, beat) { 1 <= column <= tooth_count }
+    }
+  }
+
+// Here the tiles of each bar are next to each other, so a beat's holes are one word.
+pub type Strip { tiles: Tiles }
 
 // A stave as it's typed, which can have any number of beats. A row may stop after its last mark.
 pub type Melody { pub readonly beats: Size = 0, rows: [List<u64>; tooth_count] }
@@ -25,15 +36,21 @@ pub type Melody { pub readonly beats: Size = 0, rows: [List<u64>; tooth_count] }
     every beat in @beats..64 * @rows[tooth].size { not has_mark(@rows[tooth], beat) }
   }
 
-// These two say what the bits mean, the padding's included, for the claims.
+// These three say what the bits mean, the padding's included, for the claims.
 spec fn has_mark(row: [u64], beat: Int) -> Bool {
   0 <= beat < 64 * row.size and has_bit(row[beat / 64], beat % 64)
+}
+
+spec fn has_cell(tiles: Tiles, column: Int, beat: Int) -> Bool {
+  require 0 <= column < 32, 0 <= beat < 64
+
+  has_bit(tiles[column % 8][column / 8 * 8 + beat / 8], beat % 8)
 }
 
 spec fn has_hole(tiles: Tiles, column: Int, beat: Int) -> Bool {
   require 0 <= column < 32, 0 <= beat < 64
 
-  has_bit(tiles[beat % 8][column / 8 * 8 + beat / 8], column % 8)
+  has_bit(tiles[beat % 8][beat / 8 * 4 + column / 8], column % 8)
 }
 
 pub fn Melody.new() -> Melody { Melody { rows: [[]; tooth_count] } }
@@ -83,64 +100,84 @@ pub inline fn Melody.stave(self, at: Size) -> Stave {
   Stave { beats: min(max_beats, @beats - max_beats * at), rows }
 }
 
-pub inline fn Stave.to_strip(self) -> Strip {
-  // There's a hole where there was a mark, and nowhere else.
-  tested claim result.beats == @beats
+pub inline fn Marks.new() -> Marks {
+  tested claim every column in 0..32 {
+    every beat in 0..64 { not has_cell(result.tiles, column, beat) }
+  }
+
+  Marks { tiles: [[0; tile_count]; 8] }
+}
+
+pub inline fn Marks.set(edit self, tooth: Tooth, row: u64) {
+  // The tooth gets exactly these marks, and no other tooth is changed.
   tested claim every column in 0..32 {
     every beat in 0..64 {
-      is_marked = 1 <= column <= tooth_count and has_bit(@rows[column - 1], beat)
-      has_hole(result.tiles, column, beat) == is_marked
+      has_cell(@tiles, column, beat)
+        == if column == tooth + 1 { has_bit(row, beat) } else { has_cell(old @tiles, column, beat) }
     }
   }
 
-  var tiles: Tiles = [[0; tile_count]; 8]
-  for tooth in 0..tooth_count {
-    column = tooth + 1
-    tiles[column % 8].store_le64(column / 8 * 8, @rows[tooth])
-  }
-
-  Strip { beats: @beats, tiles: transposed(tiles) }
+  @tiles[(tooth + 1) % 8].store_le64((tooth + 1) / 8 * 8, row)
 }
 
-pub inline fn Strip.to_stave(self) -> Stave {
-  tiles = transposed(@tiles)
+pub inline fn Marks.to_strip(self) -> Strip {
+  // There's a hole where there was a mark, and nowhere else.
+  tested claim every column in 0..32 {
+    every beat in 0..64 {
+      has_hole(result.tiles, column, beat) == has_cell(@tiles, column, beat)
+    }
+  }
+
+  Strip { tiles: interleaved(transposed(@tiles), 4) }
+}
+
+// Takes the tiles as `count` runs, and returns the first of each, then the second, and so on.
+inline fn interleaved(tiles: Tiles, count: Int) -> Tiles {
+  require count == 4 or count == 8
+
+  var moved: Tiles = [[0; tile_count]; 8]
+  for row in 0..8 {
+    for at in 0..tile_count {
+      moved[row][at] = tiles[row][at % count * (tile_count / count) + at / count]
+    }
+  }
+
+  moved
+}
+
+pub inline fn Strip.new() -> Strip { Strip { tiles: [[0; tile_count]; 8] } }
+
+pub inline fn Strip.holes_at(self, bar: Int, beat_in_bar: Int) -> Holes {
+  require 0 <= bar < 8, 0 <= beat_in_bar < 8
+
+  tested claim every column in 0..32 {
+    has_bit(result, column) == has_hole(@tiles, column, 8 * bar + beat_in_bar)
+  }
+
+  @tiles[beat_in_bar].load_le32(4 * bar)
+}
+
+pub inline fn Strip.set(edit self, bar: Int, beat_in_bar: Int, holes: Holes) {
+  require 0 <= bar < 8, 0 <= beat_in_bar < 8
+
+  @tiles[beat_in_bar].store_le32(4 * bar, holes)
+}
+
+// Transposes the first beats back. Whatever is in the padding is left out.
+pub inline fn Strip.to_stave(self, beats: Beats) -> Stave {
+  tested claim result.beats == beats
+  tested claim every tooth in 0..tooth_count {
+    every beat in 0..64 {
+      has_bit(result.rows[tooth], beat) == (beat < beats and has_hole(@tiles, tooth + 1, beat))
+    }
+  }
+
+  tiles = transposed(interleaved(@tiles, 8))
   var rows = [u64(0); tooth_count]
   for tooth in 0..tooth_count {
-    column = tooth + 1
-    rows[tooth] = tiles[column % 8].load_le64(column / 8 * 8)
+    rows[tooth] = tiles[(tooth + 1) % 8].load_le64((tooth + 1) / 8 * 8)
   }
 
-  Stave { beats: @beats, rows }
-}
-
-// Returns the holes of a beat in the eight columns from `8 * across` on.
-pub inline fn Strip.holes_at(self, bar: Int, beat_in_bar: Int, across: Int) -> u8 {
-  require 0 <= bar < 8, 0 <= beat_in_bar < 8, 0 <= across < 3
-
-  tested claim every at in 0..8 {
-    has_bit(result, at) == has_hole(@tiles, 8 * across + at, 8 * bar + beat_in_bar)
-  }
-
-  @tiles[beat_in_bar][8 * across + bar]
-}
-
-// The holes of up to 64 beats, as they're read from paper. Beats that aren't set have none.
-pub type Punches { holes: [[u8; 32]; 8] = [[0; 32]; 8] }
-
-pub fn Punches.new() -> Punches { Punches {} }
-
-pub inline fn Punches.set(edit self, beat: Int, holes: Holes) {
-  require 0 <= beat < max_beats
-
-  @holes[beat % 8].store_le32(beat / 8 * 4, holes)
-}
-
-pub inline fn Punches.to_strip(self, beats: Beats) -> Strip {
-  var tiles: Tiles = [[0; tile_count]; 8]
-  for row in 0..8 {
-    holes = @holes[row]
-    for tile in 0..tile_count { tiles[row][tile] = holes[tile % 8 * 4 + tile / 8] }
-  }
-
-  Strip { beats, tiles }
+  for tooth in 0..tooth_count { rows[tooth] &= u64.max_value() >> (max_beats - beats) }
+  Stave { beats, rows }
 }

@@ -8,18 +8,19 @@ fn melody_of(runs: [Run]) -> Melody {
   melody
 }
 
-fn strips_of(melody: Melody) -> List<Strip> {
-  List.filled_by(melody.stave_count(), at => melody.stave(at).to_strip())
+fn strip_of(stave: Stave) -> Strip {
+  var marks = Marks()
+  for tooth, row in stave.rows { marks.set(tooth, row) }
+  marks.to_strip()
 }
 
-fn holes_of(strip: Strip, beat: Size) -> Holes {
-  var holes = u32(0)
-  for across in 0..3 {
-    holes |= u32(strip.holes_at(beat / 8, beat % 8, across)) << (8 * across)
-  }
-
-  holes
+fn staves_of(melody: Melody) -> List<Stave> {
+  List.filled_by(melody.stave_count(), at => melody.stave(at))
 }
+
+fn strips_of(melody: Melody) -> List<Strip> { staves_of(melody).map(stave => strip_of(stave)) }
+
+fn holes_of(strip: Strip, beat: Size) -> Holes { strip.holes_at(beat / 8, beat % 8) }
 
 // This counts those in the padding too.
 fn count_holes(strips: [Strip]) -> Int {
@@ -29,7 +30,7 @@ fn count_holes(strips: [Strip]) -> Int {
 test "the strip is the one made by moving marks one at a time" (runs: List<Run>) {
   melody = melody_of(runs)
   strips = strips_of(melody)
-  expect strips.sum(strip => strip.beats) == melody.beats
+  expect staves_of(melody).sum(stave => stave.beats) == melody.beats
   var expected = List.filled(melody.beats, u32(0))
   for run in runs {
     for bit in 0..64 {
@@ -41,15 +42,20 @@ test "the strip is the one made by moving marks one at a time" (runs: List<Run>)
   expect count_holes(strips) == expected.sum(holes => holes.count_ones())
 }
 
-test "transposing back recovers the melody" (stave: Stave) {
-  expect stave.to_strip().to_stave() == stave
+test "transposing back recovers the melody" (runs: List<Run>) {
+  for stave in staves_of(melody_of(runs)) { expect strip_of(stave).to_stave(stave.beats) == stave }
 }
 
 test "a strip that's read a beat at a time is the same strip" (stave: Stave) {
-  strip = stave.to_strip()
-  var punches = Punches()
-  for beat in 0..max_beats { punches.set(beat, holes_of(strip, beat)) }
-  expect punches.to_strip(stave.beats) == strip
+  strip = strip_of(stave)
+  var read = Strip()
+  for beat in 0..max_beats { read.set(beat / 8, beat % 8, holes_of(strip, beat)) }
+  expect read == strip
+}
+
+test "holes in the padding aren't transposed back" (beats: Beats) {
+  full = Strip { tiles: [[0xff; tile_count]; 8] }
+  expect full.to_stave(beats).rows.sum(row => row.count_ones()) == tooth_count * beats
 }
 
 test "padding stays empty beside a melody that's all marks" {

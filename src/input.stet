@@ -9,7 +9,7 @@ import ./pages { Page }
 import ./spare { Shelves, Spare }
 
 // A piece stays in a core's own cache from when it's read until it's packed.
-const usual_piece_size = 1 << 18
+const usual_piece_size = 1 << 19
 
 type Piece = unread(List<u8>) | read(head: List<u8>, middle: Tunes, tail: List<u8>)
 

@@ -8,9 +8,10 @@
 // - `title_tag` starts a tune, and is followed by its title and a line feed.
 // - `tally_tag` ends a tune, and is followed by its number of holes, in LEB128.
 import leb128
+import masks
 import ./box { tooth_count }
 import ./buffer { Buffer }
-import ./grid { Beats, Stave }
+import ./grid { Beats, Marks, Stave }
 
 const title_tag = 0
 const tally_tag = 65
@@ -19,7 +20,10 @@ const tally_tag = 65
 const margin = 8
 const max_stave_size = 4 + 8 * tooth_count + margin
 
-// A page ends once it would print about this many lines.
+// The allocator wastes nothing on a block of this size. Only a long title makes a page larger.
+const page_size = 7168
+
+// A page also ends once it would print about this many lines.
 const lines_in_page = 8192
 const lines_around_strip = 8
 
@@ -46,7 +50,7 @@ pub fn Book.is_empty(self) -> Bool { @pages.is_empty() and @open_page.size == 0 
 // The title can't have a line feed.
 pub fn Book.start_tune(edit self, title: [u8]) {
   @end_tune()
-  if @lines >= lines_in_page { @turn_page() }
+  @make_room(title.size + 2)
   @open_page.add([u8(title_tag)])
   @open_page.add(title)
   @open_page.add("\n")
@@ -56,19 +60,19 @@ pub fn Book.start_tune(edit self, title: [u8]) {
 
 // There's no branch on which teeth are played, since that can't be predicted.
 pub inline fn Book.add_stave(edit self, stave: Stave) {
-  if @lines >= lines_in_page { @turn_page() }
-  edit entry = @open_page.room(max_stave_size)
+  teeth = masks.bitmask_x32(tooth => tooth < tooth_count and stave.rows[tooth] != 0)
   size = row_size(stave.beats)
-  var teeth = u32(0), holes = 0, end = 4
-  for tooth in 0..tooth_count {
-    marks = stave.rows[tooth]
+  @make_room(4 + teeth.count_ones() * size)
+  edit entry = @open_page.room(max_stave_size)
+  entry.store_le32(0, u32(stave.beats) | (teeth << 8))
+  var end = 4
+  for marks in stave.rows {
     entry.store_le64(end, marks)
     end += if marks != 0 { size } else { 0 }
-    teeth |= u32(Int(marks != 0)) << tooth
-    holes += marks.count_ones()
   }
 
-  entry.store_le32(0, u32(stave.beats) | (teeth << 8))
+  var holes = 0
+  for tooth in 0..tooth_count { holes += stave.rows[tooth].count_ones() }
   @open_page.keep(end)
   @lines += stave.beats
   @beats += stave.beats
@@ -90,6 +94,7 @@ pub fn Book.finish(take self) -> List<Page> {
 
 fn Book.end_tune(edit self) {
   if not @is_in_tune { return }
+  @make_room(1 + leb128.max_size)
   @open_page.add([u8(tally_tag)])
   var left = @holes
   while left >= 0x80 {
@@ -99,6 +104,10 @@ fn Book.end_tune(edit self) {
 
   @open_page.add([u8(left)])
   (@is_in_tune, @beats, @holes) = (false, 0, 0)
+}
+
+inline fn Book.make_room(edit self, size: Size) {
+  if @open_page.size + size + margin > page_size or @lines >= lines_in_page { @turn_page() }
 }
 
 fn Book.turn_page(edit self) {
@@ -118,15 +127,15 @@ pub inline fn PackedStave.row(self, rank: Size) -> u64 {
   @rows.load_le64(rank * row_size(@beats)) & (u64.max_value() >> (64 - @beats))
 }
 
-pub inline fn PackedStave.unpack(self) -> Stave {
-  var rows = [u64(0); tooth_count], teeth = u64(@teeth), rank = 0
+pub inline fn PackedStave.unpack(self) -> Marks {
+  var marks = Marks(), teeth = u64(@teeth), rank = 0
   while teeth != 0 {
-    rows[teeth.trailing_zeros()] = @row(rank)
+    marks.set(teeth.trailing_zeros(), @row(rank))
     teeth &= teeth - 1
     rank += 1
   }
 
-  Stave { beats: @beats, rows }
+  marks
 }
 
 pub type Entry =

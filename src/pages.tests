@@ -10,7 +10,9 @@ pub fn tunes_in(book: [Page]) -> List<Tune> {
       :stave(packed, beats_before) => {
         edit beats = tunes[tunes.size - 1].beats
         expect beats_before == beats.size
-        beats.append(beats_of(packed.unpack()))
+        stave = packed.unpack().to_strip().to_stave(max_beats)
+        expect stave.rows.all(row => row.bit_width() <= packed.beats)
+        beats.append(beats_of(Stave { ..stave, beats: packed.beats }))
       }
       :tally(beats, holes) => {
         tune = tunes[tunes.size - 1]
@@ -59,6 +61,21 @@ test "a long tune runs on over several pages" {
   book.start_tune("a")
   for _ in 0..140 { book.add_stave(stave) }
   pages = book.finish()
-  expect pages.size == 2
+  expect pages.size == 4 and pages.all(page => page.bytes.size <= page_size)
   expect tunes_in(pages) == [Tune { title: "a", beats: beats_of(stave).repeat(140) }]
+}
+
+test "a page ends after so many lines, even if they take few bytes" {
+  var book = Book()
+  book.start_tune("a")
+  for _ in 0..200 { book.add_stave(Stave { beats: 64, rows: [0; tooth_count] }) }
+  expect book.finish().map(page => page.beats_before) == [0, 8192]
+}
+
+test "a title can be larger than a page" {
+  title = "a".repeat(2 * page_size)
+  var book = Book()
+  book.start_tune(title)
+  book.add_stave(Stave { beats: 1, rows: [1; tooth_count] })
+  expect tunes_in(book.finish()) == [Tune { title, beats: [List.filled(tooth_count, true)] }]
 }

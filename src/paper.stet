@@ -2,7 +2,7 @@
 import masks
 import ./box { note_names, tooth_count }
 import ./buffer { Buffer }
-import ./grid { Holes, Punches, Strip, max_beats }
+import ./grid { Beats, Holes, Strip, max_beats }
 import ./pages { Page }
 import ./songbook { title_prefix }
 
@@ -23,14 +23,16 @@ pub const last_edge = "+-----------------------------------------+"
 pub const heading_text = "{heading.join("\n")}\n"
 
 // A beat's line has 22 columns of two bytes before its number: the left edge, the teeth and the
-// right edge. These tables have the text of eight columns each, for every pattern of holes.
+// right edge.
 const cells_size = 44
 const all_columns: u32 = (1 << (tooth_count + 2)) - 1
-const tooth_columns: u32 = ((1 << tooth_count) - 1) << 1
+
+// These have the text of eight columns each, for every pattern of holes.
 const low_cells = cells_from(0)
 const middle_cells = cells_from(8)
 const high_cells = cells_from(16)
 
+const full_line = "{edge}{hole.repeat(tooth_count)}{edge}".pad_end(64)
 const silent_line = "{edge}{no_hole.repeat(tooth_count)}{edge}".pad_end(64)
 
 // The ends of the first lines of a strip. Each has a beat's number and a line feed in its low
@@ -40,10 +42,17 @@ const line_ends: List<u64> = List.filled_by(10_000, number => {
   end.bytes.load_le64_padded() | (u64(cells_size + end.size) << 56)
 })
 
+// The bytes of such an end that are text, for each size of line.
+const end_masks: List<u64> =
+  List.filled_by(256, size => (u64(1) << (8 * (size - cells_size).clamp(0, 7))) - 1)
+
 const max_line_size = cells_size + 5
 
 // This is enough for eight lines whatever their top bytes say, so their stores need no guards.
 const bar_room = 8 * 256
+
+// How far ahead the output is fetched into the nearest cache, which makes storing it quicker.
+const look_ahead = 1024
 
 fn name_line(part: fn(Str) -> Str) -> Text {
   "  {note_names.map(name => "{part(name)}").join(" ").trim_end()}"
@@ -69,7 +78,8 @@ pub simd fn add_page(edit out: Buffer, page: Page) {
       add_title(edit out, title)
       out.add(heading_text)
     }
-    :stave(stave, beats_before) => add_beats(edit out, stave.unpack().to_strip(), beats_before)
+    :stave(stave, beats_before) =>
+      add_beats(edit out, stave.unpack().to_strip(), stave.beats, beats_before)
     :tally(beats, holes) => {
       out.add(last_edge)
       out.add("\n")
@@ -79,30 +89,31 @@ pub simd fn add_page(edit out: Buffer, page: Page) {
 }
 
 // Writes lines eight at a time, and drops those after the last beat.
-inline fn add_beats(edit out: Buffer, strip: Strip, beats_before: Size) {
-  ends = line_ends_after(beats_before) else return add_late_beats(edit out, strip, beats_before)
+inline fn add_beats(edit out: Buffer, strip: Strip, beats: Beats, beats_before: Size) {
+  ends =
+    line_ends_after(beats_before) else return add_late_beats(edit out, strip, beats, beats_before)
   edit room = out.room(max_beats * max_line_size + bar_room)
   var at = 0
-  for bar in 0..(strip.beats + 7) / 8 {
+  for bar in 0..(beats + 7) / 8 {
     edit lines = room[at..at + bar_room]
+    for cache_line in 0..6 { lines.prefetch(look_ahead + 64 * cache_line) }
     var size = 0
     for beat in 0..8 {
       end = ends[8 * bar + beat]
-      put_cells(edit lines[size..size + 48], strip, bar, beat)
-      lines.store_le64(size + cells_size, end)
+      put_line(edit lines[size..size + 64], strip.holes_at(bar, beat), end)
       size += Int(end >> 56)
     }
 
     at += size
   }
 
-  out.keep(size_of_lines(beats_before + strip.beats) - size_of_lines(beats_before))
+  out.keep(size_of_lines(beats_before + beats) - size_of_lines(beats_before))
 }
 
-fn add_late_beats(edit out: Buffer, strip: Strip, beats_before: Size) {
-  for beat in 0..strip.beats {
-    put_cells(edit out.room(48), strip, beat / 8, beat % 8)
-    end_line(edit out, beats_before + beat + 1)
+// Writes lines whose numbers aren't in the table.
+fn add_late_beats(edit out: Buffer, strip: Strip, beats: Beats, beats_before: Size) {
+  for beat in 0..beats {
+    add_beat(edit out, strip.holes_at(beat / 8, beat % 8), beats_before + beat + 1)
   }
 }
 
@@ -126,63 +137,64 @@ pub fn add_title(edit out: Buffer, title: [u8]) {
   out.add("\n")
 }
 
-pub fn add_beat(edit out: Buffer, holes: Holes, number: Size) {
-  put_columns(edit out.room(48), u8.wrap(holes), u8.wrap(holes >> 8), u8.wrap(holes >> 16))
-  end_line(edit out, number)
-}
-
-inline fn end_line(edit out: Buffer, number: Size) {
+pub inline fn add_beat(edit out: Buffer, holes: Holes, number: Size) {
+  put_line(edit out.room(64), holes, 0)
   out.keep(cells_size)
   out.add_number(u64(number))
   out.add("\n")
 }
 
-inline fn put_cells(edit line: [u8], strip: Strip, bar: Int, beat: Int) {
-  put_columns(
-    edit line,
-    strip.holes_at(bar, beat, 0),
-    strip.holes_at(bar, beat, 1),
-    strip.holes_at(bar, beat, 2),
-  )
-}
+// Writes a beat's line, and a few bytes too many.
+inline fn put_line(edit line: [u8], holes: Holes, end: u64) {
+  require line.size == 64
 
-// Writes all of a beat's line but its number, and four bytes too many.
-inline fn put_columns(edit line: [u8], low: u8, middle: u8, high: u8) {
-  line[..16].copy_from(low_cells[low])
-  line[16..32].copy_from(middle_cells[middle])
-  line[32..48].copy_from(high_cells[high])
+  line[..16].copy_from(low_cells[u8.wrap(holes)])
+  line[16..32].copy_from(middle_cells[u8.wrap(holes >> 8)])
+  line[32..48].copy_from(high_cells[u8.wrap(holes >> 16)])
+  line.store_le64(cells_size, end)
 }
 
 // Reads beats' lines from `at` on, as far as the end of a stave, and returns how many it read. It
 // stops at a line that isn't exactly as it would be printed, and may leave others too.
-pub inline fn read_beats(
-  text: [u8],
-  edit at: Size,
-  beats_before: Size,
-  edit punches: Punches,
-) -> Size {
+pub inline fn read_beats(text: [u8], edit at: Size, beats_before: Size, edit strip: Strip) -> Size {
   first = beats_before % max_beats
   ends = line_ends_after(beats_before - first) else return 0
-  var start = at, beat = first
-  while beat < max_beats and start + 64 <= text.size {
-    line = text[start..start + 64]
-    holes = tooth_columns
-      & masks.bitmask_x32(column => line.load_le16(2 * column) == hole.bytes.load_le16(0))
-    others = masks.bitmask_x32(
-      column => line.load_le16(2 * column) == silent_line.bytes.load_le16(2 * column)
-    )
-    if ~(holes | others) & all_columns != 0 { break }
+  if first % 8 != 0 { return 0 }
+  last_start = text.size - 64
+  var start = at
+  for bar in first / 8..8 {
+    for beat in 0..8 {
+      end = ends[8 * bar + beat]
+      found = if start <= last_start {
+        holes_if_as_printed(text[start..start + 64], end)
+      } else {
+        none
+      }
 
-    end = ends[beat]
-    size = Int(end >> 56)
-    if cells_size + (line.load_le64(cells_size) ^ end).trailing_zeros() / 8 < size { break }
-    punches.set(beat, holes)
-    start += size
-    beat += 1
+      holes = found else {
+        at = start
+        return 8 * bar + beat - first
+      }
+
+      strip.set(bar, beat, holes)
+      start += Int(end >> 56)
+    }
   }
 
   at = start
-  beat - first
+  max_beats - first
+}
+
+// The columns that aren't teeth may seem to have holes.
+inline fn holes_if_as_printed(line: [u8], end: u64) -> Holes? {
+  holes = matching_columns(line, full_line)
+  if ~(holes | matching_columns(line, silent_line)) & all_columns != 0 { return none }
+  if (line.load_le64(cells_size) ^ end) & end_masks[end >> 56] != 0 { return none }
+  holes
+}
+
+inline fn matching_columns(line: [u8], other: [u8]) -> u32 {
+  masks.bitmask_x32(column => line.load_le16(2 * column) == other.load_le16(2 * column))
 }
 
 // Returns the holes that a beat's line shows. The rest of the line isn't looked at.

@@ -1,7 +1,7 @@
 // Reads printed strips, a line at a time. It stops at the first line that differs from what would
 // have been printed, so that a damaged strip isn't taken for another tune.
 import ./buffer { Buffer }
-import ./grid { Punches, max_beats }
+import ./grid { Strip, max_beats }
 import ./lines { LineReader, Tunes }
 import ./pages { Book }
 import ./paper
@@ -16,7 +16,7 @@ pub type Reader {
   line: Size = 0,
   next: Part = :title,
   beats: Size = 0,               // In the latest tune.
-  punches: Punches = Punches(),  // Its beats that aren't in the book yet.
+  strip: Strip = Strip(),        // Its beats that aren't in the book yet.
   reprinted: Buffer = Buffer(),  // The latest line, as it should be.
 }
 
@@ -60,7 +60,7 @@ pub Reader is LineReader {
 simd fn Reader.add_printed_beats(edit self, text: [u8], start: Size) -> Size {
   var at = start
   loop {
-    count = paper.read_beats(text, edit at, @beats, edit @punches)
+    count = paper.read_beats(text, edit at, @beats, edit @strip)
     @line += count
     @beats += count
     if @beats - @book.beats < max_beats { return at }
@@ -107,16 +107,13 @@ fn Reader.add_beat(edit self, line: [u8]) {
   paper.add_beat(edit @reprinted, holes, @beats + 1)
   @check_reprinted(line)
 
-  @punches.set(@beats % max_beats, holes)
+  @strip.set(@beats % max_beats / 8, @beats % 8, holes)
   @beats += 1
   if @beats - @book.beats == max_beats { @end_stave() }
 }
 
 // Transposes the latest beats back into their melody.
-simd fn Reader.end_stave(edit self) {
-  @book.add_stave(@punches.to_strip(@beats - @book.beats).to_stave())
-  @punches = Punches()
-}
+simd fn Reader.end_stave(edit self) { @book.add_stave(@strip.to_stave(@beats - @book.beats)) }
 
 // Compares a line with the reprinted one, apart from its line feed.
 fn Reader.check_reprinted(self, line: [u8]) {

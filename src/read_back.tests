@@ -54,9 +54,9 @@ fn recovered(strips: [u8]) -> Outcome {
 
 test "ordinary lines are read many at once" {
   strip = plain.punch("C4 {"x.".repeat(100)}").printed
-  var at: Size = strip.find_bytes("| O") else panic("no beats"), punches = Punches()
-  expect paper.read_beats(strip, edit at, 0, edit punches) == 64
-  expect paper.read_beats(strip, edit at, 64, edit punches) == 64
+  var at: Size = strip.find_bytes("| O") else panic("no beats"), read = Strip()
+  expect paper.read_beats(strip, edit at, 0, edit read) == 64
+  expect paper.read_beats(strip, edit at, 64, edit read) == 64
   expect strip[at..].starts_with("| O {". ".repeat(19)}| 129\n")
 }
 

@@ -10,6 +10,7 @@ import ./row
 pub const title_prefix = "tune:"
 const title_line = "\n{title_prefix}"
 const untitled = "Untitled"
+const printable_ascii = ascii_set_where(char => char is ' '..='~')
 const name_ends = ascii_set("| \t")
 
 // Rows that are played together. The first of them sets the number of beats.
@@ -88,7 +89,8 @@ fn Reader.add_line(edit self, line: [u8]) {
 // Returns none for a title that couldn't be printed safely.
 pub fn parse_title(typed: [u8]) -> Str? {
   title = try typed.trim().utf8()
-  if title.chars.any(char => char.is_unsafe_to_print()) { return none }
+  is_plain = title.bytes.skip(0, printable_ascii) == title.size
+  if not is_plain and title.chars.any(char => char.is_unsafe_to_print()) { return none }
   if title.is_empty() { untitled } else { title }
 }
 

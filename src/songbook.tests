@@ -62,3 +62,10 @@ test "a title can't send commands to a printer or a terminal" {
   expect problems_in(concat(["tune: a", [each(u8(0x1b), u8(0xff))], "b\nC4 x"]))
     == ["1:1: a title has to be UTF-8, with no control characters"]
 }
+
+test "of ASCII, a title can have exactly what's safe to print" {
+  for byte in 0..128 {
+    is_refused = parse_title(concat(["a", [u8(byte)], "b"])) is none
+    expect is_refused == Char(u8(byte)).is_unsafe_to_print()
+  }
+}

@@ -9,9 +9,16 @@ pub port type Shelves { by_core: List<List<Buffer>> = [] }
 
 pub fn Shelves.new() -> Shelves { Shelves {} }
 
+// A core that has none left takes another's, so there are never more than were in use at once.
 pub fn Shelves.lend(edit self, core: Size) -> Loan {
   @by_core.grow_to(core + 1, [])
-  Loan { core, buffer: @by_core[core].pop() else Buffer() }
+  for offset in 0..@by_core.size {
+    if @by_core[(core + offset) % @by_core.size].pop() is some(buffer) {
+      return Loan { core, buffer }
+    }
+  }
+
+  Loan { core, buffer: Buffer() }
 }
 
 pub fn Shelves.give_back(edit self, take loan: Loan) {

@@ -20,23 +20,30 @@ pub inline fn transposed(tiles: Tiles) -> Tiles {
     }
   }
 
-  var moved = tiles
-  swap_corners(edit moved, 1, 0x55)
-  swap_corners(edit moved, 2, 0x33)
-  swap_corners(edit moved, 4, 0x0f)
-  moved
+  twos = with_corners_swapped(tiles, 1, 0x55)
+  fours = with_corners_swapped(twos, 2, 0x33)
+  with_corners_swapped(fours, 4, 0x0f)
 }
 
 // Swaps the corners of every square that's twice `size` across. The mask picks their left halves.
-inline fn swap_corners(edit tiles: Tiles, size: Int, mask: u8) {
+inline fn with_corners_swapped(tiles: Tiles, size: Int, mask: u8) -> Tiles {
   require size == 1 or size == 2 or size == 4
 
-  for upper in 0..8 {
-    if upper & size != 0 { continue }
-    for tile in 0..tile_count {
-      differing = ((tiles[upper][tile] >> size) ^ tiles[upper + size][tile]) & mask
-      tiles[upper + size][tile] ^= differing
-      tiles[upper][tile] ^= differing <<% size
+  var moved: Tiles = [[0; tile_count]; 8]
+  for pair in 0..4 {
+    upper = pair / size * 2 * size + pair % size
+    lower = upper + size
+    var differing = [u8(0); tile_count]
+    for at in 0..tile_count {
+      differing[at] = ((tiles[upper][at] >> size) ^ tiles[lower][at]) & mask
     }
+
+    for at in 0..tile_count {
+      moved[upper][at] = tiles[upper][at] ^ (differing[at] <<% size)
+    }
+
+    for at in 0..tile_count { moved[lower][at] = tiles[lower][at] ^ differing[at] }
   }
+
+  moved
 }
