@@ -29,9 +29,13 @@ fn run(options: Options) {
 }
 
 fn report_problems(source: Str, rejected: Rejected) -> u8 {
-  for found in rejected.problems {
-    line = "{source}:{found.line}:{found.column}: {found.reason.message()}"
-    Log.line(system.unquoted_line(line))
+  safe_source = "{system.unquoted_line(source)}"
+
+  // A write for each line would take most of the time, if there are many.
+  for batch in rejected.problems.chunks(256) {
+    lines =
+      batch.map(found => "{safe_source}:{found.line}:{found.column}: {found.reason.message()}")
+    io.print_error(lines.join("\n"))
   }
 
   1

@@ -146,3 +146,10 @@ test "tunes that are printed on several cores come out in order" with scenarios 
     }
   })
 }
+
+test "many mistakes each get a line" with scenarios {
+  typed = "Eb4 x\n\n".repeat(600)
+  with_tool(() => {
+    expect run_command("", input: typed) == as_command(plain.punch(typed))
+  })
+}
