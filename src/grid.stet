@@ -20,7 +20,7 @@ pub type Holes = u32
 // so a tooth's row is one word.
 pub type Marks { tiles: Tiles }
   // The padding has no marks.
-  tested claim every column in 0..32 {
+  claim every column in 0..32 {
     every beat in 0..64 {
       if has_cell(@tiles, column, beat) { 1 <= column <= tooth_count }
     }
@@ -32,7 +32,7 @@ pub type Strip { tiles: Tiles }
 // A stave as it's typed, which can have any number of beats. A row may stop after its last mark.
 pub type Melody { pub readonly beats: Size = 0, rows: [List<u64>; tooth_count] }
   // The padding has no marks.
-  tested claim every tooth in 0..tooth_count {
+  claim every tooth in 0..tooth_count {
     every beat in @beats..64 * @rows[tooth].size { not has_mark(@rows[tooth], beat) }
   }
 
@@ -66,18 +66,38 @@ pub fn Melody.add_marks(edit self, tooth: Tooth, first_beat: Size, marks: u64) {
   require first_beat + marks.bit_width() <= @beats
 
   // Exactly these marks are added, and none is lost.
-  tested claim every other in 0..tooth_count {
+  claim every other in 0..tooth_count {
     every beat in 0..@beats {
       is_new = other == tooth and has_bit(marks, beat - first_beat)
       has_mark(@rows[other], beat) == (is_new or has_mark((old @rows)[other], beat))
     }
   }
 
-  edit row = @rows[tooth]
+  add_to_row(edit @rows[tooth], first_beat, marks)
+}
+
+inline fn add_to_row(edit row: List<u64>, first_beat: Size, marks: u64) {
+  claim every beat: Int {
+    has_mark(row, beat) == (has_bit(marks, beat - first_beat) or has_mark(old row, beat))
+  }
+
   (at, shift) = (first_beat / 64, first_beat % 64)
-  while row.size < at + 2 { row.push(0) }
-  row[at] |= marks <<% shift
-  row[at + 1] |= (marks >> 1) >> (63 - shift)
+  row.grow_to(at + 2, 0)
+  (low, high) = with_marks(row[at], row[at + 1], shift, marks)
+  row[at] = low
+  row[at + 1] = high
+}
+
+// Adds marks to two words of a row, from bit `shift` of the first on.
+inline fn with_marks(low: u64, high: u64, shift: Int, marks: u64) -> (u64, u64) {
+  require 0 <= shift < 64
+
+  claim every at in 0..64 {
+    has_bit(result.0, at) == (has_bit(low, at) or has_bit(marks, at - shift))
+      and has_bit(result.1, at) == (has_bit(high, at) or has_bit(marks, 64 + at - shift))
+  } by bits
+
+  (low | (marks <<% shift), high | ((marks >> 1) >> (63 - shift)))
 }
 
 pub fn Melody.stave_count(self) -> Size { @beats.ceil_div(max_beats) }
@@ -86,7 +106,7 @@ pub fn Melody.stave_count(self) -> Size { @beats.ceil_div(max_beats) }
 pub inline fn Melody.stave(self, at: Size) -> Stave {
   require max_beats * at < @beats
 
-  tested claim every tooth in 0..tooth_count {
+  claim every tooth in 0..tooth_count {
     every beat in 0..64 {
       has_bit(result.rows[tooth], beat) == has_mark(@rows[tooth], 64 * at + beat)
     }
@@ -101,7 +121,7 @@ pub inline fn Melody.stave(self, at: Size) -> Stave {
 }
 
 pub inline fn Marks.new() -> Marks {
-  tested claim every column in 0..32 {
+  claim every column in 0..32 {
     every beat in 0..64 { not has_cell(result.tiles, column, beat) }
   }
 
@@ -110,7 +130,7 @@ pub inline fn Marks.new() -> Marks {
 
 pub inline fn Marks.set(edit self, tooth: Tooth, row: u64) {
   // The tooth gets exactly these marks, and no other tooth is changed.
-  tested claim every column in 0..32 {
+  claim every column in 0..32 {
     every beat in 0..64 {
       has_cell(@tiles, column, beat)
         == if column == tooth + 1 { has_bit(row, beat) } else { has_cell(old @tiles, column, beat) }
@@ -122,7 +142,7 @@ pub inline fn Marks.set(edit self, tooth: Tooth, row: u64) {
 
 pub inline fn Marks.to_strip(self) -> Strip {
   // There's a hole where there was a mark, and nowhere else.
-  tested claim every column in 0..32 {
+  claim every column in 0..32 {
     every beat in 0..64 {
       has_hole(result.tiles, column, beat) == has_cell(@tiles, column, beat)
     }
@@ -134,6 +154,13 @@ pub inline fn Marks.to_strip(self) -> Strip {
 // Takes the tiles as `count` runs, and returns the first of each, then the second, and so on.
 inline fn interleaved(tiles: Tiles, count: Int) -> Tiles {
   require count == 4 or count == 8
+
+  claim every row in 0..8 {
+    every at in 0..tile_count {
+      result[row][at]
+        == tiles[row][if count == 4 { at % 4 * 8 + at / 4 } else { at % 8 * 4 + at / 8 }]
+    }
+  }
 
   var moved: Tiles = [[0; tile_count]; 8]
   for row in 0..8 {
@@ -150,7 +177,7 @@ pub inline fn Strip.new() -> Strip { Strip { tiles: [[0; tile_count]; 8] } }
 pub inline fn Strip.holes_at(self, bar: Int, beat_in_bar: Int) -> Holes {
   require 0 <= bar < 8, 0 <= beat_in_bar < 8
 
-  tested claim every column in 0..32 {
+  claim every column in 0..32 {
     has_bit(result, column) == has_hole(@tiles, column, 8 * bar + beat_in_bar)
   }
 
@@ -165,19 +192,53 @@ pub inline fn Strip.set(edit self, bar: Int, beat_in_bar: Int, holes: Holes) {
 
 // Transposes the first beats back. Whatever is in the padding is left out.
 pub inline fn Strip.to_stave(self, beats: Beats) -> Stave {
-  tested claim result.beats == beats
-  tested claim every tooth in 0..tooth_count {
+  claim result.beats == beats
+  claim every tooth in 0..tooth_count {
     every beat in 0..64 {
       has_bit(result.rows[tooth], beat) == (beat < beats and has_hole(@tiles, tooth + 1, beat))
     }
   }
 
-  tiles = transposed(interleaved(@tiles, 8))
+  tiles = transposed_back(@tiles)
   var rows = [u64(0); tooth_count]
   for tooth in 0..tooth_count {
-    rows[tooth] = tiles[(tooth + 1) % 8].load_le64((tooth + 1) / 8 * 8)
+    invariant every done in 0..tooth { rows[done] == first_beats(row_of(tiles, done), beats) }
+
+    rows[tooth] = first_beats(row_of(tiles, tooth), beats)
   }
 
-  for tooth in 0..tooth_count { rows[tooth] &= u64.max_value() >> (max_beats - beats) }
   Stave { beats, rows }
+}
+
+inline fn transposed_back(tiles: Tiles) -> Tiles {
+  claim every column in 0..32 {
+    every beat in 0..64 {
+      has_cell(result, column, beat) == has_hole(tiles, column, beat)
+    }
+  }
+
+  transposed(interleaved(tiles, 8))
+}
+
+inline fn row_of(tiles: Tiles, tooth: Tooth) -> u64 {
+  claim every beat in 0..64 { has_bit(result, beat) == has_cell(tiles, tooth + 1, beat) }
+
+  tiles[(tooth + 1) % 8].load_le64((tooth + 1) / 8 * 8)
+}
+
+pub inline fn first_beats(row: u64, beats: Beats) -> u64 {
+  claim every beat in 0..64 {
+    has_bit(result, beat) == (beat < beats and has_bit(row, beat))
+  } by bits
+
+  row & (u64.max_value() >> (max_beats - beats))
+}
+
+pub proof fn transposing_back_recovers(marks: Marks, beats: Beats) {
+  claim every tooth in 0..tooth_count {
+    every beat in 0..beats {
+      has_bit(marks.to_strip().to_stave(beats).rows[tooth], beat)
+        == has_cell(marks.tiles, tooth + 1, beat)
+    }
+  }
 }

@@ -124,7 +124,7 @@ pub type PackedStave { pub readonly beats: Beats, pub readonly teeth: u32, rows:
 
 // Returns the marks of the tooth that has `rank` played teeth below it.
 pub inline fn PackedStave.row(self, rank: Size) -> u64 {
-  @rows.load_le64(rank * row_size(@beats)) & (u64.max_value() >> (64 - @beats))
+  grid.first_beats(@rows.load_le64(rank * row_size(@beats)), @beats)
 }
 
 pub inline fn PackedStave.unpack(self) -> Marks {

@@ -12,7 +12,7 @@ pub type Tiles = [[u8; tile_count]; 8]
 // Mirrors each tile in its diagonal, by swapping the other two corners of each 2x2 square, then of
 // each 4x4 square, and then of the whole.
 pub inline fn transposed(tiles: Tiles) -> Tiles {
-  tested claim every tile in 0..tile_count {
+  claim every tile in 0..tile_count {
     every row in 0..8 {
       every column in 0..8 {
         has_bit(result[column][tile], row) == has_bit(tiles[row][tile], column)
