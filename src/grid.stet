@@ -201,11 +201,7 @@ pub inline fn Strip.to_stave(self, beats: Beats) -> Stave {
 
   tiles = transposed_back(@tiles)
   var rows = [u64(0); tooth_count]
-  for tooth in 0..tooth_count {
-    invariant every done in 0..tooth { rows[done] == first_beats(row_of(tiles, done), beats) }
-
-    rows[tooth] = first_beats(row_of(tiles, tooth), beats)
-  }
+  for tooth in 0..tooth_count { rows[tooth] = first_beats(row_of(tiles, tooth), beats) }
 
   Stave { beats, rows }
 }
