@@ -20,7 +20,8 @@ const tally_tag = 65
 const margin = 8
 const max_stave_size = 4 + 8 * tooth_count + margin
 
-// The allocator wastes nothing on a block of this size. Only a long title makes a page larger.
+// Of the sizes that were measured, the allocator wastes least on this one. Only a long title makes
+// a page larger.
 const page_size = 7168
 
 // A page also ends once it would print about this many lines.

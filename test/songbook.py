@@ -74,5 +74,18 @@ def check(name, tunes):
 staves = [make_stave(beats) for beats in range(5, 156)]
 check("many-tunes", (rng.choices(staves, k=5) for _ in range(10_000)))
 
+# A large file is read in pieces on several cores, and a mistake still has to get its own line.
+with open("many-tunes") as typed:
+    lines = typed.readlines()
+wrong = sorted(rng.sample([at for at, line in enumerate(lines) if line.startswith("E4 ")], 50))
+for at in wrong:
+    lines[at] = "Eb4" + lines[at][2:]
+with open("wrong", "w") as typed:
+    typed.writelines(lines)
+refused = subprocess.run([os.environ["PROGRAM"], "wrong"], capture_output=True, text=True)
+assert (refused.returncode, refused.stdout) == (1, "")
+assert refused.stderr == "".join(
+    f"wrong:{at + 1}:1: the box can't play Eb4 (nearest: D4 or E4)\n" for at in wrong)
+
 rows, lines = make_stave(1001)
 check("one-long-stave", [[({note: row * 3001 for note, row in rows.items()}, lines * 3001)]])
