@@ -81,19 +81,33 @@ Mistakes are reported with their line and column, and then no strip is printed.
 It exits with 1 for a mistake in the input, 2 for a wrong option or input that can't be read, and 3 if the output couldn't be written.
 
 ## How it works
-Typed rows are packed into bits 64 bytes at a time (src/row.stet), and kept in eight-by-eight tiles (src/grid.stet). One loop of masks and shifts transposes all of a songbook's tiles, four at a time with AVX2 (src/tiles.stet). A songbook of four million beats takes under half a second and about 15 MB.
+- The input is read in pieces on all cores (src/input.stet). A stave whose bar lines line up is packed into bits all at once (src/aligned.stet), and any other a row at a time (src/row.stet).
+- Nothing is printed until all of the input has been checked, so the packed rows wait in memory, at about a bit and a quarter for each beat of a row (src/pages.stet).
+- Each 64 beats are then laid out in eight-by-eight tiles (src/grid.stet). Masks and shifts transpose all of those tiles together, one in each lane of a vector (src/tiles.stet).
+- The lines are printed from tables, again on all cores (src/paper.stet and src/output.stet).
+
+slow/load.py times a made-up songbook of 63 million beats, which is 815 MB typed and 3 GB printed. On four cores with AVX-512:
+
+| | To /dev/null | To a file | Memory |
+|-|-|-|-|
+| Punching | 0.15 s | 1.0 s | 112 MB |
+| `--back` | 0.19 s | 0.6 s | 139 MB |
+
+A songbook of four million beats takes about 15 ms and 17 MB, if its output is thrown away. Each beat takes several times as long in a stave that isn't lined up or has over 64 beats, and after a tune's first 10,000 beats or so. Set STET_CORES to use fewer cores.
 
 ## What's proved
-These are about the bits, once a row has been packed and before the strip is printed.
-- Putting a row's marks in the tiles adds exactly those marks, and loses none that were there.
-- The strip has a hole at a note and beat exactly if the melody has a mark there, as if each had been moved by itself. The holes that are fetched to print a beat are exactly that beat's.
-- The padding at the edge of a tile never has a mark or a hole.
-- Transposing the strip back gives the same melody.
+These are about the bits, and each is about one step.
+- When a stave is read a row at a time, adding a row's marks adds exactly those, loses none that were there, and puts none after its last beat. Cutting it into runs of 64 beats keeps every mark in its place.
+- Putting a row in the tiles gives its note exactly those marks, and changes no other note. The padding beside the notes gets none.
+- The strip has a hole at a note and beat exactly if the tiles have a mark there, as if each had been moved by itself. The holes that are fetched to print a beat are exactly that beat's.
+- Transposing the strip back gives the same marks, and none after the last beat.
 - A pitch gets a tooth exactly if it's in the box's list, and then it's that pitch's tooth.
 
 ## What's only tested
-- Reading the typed text: note names, packing rows, where staves and tunes begin, and reporting mistakes with their places, unplayable notes among them.
-- Printing the strip, and reading and typing out the text for `--back`.
-- The whole program, against plain versions that move one mark at a time. test/songbook.py does that on songbooks of three and four million beats, reads them back, and checks the time.
+- Reading the typed text: note names, packing rows, staves that are read all at once, where staves and tunes begin, and reporting mistakes with their places, unplayable notes among them.
+- Keeping the packed rows in memory and fetching them again, which comes between the proved steps.
+- Sharing the work among cores, and putting it back in order.
+- Printing the strip, which includes stopping at its last beat, and reading and typing out the text for `--back`.
+- The whole program, against plain versions that move one mark at a time. src/plain.tests is compared with it on generated songbooks and strips, with and without mistakes. test/songbook.py does that on songbooks of three and four million beats, reads them back, and checks the time.
 
 Sizes and indexes that aren't proved safe are checked at run time.
