@@ -13,8 +13,19 @@ pub type Beats = Int where 1 <= it <= max_beats
 // The marks of each tooth. A row's lowest bit is the first beat.
 pub data Stave { beats: Beats, rows: [u64; tooth_count] }
 
+// It has no mark after its last beat.
+pub spec fn Stave.is_trim(self) -> Bool {
+  every tooth in 0..tooth_count {
+    every beat in @beats..64 { not has_bit(@rows[tooth], beat) }
+  }
+}
+
 // The holes of one beat, with a bit for each column. Tooth 0 is column 1.
 pub type Holes = u32
+
+pub const tooth_columns: u32 = (1 << (tooth_count + 1)) - 2
+
+pub spec fn is_on_teeth(holes: Holes) -> Bool { holes & ~tooth_columns == 0 }
 
 // A stave's marks, ready to be transposed. The tiles of each eight columns are next to each other,
 // so a tooth's row is one word.
@@ -28,6 +39,12 @@ pub type Marks { tiles: Tiles }
 
 // Here the tiles of each bar are next to each other, so a beat's holes are one word.
 pub type Strip { tiles: Tiles }
+  // There's no hole beside the teeth.
+  claim every column in 0..32 {
+    every beat in 0..64 {
+      if has_hole(@tiles, column, beat) { 1 <= column <= tooth_count }
+    }
+  }
 
 // A stave as it's typed, which can have any number of beats. A row may stop after its last mark.
 pub type Melody { pub readonly beats: Size = 0, rows: [List<u64>; tooth_count] }
@@ -106,6 +123,7 @@ pub fn Melody.stave_count(self) -> Size { @beats.ceil_div(max_beats) }
 pub inline fn Melody.stave(self, at: Size) -> Stave {
   require max_beats * at < @beats
 
+  claim result.beats == min(64, @beats - 64 * at), result.is_trim()
   claim every tooth in 0..tooth_count {
     every beat in 0..64 {
       has_bit(result.rows[tooth], beat) == has_mark(@rows[tooth], 64 * at + beat)
@@ -148,7 +166,17 @@ pub inline fn Marks.to_strip(self) -> Strip {
     }
   }
 
-  Strip { tiles: interleaved(transposed(@tiles), 4) }
+  Strip { tiles: transposed_forward(@tiles) }
+}
+
+inline fn transposed_forward(tiles: Tiles) -> Tiles {
+  claim every column in 0..32 {
+    every beat in 0..64 {
+      has_hole(result, column, beat) == has_cell(tiles, column, beat)
+    }
+  }
+
+  interleaved(transposed(tiles), 4)
 }
 
 // Takes the tiles as `count` runs, and returns the first of each, then the second, and so on.
@@ -181,18 +209,33 @@ pub inline fn Strip.holes_at(self, bar: Int, beat_in_bar: Int) -> Holes {
     has_bit(result, column) == has_hole(@tiles, column, 8 * bar + beat_in_bar)
   }
 
+  claim is_on_teeth(result)
+
   @tiles[beat_in_bar].load_le32(4 * bar)
 }
 
 pub inline fn Strip.set(edit self, bar: Int, beat_in_bar: Int, holes: Holes) {
   require 0 <= bar < 8, 0 <= beat_in_bar < 8
+  proved require is_on_teeth(holes)
+
+  // The beat gets exactly these holes, and no other beat is changed.
+  claim every column in 0..32 {
+    every beat in 0..64 {
+      has_hole(@tiles, column, beat)
+        == if beat == 8 * bar + beat_in_bar {
+          has_bit(holes, column)
+        } else {
+          has_hole(old @tiles, column, beat)
+        }
+    }
+  }
 
   @tiles[beat_in_bar].store_le32(4 * bar, holes)
 }
 
 // Transposes the first beats back. Whatever is in the padding is left out.
 pub inline fn Strip.to_stave(self, beats: Beats) -> Stave {
-  claim result.beats == beats
+  claim result.beats == beats, result.is_trim()
   claim every tooth in 0..tooth_count {
     every beat in 0..64 {
       has_bit(result.rows[tooth], beat) == (beat < beats and has_hole(@tiles, tooth + 1, beat))

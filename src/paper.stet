@@ -185,12 +185,13 @@ pub inline fn read_beats(text: [u8], edit at: Size, beats_before: Size, edit str
   max_beats - first
 }
 
-// The columns that aren't teeth may seem to have holes.
 inline fn holes_if_as_printed(line: [u8], end: u64) -> Holes? {
+  claim if result is some(holes) { grid.is_on_teeth(holes) }
+
   holes = matching_columns(line, full_line)
   if ~(holes | matching_columns(line, silent_line)) & all_columns != 0 { return none }
   if (line.load_le64(cells_size) ^ end) & end_masks[end >> 56] != 0 { return none }
-  holes
+  holes & grid.tooth_columns  // The other columns match both lines.
 }
 
 inline fn matching_columns(line: [u8], other: [u8]) -> u32 {
@@ -199,6 +200,8 @@ inline fn matching_columns(line: [u8], other: [u8]) -> u32 {
 
 // Returns the holes that a beat's line shows. The rest of the line isn't looked at.
 pub fn holes_in(line: [u8]) -> Holes {
+  claim grid.is_on_teeth(result)
+
   var holes = u32(0)
   for tooth in 0..tooth_count {
     holes |= u32(Int(line.get(2 + 2 * tooth) == hole[0])) << (tooth + 1)
