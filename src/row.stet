@@ -1,5 +1,7 @@
 // Packs the typed beats of one row, such as `|x..x|.x..|`, into bits.
 import masks
+import ./bits { first_run, has_marks, picked, without_gap }
+import ./notation { beats_in, has_no_stray }
 
 const block_size = 64
 
@@ -9,42 +11,123 @@ pub data Run { beats: Size, marks: u64 }
 // A byte that doesn't belong among a row's beats.
 pub data Stray { offset: Size }
 
+spec fn Run.holds(self, beats: [Bool]) -> Bool { @beats == beats.size and has_marks(@marks, beats) }
+
+// Says for each beat of the runs whether it has a mark.
+pub spec fn beats_of(runs: [Run]) -> [Bool] {
+  last = runs.last() else return []
+  beats_of(runs[..runs.size - 1]) + range_list(0, last.beats).map(beat => has_bit(last.marks, beat))
+}
+
+// No run has a mark after its last beat.
+pub spec fn are_trim(runs: [Run]) -> Bool {
+  every run in runs {
+    every beat in run.beats..64 { not has_bit(run.marks, beat) }
+  }
+}
+
+spec fn is_first_stray(keys: [u8], at: Int) -> Bool {
+  0 <= at < keys.size
+    and has_no_stray(keys[..at])
+    and not notation.is_beat(keys[at])
+    and not notation.is_gap(keys[at])
+}
+
 // Replaces `runs` with one run for each 64 bytes of `typed`, so that rows can share one list.
 pub simd fn pack(typed: [u8], edit runs: List<Run>) {
+  // Each mark stays at its beat, and there are no others.
+  claim if succeeds { beats_of(runs) == beats_in(typed) and are_trim(runs) }
+
+  // A row is refused exactly if it has a stray byte, and then the first is reported.
+  claim if succeeds { has_no_stray(typed) }
+  claim if fails stray { is_first_stray(typed, stray.offset) }
+
   runs.clear()
-  whole = typed.size / block_size * block_size
-  for start in 0..whole by block_size {
-    runs.push(pack_block(typed[start..start + block_size], start))
+  var start: Size = 0
+  while start + block_size <= typed.size {
+    invariant start <= typed.size and has_no_stray(typed[..start])
+    invariant beats_of(runs) == beats_in(typed[..start]) and are_trim(runs)
+
+    run = pack_block(typed[start..start + block_size], start)
+    proof adding_run(runs, run, typed, start, start + block_size)
+    runs.push(run)
+    start += block_size
   }
 
-  if whole < typed.size {
+  if start < typed.size {
     var padded = [u8(' '); block_size]
-    padded[..typed.size - whole].copy_from(typed[whole..])
-    runs.push(pack_block(padded, whole))
+    padded[..typed.size - start].copy_from(typed[start..])
+    run = pack_block(padded, start)
+    proof spaces_take_no_time(padded, typed.size - start)
+    prove padded[..typed.size - start] == typed[start..typed.size]
+    proof adding_run(runs, run, typed, start, typed.size)
+    runs.push(run)
   }
+}
+
+proof fn adding_run(runs: [Run], run: Run, typed: [u8], start: Int, end: Int) {
+  require 0 <= start <= end <= typed.size
+  require beats_of(runs) == beats_in(typed[..start]), run.holds(beats_in(typed[start..end]))
+  claim beats_of(runs + [run]) == beats_in(typed[..end])
+
+  notation.beats_join(typed[..start], typed[start..end])
+  prove typed[..start] + typed[start..end] == typed[..end]
+  prove (runs + [run])[..runs.size] == runs
+  prove range_list(0, run.beats).map(beat => has_bit(run.marks, beat))
+    == beats_in(typed[start..end])
+}
+
+proof fn spaces_take_no_time(keys: [u8], size: Int) {
+  require 0 <= size <= keys.size, every at in size..keys.size { keys[at] == ' ' }
+  claim beats_in(keys) == beats_in(keys[..size])
+
+  if size < keys.size { spaces_take_no_time(keys[..keys.size - 1], size) }
 }
 
 inline fn pack_block(block: [u8], start: Size) -> Run {
   require block.size == block_size
 
+  claim if succeeds { has_no_stray(block) and result.holds(beats_in(block)) }
+  claim if fails stray { is_first_stray(block, stray.offset - start) }
+
   marks = masks.bitmask_x64(at => (block[at] == 'x') | (block[at] == 'X'))
   rests = masks.bitmask_x64(at => (block[at] == '.') | (block[at] == '-'))
   gaps = masks.bitmask_x64(at => (block[at] == '|') | (block[at] == ' ') | (block[at] == '\t'))
   strays = ~(marks | rests | gaps)
+  prove every at in 0..64 {
+    has_bit(strays, at) == not (has_bit(marks, at) or has_bit(rests, at) or has_bit(gaps, at))
+      and has_bit(marks | rests, at) == (has_bit(marks, at) or has_bit(rests, at))
+  } by bits
+
   if strays != 0 { fail Stray { offset: start + masks.first_set_bit(strays) } }
 
+  prove every at in 0..64 { has_bit(marks | rests, at) != has_bit(gaps, at) }
+  prove marks | rests == ~gaps by bits
+  proof notation.masks_pick_beats(block, marks | rests, marks)
+  proof bits.picked_size(marks, marks | rests)
   Run { beats: (marks | rests).count_ones(), marks: close_gaps(marks, gaps) }
 }
 
 // Takes out the bits that stand for bar lines and spaces, and moves the later marks down.
 inline fn close_gaps(marks: u64, gaps: u64) -> u64 {
+  proved require marks & gaps == 0
+  claim has_marks(result, picked(marks, ~gaps, 64))
+
   var closed = marks, gaps_left = gaps
+  spec var beats = ~gaps
   while gaps_left != 0 {
+    invariant picked(closed, beats, 64) == picked(marks, ~gaps, 64)
+    invariant closed & ~beats == 0 and beats & gaps_left == 0
+    invariant beats | gaps_left == first_run(beats | gaps_left)
+
     before_gap = (gaps_left - 1) & ~gaps_left
     if closed <= before_gap { break }
-    closed = (closed & before_gap) | ((closed >> 1) & ~before_gap)
+    proof bits.closing_keeps_picked(closed, beats, before_gap)
+    closed = without_gap(closed, before_gap)
+    spec beats = without_gap(beats, before_gap)
     gaps_left = masks.clear_first_set_bit(gaps_left) >> 1
   }
 
+  proof bits.closed_has_marks(closed, beats)
   closed
 }

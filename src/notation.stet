@@ -1,0 +1,51 @@
+// What a typed row means, a byte at a time. Only claims use this, and the code shares none of it.
+import ./bits { picked }
+
+pub spec fn is_mark(key: u8) -> Bool { key == 'x' or key == 'X' }
+pub spec fn is_beat(key: u8) -> Bool { is_mark(key) or key == '.' or key == '-' }
+pub spec fn is_gap(key: u8) -> Bool { key == '|' or key == ' ' or key == '\t' }
+
+pub spec fn has_no_stray(keys: [u8]) -> Bool {
+  every key in keys { is_beat(key) or is_gap(key) }
+}
+
+// Says for each beat whether it has a mark.
+pub spec fn beats_in(keys: [u8]) -> [Bool] {
+  last = keys.last() else return []
+  before = beats_in(keys[..keys.size - 1])
+  if is_beat(last) { before + [is_mark(last)] } else { before }
+}
+
+pub proof fn beats_join(first: [u8], second: [u8]) {
+  claim beats_in(first + second) == beats_in(first) + beats_in(second)
+
+  if second.size > 0 {
+    beats_join(first, second[..second.size - 1])
+    prove (first + second)[..first.size + second.size - 1] == first + second[..second.size - 1]
+  }
+}
+
+// The two words have a bit for each of these keys that's a beat, and each that's a mark.
+pub spec fn are_masks_of(keys: [u8], beats: u64, marks: u64) -> Bool {
+  keys.size <= 64 and every at in 0..64 {
+    has_bit(beats, at) == (at < keys.size and is_beat(keys[at]))
+      and has_bit(marks, at) == (at < keys.size and is_mark(keys[at]))
+  }
+}
+
+pub proof fn masks_pick_beats(keys: [u8], beats: u64, marks: u64) {
+  require are_masks_of(keys, beats, marks)
+  claim picked(marks, beats, 64) == beats_in(keys)
+
+  masks_pick_first_beats(keys, beats, marks, 64)
+}
+
+proof fn masks_pick_first_beats(keys: [u8], beats: u64, marks: u64, count: Int) {
+  require are_masks_of(keys, beats, marks), 0 <= count <= 64
+  claim picked(marks, beats, count) == beats_in(keys[..min(count, keys.size)])
+
+  if count > 0 {
+    masks_pick_first_beats(keys, beats, marks, count - 1)
+    if count <= keys.size { prove keys[..count][..count - 1] == keys[..count - 1] }
+  }
+}
