@@ -70,10 +70,19 @@ spec fn has_hole(tiles: Tiles, column: Int, beat: Int) -> Bool {
   has_bit(tiles[beat % 8][beat / 8 * 4 + column / 8], column % 8)
 }
 
+pub spec fn Melody.plays(self, tooth: Int, beat: Int) -> Bool {
+  0 <= tooth < tooth_count and has_mark(@rows[tooth], beat)
+}
+
 pub fn Melody.new() -> Melody { Melody { rows: [[]; tooth_count] } }
 
 // Makes it all rests. Its memory is kept for the new marks.
 pub fn Melody.reset(edit self, beats: Size) {
+  claim @beats == beats
+  claim every tooth in 0..tooth_count {
+    every beat: Int { not @plays(tooth, beat) }
+  }
+
   @beats = beats
   for edit row in @rows { row.clear() }
 }
@@ -81,6 +90,8 @@ pub fn Melody.reset(edit self, beats: Size) {
 // Marks a tooth at up to 64 beats. The lowest bit of `marks` stands for `first_beat`.
 pub fn Melody.add_marks(edit self, tooth: Tooth, first_beat: Size, marks: u64) {
   require first_beat + marks.bit_width() <= @beats
+
+  claim @beats == old @beats
 
   // Exactly these marks are added, and none is lost.
   claim every other in 0..tooth_count {

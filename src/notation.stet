@@ -1,5 +1,6 @@
 // What a typed row means, a byte at a time. Only claims use this, and the code shares none of it.
 import ./bits { picked }
+import ./box { Pitch, Tooth }
 
 pub spec fn is_mark(key: u8) -> Bool { key == 'x' or key == 'X' }
 pub spec fn is_beat(key: u8) -> Bool { is_mark(key) or key == '.' or key == '-' }
@@ -15,6 +16,22 @@ pub spec fn beats_in(keys: [u8]) -> [Bool] {
   before = beats_in(keys[..keys.size - 1])
   if is_beat(last) { before + [is_mark(last)] } else { before }
 }
+
+// A row is a note's name, which ends at the first gap, and then its keys.
+pub spec fn name_size(row: [u8]) -> Int {
+  claim 0 <= result <= row.size
+
+  row.find_where(key => is_gap(key)) else row.size
+}
+
+pub spec fn keys_of(row: [u8]) -> [u8] { row[name_size(row)..] }
+
+pub spec fn pitch_of(row: [u8]) -> Pitch? {
+  name = row[..name_size(row)]
+  if name.size > 3 { none } else { box.parse_pitch(name) }
+}
+
+pub spec fn tooth_of(row: [u8]) -> Tooth? { box.tooth_for(try pitch_of(row)) }
 
 pub proof fn beats_join(first: [u8], second: [u8]) {
   claim beats_in(first + second) == beats_in(first) + beats_in(second)

@@ -1,6 +1,8 @@
 // Packs the typed beats of one row, such as `|x..x|.x..|`, into bits.
 import masks
-import ./bits { first_run, has_marks, picked, without_gap }
+import ./bits { first_run, has_marks, is_marked, picked, without_gap }
+import ./box { Tooth, tooth_count }
+import ./grid { Melody }
 import ./notation { beats_in, has_no_stray }
 
 const block_size = 64
@@ -15,6 +17,8 @@ spec fn Run.holds(self, beats: [Bool]) -> Bool { @beats == beats.size and has_ma
 
 // Says for each beat of the runs whether it has a mark.
 pub spec fn beats_of(runs: [Run]) -> [Bool] {
+  claim result.size == runs.sum(run => run.beats)
+
   last = runs.last() else return []
   beats_of(runs[..runs.size - 1]) + range_list(0, last.beats).map(beat => has_bit(last.marks, beat))
 }
@@ -130,4 +134,36 @@ inline fn close_gaps(marks: u64, gaps: u64) -> u64 {
 
   proof bits.closed_has_marks(closed, beats)
   closed
+}
+
+// Gives a tooth the marks of a packed row.
+pub inline fn add_to(edit melody: Melody, tooth: Tooth, runs: [Run]) {
+  proved require are_trim(runs)
+  claim melody.beats == old melody.beats
+  claim every other in 0..tooth_count {
+    every beat in 0..melody.beats {
+      is_new = other == tooth and is_marked(beats_of(runs), beat)
+      melody.plays(other, beat) == (is_new or (old melody).plays(other, beat))
+    }
+  }
+
+  var first_beat = 0
+  for at, run in runs {
+    invariant melody.beats == old melody.beats and first_beat == beats_of(runs[..at]).size
+    invariant every other in 0..tooth_count {
+      every beat in 0..melody.beats {
+        is_new = other == tooth and is_marked(beats_of(runs[..at]), beat)
+        melody.plays(other, beat) == (is_new or (old melody).plays(other, beat))
+      }
+    }
+
+    melody.add_marks(tooth, first_beat, run.marks)
+    prove runs[..at + 1][..at] == runs[..at]
+    prove every beat in 0..melody.beats {
+      is_marked(beats_of(runs[..at + 1]), beat)
+        == (is_marked(beats_of(runs[..at]), beat) or has_bit(run.marks, beat - first_beat))
+    }
+
+    first_beat += run.beats
+  }
 }

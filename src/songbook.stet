@@ -1,8 +1,10 @@
 // Reads typed tunes, a line at a time. README.md describes the format.
 import ./aligned
+import ./bits { is_marked }
 import ./box { Tooth, tooth_count }
 import ./grid { Melody }
 import ./lines { LineReader, Tunes }
+import ./notation { beats_in, has_no_stray, keys_of, pitch_of, tooth_of }
 import ./pages { Book }
 import ./problem { Problem, Reason, Rejected }
 import ./row
@@ -25,6 +27,16 @@ pub type Reader {
   line_of_bare_title: Size? = none,  // The latest title, until a row follows it.
   runs: List<row.Run> = [],          // The latest row's beats.
 }
+  // A tooth has no marks until it has had its row.
+  claim if @stave is some(stave) {
+    every tooth in 0..tooth_count {
+      every beat in 0..@melody.beats {
+        stave.line_of_tooth[tooth] is not none or not @melody.plays(tooth, beat)
+      }
+    }
+  }
+  // No problem that has been found is forgotten.
+  claim every method { (old @problems).is_prefix_of(@problems) }
 
 pub Reader is LineReader {
   fn new() -> Reader { Reader {} }
@@ -38,6 +50,10 @@ pub Reader is LineReader {
   }
 
   fn finish(take self) -> Tunes fails Rejected {
+    // There's no book to print if there was a problem.
+    claim if succeeds { @problems.is_empty() }
+    claim if fails rejected { @problems.is_prefix_of(rejected.problems) }
+
     @end_tune()
     if @book.is_empty() {
       @problems.push(Problem { line: 1, column: 1, reason: :no_tunes })
@@ -95,6 +111,8 @@ pub fn parse_title(typed: [u8]) -> Str? {
 }
 
 fn Reader.start_tune(edit self, typed_title: [u8], column: Size) {
+  claim @stave is none and @line == old @line
+
   @end_tune()
   title = parse_title(typed_title)
   if title is none { @report(column, :bad_title) }
@@ -110,10 +128,30 @@ fn Reader.end_tune(edit self) {
 }
 
 fn Reader.add_row(edit self, text: [u8], column: Size) {
+  // A note that the box can't play is reported where it was typed.
+  claim if pitch_of(text) is some(pitch) and tooth_of(text) is none {
+    any found in @problems {
+      found.line == @line
+        and found.column == column
+        and found.reason is :unplayable(_, named)
+        and named == pitch
+    }
+  }
+
+  // A row that's accepted adds exactly its marks to its stave, at its own note.
+  spec beats = beats_in(keys_of(text))
+  spec was_in_stave = old @book.is_in_tune and old @stave is not none
+  claim if @problems.size == old @problems.size {
+    tooth_of(text) is some(tooth)
+      and has_no_stray(keys_of(text))
+      and @has_added(tooth, beats, old @melody, was_in_stave)
+  }
+
   if not @book.is_in_tune { @start_tune(untitled, column) }
   @line_of_bare_title = none
 
   name = text[..text.find_in_or_end(name_ends)]
+  prove name.size == notation.name_size(text)
   pitch = box.parse_pitch(name) else return @report(column, :not_a_note)
   tooth = box.tooth_for(pitch)
   if tooth is none { @report(column, :unplayable(name.utf8_lossy(), pitch)) }
@@ -125,8 +163,35 @@ fn Reader.add_row(edit self, text: [u8], column: Size) {
   @place_row(tooth) catch reason { @report(column, reason) }
 }
 
+// The stave is as long as `beats`, and has those marks as well as any that it had before. None of
+// those were on the same tooth, so no two marks share a hole.
+spec fn Reader.has_added(
+  self,
+  tooth: Tooth,
+  beats: [Bool],
+  before: Melody,
+  was_in_stave: Bool,
+) -> Bool {
+  @stave is not none
+    and @melody.beats == beats.size
+    and (not was_in_stave or before.beats == beats.size)
+    and every other in 0..tooth_count {
+      every beat in 0..beats.size {
+        is_new = other == tooth and is_marked(beats, beat)
+        is_old = was_in_stave and before.plays(other, beat)
+        @melody.plays(other, beat) == (is_new or is_old) and not (other == tooth and is_old)
+      }
+    }
+}
+
 // Puts the latest row in its stave. A row with no tooth only has its length checked.
 fn Reader.place_row(edit self, playable: Tooth?) fails Reason {
+  proved require row.are_trim(@runs)
+  claim @problems == old @problems and @line == old @line
+  claim if succeeds and playable is some(tooth) {
+    @has_added(tooth, row.beats_of(old @runs), old @melody, old @stave is not none)
+  }
+
   beats = @runs.sum(run => run.beats)
   if beats == 0 { fail :empty_row }
   if @stave is none { @start_stave(beats) }
@@ -138,11 +203,7 @@ fn Reader.place_row(edit self, playable: Tooth?) fails Reason {
   if stave.line_of_tooth[tooth] is some(first_line) { fail :repeated_note(first_line) }
   stave.line_of_tooth[tooth] = @line
 
-  var beat = 0
-  for run in @runs {
-    @melody.add_marks(tooth, beat, run.marks)
-    beat += run.beats
-  }
+  row.add_to(edit @melody, tooth, @runs)
 }
 
 fn Reader.start_stave(edit self, beats: Size) {
