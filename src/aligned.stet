@@ -2,9 +2,15 @@
 // of every row in the same places. The first row then serves as a template for the others, and the
 // bar lines are taken out of all of them together. Anything else, including every mistake, is left
 // to songbook.stet, which reads a line at a time.
+part proofs/aligned
+
 import masks
+import ./bits { first_run, has_marks, picked, without_gap }
 import ./box { Tooth, tooth_count }
 import ./grid { Beats, Stave }
+import ./notation {
+  after_lines, are_rows, beats_in, has_no_stray, keys_of, line_at, tooth_of, typed_for,
+}
 
 // A row's label is its note and any spaces after it. The rest, up to and including its line feed,
 // is its body, which has to fit in two windows.
@@ -14,6 +20,20 @@ const reach = max_label_size + 2 * window_size
 
 // `end` is after the stave's last row, and after the blank line that ends it, if one does.
 pub data Found { stave: Stave, end: Size, lines: Size }
+
+// The stave has exactly the marks of the rows at `start`, and a blank line or a title ends them.
+pub spec fn Found.is_typed_at(self, text: [u8], start: Int) -> Bool {
+  ends_with_blank = line_at(text, after_lines(text, start, @lines - 1)).size == 0
+  @end == after_lines(text, start, @lines)
+    and (ends_with_blank and is_typed(@stave, text, start, @lines - 1)
+      or appears_at(text, "tune:", @end) and is_typed(@stave, text, start, @lines))
+}
+
+spec fn is_typed(stave: Stave, text: [u8], start: Int, rows: Int) -> Bool {
+  rows > 0 and are_rows(text, start, rows, stave.beats) and every tooth in 0..tooth_count {
+    has_marks(stave.rows[tooth], typed_for(tooth, text, start, rows))
+  }
+}
 
 // What one window of a body has to hold. A byte fits if it's from `lowest` to `lowest + spread`, or
 // if in lower case it's `mark`.
@@ -27,8 +47,10 @@ type Template {
 
 // Reads the stave whose first row is at `start`.
 pub inline fn read_stave(text: [u8], start: Size) -> Found? {
+  claim if result is some(found) { found.is_typed_at(text, start) and found.stave.is_trim() }
+
   if start + reach > text.size { return none }
-  (_, label_size) = try read_label(text.load_le64(start))
+  (_, label_size) = try read_label(text, start)
 
   // A body begins with a gap, so it takes the label's last space unless it has a bar line.
   overlap = Int(text[start + label_size] != '|')
@@ -53,37 +75,131 @@ inline fn read_rows(
   last: Size,
   is_wide: Bool,
 ) -> Found? {
+  proved require overlap == 0 or overlap == 1, first_body.size == 2 * window_size
+  proved require last < 2 * window_size and is_wide == (last >= window_size)
+  proved require first_body[0] is '|' | ' ' | '0'..='9' and first_body[last] == '\n'
+  proved require start + 8 <= text.size and read_label(text, start) is not none
+  claim if result is some(found) { found.is_typed_at(text, start) and found.stave.is_trim() }
+
   left = template_of(first_body[..window_size], min(last + 1, window_size))
   right = template_of(first_body[window_size..], if is_wide { last + 1 - window_size } else { 0 })
   line_end_size = 1 + Int(first_body[last - 1] == '\r')
   if left.others.count_ones() + right.others.count_ones() != line_end_size { return none }
   beats = try Beats.of(left.beats.count_ones() + right.beats.count_ones())
+  spec model = first_body[..last + 1]
+  prove left_of(model) == first_body[..window_size][..min(last + 1, window_size)]
+  prove right_of(model)
+    == first_body[window_size..][..if is_wide { last + 1 - window_size } else { 0 }]
+  proof only_line_end_is_other(model, left, right)
 
   var rows = [u64(0); tooth_count], right_rows = [u64(0); tooth_count], teeth = u32(0), at = start
+  spec var count = 0
   loop {
+    invariant count == teeth.count_ones() and (count > 0 or at == start)
+    invariant at == after_lines(text, start, count) and are_rows(text, start, count, beats)
+    invariant every tooth in 0..tooth_count {
+      is_read(
+        typed_for(tooth, text, start, count),
+        has_bit(teeth, tooth),
+        rows[tooth],
+        left.beats,
+        right_rows[tooth],
+        right.beats,
+      )
+    }
+
     if at + reach > text.size { return none }
     text.prefetch(at + 512)
-    (tooth, label_size) = read_label(text.load_le64(at)) else break
+    (tooth, label_size) = read_label(text, at) else break
     body = text[at + label_size - overlap..][..2 * window_size]
     if (teeth >> tooth) & 1 == 1 { return none }
+    proof bits.setting_adds_one(teeth, tooth)
     teeth |= u32(1) << tooth
-    rows[tooth] = try left.marks_in(body[..window_size])
-    if is_wide { right_rows[tooth] = try right.marks_in(body[window_size..]) }
+    rows[tooth] = try left.marks_in(body[..window_size], proof_only(left_of(model)))
+    if is_wide {
+      right_rows[tooth] = try right.marks_in(body[window_size..], proof_only(right_of(model)))
+    }
+
+    spec keys = text[at + label_size - overlap..at + label_size - overlap + last + 1]
+    prove left_of(keys) == body[..window_size][..left_of(model).size]
+    prove right_of(keys) == body[window_size..][..right_of(model).size]
+    proof halves_are_read(keys, model, left, rows[tooth], right, right_rows[tooth])
+    proof body_makes_row(text, at, label_size, tooth, overlap, model)
     at += label_size - overlap + last + 1
+    spec count += 1
   }
 
   blank_size = if text[at] == '\n' { 1 } else if text[at..].starts_with("\r\n") { 2 } else { 0 }
   if blank_size == 0 and not text[at..].starts_with("tune:") { return none }
 
-  close_gaps(edit rows, left.beats)
-  if is_wide {
-    close_gaps(edit right_rows, right.beats)
-    shift = (left.beats >> 1).count_ones()  // A body's first byte is never a beat.
-    for tooth in 0..tooth_count { rows[tooth] |= right_rows[tooth] <<% shift }
+  spec (left_before, right_before) = (rows, right_rows)
+  join_halves(edit rows, left.beats, edit right_rows, right.beats, is_wide)
+  prove every tooth in 0..tooth_count {
+    has_marks(rows[tooth], typed_for(tooth, text, start, count))
+      and typed_for(tooth, text, start, count).size <= beats
+  } by {
+    bits.picked_size(left_before[tooth], left.beats)
+    bits.picked_size(right_before[tooth], right.beats)
   }
 
+  prove count > 0
+  proof if blank_size > 0 { notation.blank_line(text, at, blank_size) }
   lines = teeth.count_ones() + Int(blank_size > 0)
   Found { stave: Stave { beats, rows }, end: at + blank_size, lines }
+}
+
+// Closes the gaps in both windows, and leaves all of each row's beats in `rows`.
+inline fn join_halves(
+  edit rows: [u64; tooth_count],
+  left_beats: u64,
+  edit right_rows: [u64; tooth_count],
+  right_beats: u64,
+  is_wide: Bool,
+) {
+  proved require not has_bit(left_beats, 0), is_wide or right_beats == 0
+  proved require left_beats.count_ones() + right_beats.count_ones() <= 64
+  proved require every tooth in 0..tooth_count {
+    rows[tooth] & ~left_beats == 0 and right_rows[tooth] & ~right_beats == 0
+  }
+
+  claim every tooth in 0..tooth_count {
+    (left, right) = ((old rows)[tooth], (old right_rows)[tooth])
+    has_marks(rows[tooth], picked(left, left_beats, 64) + picked(right, right_beats, 64))
+      and (left != 0 or right != 0 or rows[tooth] == 0)
+  }
+
+  close_gaps(edit rows, left_beats)
+  prove every tooth in 0..tooth_count {
+    picked((old rows)[tooth], left_beats, 64).size == left_beats.count_ones()
+      and picked((old right_rows)[tooth], right_beats, 64).size == right_beats.count_ones()
+  } by {
+    bits.picked_size((old rows)[tooth], left_beats)
+    bits.picked_size((old right_rows)[tooth], right_beats)
+  }
+
+  if not is_wide { return }
+  close_gaps(edit right_rows, right_beats)
+  shift = (left_beats >> 1).count_ones()  // A body's first byte is never a beat.
+  proof bits.shifting_keeps_count(left_beats)
+  spec closed = rows
+  for tooth in 0..tooth_count { rows[tooth] |= right_rows[tooth] <<% shift }
+  prove every tooth in 0..tooth_count {
+    rows[tooth] == closed[tooth] | (right_rows[tooth] <<% shift)
+  }
+
+  prove every tooth in 0..tooth_count {
+    has_marks(
+      rows[tooth],
+      picked((old rows)[tooth], left_beats, 64) + picked((old right_rows)[tooth], right_beats, 64),
+    )
+  } by {
+    bits.joined_marks(
+      closed[tooth],
+      picked((old rows)[tooth], left_beats, 64),
+      right_rows[tooth],
+      picked((old right_rows)[tooth], right_beats, 64),
+    )
+  }
 }
 
 inline fn is_gap(key: u8) -> Bool { (key == '|') | (key == ' ') | (key == '\t') }
@@ -91,6 +207,8 @@ inline fn is_gap(key: u8) -> Bool { (key == '|') | (key == ' ') | (key == '\t') 
 // Only the first `size` bytes of the window belong to the row.
 inline fn template_of(window: [u8], size: Int) -> Template {
   require window.size == window_size, 0 <= size <= window_size
+
+  claim result.is_made_from(window[..size])
 
   var lowest = [u8(0); window_size], spread = [u8(0); window_size], mark = [u8(0); window_size]
   limit = u8(size)
@@ -110,8 +228,11 @@ inline fn template_of(window: [u8], size: Int) -> Template {
 }
 
 // Returns a bit for each byte that's a mark, or none if the window doesn't fit.
-inline fn Template.marks_in(self, window: [u8]) -> u64? {
+inline fn Template.marks_in(self, window: [u8], model: ProofOnly<List<u8>>) -> u64? {
   require window.size == window_size
+  proved require @is_made_from(model)
+
+  claim if result is some(found) { @has_read(window[..model.size], model, found) }
 
   marks = masks.bitmask_x64(at => window[at] | 0x20 == @mark[at])
   in_range = masks.bitmask_x64(at => window[at] -% @lowest[at] <= @spread[at])
@@ -120,21 +241,49 @@ inline fn Template.marks_in(self, window: [u8]) -> u64? {
 
 // Keeps only the bits of each row that `beats` picks, and moves them down together.
 inline fn close_gaps(edit rows: [u64; tooth_count], beats: u64) {
+  proved require every tooth in 0..tooth_count { rows[tooth] & ~beats == 0 }
+  claim every tooth in 0..tooth_count {
+    has_marks(rows[tooth], picked((old rows)[tooth], beats, 64))
+      and ((old rows)[tooth] != 0 or rows[tooth] == 0)
+  }
+
   var spread_out = beats
   loop {
-    before_gap = spread_out & ~(spread_out +% 1)
-    if before_gap == spread_out { break }
-    for tooth in 0..tooth_count {
-      rows[tooth] = (rows[tooth] & before_gap) | ((rows[tooth] >> 1) & ~before_gap)
+    invariant every tooth in 0..tooth_count {
+      rows[tooth] & ~spread_out == 0
+        and ((old rows)[tooth] != 0 or rows[tooth] == 0)
+        and picked(rows[tooth], spread_out, 64) == picked((old rows)[tooth], beats, 64)
     }
 
+    before_gap = spread_out & ~(spread_out +% 1)
+    if before_gap == spread_out { break }
+    spec before = rows
+    for tooth in 0..tooth_count { rows[tooth] = without_gap(rows[tooth], before_gap) }
+    prove every tooth in 0..tooth_count { rows[tooth] == without_gap(before[tooth], before_gap) }
+    prove every tooth in 0..tooth_count {
+      picked(rows[tooth], without_gap(spread_out, before_gap), 64)
+        == picked(before[tooth], spread_out, 64)
+    } by {
+      bits.closing_keeps_picked(before[tooth], spread_out, before_gap)
+    }
+
+    prove before_gap | (spread_out >> 1) == without_gap(spread_out, before_gap) by bits
     spread_out = before_gap | (spread_out >> 1)
+  }
+
+  prove every tooth in 0..tooth_count {
+    has_marks(rows[tooth], picked(rows[tooth], spread_out, 64))
+  } by {
+    bits.closed_has_marks(rows[tooth], spread_out)
   }
 }
 
 // Every name of a note that the box has, in a table where no two share a slot. A name's key has its
 // bytes with bit 5 flipped, which turns the spaces after it into zeros.
-data Names { keys: [u64; 256], teeth: [Tooth; 256] }
+type Names { keys: [u64; 256], teeth: [Tooth; 256] }
+  claim every slot in 0..256 {
+    @keys[slot] == u64.max_value() or tooth_with_key(@keys[slot]) == @teeth[slot]
+  }
 
 const names = all_names()
 const spaces: u64 = 0x2020_2020_2020_2020
@@ -146,9 +295,8 @@ fn all_names() -> Names {
   for letter in "ABCDEFGabcdefg".chars {
     for accidental in ["", "#", "b"] {
       for octave in 0..10 {
-        name = "{letter}{accidental}{octave}"
-        tooth = box.tooth_for(box.parse_pitch(name) else panic("not a note")) else continue
-        key = name.pad_end(8).bytes.load_le64(0) ^ spaces
+        key = "{letter}{accidental}{octave}".pad_end(8).bytes.load_le64(0) ^ spaces
+        tooth = tooth_with_key(key) else continue
         if found.keys[slot_of(key)] != u64.max_value() { panic("two names share a slot") }
         found.keys[slot_of(key)] = key
         found.teeth[slot_of(key)] = tooth
@@ -159,12 +307,32 @@ fn all_names() -> Names {
   found
 }
 
-// Returns the tooth and the size of the label at the start of a line's first eight bytes. Bit 3 is
+fn tooth_with_key(key: u64) -> Tooth? {
+  if key >> 24 != 0 { return none }
+  label = (key ^ spaces).le_bytes()
+  box.tooth_for(try box.parse_pitch(label[..if label[2] == ' ' { 2 } else { 3 }]))
+}
+
+// Returns the tooth and the size of the label of the line at `at`. Bit 3 is
 // set in a bar line, a mark and a rest, but not in a space or any of the box's octaves.
-inline fn read_label(word: u64) -> (Tooth, Int)? {
+inline fn read_label(text: [u8], at: Size) -> (Tooth, Int)? {
+  require at + 8 <= text.size
+
+  claim if result is some((tooth, size)) { is_label(text, at, size, tooth) }
+
+  word = text.load_le64(at)
   ends = (word & 0x0808_0808_0808_0000) | (8 << (8 * max_label_size))
   key = (word ^ spaces) & (((ends -% 1) & ~ends) >> 3)
   slot = slot_of(key)
   if names.keys[slot] != key { return none }
-  (names.teeth[slot], masks.first_set_bit(ends) / 8)
+  size = masks.first_set_bit(ends) / 8
+  prove 2 <= size <= max_label_size by bits
+  prove every k in 0..8 {
+    byte_of(key ^ spaces, k) == if k < size { byte_of(word, k) } else { ' ' }
+  } by bits
+
+  prove key != u64.max_value() by bits
+  proof loaded_word_has_bytes(text, at)
+  proof key_names_label(text, at, size, key)
+  (names.teeth[slot], size)
 }

@@ -91,3 +91,49 @@ pub proof fn picked_size(word: u64, mask: u64) {
 
   prove every count in 0..=64 { picked(word, mask, count).size == count_ones(mask, count) }
 }
+
+pub proof fn joined_marks(low: u64, first: [Bool], high: u64, second: [Bool]) {
+  require has_marks(low, first),
+    has_marks(high, second),
+    first.size < 64,
+    first.size + second.size <= 64
+  claim has_marks(low | (high <<% first.size), first + second)
+
+  shift = first.size
+  prove every at in 0..64 {
+    has_bit(low | (high <<% shift), at) == (has_bit(low, at) or has_bit(high, at - shift))
+  } by bits
+}
+
+pub proof fn setting_adds_one(word: u32, bit: Int) {
+  require 0 <= bit < 32, not has_bit(word, bit)
+
+  spec changed = word | (u32(1) << bit)
+  claim changed.count_ones() == word.count_ones() + 1
+  claim every at in 0..64 { has_bit(changed, at) == (at == bit or has_bit(word, at)) }
+
+  prove every at in 0..64 { has_bit(changed, at) == (at == bit or has_bit(word, at)) } by bits
+  prove every count in 0..=64 {
+    count_ones(changed, count) == count_ones(word, count) + Int(bit < count)
+  }
+}
+
+pub proof fn shifting_keeps_count(word: u64) {
+  require not has_bit(word, 0)
+  claim (word >> 1).count_ones() == word.count_ones(), word.count_ones() < 64
+
+  prove every at in 0..64 { has_bit(word >> 1, at) == has_bit(word, at + 1) } by bits
+  prove every count in 0..64 { count_ones(word >> 1, count) == count_ones(word, count + 1) }
+}
+
+pub proof fn three_bits_count(word: u64, a: Int, b: Int, c: Int) {
+  require a != b, a != c, b != c
+  claim word.count_ones() >= Int(has_bit(word, a)) + Int(has_bit(word, b)) + Int(has_bit(word, c))
+
+  prove every count in 0..=64 {
+    count_ones(word, count)
+      >= Int(a < count and has_bit(word, a))
+        + Int(b < count and has_bit(word, b))
+        + Int(c < count and has_bit(word, c))
+  }
+}

@@ -33,6 +33,44 @@ pub spec fn pitch_of(row: [u8]) -> Pitch? {
 
 pub spec fn tooth_of(row: [u8]) -> Tooth? { box.tooth_for(try pitch_of(row)) }
 
+// Where the line after the one at `at` begins.
+pub spec fn next_line(text: [u8], at: Int) -> Int {
+  if 0 <= at < text.size { min(at + text[at..].find_or_end('\n') + 1, text.size) } else { at }
+}
+
+// The line at `at`, without its LF or CR LF.
+pub spec fn line_at(text: [u8], at: Int) -> [u8] {
+  if not (0 <= at < text.size) { return [] }
+  end = at + text[at..].find_or_end('\n')
+  if at < end < text.size and text[end - 1] == '\r' { text[at..end - 1] } else { text[at..end] }
+}
+
+pub spec fn after_lines(text: [u8], start: Int, count: Int) -> Int {
+  if count <= 0 { start } else { next_line(text, after_lines(text, start, count - 1)) }
+}
+
+// The beats that are typed for a tooth in the `count` lines from `start`, if it has a row there.
+pub spec fn typed_for(tooth: Int, text: [u8], start: Int, count: Int) -> [Bool] {
+  if count <= 0 { return [] }
+  row = line_at(text, after_lines(text, start, count - 1))
+  if tooth_of(row) is some(own) and own == tooth {
+    beats_in(keys_of(row))
+  } else {
+    typed_for(tooth, text, start, count - 1)
+  }
+}
+
+// Each of those lines is a row of so many beats, for a tooth that has no other row.
+pub spec fn are_rows(text: [u8], start: Int, count: Int, beats: Int) -> Bool {
+  if count <= 0 { return true }
+  row = line_at(text, after_lines(text, start, count - 1))
+  tooth_of(row) is some(tooth)
+    and has_no_stray(keys_of(row))
+    and beats_in(keys_of(row)).size == beats
+    and typed_for(tooth, text, start, count - 1).size == 0
+    and are_rows(text, start, count - 1, beats)
+}
+
 pub proof fn beats_join(first: [u8], second: [u8]) {
   claim beats_in(first + second) == beats_in(first) + beats_in(second)
 
@@ -52,7 +90,7 @@ pub spec fn are_masks_of(keys: [u8], beats: u64, marks: u64) -> Bool {
 
 pub proof fn masks_pick_beats(keys: [u8], beats: u64, marks: u64) {
   require are_masks_of(keys, beats, marks)
-  claim picked(marks, beats, 64) == beats_in(keys)
+  claim picked(marks, beats, 64) == beats_in(keys) and marks & ~beats == 0
 
   masks_pick_first_beats(keys, beats, marks, 64)
 }
@@ -65,4 +103,18 @@ proof fn masks_pick_first_beats(keys: [u8], beats: u64, marks: u64, count: Int) 
     masks_pick_first_beats(keys, beats, marks, count - 1)
     if count <= keys.size { prove keys[..count][..count - 1] == keys[..count - 1] }
   }
+}
+
+pub proof fn without_beats(keys: [u8]) {
+  require every key in keys { not is_beat(key) }
+  claim beats_in(keys).size == 0
+}
+
+pub proof fn blank_line(text: [u8], at: Int, size: Int) {
+  require 0 <= at, at + size <= text.size
+  require size == 1 and text[at] == '\n' or size == 2 and text[at] == '\r' and text[at + 1] == '\n'
+  claim line_at(text, at).size == 0 and next_line(text, at) == at + size
+
+  prove text[at..][size - 1] == '\n'
+  prove text[at..].find_or_end('\n') == size - 1
 }
