@@ -74,6 +74,10 @@ pub spec fn Melody.plays(self, tooth: Int, beat: Int) -> Bool {
   0 <= tooth < tooth_count and has_mark(@rows[tooth], beat)
 }
 
+pub spec fn Marks.plays(self, tooth: Int, beat: Int) -> Bool {
+  0 <= tooth < tooth_count and 0 <= beat < 64 and has_cell(@tiles, tooth + 1, beat)
+}
+
 pub fn Melody.new() -> Melody { Melody { rows: [[]; tooth_count] } }
 
 // Makes it all rests. Its memory is kept for the new marks.

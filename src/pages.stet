@@ -7,11 +7,13 @@
 //   played, and then those teeth's rows, from the lowest, in as few bytes as hold the beats.
 // - `title_tag` starts a tune, and is followed by its title and a line feed.
 // - `tally_tag` ends a tune, and is followed by its number of holes, in LEB128.
+part proofs/pages
+
 import leb128
 import masks
 import ./box { tooth_count }
 import ./buffer { Buffer }
-import ./grid { Beats, Marks, Stave }
+import ./grid { Beats, Marks, Melody, Stave }
 
 const title_tag = 0
 const tally_tag = 65
@@ -28,11 +30,17 @@ const page_size = 7168
 const lines_in_page = 8192
 const lines_around_strip = 8
 
+// What was put in a book. Only the claims have these, and the code has just their bytes.
+pub spec data Stored { beats_before: Int, content: Content }
+pub spec type Content = title(List<u8>) | stave(Stave) | tally(holes: Int)
+
 pub type Page {
   bytes: List<u8>,
   pub readonly beats_before: Size,  // Of the tune that the page begins in.
   pub readonly lines: Size,
+  pub readonly stored: ProofOnly<List<Stored>>,
 }
+  claim is_page(@bytes, @stored, @beats_before)
 
 pub type Book {
   pages: List<Page> = [],
@@ -42,16 +50,43 @@ pub type Book {
   pub readonly is_in_tune: Bool = false,
   pub readonly beats: Size = 0,  // Of the latest tune, as the holes are.
   pub readonly holes: Size = 0,
+  in_open_page: ProofOnly<List<Stored>> = proof_only([]),
+}
+  claim is_open_page(@open_page.written(), @in_open_page, @beats_before, @beats)
+
+pub spec fn stored_in(pages: [Page]) -> [Stored] { pages.flat_map(page => page.stored) }
+
+pub spec fn Book.stored(self) -> [Stored] { stored_in(@pages) + @in_open_page }
+
+// The same, once the latest tune has its tally.
+pub spec fn Book.ended(self) -> [Stored] {
+  tally = Stored { beats_before: @beats, content: :tally(@holes) }
+  if @is_in_tune { @stored() + [tally] } else { @stored() }
 }
 
-pub fn Book.new() -> Book { Book {} }
+pub fn Book.new() -> Book {
+  claim result.stored().size == 0
+
+  Book {}
+}
 
 pub fn Book.is_empty(self) -> Bool { @pages.is_empty() and @open_page.size == 0 }
 
-// The title can't have a line feed.
 pub fn Book.start_tune(edit self, title: [u8]) {
+  proved require not title.has('\n')
+  claim @stored() == (old self).ended() + [Stored { beats_before: @beats, content: :title(title) }]
+  claim @is_in_tune
+    and if old @is_in_tune {
+      @beats == 0 and @holes == 0
+    } else {
+      @beats == old @beats and @holes == old @holes
+    }
+
   @end_tune()
   @make_room(title.size + 2)
+  spec entry = Stored { beats_before: @beats, content: :title(title) }
+  proof adding_entry(@open_page.written(), @in_open_page, @beats_before, entry)
+  @in_open_page = proof_only(@in_open_page + [entry])
   @open_page.add([u8(title_tag)])
   @open_page.add(title)
   @open_page.add("\n")
@@ -59,81 +94,230 @@ pub fn Book.start_tune(edit self, title: [u8]) {
   @is_in_tune = true
 }
 
-// There's no branch on which teeth are played, since that can't be predicted.
 pub inline fn Book.add_stave(edit self, stave: Stave) {
-  teeth = masks.bitmask_x32(tooth => tooth < tooth_count and stave.rows[tooth] != 0)
+  proved require stave.is_trim()
+  claim @stored()
+    == (old self).stored() + [Stored { beats_before: old @beats, content: :stave(stave) }]
+  claim @beats == old @beats + stave.beats
+  claim @holes == old @holes + stave.rows.sum(row => row.count_ones())
+  claim @is_in_tune == old @is_in_tune
+
+  teeth = played_teeth(stave)
+  @make_room(4 + teeth.count_ones() * row_size(stave.beats))
+  spec entry = Stored { beats_before: @beats, content: :stave(stave) }
+  proof adding_entry(@open_page.written(), @in_open_page, @beats_before, entry)
+  @in_open_page = proof_only(@in_open_page + [entry])
+  add_packed(edit @open_page, stave, teeth)
+  @lines += stave.beats
+  @beats += stave.beats
+  @holes += count_marks(stave)
+}
+
+inline fn played_teeth(stave: Stave) -> u32 {
+  claim result == teeth_of(stave, tooth_count)
+
+  masks.bitmask_x32(tooth => tooth < tooth_count and stave.rows[tooth] != 0)
+}
+
+inline fn count_marks(stave: Stave) -> Size {
+  claim result == stave.rows.sum(row => row.count_ones())
+
+  var count = 0
+  for tooth in 0..tooth_count { count += stave.rows[tooth].count_ones() }
+  count
+}
+
+inline fn add_packed(edit page: Buffer, stave: Stave, teeth: u32) {
+  proved require teeth == teeth_of(stave, tooth_count)
+  claim page.written() == (old page).written() + packed(stave)
+
+  size = put_packed(edit page.room(max_stave_size), stave, teeth)
+  page.keep(size)
+}
+
+// There's no branch on which teeth are played, since that can't be predicted.
+inline fn put_packed(edit entry: [u8], stave: Stave, teeth: u32) -> Size {
+  require entry.size == max_stave_size
+  proved require teeth == teeth_of(stave, tooth_count)
+  claim result <= entry.size and entry[..result] == packed(stave)
+
   size = row_size(stave.beats)
-  @make_room(4 + teeth.count_ones() * size)
-  edit entry = @open_page.room(max_stave_size)
   entry.store_le32(0, u32(stave.beats) | (teeth << 8))
   var end = 4
-  for marks in stave.rows {
+  for tooth, marks in stave.rows {
+    invariant 4 <= end <= 4 + 8 * tooth
+      and entry[..end] == head_of(stave) + packed_rows(stave, tooth)
+
+    spec before = entry[..end]
     entry.store_le64(end, marks)
+    prove entry[..end + size] == before + bytes_of(marks, size)
     end += if marks != 0 { size } else { 0 }
   }
 
-  var holes = 0
-  for tooth in 0..tooth_count { holes += stave.rows[tooth].count_ones() }
-  @open_page.keep(end)
-  @lines += stave.beats
-  @beats += stave.beats
-  @holes += holes
+  end
+}
+
+// Adds a stave of any length, 64 beats at a time.
+pub inline fn Book.add_melody(edit self, melody: Melody) {
+  claim @stored() == (old self).stored() + staves_of(melody, old @beats, melody.stave_count())
+  claim @beats == old @beats + melody.beats and @is_in_tune == old @is_in_tune
+
+  for at in 0..melody.stave_count() {
+    invariant @stored() == (old self).stored() + staves_of(melody, old @beats, at)
+    invariant @beats == old @beats + min(64 * at, melody.beats) and @is_in_tune == old @is_in_tune
+
+    @add_stave(melody.stave(at))
+  }
+}
+
+// The first `count` staves of a melody.
+pub spec fn staves_of(melody: Melody, beats_before: Int, count: Int) -> [Stored] {
+  if count <= 0 or 64 * (count - 1) >= melody.beats { return [] }
+  last = Stored {
+    beats_before: beats_before + 64 * (count - 1),
+    content: :stave(melody.stave(count - 1)),
+  }
+
+  staves_of(melody, beats_before, count - 1) + [last]
 }
 
 // The pages have to hold whole tunes.
 pub fn Book.append(edit self, take pages: List<Page>) {
+  claim @stored() == (old self).ended() + stored_in(pages)
+
   @end_tune()
   @turn_page()
   @pages.append(pages)
 }
 
 pub fn Book.finish(take self) -> List<Page> {
+  claim stored_in(result) == @ended()
+
   @end_tune()
   @turn_page()
   take @pages
 }
 
 fn Book.end_tune(edit self) {
-  if not @is_in_tune { return }
-  @make_room(1 + leb128.max_size)
-  @open_page.add([u8(tally_tag)])
-  var left = @holes
-  while left >= 0x80 {
-    @open_page.add([u8.wrap(left) | 0x80])
-    left >>= 7
+  claim @stored() == (old self).ended() and not @is_in_tune
+  claim if old @is_in_tune {
+    @beats == 0 and @holes == 0
+  } else {
+    @beats == old @beats and @holes == old @holes
   }
 
-  @open_page.add([u8(left)])
+  if not @is_in_tune { return }
+  @make_room(1 + leb128.max_size)
+  spec entry = Stored { beats_before: @beats, content: :tally(@holes) }
+  proof adding_entry(@open_page.written(), @in_open_page, @beats_before, entry)
+  @in_open_page = proof_only(@in_open_page + [entry])
+  @open_page.add([u8(tally_tag)])
+  add_leb128(edit @open_page, @holes)
   (@is_in_tune, @beats, @holes) = (false, 0, 0)
 }
 
+inline fn add_leb128(edit page: Buffer, number: Size) {
+  claim page.written() == (old page).written() + leb128.encoding(number)
+
+  var left = number
+  while left >= 0x80 {
+    invariant page.written() + leb128.encoding(left)
+      == (old page).written() + leb128.encoding(number)
+
+    page.add([u8.wrap(left) | 0x80])
+    left >>= 7
+  }
+
+  page.add([u8(left)])
+}
+
+spec fn Book.has_same_tunes(self, other: Book) -> Bool {
+  @stored() == other.stored()
+    and (@is_in_tune, @beats, @holes) == (other.is_in_tune, other.beats, other.holes)
+}
+
 inline fn Book.make_room(edit self, size: Size) {
+  claim @has_same_tunes(old self)
+
   if @open_page.size + size + margin > page_size or @lines >= lines_in_page { @turn_page() }
 }
 
 fn Book.turn_page(edit self) {
+  claim @has_same_tunes(old self) and @in_open_page.size == 0
+
   if @open_page.size == 0 { return }
   @open_page.add([u8(0); margin])
-  @pages.push(Page { bytes: copy @open_page.written(), beats_before: @beats_before, lines: @lines })
+  @pages.push(Page {
+    bytes: copy @open_page.written(),
+    beats_before: @beats_before,
+    lines: @lines,
+    stored: @in_open_page,
+  })
+
   @open_page.clear()
-  (@lines, @beats_before) = (0, @beats)
+  (@lines, @beats_before, @in_open_page) = (0, @beats, proof_only([]))
 }
 
 inline fn row_size(beats: Beats) -> Int { (beats + 7) / 8 }
 
-pub type PackedStave { pub readonly beats: Beats, pub readonly teeth: u32, rows: [u8] }
+pub type PackedStave {
+  pub readonly beats: Beats,
+  pub readonly teeth: u32,
+  rows: [u8],
+  pub readonly stave: ProofOnly<Stave>,
+}
+  claim @beats == @stave.beats and @stave.is_trim()
+  claim every tooth in 0..32 {
+    has_bit(@teeth, tooth) == (tooth < tooth_count and @stave.rows[tooth] != 0)
+  }
+  claim @teeth == teeth_of(@stave, tooth_count)
+    and appears_at(@rows, packed_rows(@stave, tooth_count), 0)
 
 // Returns the marks of the tooth that has `rank` played teeth below it.
 pub inline fn PackedStave.row(self, rank: Size) -> u64 {
-  grid.first_beats(@rows.load_le64(rank * row_size(@beats)), @beats)
+  claim every tooth in 0..tooth_count {
+    if has_bit(@teeth, tooth) and rank == count_ones(@teeth, tooth) { result == @stave.rows[tooth] }
+  }
+
+  start = rank * row_size(@beats)
+  row = grid.first_beats(@rows.load_le64(start), @beats)
+  prove every tooth in 0..tooth_count {
+    if has_bit(@teeth, tooth) and rank == count_ones(@teeth, tooth) { row == @stave.rows[tooth] }
+  } by {
+    row_reads_back(@stave, @rows, tooth, start)
+  }
+
+  row
 }
 
 pub inline fn PackedStave.unpack(self) -> Marks {
+  // The tiles get the marks that were stored, and none after the last beat.
+  claim every tooth in 0..tooth_count {
+    every beat in 0..64 {
+      result.plays(tooth, beat) == (beat < @beats and has_bit(@stave.rows[tooth], beat))
+    }
+  }
+
   var marks = Marks(), teeth = u64(@teeth), rank = 0
+  spec var from = 0
   while teeth != 0 {
-    marks.set(teeth.trailing_zeros(), @row(rank))
-    teeth &= teeth - 1
+    invariant 0 <= from <= tooth_count and rank == count_ones(@teeth, from)
+    invariant every tooth in 0..64 {
+      has_bit(teeth, tooth) == (tooth >= from and has_bit(@teeth, tooth))
+    }
+
+    invariant every tooth in 0..tooth_count {
+      every beat in 0..64 {
+        marks.plays(tooth, beat) == (tooth < from and has_bit(@stave.rows[tooth], beat))
+      }
+    }
+
+    tooth = masks.first_set_bit(teeth)
+    prove every below in from..=tooth { count_ones(@teeth, below) == rank }
+    marks.set(tooth, @row(rank))
+    teeth = masks.clear_first_set_bit(teeth)
     rank += 1
+    spec from = tooth + 1
   }
 
   marks
@@ -144,26 +328,78 @@ pub type Entry =
   | stave(PackedStave, beats_before: Size)
   | tally(beats: Size, holes: Size)
 
-// Passes on each entry in order.
-pub inline fn Page.each_entry(self, handle: fn(Entry)) {
-  var at = 0, beats_before = @beats_before
-  while at < @bytes.size - margin {
-    tag = @bytes[at]
-    at += 1
-    if tag == title_tag {
-      size = @bytes[at..].find_or_end('\n')
-      handle(:title(@bytes[at..at + size]))
-      at += size + 1
-    } else if tag == tally_tag {
-      holes = leb128.read(@bytes, edit at) else panic("a tally has a number")
-      handle(:tally(beats_before, Size(holes)))
-      beats_before = 0
+pub spec fn Entry.is_stored(self, stored: Stored) -> Bool {
+  match self {
+    :title(title) => stored.content is :title(own) and title == own
+    :stave(packed, before) =>
+      stored.content is :stave(own) and packed.stave == own and before == stored.beats_before
+    :tally(beats, holes) =>
+      stored.content is :tally(own) and holes == own and beats == stored.beats_before
+  }
+}
+
+// The entries of a page that are still to come.
+pub type Entries { bytes: [u8], at: Size, beats_before: Size, stored: ProofOnly<List<Stored>> }
+  claim @at <= @bytes.size and is_page(@bytes[@at..], @stored, @beats_before)
+
+pub inline fn Page.entries(self) -> Entries {
+  claim result.remaining() == @stored
+
+  Entries { bytes: @bytes, at: 0, beats_before: @beats_before, stored: @stored }
+}
+
+pub spec fn Entries.remaining(self) -> [Stored] { @stored }
+
+pub Entries is Iterator {
+  inline fn next(edit self) -> Entry? {
+    // It gives back what was stored, each once and in order.
+    spec before = (old self).remaining()
+    claim if result is some(entry) {
+      before.size > 0 and entry.is_stored(before[0]) and @remaining() == before[1..]
     } else {
-      teeth = @bytes.load_le32(at - 1) >> 8
-      stave = PackedStave { beats: tag, teeth, rows: @bytes[at + 3..] }
-      handle(:stave(stave, beats_before))
-      at += 3 + teeth.count_ones() * row_size(stave.beats)
-      beats_before += stave.beats
+      before.size == 0
+    }
+
+    if @at >= @bytes.size - margin { return none }
+    proof first_of_page(@bytes[@at..], @stored, @beats_before)
+    (entry, size) = read_entry(@bytes[@at..], @beats_before, proof_only(@stored[0]))
+    prove @bytes[@at..][size..] == @bytes[@at + size..]
+    @at += size
+    @beats_before = match entry {
+      :title(_) => @beats_before
+      :stave(stave, _) => @beats_before + stave.beats
+      :tally(_, _) => 0
+    }
+
+    @stored = proof_only(@stored[1..])
+    entry
+  }
+}
+
+// Returns the entry that the bytes begin with, and its size.
+inline fn read_entry(bytes: [u8], beats_before: Size, stored: ProofOnly<Stored>) -> (Entry, Size) {
+  proved require stored.beats_before == beats_before and stored.is_valid()
+  proved require appears_at(bytes, encoded(stored), 0)
+  claim result.0.is_stored(stored) and result.1 == encoded(stored).size
+
+  prove bytes[0] == encoded(stored)[0]
+  match bytes[0] {
+    pages.title_tag => {
+      size = bytes[1..].find_or_end('\n')
+      proof title_reads_back(bytes, stored)
+      (:title(bytes[1..1 + size]), size + 2)
+    }
+    pages.tally_tag => {
+      var at = 1
+      holes = leb128.read(bytes, edit at) else panic("a tally has a number")
+      proof tally_reads_back(bytes, stored)
+      (:tally(beats_before, Size(holes)), at)
+    }
+    else => {
+      (beats, teeth) = (Beats(bytes[0]), bytes.load_le32(0) >> 8)
+      proof stave_reads_back(bytes, stored)
+      stave = PackedStave { beats, teeth, rows: bytes[4..], stave: proof_only(stave_in(stored)) }
+      (:stave(stave, beats_before), 4 + teeth.count_ones() * row_size(beats))
     }
   }
 }

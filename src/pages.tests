@@ -5,21 +5,23 @@ import ./plain { Tune }
 pub fn tunes_in(book: [Page]) -> List<Tune> {
   var tunes = List<Tune>()
   for page in book {
-    page.each_entry(entry => match entry {
-      :title(title) => tunes.push(Tune { title: title.utf8_lossy() })
-      :stave(packed, beats_before) => {
-        edit beats = tunes[tunes.size - 1].beats
-        expect beats_before == beats.size
-        stave = packed.unpack().to_strip().to_stave(max_beats)
-        expect stave.rows.all(row => row.bit_width() <= packed.beats)
-        beats.append(beats_of(Stave { ..stave, beats: packed.beats }))
+    for entry in page.entries() {
+      match entry {
+        :title(title) => tunes.push(Tune { title: title.utf8_lossy() })
+        :stave(packed, beats_before) => {
+          edit beats = tunes[tunes.size - 1].beats
+          expect beats_before == beats.size
+          stave = packed.unpack().to_strip().to_stave(max_beats)
+          expect stave.rows.all(row => row.bit_width() <= packed.beats)
+          beats.append(beats_of(Stave { ..stave, beats: packed.beats }))
+        }
+        :tally(beats, holes) => {
+          tune = tunes[tunes.size - 1]
+          expect beats == tune.beats.size
+          expect holes == tune.beats.sum(beat => beat.count(is_played => is_played))
+        }
       }
-      :tally(beats, holes) => {
-        tune = tunes[tunes.size - 1]
-        expect beats == tune.beats.size
-        expect holes == tune.beats.sum(beat => beat.count(is_played => is_played))
-      }
-    })
+    }
   }
 
   tunes

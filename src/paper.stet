@@ -73,19 +73,21 @@ fn cells_from(first_column: Int) -> [[u8; 16]; 256] {
 
 // Prints a page. Each tune has a blank line before it.
 pub simd fn add_page(edit out: Buffer, page: Page) {
-  page.each_entry(entry => match entry {
-    :title(title) => {
-      add_title(edit out, title)
-      out.add(heading_text)
+  for entry in page.entries() {
+    match entry {
+      :title(title) => {
+        add_title(edit out, title)
+        out.add(heading_text)
+      }
+      :stave(stave, beats_before) =>
+        add_beats(edit out, stave.unpack().to_strip(), stave.beats, beats_before)
+      :tally(beats, holes) => {
+        out.add(last_edge)
+        out.add("\n")
+        add_tally(edit out, beats, holes)
+      }
     }
-    :stave(stave, beats_before) =>
-      add_beats(edit out, stave.unpack().to_strip(), stave.beats, beats_before)
-    :tally(beats, holes) => {
-      out.add(last_edge)
-      out.add("\n")
-      add_tally(edit out, beats, holes)
-    }
-  })
+  }
 }
 
 // Writes lines eight at a time, and drops those after the last beat.

@@ -33,14 +33,16 @@ fn row_layout() -> Layout {
 
 // Types out a page. Each tune has a blank line before it.
 pub simd fn add_page(edit out: Buffer, page: Page) {
-  page.each_entry(entry => match entry {
-    :title(title) => paper.add_title(edit out, title)
-    :stave(stave, beats_before) => {
-      if beats_before > 0 { out.add("\n") }
-      add_stave(edit out, stave)
+  for entry in page.entries() {
+    match entry {
+      :title(title) => paper.add_title(edit out, title)
+      :stave(stave, beats_before) => {
+        if beats_before > 0 { out.add("\n") }
+        add_stave(edit out, stave)
+      }
+      :tally(_, _) => {}
     }
-    :tally(_, _) => {}
-  })
+  }
 }
 
 // Adds a row for each note that's played, from the highest down.

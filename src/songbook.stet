@@ -104,10 +104,20 @@ fn Reader.add_line(edit self, line: [u8]) {
 
 // Returns none for a title that couldn't be printed safely.
 pub fn parse_title(typed: [u8]) -> Str? {
+  claim if result is some(title) { not title.has('\n') }
+
   title = try typed.trim().utf8()
   is_plain = title.bytes.skip(0, printable_ascii) == title.size
   if not is_plain and title.chars.any(char => char.is_unsafe_to_print()) { return none }
+  proof line_feed_is_a_char(title)
   if title.is_empty() { untitled } else { title }
+}
+
+proof fn line_feed_is_a_char(text: Str) {
+  decreases text.size
+  claim if text.has('\n') { text.chars.remaining().has('\n') }
+
+  if text.size > 0 { line_feed_is_a_char(text[utf8_width(text[0])..]) }
 }
 
 fn Reader.start_tune(edit self, typed_title: [u8], column: Size) {
@@ -212,8 +222,13 @@ fn Reader.start_stave(edit self, beats: Size) {
 }
 
 simd fn Reader.end_stave(edit self) {
+  // A stave is stored once, and whole.
+  spec staves = pages.staves_of(old @melody, old @book.beats, (old @melody).stave_count())
+  claim @book.stored() == (old @book).stored() + if old @stave is none { [] } else { staves }
+  claim @stave is none
+
   if @stave is none { return }
-  for at in 0..@melody.stave_count() { @book.add_stave(@melody.stave(at)) }
+  @book.add_melody(@melody)
   @stave = none
 }
 
