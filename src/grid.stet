@@ -78,6 +78,10 @@ pub spec fn Marks.plays(self, tooth: Int, beat: Int) -> Bool {
   0 <= tooth < tooth_count and 0 <= beat < 64 and has_cell(@tiles, tooth + 1, beat)
 }
 
+pub spec fn Strip.plays(self, tooth: Int, beat: Int) -> Bool {
+  0 <= tooth < tooth_count and 0 <= beat < 64 and has_hole(@tiles, tooth + 1, beat)
+}
+
 pub fn Melody.new() -> Melody { Melody { rows: [[]; tooth_count] } }
 
 // Makes it all rests. Its memory is kept for the new marks.

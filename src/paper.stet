@@ -1,9 +1,14 @@
 // How a strip looks on paper: a title, a column for each tooth and a numbered line for each beat.
+part proofs/paper
+
 import masks
+import ./appearance {
+  beat_line, beat_lines, chord_of, edged, line_end, stave_chords, strip_chord, strip_chords,
+}
 import ./box { note_names, tooth_count }
 import ./buffer { Buffer }
 import ./grid { Beats, Holes, Strip, max_beats }
-import ./pages { Page }
+import ./pages { Entry, Page, PackedStave, Stored }
 import ./songbook { title_prefix }
 
 const hole = "O "
@@ -37,10 +42,10 @@ const silent_line = "{edge}{no_hole.repeat(tooth_count)}{edge}".pad_end(64)
 
 // The ends of the first lines of a strip. Each has a beat's number and a line feed in its low
 // bytes, and the size of the whole line in its top byte.
-const line_ends: List<u64> = List.filled_by(10_000, number => {
-  end = "{number}\n"
-  end.bytes.load_le64_padded() | (u64(cells_size + end.size) << 56)
-})
+type LineEnds { ends: List<u64> }
+  claim @ends.size == 10_000 and every number, end in @ends { is_end_of(end, number) }
+
+const line_ends = all_line_ends()
 
 // The bytes of such an end that are text, for each size of line.
 const end_masks: List<u64> =
@@ -58,70 +63,196 @@ fn name_line(part: fn(Str) -> Str) -> Text {
   "  {note_names.map(name => "{part(name)}").join(" ").trim_end()}"
 }
 
+fn all_line_ends() -> LineEnds {
+  LineEnds { ends: List.filled_by(10_000, number => packed_end(number)) }
+}
+
+fn packed_end(number: Size) -> u64 {
+  require number < 10_000
+
+  claim is_end_of(result, number)
+
+  end = "{number}\n"
+  proof size_of_end(number)
+  prove end.bytes == line_end(number)
+  text = end.bytes.load_le64_padded()
+  proof top_byte_is_apart(text, cells_size + end.size)
+  text | (u64(cells_size + end.size) << 56)
+}
+
 fn cells_from(first_column: Int) -> [[u8; 16]; 256] {
+  claim every holes in 0..256 { are_cells(result[holes], u8(holes), first_column) }
+
   var cells = [[u8(0); 16]; 256]
-  for holes in 0..256 {
-    for at in 0..8 {
-      is_tooth = 1 <= first_column + at <= tooth_count
-      cell = if not is_tooth { edge } else if (holes >> at) & 1 == 1 { hole } else { no_hole }
-      cells[holes][2 * at..2 * at + 2].copy_from(cell)
-    }
+  for holes in 0..256 { cells[holes] = eight_cells(u8(holes), first_column) }
+  cells
+}
+
+fn eight_cells(holes: u8, first_column: Int) -> [u8; 16] {
+  claim are_cells(result, holes, first_column)
+
+  var cells = [u8(0); 16]
+  for at in 0..8 {
+    is_tooth = 1 <= first_column + at <= tooth_count
+    cell = if not is_tooth { edge } else if (holes >> at) & 1 == 1 { hole } else { no_hole }
+    cells[2 * at..2 * at + 2].copy_from(cell)
   }
 
   cells
 }
 
+pub spec fn printed(stored: Stored) -> [u8] {
+  match stored.content {
+    :title(title) => appearance.title_lines(title) + heading_text.bytes
+    :stave(stave) => beat_lines(stave_chords(stave), stored.beats_before)
+    :tally(holes) => last_edge.bytes + ['\n'] + appearance.tally_line(stored.beats_before, holes)
+  }
+}
+
 // Prints a page. Each tune has a blank line before it.
 pub simd fn add_page(edit out: Buffer, page: Page) {
+  // Each stored beat gets one line, with a hole for each of its marks, and nothing else is printed.
+  claim out.written() == (old out).written() + page.stored.flat_map(stored => printed(stored))
+
+  spec var done = 0
   for entry in page.entries() {
-    match entry {
-      :title(title) => {
-        add_title(edit out, title)
-        out.add(heading_text)
-      }
-      :stave(stave, beats_before) =>
-        add_beats(edit out, stave.unpack().to_strip(), stave.beats, beats_before)
-      :tally(beats, holes) => {
-        out.add(last_edge)
-        out.add("\n")
-        add_tally(edit out, beats, holes)
-      }
+    invariant 0 <= done <= page.stored.size and _rest.remaining() == page.stored[done..]
+    invariant out.written()
+      == (old out).written() + page.stored[..done].flat_map(stored => printed(stored))
+
+    add_entry(edit out, entry, proof_only(page.stored[done]))
+    prove page.stored[..done + 1] == page.stored[..done] + [page.stored[done]]
+    spec done += 1
+  }
+}
+
+inline fn add_entry(edit out: Buffer, entry: Entry, stored: ProofOnly<Stored>) {
+  proved require entry.is_stored(stored)
+  claim out.written() == (old out).written() + printed(stored)
+
+  match entry {
+    :title(title) => {
+      add_title(edit out, title)
+      out.add(heading_text)
+    }
+    :stave(stave, beats_before) => add_beats(edit out, strip_of(stave), stave.beats, beats_before)
+    :tally(beats, holes) => {
+      out.add(last_edge)
+      out.add("\n")
+      add_tally(edit out, beats, holes)
     }
   }
+}
+
+inline fn strip_of(packed: PackedStave) -> Strip {
+  // There's a hole for each stored mark, and no other, not even after the last beat.
+  claim every tooth in 0..tooth_count {
+    every beat in 0..64 {
+      result.plays(tooth, beat) == (beat < packed.beats and has_bit(packed.stave.rows[tooth], beat))
+    }
+  }
+
+  claim strip_chords(result, 0, packed.beats) == stave_chords(packed.stave)
+
+  strip = packed.unpack().to_strip()
+  prove every beat in 0..packed.beats {
+    strip_chord(strip, beat) == appearance.stave_chord(packed.stave, beat)
+  }
+
+  strip
 }
 
 // Writes lines eight at a time, and drops those after the last beat.
 inline fn add_beats(edit out: Buffer, strip: Strip, beats: Beats, beats_before: Size) {
+  claim out.written() == (old out).written() + first_lines(strip, beats, beats_before)
+
   ends =
     line_ends_after(beats_before) else return add_late_beats(edit out, strip, beats, beats_before)
-  edit room = out.room(max_beats * max_line_size + bar_room)
-  var at = 0
-  for bar in 0..(beats + 7) / 8 {
-    edit lines = room[at..at + bar_room]
-    for cache_line in 0..6 { lines.prefetch(look_ahead + 64 * cache_line) }
-    var size = 0
-    for beat in 0..8 {
-      end = ends[8 * bar + beat]
-      put_line(edit lines[size..size + 64], strip.holes_at(bar, beat), end)
-      size += Int(end >> 56)
-    }
+  bars = (beats + 7) / 8
+  put_bars(
+    edit out.room(max_beats * max_line_size + bar_room),
+    strip,
+    bars,
+    ends,
+    proof_only(beats_before),
+  )
+  proof size_of_first_lines(strip, beats, beats_before)
+  proof lines_only_grow(strip, beats, 8 * bars, beats_before)
+  out.keep(size_of_lines(beats_before + beats) - size_of_lines(beats_before))
+}
 
+inline fn put_bars(
+  edit room: [u8],
+  strip: Strip,
+  bars: Int,
+  ends: [u64],
+  beats_before: ProofOnly<Int>,
+) {
+  proved require 0 <= bars <= 8, are_ends_after(ends, beats_before)
+  claim first_lines(strip, 8 * bars, beats_before).is_prefix_of(room)
+
+  var at = 0
+  for bar in 0..bars {
+    invariant 0 <= at <= room.size and room[..at] == first_lines(strip, 8 * bar, beats_before)
+
+    spec before = room[..at]
+    size = put_bar(edit room[at..at + bar_room], strip, bar, ends, beats_before, proof_only(before))
+    prove room[..at + size] == before + room[at..at + bar_room][..size]
     at += size
   }
+}
 
-  out.keep(size_of_lines(beats_before + beats) - size_of_lines(beats_before))
+// Returns the size of the bar's lines.
+inline fn put_bar(
+  edit lines: [u8],
+  strip: Strip,
+  bar: Int,
+  ends: [u64],
+  beats_before: ProofOnly<Int>,
+  before: ProofOnly<List<u8>>,
+) -> Int {
+  proved require 0 <= bar < 8,
+    are_ends_after(ends, beats_before),
+    before == first_lines(strip, 8 * bar, beats_before)
+  claim 0 <= result <= lines.size
+    and before + lines[..result] == first_lines(strip, 8 * bar + 8, beats_before)
+
+  for cache_line in 0..6 { lines.prefetch(look_ahead + 64 * cache_line) }
+  var size = 0
+  for beat in 0..8 {
+    invariant 0 <= size <= lines.size
+      and before + lines[..size] == first_lines(strip, 8 * bar + beat, beats_before)
+
+    (holes, end) = (strip.holes_at(bar, beat), ends[8 * bar + beat])
+    spec (done, number) = (lines[..size], beats_before + 8 * bar + beat + 1)
+    put_line(edit lines[size..size + 64], holes, end)
+    proof line_is_put(lines[size..size + 64], holes, end, number)
+    proof one_more_line(strip, 8 * bar + beat, holes, beats_before)
+    prove lines[..size + Int(end >> 56)] == done + lines[size..size + 64][..Int(end >> 56)]
+    size += Int(end >> 56)
+  }
+
+  size
 }
 
 // Writes lines whose numbers aren't in the table.
 fn add_late_beats(edit out: Buffer, strip: Strip, beats: Beats, beats_before: Size) {
+  claim out.written() == (old out).written() + first_lines(strip, beats, beats_before)
+
   for beat in 0..beats {
-    add_beat(edit out, strip.holes_at(beat / 8, beat % 8), beats_before + beat + 1)
+    invariant out.written() == (old out).written() + first_lines(strip, beat, beats_before)
+
+    holes = strip.holes_at(beat / 8, beat % 8)
+    proof one_more_line(strip, beat, holes, beats_before)
+    add_beat(edit out, holes, beats_before + beat + 1)
   }
 }
 
 // Returns the ends of the next 64 lines, if the table has them.
 inline fn line_ends_after(beats: Size) -> [u64]? {
-  line_ends.slice(beats + 1, beats + 1 + max_beats)
+  claim if result is some(ends) { are_ends_after(ends, beats) }
+
+  line_ends.ends.slice(beats + 1, beats + 1 + max_beats)
 }
 
 // Returns the size of a strip's first lines.
@@ -132,6 +263,8 @@ inline fn size_of_lines(count: Size) -> Int {
 }
 
 pub fn add_title(edit out: Buffer, title: [u8]) {
+  claim out.written() == (old out).written() + appearance.title_lines(title)
+
   out.add("\n")
   out.add(title_prefix)
   out.add(" ")
@@ -140,6 +273,8 @@ pub fn add_title(edit out: Buffer, title: [u8]) {
 }
 
 pub inline fn add_beat(edit out: Buffer, holes: Holes, number: Size) {
+  claim out.written() == (old out).written() + beat_line(chord_of(holes), number)
+
   put_line(edit out.room(64), holes, 0)
   out.keep(cells_size)
   out.add_number(u64(number))
@@ -150,10 +285,14 @@ pub inline fn add_beat(edit out: Buffer, holes: Holes, number: Size) {
 inline fn put_line(edit line: [u8], holes: Holes, end: u64) {
   require line.size == 64
 
+  claim line[..cells_size] == edged(chord_of(holes))
+  claim every at in 0..8 { line[cells_size + at] == byte_of(end, at) }
+
   line[..16].copy_from(low_cells[u8.wrap(holes)])
   line[16..32].copy_from(middle_cells[u8.wrap(holes >> 8)])
   line[32..48].copy_from(high_cells[u8.wrap(holes >> 16)])
   line.store_le64(cells_size, end)
+  proof tables_make_line(line, holes)
 }
 
 // Reads beats' lines from `at` on, as far as the end of a stave, and returns how many it read. It
@@ -213,6 +352,8 @@ pub fn holes_in(line: [u8]) -> Holes {
 }
 
 pub fn add_tally(edit out: Buffer, beats: Size, holes: Size) {
+  claim out.written() == (old out).written() + appearance.tally_line(beats, holes)
+
   add_with_commas(edit out, beats)
   if beats == 1 { out.add(" beat, ") } else { out.add(" beats, ") }
   add_with_commas(edit out, holes)
@@ -221,5 +362,7 @@ pub fn add_tally(edit out: Buffer, beats: Size, holes: Size) {
 
 // Most counts have no comma, and then this doesn't allocate.
 fn add_with_commas(edit out: Buffer, count: Size) {
+  claim out.written() == (old out).written() + decimal_with_commas(count)
+
   if count < 1000 { out.add_number(u64(count)) } else { out.add(count.with_commas()) }
 }

@@ -1,0 +1,130 @@
+// Why the tables give the lines that appearance.stet describes.
+part of paper
+
+spec fn first_lines(strip: Strip, count: Int, beats_before: Int) -> [u8] {
+  beat_lines(strip_chords(strip, 0, count), beats_before)
+}
+
+spec fn are_cells(cells: [u8; 16], holes: u8, first_column: Int) -> Bool {
+  every at in 0..8 {
+    is_tooth = 1 <= first_column + at <= tooth_count
+    cells[2 * at] == (if not is_tooth { '|' } else if has_bit(holes, at) { 'O' } else { '.' })
+      and cells[2 * at + 1] == ' '
+  }
+}
+
+spec fn is_end_of(end: u64, number: Int) -> Bool {
+  text = line_end(number)
+  text.size <= 5
+    and end >> 56 == cells_size + text.size
+    and every at in 0..text.size { byte_of(end, at) == text[at] }
+}
+
+spec fn are_ends_after(ends: [u64], beats: Int) -> Bool {
+  ends.size == max_beats
+    and 0 <= beats < 10_000 - max_beats
+    and every at in 0..max_beats { is_end_of(ends[at], beats + at + 1) }
+}
+
+proof fn size_of_end(number: Int) {
+  require 0 <= number < 10_000
+  claim line_end(number).size == 2 + Int(number > 9) + Int(number > 99) + Int(number > 999)
+
+  buffer.decimal_size(number, 1 + Int(number > 9) + Int(number > 99) + Int(number > 999))
+}
+
+proof fn top_byte_is_apart(text: u64, size: Int) {
+  require u8.wrap(text >> 56) == 0, 0 <= size < 256
+
+  spec end = text | (u64(size) <<% 56)
+  claim end >> 56 == size and every at in 0..7 { byte_of(end, at) == byte_of(text, at) } by bits
+}
+
+proof fn tables_make_line(line: [u8], holes: Holes) {
+  require line.size == 64
+  require every at in 0..16 { line[at] == low_cells[u8.wrap(holes)][at] }
+  require every at in 0..16 { line[16 + at] == middle_cells[u8.wrap(holes >> 8)][at] }
+  require every at in 0..12 { line[32 + at] == high_cells[u8.wrap(holes >> 16)][at] }
+  claim line[..cells_size] == edged(chord_of(holes))
+
+  prove are_cells(low_cells[u8.wrap(holes)], u8.wrap(holes), 0)
+  prove are_cells(middle_cells[u8.wrap(holes >> 8)], u8.wrap(holes >> 8), 8)
+  prove are_cells(high_cells[u8.wrap(holes >> 16)], u8.wrap(holes >> 16), 16)
+  prove every at in 0..8 {
+    has_bit(u8.wrap(holes), at) == has_bit(holes, at)
+      and has_bit(u8.wrap(holes >> 8), at) == has_bit(holes, 8 + at)
+      and has_bit(u8.wrap(holes >> 16), at) == has_bit(holes, 16 + at)
+  } by bits
+
+  prove every column in 0..tooth_count + 2 { shows_column(line, holes, column) } by { cases column }
+
+  columns_make_line(line, holes)
+}
+
+spec fn shows_column(line: [u8], holes: Holes, column: Int) -> Bool {
+  require 0 <= column, 2 * column + 2 <= line.size
+
+  is_tooth = 1 <= column <= tooth_count
+  line[2 * column] == (if not is_tooth { '|' } else if has_bit(holes, column) { 'O' } else { '.' })
+    and line[2 * column + 1] == ' '
+}
+
+proof fn columns_make_line(line: [u8], holes: Holes) {
+  require line.size >= cells_size,
+    every column in 0..tooth_count + 2 { shows_column(line, holes, column) }
+  claim line[..cells_size] == edged(chord_of(holes))
+
+  prove every at in 0..cells_size { line[at] == edged(chord_of(holes))[at] } by {
+    prove shows_column(line, holes, at / 2)
+  }
+}
+
+proof fn line_is_put(line: [u8], holes: Holes, end: u64, number: Int) {
+  require line.size == 64, is_end_of(end, number), line[..cells_size] == edged(chord_of(holes))
+  require every at in 0..line_end(number).size { line[cells_size + at] == byte_of(end, at) }
+  claim line[..Int(end >> 56)] == beat_line(chord_of(holes), number)
+
+  prove line[cells_size..Int(end >> 56)] == line_end(number)
+}
+
+proof fn one_more_line(strip: Strip, beat: Int, holes: Holes, beats_before: Int) {
+  require 0 <= beat,
+    every tooth in 0..tooth_count { has_bit(holes, tooth + 1) == strip.plays(tooth, beat) }
+  claim first_lines(strip, beat + 1, beats_before)
+    == first_lines(strip, beat, beats_before) + beat_line(chord_of(holes), beats_before + beat + 1)
+
+  prove chord_of(holes) == strip_chord(strip, beat)
+
+  next_line(strip, beat, beats_before)
+}
+
+proof fn next_line(strip: Strip, beat: Int, beats_before: Int) {
+  require 0 <= beat
+  claim first_lines(strip, beat + 1, beats_before)
+    == first_lines(strip, beat, beats_before)
+      + beat_line(strip_chord(strip, beat), beats_before + beat + 1)
+
+  prove strip_chords(strip, 0, beat + 1)[..beat] == strip_chords(strip, 0, beat)
+}
+
+proof fn lines_only_grow(strip: Strip, fewer: Int, more: Int, beats_before: Int) {
+  require 0 <= fewer <= more
+  claim first_lines(strip, fewer, beats_before).is_prefix_of(first_lines(strip, more, beats_before))
+
+  if fewer < more {
+    lines_only_grow(strip, fewer, more - 1, beats_before)
+    next_line(strip, more - 1, beats_before)
+  }
+}
+
+proof fn size_of_first_lines(strip: Strip, count: Int, beats_before: Int) {
+  require 0 <= count, 0 <= beats_before, beats_before + count < 10_000
+  claim first_lines(strip, count, beats_before).size
+    == size_of_lines(beats_before + count) - size_of_lines(beats_before)
+
+  if count > 0 {
+    size_of_first_lines(strip, count - 1, beats_before)
+    next_line(strip, count - 1, beats_before)
+    size_of_end(beats_before + count)
+  }
+}
