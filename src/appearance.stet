@@ -54,3 +54,37 @@ pub spec fn tally_line(beats: Int, holes: Int) -> [u8] {
     + decimal_with_commas(holes)
     + (if holes == 1 { " hole\n".bytes } else { " holes\n".bytes })
 }
+
+// One beat has been given these holes.
+pub spec fn has_new_beat(was: Strip, strip: Strip, new_beat: Int, holes: Holes) -> Bool {
+  every tooth in 0..tooth_count {
+    every beat in 0..64 {
+      strip.plays(tooth, beat)
+        == if beat == new_beat { has_bit(holes, tooth + 1) } else { was.plays(tooth, beat) }
+    }
+  }
+}
+
+pub proof fn new_beat_adds_line(
+  was: Strip,
+  strip: Strip,
+  from: Int,
+  to: Int,
+  holes: Holes,
+  beats_before: Int,
+) {
+  require 0 <= from <= to < 64, has_new_beat(was, strip, to, holes)
+  claim beat_lines(strip_chords(strip, from, to + 1), beats_before)
+    == beat_lines(strip_chords(was, from, to), beats_before)
+      + beat_line(chord_of(holes), beats_before + to - from + 1)
+  claim every beat in 0..64 {
+    beat == to or strip_chord(strip, beat) == strip_chord(was, beat)
+  }
+
+  prove every beat in 0..64 {
+    beat == to or strip_chord(strip, beat) == strip_chord(was, beat)
+  }
+
+  prove strip_chord(strip, to) == chord_of(holes)
+  prove strip_chords(strip, from, to + 1)[..to - from] == strip_chords(was, from, to)
+}

@@ -295,19 +295,49 @@ inline fn put_line(edit line: [u8], holes: Holes, end: u64) {
   proof tables_make_line(line, holes)
 }
 
+// The text from `start` to `end` is the lines of `count` beats of `strip`, whose other beats are as
+// they were.
+pub spec fn has_read(
+  text: [u8],
+  start: Int,
+  end: Int,
+  was: Strip,
+  strip: Strip,
+  beats_before: Int,
+  count: Int,
+) -> Bool {
+  first = beats_before % max_beats
+  0 <= start <= end <= text.size
+    and 0 <= count <= max_beats - first
+    and text[start..end] == beat_lines(strip_chords(strip, first, first + count), beats_before)
+    and every beat in 0..max_beats {
+      first <= beat < first + count or strip_chord(strip, beat) == strip_chord(was, beat)
+    }
+}
+
 // Reads beats' lines from `at` on, as far as the end of a stave, and returns how many it read. It
 // stops at a line that isn't exactly as it would be printed, and may leave others too.
 pub inline fn read_beats(text: [u8], edit at: Size, beats_before: Size, edit strip: Strip) -> Size {
+  proved require at <= text.size
+
+  // What it passes over is exactly the lines of the beats that it sets, and it sets no others.
+  claim has_read(text, old at, at, old strip, strip, beats_before, result)
+
   first = beats_before % max_beats
   ends = line_ends_after(beats_before - first) else return 0
   if first % 8 != 0 { return 0 }
   last_start = text.size - 64
   var start = at
   for bar in first / 8..8 {
+    invariant has_read(text, at, start, old strip, strip, beats_before, 8 * bar - first)
+
     for beat in 0..8 {
+      invariant has_read(text, at, start, old strip, strip, beats_before, 8 * bar + beat - first)
+
+      spec (count, before) = (8 * bar + beat - first, strip)
       end = ends[8 * bar + beat]
       found = if start <= last_start {
-        holes_if_as_printed(text[start..start + 64], end)
+        holes_if_as_printed(text[start..start + 64], end, proof_only(beats_before + count + 1))
       } else {
         none
       }
@@ -318,6 +348,19 @@ pub inline fn read_beats(text: [u8], edit at: Size, beats_before: Size, edit str
       }
 
       strip.set(bar, beat, holes)
+      prove text[start..start + 64][..Int(end >> 56)] == text[start..start + Int(end >> 56)]
+      proof one_more_is_read(
+        text,
+        at,
+        start,
+        start + Int(end >> 56),
+        old strip,
+        before,
+        strip,
+        holes,
+        beats_before,
+        count,
+      )
       start += Int(end >> 56)
     }
   }
@@ -326,16 +369,26 @@ pub inline fn read_beats(text: [u8], edit at: Size, beats_before: Size, edit str
   max_beats - first
 }
 
-inline fn holes_if_as_printed(line: [u8], end: u64) -> Holes? {
-  claim if result is some(holes) { grid.is_on_teeth(holes) }
+inline fn holes_if_as_printed(line: [u8], end: u64, number: ProofOnly<Int>) -> Holes? {
+  proved require line.size == 64 and is_end_of(end, number)
+  claim if result is some(holes) {
+    grid.is_on_teeth(holes) and line[..Int(end >> 56)] == beat_line(chord_of(holes), number)
+  }
 
-  holes = matching_columns(line, full_line)
-  if ~(holes | matching_columns(line, silent_line)) & all_columns != 0 { return none }
+  (full, silent) = (matching_columns(line, full_line), matching_columns(line, silent_line))
+  if ~(full | silent) & all_columns != 0 { return none }
   if (line.load_le64(cells_size) ^ end) & end_masks[end >> 56] != 0 { return none }
-  holes & grid.tooth_columns  // The other columns match both lines.
+  holes = full & grid.tooth_columns  // The edges match both lines.
+  proof matches_make_line(line, full, silent)
+  proof masked_end_matches(line, end, number)
+  proof line_is_put(line, holes, end, number)
+  holes
 }
 
 inline fn matching_columns(line: [u8], other: [u8]) -> u32 {
+  proved require line.size == 64 and other.size == 64
+  claim are_matches(result, line, other)
+
   masks.bitmask_x32(column => line.load_le16(2 * column) == other.load_le16(2 * column))
 }
 

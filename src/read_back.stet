@@ -58,6 +58,8 @@ pub Reader is LineReader {
 
 // Returns where the first line is that has to be read by itself.
 simd fn Reader.add_printed_beats(edit self, text: [u8], start: Size) -> Size {
+  proved require start <= text.size
+
   var at = start
   loop {
     count = paper.read_beats(text, edit at, @beats, edit @strip)

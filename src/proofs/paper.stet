@@ -128,3 +128,64 @@ proof fn size_of_first_lines(strip: Strip, count: Int, beats_before: Int) {
     size_of_end(beats_before + count)
   }
 }
+
+spec fn are_matches(columns: u32, line: [u8], other: [u8]) -> Bool {
+  line.size == 64 and other.size == 64 and every column in 0..32 {
+    has_bit(columns, column)
+      == (line[2 * column] == other[2 * column] and line[2 * column + 1] == other[2 * column + 1])
+  }
+}
+
+proof fn matches_make_line(line: [u8], full: u32, silent: u32) {
+  require are_matches(full, line, full_line), are_matches(silent, line, silent_line)
+  require ~(full | silent) & all_columns == 0
+
+  spec holes = full & grid.tooth_columns
+  claim line[..cells_size] == edged(chord_of(holes))
+
+  prove every column in 0..tooth_count + 2 {
+    (has_bit(full, column) or has_bit(silent, column))
+      and has_bit(holes, column) == (1 <= column <= tooth_count and has_bit(full, column))
+  } by bits
+
+  prove every column in 0..tooth_count + 2 { shows_column(line, holes, column) } by { cases column }
+  columns_make_line(line, holes)
+}
+
+proof fn masked_end_matches(line: [u8], end: u64, number: Int) {
+  require line.size == 64, is_end_of(end, number)
+  require (line.load_le64(cells_size) ^ end) & end_masks[Int(end >> 56)] == 0
+  claim every at in 0..line_end(number).size { line[cells_size + at] == byte_of(end, at) }
+
+  (word, size) = (line.load_le64(cells_size), line_end(number).size)
+  prove end_masks[cells_size + size] == (1 << (8 * size)) - 1 by { cases size }
+  prove every at in 0..5 { at >= size or byte_of(word, at) == byte_of(end, at) } by { cases size }
+  loaded_word_has_bytes(line, cells_size)
+}
+
+proof fn one_more_is_read(
+  text: [u8],
+  start: Int,
+  end: Int,
+  new_end: Int,
+  was: Strip,
+  strip: Strip,
+  new_strip: Strip,
+  holes: Holes,
+  beats_before: Int,
+  count: Int,
+) {
+  spec first = beats_before % max_beats
+
+  require has_read(text, start, end, was, strip, beats_before, count),
+    0 <= beats_before,
+    first + count < max_beats
+  require end <= new_end <= text.size,
+    text[end..new_end] == beat_line(chord_of(holes), beats_before + count + 1)
+  require appearance.has_new_beat(strip, new_strip, first + count, holes)
+
+  claim has_read(text, start, new_end, was, new_strip, beats_before, count + 1)
+
+  appearance.new_beat_adds_line(strip, new_strip, first, first + count, holes, beats_before)
+  prove text[start..new_end] == text[start..end] + text[end..new_end]
+}
