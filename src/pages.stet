@@ -53,6 +53,8 @@ pub type Book {
   in_open_page: ProofOnly<List<Stored>> = proof_only([]),
 }
   claim is_open_page(@open_page.written(), @in_open_page, @beats_before, @beats)
+  // Each tune is counted from nothing.
+  claim @is_in_tune or (@beats == 0 and @holes == 0)
 
 pub spec fn stored_in(pages: [Page]) -> [Stored] { pages.flat_map(page => page.stored) }
 
@@ -74,13 +76,8 @@ pub fn Book.is_empty(self) -> Bool { @pages.is_empty() and @open_page.size == 0 
 
 pub fn Book.start_tune(edit self, title: [u8]) {
   proved require not title.has('\n')
-  claim @stored() == (old self).ended() + [Stored { beats_before: @beats, content: :title(title) }]
-  claim @is_in_tune
-    and if old @is_in_tune {
-      @beats == 0 and @holes == 0
-    } else {
-      @beats == old @beats and @holes == old @holes
-    }
+  claim @stored() == (old self).ended() + [Stored { beats_before: 0, content: :title(title) }]
+  claim @is_in_tune and @beats == 0 and @holes == 0
 
   @end_tune()
   @make_room(title.size + 2)
@@ -95,12 +92,12 @@ pub fn Book.start_tune(edit self, title: [u8]) {
 }
 
 pub inline fn Book.add_stave(edit self, stave: Stave) {
-  proved require stave.is_trim()
+  proved require @is_in_tune and stave.is_trim()
   claim @stored()
     == (old self).stored() + [Stored { beats_before: old @beats, content: :stave(stave) }]
   claim @beats == old @beats + stave.beats
   claim @holes == old @holes + stave.rows.sum(row => row.count_ones())
-  claim @is_in_tune == old @is_in_tune
+  claim @is_in_tune
 
   teeth = played_teeth(stave)
   @make_room(4 + teeth.count_ones() * row_size(stave.beats))
@@ -159,12 +156,13 @@ inline fn put_packed(edit entry: [u8], stave: Stave, teeth: u32) -> Size {
 
 // Adds a stave of any length, 64 beats at a time.
 pub inline fn Book.add_melody(edit self, melody: Melody) {
+  proved require @is_in_tune
   claim @stored() == (old self).stored() + staves_of(melody, old @beats, melody.stave_count())
-  claim @beats == old @beats + melody.beats and @is_in_tune == old @is_in_tune
+  claim @beats == old @beats + melody.beats and @is_in_tune
 
   for at in 0..melody.stave_count() {
     invariant @stored() == (old self).stored() + staves_of(melody, old @beats, at)
-    invariant @beats == old @beats + min(64 * at, melody.beats) and @is_in_tune == old @is_in_tune
+    invariant @beats == old @beats + min(64 * at, melody.beats) and @is_in_tune
 
     @add_stave(melody.stave(at))
   }
@@ -200,11 +198,6 @@ pub fn Book.finish(take self) -> List<Page> {
 
 fn Book.end_tune(edit self) {
   claim @stored() == (old self).ended() and not @is_in_tune
-  claim if old @is_in_tune {
-    @beats == 0 and @holes == 0
-  } else {
-    @beats == old @beats and @holes == old @holes
-  }
 
   if not @is_in_tune { return }
   @make_room(1 + leb128.max_size)

@@ -1,9 +1,10 @@
 // Reads printed strips, a line at a time. It stops at the first line that differs from what would
 // have been printed, so that a damaged strip isn't taken for another tune.
+import ./appearance { beat_lines, stave_chords, strip_chords }
 import ./buffer { Buffer }
-import ./grid { Strip, max_beats }
+import ./grid { Beats, Strip, max_beats }
 import ./lines { LineReader, Tunes }
-import ./pages { Book }
+import ./pages { Book, Stored }
 import ./paper
 import ./problem { Problem, Reason, Rejected }
 import ./songbook { title_prefix }
@@ -18,6 +19,29 @@ pub type Reader {
   beats: Size = 0,               // In the latest tune.
   strip: Strip = Strip(),        // Its beats that aren't in the book yet.
   reprinted: Buffer = Buffer(),  // The latest line, as it should be.
+}
+  claim @next is :title or @book.is_in_tune
+  claim if @next is :heading(_) | :beat_or_edge {
+    @book.beats % max_beats == 0 and @book.beats <= @beats < @book.beats + max_beats
+  }
+
+// The lines that would be printed for all the beats that have been read.
+spec fn Reader.lines_of_beats(self) -> [u8] {
+  if @next is :title | :tally { stored_lines(@book) } else { all_lines(@book, @strip, @beats) }
+}
+
+spec fn stored_lines(book: Book) -> [u8] { book.stored().flat_map(stored => lines_of(stored)) }
+
+spec fn lines_of(stored: Stored) -> [u8] {
+  if stored.content is :stave(stave) {
+    beat_lines(stave_chords(stave), stored.beats_before)
+  } else {
+    []
+  }
+}
+
+spec fn all_lines(book: Book, strip: Strip, beats: Int) -> [u8] {
+  stored_lines(book) + beat_lines(strip_chords(strip, 0, beats - book.beats), book.beats)
 }
 
 pub Reader is LineReader {
@@ -51,6 +75,7 @@ pub Reader is LineReader {
   }
 
   fn add_tunes(edit self, take tunes: Tunes) {
+    if @next is not :title { panic("whole tunes only come after a blank line") }
     @line += tunes.lines
     @book.append(take tunes.pages)
   }
@@ -58,19 +83,57 @@ pub Reader is LineReader {
 
 // Returns where the first line is that has to be read by itself.
 simd fn Reader.add_printed_beats(edit self, text: [u8], start: Size) -> Size {
-  proved require start <= text.size
+  proved require start <= text.size and @next is :beat_or_edge
+
+  // The beats that are added would be printed as exactly the lines that are passed over.
+  claim start <= result <= text.size
+    and @lines_of_beats() == (old self).lines_of_beats() + text[start..result]
 
   var at = start
   loop {
+    invariant start <= at <= text.size and @next is :beat_or_edge and @book.is_in_tune
+    invariant @book.beats % max_beats == 0 and @book.beats <= @beats < @book.beats + max_beats
+    invariant all_lines(@book, @strip, @beats) == (old self).lines_of_beats() + text[start..at]
+
+    spec (from, was) = (at, @strip)
     count = paper.read_beats(text, edit at, @beats, edit @strip)
+    proof more_lines(was, @strip, @beats - @book.beats, count, @book.beats)
+    prove text[start..at] == text[start..from] + text[from..at]
     @line += count
     @beats += count
     if @beats - @book.beats < max_beats { return at }
-    @end_stave()
+    store_stave(edit @book, @strip, max_beats)
+  }
+}
+
+proof fn more_lines(was: Strip, strip: Strip, first: Int, count: Int, beats_before: Int) {
+  require 0 <= first, 0 <= count
+  require every beat in 0..first {
+    appearance.strip_chord(strip, beat) == appearance.strip_chord(was, beat)
+  }
+
+  claim beat_lines(strip_chords(strip, 0, first + count), beats_before)
+    == beat_lines(strip_chords(was, 0, first), beats_before)
+      + beat_lines(strip_chords(strip, first, first + count), beats_before + first)
+
+  if count == 0 {
+    prove strip_chords(strip, 0, first) == strip_chords(was, 0, first)
+  } else {
+    more_lines(was, strip, first, count - 1, beats_before)
+    prove strip_chords(strip, 0, first + count)[..first + count - 1]
+      == strip_chords(strip, 0, first + count - 1)
+    prove strip_chords(strip, first, first + count)[..count - 1]
+      == strip_chords(strip, first, first + count - 1)
   }
 }
 
 fn Reader.add_line(edit self, line: [u8]) fails Rejected {
+  // A beat that's added would be printed as exactly this line. No other line adds or drops one.
+  claim if succeeds {
+    is_beat = old @next is :beat_or_edge and @next is :beat_or_edge
+    @lines_of_beats() == (old self).lines_of_beats() + if is_beat { line + ['\n'] } else { [] }
+  }
+
   @line += 1
   match @next {
     :title => if not line.is_empty() { @start_tune(line) }
@@ -80,7 +143,7 @@ fn Reader.add_line(edit self, line: [u8]) fails Rejected {
     }
     :beat_or_edge => if line.starts_with("+") and @beats > 0 {
       @check(line, paper.last_edge)
-      if @beats > @book.beats { @end_stave() }
+      if @beats > @book.beats { store_stave(edit @book, @strip, @beats - @book.beats) }
       @next = :tally
     } else {
       @add_beat(line)
@@ -95,6 +158,11 @@ fn Reader.add_line(edit self, line: [u8]) fails Rejected {
 }
 
 fn Reader.start_tune(edit self, line: [u8]) {
+  proved require @next is :title
+  claim if succeeds {
+    @next is :heading(_) and @lines_of_beats() == (old self).lines_of_beats()
+  }
+
   typed_title =
     line.strip_prefix(title_prefix) else fail rejection(@line, 1, :damaged_strip(title_prefix))
   title = songbook.parse_title(typed_title) else fail rejection(@line, 1, :bad_title)
@@ -104,18 +172,37 @@ fn Reader.start_tune(edit self, line: [u8]) {
 }
 
 fn Reader.add_beat(edit self, line: [u8]) {
+  proved require @next is :beat_or_edge
+  claim if succeeds {
+    @next is :beat_or_edge and @lines_of_beats() == (old self).lines_of_beats() + line + ['\n']
+  }
+
   holes = paper.holes_in(line)
   @reprinted.clear()
   paper.add_beat(edit @reprinted, holes, @beats + 1)
   @check_reprinted(line)
 
+  spec was = @strip
   @strip.set(@beats % max_beats / 8, @beats % 8, holes)
+  proof appearance.new_beat_adds_line(was, @strip, 0, @beats - @book.beats, holes, @book.beats)
   @beats += 1
-  if @beats - @book.beats == max_beats { @end_stave() }
+  if @beats - @book.beats == max_beats { store_stave(edit @book, @strip, max_beats) }
 }
 
 // Transposes the latest beats back into their melody.
-simd fn Reader.end_stave(edit self) { @book.add_stave(@strip.to_stave(@beats - @book.beats)) }
+simd fn store_stave(edit book: Book, strip: Strip, beats: Beats) {
+  proved require book.is_in_tune
+  claim book.is_in_tune and book.beats == old book.beats + beats
+  claim stored_lines(book) == all_lines(old book, strip, book.beats)
+
+  stave = strip.to_stave(beats)
+  prove every beat in 0..beats {
+    appearance.stave_chord(stave, beat) == appearance.strip_chord(strip, beat)
+  }
+
+  prove stave_chords(stave) == strip_chords(strip, 0, beats)
+  book.add_stave(stave)
+}
 
 // Compares a line with the reprinted one, apart from its line feed.
 fn Reader.check_reprinted(self, line: [u8]) {

@@ -27,6 +27,7 @@ pub type Reader {
   line_of_bare_title: Size? = none,  // The latest title, until a row follows it.
   runs: List<row.Run> = [],          // The latest row's beats.
 }
+  claim @stave is none or @book.is_in_tune
   // A tooth has no marks until it has had its row.
   claim if @stave is some(stave) {
     every tooth in 0..tooth_count {
@@ -78,6 +79,8 @@ pub Reader is LineReader {
 
 // Returns where the first line is that has to be read by itself.
 simd fn Reader.add_aligned_staves(edit self, text: [u8], start: Size) -> Size {
+  proved require @book.is_in_tune
+
   var at = start
   while aligned.read_stave(text, at) is some(found) {
     @book.add_stave(found.stave)
@@ -121,7 +124,7 @@ proof fn line_feed_is_a_char(text: Str) {
 }
 
 fn Reader.start_tune(edit self, typed_title: [u8], column: Size) {
-  claim @stave is none and @line == old @line
+  claim @book.is_in_tune and @stave is none and @line == old @line
 
   @end_tune()
   title = parse_title(typed_title)
@@ -150,7 +153,7 @@ fn Reader.add_row(edit self, text: [u8], column: Size) {
 
   // A row that's accepted adds exactly its marks to its stave, at its own note.
   spec beats = beats_in(keys_of(text))
-  spec was_in_stave = old @book.is_in_tune and old @stave is not none
+  spec was_in_stave = old @stave is not none
   claim if @problems.size == old @problems.size {
     tooth_of(text) is some(tooth)
       and has_no_stray(keys_of(text))
@@ -196,7 +199,7 @@ spec fn Reader.has_added(
 
 // Puts the latest row in its stave. A row with no tooth only has its length checked.
 fn Reader.place_row(edit self, playable: Tooth?) fails Reason {
-  proved require row.are_trim(@runs)
+  proved require @book.is_in_tune and row.are_trim(@runs)
   claim @problems == old @problems and @line == old @line
   claim if succeeds and playable is some(tooth) {
     @has_added(tooth, row.beats_of(old @runs), old @melody, old @stave is not none)
@@ -217,6 +220,8 @@ fn Reader.place_row(edit self, playable: Tooth?) fails Reason {
 }
 
 fn Reader.start_stave(edit self, beats: Size) {
+  proved require @book.is_in_tune
+
   @stave = Stave { first_line: @line }
   @melody.reset(beats)
 }
