@@ -1,8 +1,13 @@
 // Writes a songbook as it might have been typed. A strip doesn't record bar lines or staves, so
 // they're put at regular places.
+part proofs/retype
+
+import ./appearance
 import ./box { Tooth, note_names, tooth_count }
 import ./buffer { Buffer }
-import ./pages { PackedStave, Page }
+import ./grid { Beats, Stave }
+import ./notation
+import ./pages { Entry, PackedStave, Page, Stored }
 import ./paper
 
 const beats_in_bar = 8
@@ -31,58 +36,188 @@ fn row_layout() -> Layout {
   made
 }
 
-// Types out a page. Each tune has a blank line before it.
-pub simd fn add_page(edit out: Buffer, page: Page) {
-  for entry in page.entries() {
-    match entry {
-      :title(title) => paper.add_title(edit out, title)
-      :stave(stave, beats_before) => {
-        if beats_before > 0 { out.add("\n") }
-        add_stave(edit out, stave)
-      }
-      :tally(_, _) => {}
-    }
+// The first `count` beats of a row, with a bar line after each eight but the last.
+spec fn typed_keys(marks: u64, count: Int) -> [u8] {
+  if count <= 0 { return [] }
+  before = typed_keys(marks, count - 1)
+  key: u8 = if has_bit(marks, count - 1) { 'x' } else { '.' }
+  if count > 1 and count % 8 == 1 { before + ['|'] + [key] } else { before + [key] }
+}
+
+spec fn typed_label(tooth: Tooth) -> [u8] {
+  name = note_names[tooth].bytes
+  name + if name.size == 2 { "  |".bytes } else { " |".bytes }
+}
+
+spec fn typed_row(tooth: Tooth, marks: u64, beats: Int) -> [u8] {
+  typed_label(tooth) + typed_keys(marks, beats) + "|\n".bytes
+}
+
+// The rows of the played teeth, from the highest down to `lowest`.
+spec fn typed_rows(stave: Stave, lowest: Int) -> [u8] {
+  require 0 <= lowest
+  decreases tooth_count - lowest
+
+  if lowest >= tooth_count { return [] }
+  marks = stave.rows[lowest]
+  typed_rows(stave, lowest + 1)
+    + if marks != 0 { typed_row(lowest, marks, stave.beats) } else { [] }
+}
+
+spec fn typed_stave(stave: Stave) -> [u8] {
+  is_silent = every tooth in 0..tooth_count { stave.rows[tooth] == 0 }
+  if is_silent { typed_row(0, 0, stave.beats) } else { typed_rows(stave, 0) }
+}
+
+spec fn typed(stored: Stored) -> [u8] {
+  match stored.content {
+    :title(title) => appearance.title_lines(title)
+    :stave(stave) => (if stored.beats_before > 0 { "\n".bytes } else { [] }) + typed_stave(stave)
+    :tally(_) => []
   }
 }
 
-// Adds a row for each note that's played, from the highest down.
+// The beats that are typed out mean just the marks that they were typed from.
+pub proof fn typed_keys_read_back(marks: u64, beats: Int) {
+  require 0 <= beats
+
+  spec keys = typed_keys(marks, beats)
+  claim notation.has_no_stray(keys)
+  claim notation.beats_in(keys) == range_list(0, beats).map(beat => has_bit(marks, beat))
+
+  if beats > 0 {
+    typed_keys_read_back(marks, beats - 1)
+    before = typed_keys(marks, beats - 1)
+    prove keys[..keys.size - 1] == before or keys[..keys.size - 1] == before + ['|']
+    prove (before + ['|'])[..before.size] == before
+    prove notation.beats_in(keys) == notation.beats_in(before) + [has_bit(marks, beats - 1)]
+  }
+}
+
+// Types out a page. Each tune has a blank line before it.
+pub simd fn add_page(edit out: Buffer, page: Page) {
+  // Each stored mark is typed at its own note and beat, and nothing else is.
+  claim out.written() == (old out).written() + page.stored.flat_map(stored => typed(stored))
+
+  spec var done = 0
+  for entry in page.entries() {
+    invariant 0 <= done <= page.stored.size and _rest.remaining() == page.stored[done..]
+    invariant out.written()
+      == (old out).written() + page.stored[..done].flat_map(stored => typed(stored))
+
+    add_entry(edit out, entry, proof_only(page.stored[done]))
+    prove page.stored[..done + 1] == page.stored[..done] + [page.stored[done]]
+    spec done += 1
+  }
+}
+
+inline fn add_entry(edit out: Buffer, entry: Entry, stored: ProofOnly<Stored>) {
+  proved require entry.is_stored(stored)
+  claim out.written() == (old out).written() + typed(stored)
+
+  match entry {
+    :title(title) => paper.add_title(edit out, title)
+    :stave(stave, beats_before) => {
+      if beats_before > 0 { out.add("\n") }
+      add_stave(edit out, stave)
+    }
+    :tally(_, _) => {}
+  }
+}
+
 inline fn add_stave(edit out: Buffer, stave: PackedStave) {
-  row_size = label_size + stave.beats + (stave.beats - 1) / beats_in_bar + 2
-  edit room = out.room(tooth_count * max_row_size + 2 * look_ahead)
+  claim out.written() == (old out).written() + typed_stave(stave.stave)
+
+  size = put_stave(edit out.room(tooth_count * max_row_size + 2 * look_ahead), stave)
+  out.keep(size)
+}
+
+// Writes a row for each note that's played, from the highest down, and returns their size.
+inline fn put_stave(edit room: [u8], stave: PackedStave) -> Size {
+  claim result <= room.size and room[..result] == typed_stave(stave.stave)
+
+  size = row_size(stave.beats)
 
   // Without a row, the stave's beats would be lost.
   if stave.teeth == 0 {
-    put_row(edit room, 0, 0, row_size)
-    return out.keep(row_size)
+    put_row(edit room, 0, 0, stave.beats)
+    return size
   }
 
   var teeth = stave.teeth, at = 0
-  for rank in reverse 0..teeth.count_ones() {
-    tooth = teeth.bit_width() - 1
-    room.prefetch(at + look_ahead)
-    room.prefetch(at + look_ahead + 64)
-    put_row(edit room[at..at + max_row_size], tooth, stave.row(rank), row_size)
-    teeth ^= u32(1) << tooth
-    at += row_size
+  spec var lowest = tooth_count
+  prove every count in tooth_count..=64 {
+    count_ones(teeth, count) == count_ones(teeth, tooth_count)
   }
 
-  out.keep(at)
+  for rank in reverse 0..teeth.count_ones() {
+    invariant 0 <= lowest <= tooth_count and rank == count_ones(stave.teeth, lowest)
+    invariant every tooth in 0..32 {
+      has_bit(teeth, tooth) == (tooth < lowest and has_bit(stave.teeth, tooth))
+    }
+
+    invariant 0 <= at <= room.size and room[..at] == typed_rows(stave.stave, lowest)
+
+    tooth = teeth.bit_width() - 1
+    proof highest_tooth(stave.teeth, teeth, lowest)
+    proof silent_teeth_have_no_rows(stave.stave, tooth + 1, lowest)
+    room.prefetch(at + look_ahead)
+    room.prefetch(at + look_ahead + 64)
+    spec before = room[..at]
+    put_row(edit room[at..at + max_row_size], tooth, stave.row(rank), stave.beats)
+    prove room[..at + size] == before + room[at..at + max_row_size][..size]
+    teeth ^= u32(1) << tooth
+    at += size
+    spec lowest = tooth
+  }
+
+  proof no_teeth_are_left(stave.teeth, lowest)
+  proof silent_teeth_have_no_rows(stave.stave, 0, lowest)
+  prove has_bit(stave.teeth, stave.teeth.trailing_zeros())
+  at
 }
 
-// Writes all eight bars, and then ends the row after `size` bytes.
-inline fn put_row(edit row: [u8], tooth: Tooth, marks: u64, size: Int) {
+inline fn row_size(beats: Beats) -> Size { label_size + beats + (beats - 1) / beats_in_bar + 2 }
+
+// Writes all eight bars, and then ends the row after its last beat.
+inline fn put_row(edit row: [u8], tooth: Tooth, marks: u64, beats: Beats) {
+  claim row_size(beats) <= row.size and row[..row_size(beats)] == typed_row(tooth, marks, beats)
+
+  (keys, last_bar) = (first_keys(marks), last_keys(marks))
+  size = row_size(beats)
+  row.store_le64(0, labels[tooth])
+  proof label_is_packed(tooth)
+  prove every at in 0..label_size { row[at] == byte_of(labels[tooth], at) }
+  row[label_size..label_size + 64].copy_from(keys)
+  row[label_size + 63..label_size + 71].copy_from(last_bar)
+  row[size - 2..size].copy_from("|\n")
+  proof keys_by_place(marks, beats)
+  prove row[..label_size] == typed_label(tooth)
+  prove every at in 0..size - 2 - label_size { row[label_size + at] == key_at(marks, at) }
+  prove row[label_size..size - 2] == typed_keys(marks, beats)
+  prove row[..size] == row[..label_size] + row[label_size..size - 2] + row[size - 2..size]
+}
+
+inline fn first_keys(marks: u64) -> [u8; 64] {
+  claim every at in 0..64 { result[at] == key_at(marks, at) }
+
   bars = marks.le_bytes()
-  var keys = [u8(0); 64], last_bar = [u8(0); beats_in_bar]
+  var keys = [u8(0); 64]
   for at in 0..64 {
     keys[at] = if bars[layout.bar[at] % 8] & layout.bit[at] != 0 { 'x' } else { layout.silent[at] }
   }
 
+  keys
+}
+
+inline fn last_keys(marks: u64) -> [u8; beats_in_bar] {
+  claim every at in 0..beats_in_bar { result[at] == key_at(marks, 63 + at) }
+
+  bar = marks.le_bytes()[7]
+  var keys = [u8(0); beats_in_bar]
   for at in 0..beats_in_bar {
-    last_bar[at] = if (bars[7] >> at) & 1 != 0 { 'x' } else { '.' }
+    keys[at] = if (bar >> at) & 1 != 0 { 'x' } else { '.' }
   }
 
-  row.store_le64(0, labels[tooth])
-  row[label_size..label_size + 64].copy_from(keys)
-  row[label_size + 63..label_size + 71].copy_from(last_bar)
-  row[size - 2..size].copy_from("|\n")
+  keys
 }
