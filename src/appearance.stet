@@ -1,7 +1,7 @@
 // What's printed for a strip, a mark at a time. Only claims use this, and the code shares none of
 // it.
 import ./box { tooth_count }
-import ./grid { Holes, Stave, Strip }
+import ./grid { Holes, Melody, Stave, Strip }
 
 // A chord says for each tooth whether it's played at a beat.
 pub spec fn chord_of(holes: Holes) -> [Bool] {
@@ -22,6 +22,14 @@ pub spec fn stave_chord(stave: Stave, beat: Int) -> [Bool] {
 
 pub spec fn stave_chords(stave: Stave) -> [[Bool]] {
   range_list(0, stave.beats).map(beat => stave_chord(stave, beat))
+}
+
+pub spec fn melody_chord(melody: Melody, beat: Int) -> [Bool] {
+  range_list(0, tooth_count).map(tooth => melody.plays(tooth, beat))
+}
+
+pub spec fn melody_chords(melody: Melody, count: Int) -> [[Bool]] {
+  range_list(0, count).map(beat => melody_chord(melody, beat))
 }
 
 pub spec fn cells(chord: [Bool]) -> [u8] {
@@ -87,4 +95,65 @@ pub proof fn new_beat_adds_line(
 
   prove strip_chord(strip, to) == chord_of(holes)
   prove strip_chords(strip, from, to + 1)[..to - from] == strip_chords(was, from, to)
+}
+
+// Two melodies never print alike. So what --back stores, which is proved to print as the lines that
+// it read, is the melody that those lines were printed from, however it was cut into staves.
+pub proof fn lines_give_back_melody(punched: [[Bool]], read: [[Bool]], beats_before: Int) {
+  require every chord in punched { chord.size == tooth_count }
+  require every chord in read { chord.size == tooth_count }
+  require beat_lines(punched, beats_before) == beat_lines(read, beats_before)
+  claim punched == read
+
+  if punched.size < read.size { more_beats_take_more_bytes(punched, read, beats_before) }
+  if read.size < punched.size { more_beats_take_more_bytes(read, punched, beats_before) }
+  same_lines_have_same_chords(punched, read, beats_before)
+}
+
+proof fn more_beats_take_more_bytes(shorter: [[Bool]], longer: [[Bool]], beats_before: Int) {
+  require every chord in shorter { chord.size == tooth_count }
+  require every chord in longer { chord.size == tooth_count }
+  require shorter.size <= longer.size
+  claim beat_lines(shorter, beats_before).size <= beat_lines(longer, beats_before).size
+  claim (beat_lines(shorter, beats_before).size == beat_lines(longer, beats_before).size)
+    == (shorter.size == longer.size)
+
+  if shorter.size < longer.size {
+    more_beats_take_more_bytes(shorter, longer[..longer.size - 1], beats_before)
+  } else if longer.size > 0 {
+    more_beats_take_more_bytes(shorter[..shorter.size - 1], longer[..longer.size - 1], beats_before)
+  }
+}
+
+proof fn same_lines_have_same_chords(a: [[Bool]], b: [[Bool]], beats_before: Int) {
+  require a.size == b.size
+  require every at in 0..a.size { a[at].size == tooth_count and b[at].size == tooth_count }
+  require beat_lines(a, beats_before) == beat_lines(b, beats_before)
+  claim a == b
+
+  if a.size > 0 {
+    last = a.size - 1
+    (lines, size) = (beat_lines(a, beats_before), beat_lines(a[..last], beats_before).size)
+    prove beat_lines(b[..last], beats_before).size == size
+    prove beat_lines(a[..last], beats_before) == lines[..size]
+    prove beat_lines(b[..last], beats_before) == lines[..size]
+    same_lines_have_same_chords(a[..last], b[..last], beats_before)
+    prove every tooth in 0..tooth_count { a[last][tooth] == b[last][tooth] } by {
+      prove lines[size + 2 + 2 * tooth] == cells(a[last])[2 * tooth]
+      prove lines[size + 2 + 2 * tooth] == cells(b[last])[2 * tooth]
+    }
+
+    prove a[last] == b[last]
+  }
+}
+
+// Cutting a tune into staves doesn't change its lines.
+pub proof fn lines_join(first: [[Bool]], second: [[Bool]], beats_before: Int) {
+  claim beat_lines(first + second, beats_before)
+    == beat_lines(first, beats_before) + beat_lines(second, beats_before + first.size)
+
+  if second.size > 0 {
+    lines_join(first, second[..second.size - 1], beats_before)
+    prove (first + second)[..first.size + second.size - 1] == first + second[..second.size - 1]
+  }
 }

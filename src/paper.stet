@@ -7,7 +7,7 @@ import ./appearance {
 }
 import ./box { note_names, tooth_count }
 import ./buffer { Buffer }
-import ./grid { Beats, Holes, Strip, max_beats }
+import ./grid { Beats, Holes, Melody, Strip, max_beats }
 import ./pages { Entry, Page, PackedStave, Stored }
 import ./songbook { title_prefix }
 
@@ -107,6 +107,16 @@ pub spec fn printed(stored: Stored) -> [u8] {
     :stave(stave) => beat_lines(stave_chords(stave), stored.beats_before)
     :tally(holes) => last_edge.bytes + ['\n'] + appearance.tally_line(stored.beats_before, holes)
   }
+}
+
+// What's stored of a melody prints as if its marks had been moved one at a time: a line for each of
+// its beats, with a hole for each of its marks.
+pub proof fn melody_is_punched(melody: Melody, beats_before: Size) {
+  claim pages.staves_of(melody, beats_before, melody.stave_count())
+      .flat_map(stored => printed(stored))
+    == beat_lines(appearance.melody_chords(melody, melody.beats), beats_before)
+
+  first_staves_are_punched(melody, beats_before, melody.stave_count())
 }
 
 // Prints a page. Each tune has a blank line before it.

@@ -189,3 +189,21 @@ proof fn one_more_is_read(
   appearance.new_beat_adds_line(strip, new_strip, first, first + count, holes, beats_before)
   prove text[start..new_end] == text[start..end] + text[end..new_end]
 }
+
+proof fn first_staves_are_punched(melody: Melody, beats_before: Size, count: Int) {
+  require 0 <= count <= melody.stave_count()
+  claim pages.staves_of(melody, beats_before, count).flat_map(stored => printed(stored))
+    == beat_lines(appearance.melody_chords(melody, min(64 * count, melody.beats)), beats_before)
+
+  if count > 0 {
+    first_staves_are_punched(melody, beats_before, count - 1)
+    (stave, start) = (melody.stave(count - 1), 64 * (count - 1))
+    before = appearance.melody_chords(melody, start)
+    prove every beat in 0..stave.beats {
+      appearance.stave_chord(stave, beat) == appearance.melody_chord(melody, start + beat)
+    }
+
+    prove appearance.melody_chords(melody, start + stave.beats) == before + stave_chords(stave)
+    appearance.lines_join(before, stave_chords(stave), beats_before)
+  }
+}
