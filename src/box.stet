@@ -28,8 +28,22 @@ table semitones_above_c(letter: u8) -> Int? {
   else => none
 }
 
+spec fn is_note(name: [u8]) -> Bool {
+  (name.size == 2 or (name.size == 3 and name[1] is '#' | 'b'))
+    and name[0] is 'A'..='G' | 'a'..='g'
+    and name[name.size - 1] is '0'..='9'
+}
+
 // Reads a name such as C4, F#5 or Bb4, whether or not the box can play it.
 pub fn parse_pitch(name: [u8]) -> Pitch? {
+  // The other claims and the plain version rely on this for what a name means.
+  claim (result is not none) == is_note(name)
+  claim if result is some(pitch) {
+    accidental = if name.size == 2 { 0 } else if name[1] == '#' { 1 } else { -1 }
+    white_key = pitch - accidental - 12 * (name[name.size - 1] - '0')
+    "c.d.ef.g.a.b".bytes.get(white_key) == name[0].lower_ascii()
+  }
+
   (letter, accidental, octave) = match name {
     [letter, octave] => (letter, 0, octave)
     [letter, '#', octave] => (letter, 1, octave)

@@ -33,8 +33,14 @@ pub fn print(book: [Page], add_page: pure fn(edit Buffer, Page)) {
 }
 
 fn batches_of(book: [Page]) -> List<[Page]> {
+  // No page is lost, repeated or moved.
+  claim result.flat_map(batch => batch) == book
+
   var batches = List<[Page]>(), start = 0, lines = 0
   for at, page in book {
+    invariant start <= at and (at < book.size or start == at)
+    invariant batches.flat_map(batch => batch) == book[..start]
+
     lines += page.lines
     if lines >= lines_in_batch or at + 1 == book.size {
       batches.push(book[start..=at])

@@ -5,7 +5,7 @@ import ./box { Tooth, tooth_count }
 import ./grid { Melody }
 import ./lines { LineReader, Tunes }
 import ./notation { beats_in, has_no_stray, keys_of, pitch_of, tooth_of }
-import ./pages { Book }
+import ./pages { Book, Stored }
 import ./problem { Problem, Reason, Rejected }
 import ./row
 
@@ -77,13 +77,34 @@ pub Reader is LineReader {
   }
 }
 
+// The book has gained the staves that are typed from `start` to `end`, and nothing else.
+spec fn has_gained(stored: [Stored], before: [Stored], text: [u8], start: Int, end: Int) -> Bool {
+  decreases stored.size
+
+  if stored.size <= before.size { return stored == before and start == end }
+  any found: aligned.Found {
+    any last_start: Size {
+      found.is_typed_at(text, last_start)
+        and found.end == end
+        and stored[stored.size - 1].content == :stave(found.stave)
+        and has_gained(stored[..stored.size - 1], before, text, start, last_start)
+    }
+  }
+}
+
 // Returns where the first line is that has to be read by itself.
 simd fn Reader.add_aligned_staves(edit self, text: [u8], start: Size) -> Size {
   proved require @book.is_in_tune
+  claim has_gained(@book.stored(), (old @book).stored(), text, start, result)
 
   var at = start
   while aligned.read_stave(text, at) is some(found) {
+    invariant has_gained(@book.stored(), (old @book).stored(), text, start, at)
+    invariant @book.stored().size >= (old @book).stored().size
+
+    spec before = @book.stored()
     @book.add_stave(found.stave)
+    prove @book.stored()[..before.size] == before
     @line += found.lines
     @line_of_bare_title = none
     at = found.end
