@@ -54,7 +54,8 @@ test "a strip that's read a beat at a time is the same strip" (stave: Stave) {
 }
 
 test "holes in the padding aren't transposed back" (beats: Beats) {
-  full = Strip { tiles: [[0xff; tile_count]; 8] }
+  var full = Strip()
+  for beat in 0..max_beats { full.set(beat / 8, beat % 8, tooth_columns) }
   expect full.to_stave(beats).rows.sum(row => row.count_ones()) == tooth_count * beats
 }
 
