@@ -132,14 +132,10 @@ inline fn read_rows(
   blank_size = if text[at] == '\n' { 1 } else if text[at..].starts_with("\r\n") { 2 } else { 0 }
   if blank_size == 0 and not text[at..].starts_with("tune:") { return none }
 
-  spec (left_before, right_before) = (rows, right_rows)
   join_halves(edit rows, left.beats, edit right_rows, right.beats, is_wide)
   prove every tooth in 0..tooth_count {
     has_marks(rows[tooth], typed_for(tooth, text, start, count))
       and typed_for(tooth, text, start, count).size <= beats
-  } by {
-    bits.picked_size(left_before[tooth], left.beats)
-    bits.picked_size(right_before[tooth], right.beats)
   }
 
   prove count > 0
@@ -174,7 +170,6 @@ inline fn join_halves(
       and picked((old right_rows)[tooth], right_beats, 64).size == right_beats.count_ones()
   } by {
     bits.picked_size((old rows)[tooth], left_beats)
-    bits.picked_size((old right_rows)[tooth], right_beats)
   }
 
   if not is_wide { return }
@@ -259,7 +254,6 @@ inline fn close_gaps(edit rows: [u64; tooth_count], beats: u64) {
     if before_gap == spread_out { break }
     spec before = rows
     for tooth in 0..tooth_count { rows[tooth] = without_gap(rows[tooth], before_gap) }
-    prove every tooth in 0..tooth_count { rows[tooth] == without_gap(before[tooth], before_gap) }
     prove every tooth in 0..tooth_count {
       picked(rows[tooth], without_gap(spread_out, before_gap), 64)
         == picked(before[tooth], spread_out, 64)
@@ -331,8 +325,6 @@ inline fn read_label(text: [u8], at: Size) -> (Tooth, Int)? {
     byte_of(key ^ spaces, k) == if k < size { byte_of(word, k) } else { ' ' }
   } by bits
 
-  prove key != u64.max_value() by bits
-  proof loaded_word_has_bytes(text, at)
   proof key_names_label(text, at, size, key)
   (names.teeth[slot], size)
 }

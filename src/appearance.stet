@@ -94,7 +94,6 @@ pub proof fn new_beat_adds_line(
   }
 
   prove strip_chord(strip, to) == chord_of(holes)
-  prove strip_chords(strip, from, to + 1)[..to - from] == strip_chords(was, from, to)
 }
 
 // Two melodies never print alike. So what --back stores, which is proved to print as the lines that
@@ -134,16 +133,10 @@ proof fn same_lines_have_same_chords(a: [[Bool]], b: [[Bool]], beats_before: Int
   if a.size > 0 {
     last = a.size - 1
     (lines, size) = (beat_lines(a, beats_before), beat_lines(a[..last], beats_before).size)
-    prove beat_lines(b[..last], beats_before).size == size
-    prove beat_lines(a[..last], beats_before) == lines[..size]
-    prove beat_lines(b[..last], beats_before) == lines[..size]
     same_lines_have_same_chords(a[..last], b[..last], beats_before)
     prove every tooth in 0..tooth_count { a[last][tooth] == b[last][tooth] } by {
       prove lines[size + 2 + 2 * tooth] == cells(a[last])[2 * tooth]
-      prove lines[size + 2 + 2 * tooth] == cells(b[last])[2 * tooth]
     }
-
-    prove a[last] == b[last]
   }
 }
 
@@ -152,8 +145,5 @@ pub proof fn lines_join(first: [[Bool]], second: [[Bool]], beats_before: Int) {
   claim beat_lines(first + second, beats_before)
     == beat_lines(first, beats_before) + beat_lines(second, beats_before + first.size)
 
-  if second.size > 0 {
-    lines_join(first, second[..second.size - 1], beats_before)
-    prove (first + second)[..first.size + second.size - 1] == first + second[..second.size - 1]
-  }
+  if second.size > 0 { lines_join(first, second[..second.size - 1], beats_before) }
 }

@@ -33,7 +33,6 @@ pub proof fn closing_keeps_picked(word: u64, mask: u64, before_gap: u64) {
     == picked(word, mask, 64)
 
   gap = (~before_gap).trailing_zeros()
-  prove 0 <= gap < 64 and not has_bit(mask, gap) by bits
   gap_is_closed(word, before_gap)
   gap_is_closed(mask, before_gap)
   moved_down(word, mask, without_gap(word, before_gap), without_gap(mask, before_gap), gap, 64)
@@ -65,9 +64,6 @@ pub proof fn closed_has_marks(word: u64, mask: u64) {
   claim has_marks(word, picked(word, mask, 64))
 
   gap = (~mask).trailing_zeros()
-  prove every at in 0..64 {
-    if at < gap { has_bit(mask, at) } else { not has_bit(word, at) }
-  } by bits
 
   picked_from_run(word, mask, gap, 64)
 }
@@ -88,8 +84,6 @@ proof fn picked_from_run(word: u64, mask: u64, gap: Int, count: Int) {
 
 pub proof fn picked_size(word: u64, mask: u64) {
   claim picked(word, mask, 64).size == mask.count_ones()
-
-  prove every count in 0..=64 { picked(word, mask, count).size == count_ones(mask, count) }
 }
 
 pub proof fn joined_marks(low: u64, first: [Bool], high: u64, second: [Bool]) {
@@ -98,11 +92,6 @@ pub proof fn joined_marks(low: u64, first: [Bool], high: u64, second: [Bool]) {
     first.size < 64,
     first.size + second.size <= 64
   claim has_marks(low | (high <<% first.size), first + second)
-
-  shift = first.size
-  prove every at in 0..64 {
-    has_bit(low | (high <<% shift), at) == (has_bit(low, at) or has_bit(high, at - shift))
-  } by bits
 }
 
 pub proof fn setting_adds_one(word: u32, bit: Int) {
@@ -111,19 +100,11 @@ pub proof fn setting_adds_one(word: u32, bit: Int) {
   spec changed = word | (u32(1) << bit)
   claim changed.count_ones() == word.count_ones() + 1
   claim every at in 0..64 { has_bit(changed, at) == (at == bit or has_bit(word, at)) }
-
-  prove every at in 0..64 { has_bit(changed, at) == (at == bit or has_bit(word, at)) } by bits
-  prove every count in 0..=64 {
-    count_ones(changed, count) == count_ones(word, count) + Int(bit < count)
-  }
 }
 
 pub proof fn shifting_keeps_count(word: u64) {
   require not has_bit(word, 0)
   claim (word >> 1).count_ones() == word.count_ones(), word.count_ones() < 64
-
-  prove every at in 0..64 { has_bit(word >> 1, at) == has_bit(word, at + 1) } by bits
-  prove every count in 0..64 { count_ones(word >> 1, count) == count_ones(word, count + 1) }
 }
 
 pub proof fn three_bits_count(word: u64, a: Int, b: Int, c: Int) {

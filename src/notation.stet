@@ -74,10 +74,7 @@ pub spec fn are_rows(text: [u8], start: Int, count: Int, beats: Int) -> Bool {
 pub proof fn beats_join(first: [u8], second: [u8]) {
   claim beats_in(first + second) == beats_in(first) + beats_in(second)
 
-  if second.size > 0 {
-    beats_join(first, second[..second.size - 1])
-    prove (first + second)[..first.size + second.size - 1] == first + second[..second.size - 1]
-  }
+  if second.size > 0 { beats_join(first, second[..second.size - 1]) }
 }
 
 // The two words have a bit for each of these keys that's a beat, and each that's a mark.
@@ -99,10 +96,7 @@ proof fn masks_pick_first_beats(keys: [u8], beats: u64, marks: u64, count: Int) 
   require are_masks_of(keys, beats, marks), 0 <= count <= 64
   claim picked(marks, beats, count) == beats_in(keys[..min(count, keys.size)])
 
-  if count > 0 {
-    masks_pick_first_beats(keys, beats, marks, count - 1)
-    if count <= keys.size { prove keys[..count][..count - 1] == keys[..count - 1] }
-  }
+  if count > 0 { masks_pick_first_beats(keys, beats, marks, count - 1) }
 }
 
 pub proof fn without_beats(keys: [u8]) {
@@ -114,7 +108,4 @@ pub proof fn blank_line(text: [u8], at: Int, size: Int) {
   require 0 <= at, at + size <= text.size
   require size == 1 and text[at] == '\n' or size == 2 and text[at] == '\r' and text[at + 1] == '\n'
   claim line_at(text, at).size == 0 and next_line(text, at) == at + size
-
-  prove text[at..][size - 1] == '\n'
-  prove text[at..].find_or_end('\n') == size - 1
 }

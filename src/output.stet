@@ -38,7 +38,6 @@ fn batches_of(book: [Page]) -> List<[Page]> {
 
   var batches = List<[Page]>(), start = 0, lines = 0
   for at, page in book {
-    invariant start <= at and (at < book.size or start == at)
     invariant batches.flat_map(batch => batch) == book[..start]
 
     lines += page.lines

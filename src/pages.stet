@@ -82,7 +82,6 @@ pub fn Book.start_tune(edit self, title: [u8]) {
   @end_tune()
   @make_room(title.size + 2)
   spec entry = Stored { beats_before: @beats, content: :title(title) }
-  proof adding_entry(@open_page.written(), @in_open_page, @beats_before, entry)
   @in_open_page = proof_only(@in_open_page + [entry])
   @open_page.add([u8(title_tag)])
   @open_page.add(title)
@@ -102,7 +101,6 @@ pub inline fn Book.add_stave(edit self, stave: Stave) {
   teeth = played_teeth(stave)
   @make_room(4 + teeth.count_ones() * row_size(stave.beats))
   spec entry = Stored { beats_before: @beats, content: :stave(stave) }
-  proof adding_entry(@open_page.written(), @in_open_page, @beats_before, entry)
   @in_open_page = proof_only(@in_open_page + [entry])
   add_packed(edit @open_page, stave, teeth)
   @lines += stave.beats
@@ -161,7 +159,6 @@ pub inline fn Book.add_melody(edit self, melody: Melody) {
   claim @beats == old @beats + melody.beats and @is_in_tune
 
   for at in 0..melody.stave_count() {
-    invariant @stored() == (old self).stored() + staves_of(melody, old @beats, at)
     invariant @beats == old @beats + min(64 * at, melody.beats) and @is_in_tune
 
     @add_stave(melody.stave(at))
@@ -202,7 +199,6 @@ fn Book.end_tune(edit self) {
   if not @is_in_tune { return }
   @make_room(1 + leb128.max_size)
   spec entry = Stored { beats_before: @beats, content: :tally(@holes) }
-  proof adding_entry(@open_page.written(), @in_open_page, @beats_before, entry)
   @in_open_page = proof_only(@in_open_page + [entry])
   @open_page.add([u8(tally_tag)])
   add_leb128(edit @open_page, @holes)
@@ -356,7 +352,6 @@ pub Entries is Iterator {
     if @at >= @bytes.size - margin { return none }
     proof first_of_page(@bytes[@at..], @stored, @beats_before)
     (entry, size) = read_entry(@bytes[@at..], @beats_before, proof_only(@stored[0]))
-    prove @bytes[@at..][size..] == @bytes[@at + size..]
     @at += size
     @beats_before = match entry {
       :title(_) => @beats_before
@@ -375,17 +370,14 @@ inline fn read_entry(bytes: [u8], beats_before: Size, stored: ProofOnly<Stored>)
   proved require appears_at(bytes, encoded(stored), 0)
   claim result.0.is_stored(stored) and result.1 == encoded(stored).size
 
-  prove bytes[0] == encoded(stored)[0]
   match bytes[0] {
     pages.title_tag => {
       size = bytes[1..].find_or_end('\n')
-      proof title_reads_back(bytes, stored)
       (:title(bytes[1..1 + size]), size + 2)
     }
     pages.tally_tag => {
       var at = 1
       holes = leb128.read(bytes, edit at) else panic("a tally has a number")
-      proof tally_reads_back(bytes, stored)
       (:tally(beats_before, Size(holes)), at)
     }
     else => {

@@ -74,9 +74,7 @@ fn packed_end(number: Size) -> u64 {
 
   end = "{number}\n"
   proof size_of_end(number)
-  prove end.bytes == line_end(number)
   text = end.bytes.load_le64_padded()
-  proof top_byte_is_apart(text, cells_size + end.size)
   text | (u64(cells_size + end.size) << 56)
 }
 
@@ -131,7 +129,6 @@ pub simd fn add_page(edit out: Buffer, page: Page) {
       == (old out).written() + page.stored[..done].flat_map(stored => printed(stored))
 
     add_entry(edit out, entry, proof_only(page.stored[done]))
-    prove page.stored[..done + 1] == page.stored[..done] + [page.stored[done]]
     spec done += 1
   }
 }
@@ -164,12 +161,7 @@ inline fn strip_of(packed: PackedStave) -> Strip {
 
   claim strip_chords(result, 0, packed.beats) == stave_chords(packed.stave)
 
-  strip = packed.unpack().to_strip()
-  prove every beat in 0..packed.beats {
-    strip_chord(strip, beat) == appearance.stave_chord(packed.stave, beat)
-  }
-
-  strip
+  packed.unpack().to_strip()
 }
 
 // Writes lines eight at a time, and drops those after the last beat.
@@ -203,11 +195,11 @@ inline fn put_bars(
 
   var at = 0
   for bar in 0..bars {
+    // A line's extra bytes lie after it, where the next line is written over them.
     invariant 0 <= at <= room.size and room[..at] == first_lines(strip, 8 * bar, beats_before)
 
     spec before = room[..at]
     size = put_bar(edit room[at..at + bar_room], strip, bar, ends, beats_before, proof_only(before))
-    prove room[..at + size] == before + room[at..at + bar_room][..size]
     at += size
   }
 }
@@ -234,11 +226,8 @@ inline fn put_bar(
       and before + lines[..size] == first_lines(strip, 8 * bar + beat, beats_before)
 
     (holes, end) = (strip.holes_at(bar, beat), ends[8 * bar + beat])
-    spec (done, number) = (lines[..size], beats_before + 8 * bar + beat + 1)
     put_line(edit lines[size..size + 64], holes, end)
-    proof line_is_put(lines[size..size + 64], holes, end, number)
     proof one_more_line(strip, 8 * bar + beat, holes, beats_before)
-    prove lines[..size + Int(end >> 56)] == done + lines[size..size + 64][..Int(end >> 56)]
     size += Int(end >> 56)
   }
 
@@ -250,8 +239,6 @@ fn add_late_beats(edit out: Buffer, strip: Strip, beats: Beats, beats_before: Si
   claim out.written() == (old out).written() + first_lines(strip, beats, beats_before)
 
   for beat in 0..beats {
-    invariant out.written() == (old out).written() + first_lines(strip, beat, beats_before)
-
     holes = strip.holes_at(beat / 8, beat % 8)
     proof one_more_line(strip, beat, holes, beats_before)
     add_beat(edit out, holes, beats_before + beat + 1)
@@ -342,8 +329,6 @@ pub inline fn read_beats(text: [u8], edit at: Size, beats_before: Size, edit str
     invariant has_read(text, at, start, old strip, strip, beats_before, 8 * bar - first)
 
     for beat in 0..8 {
-      invariant has_read(text, at, start, old strip, strip, beats_before, 8 * bar + beat - first)
-
       spec (count, before) = (8 * bar + beat - first, strip)
       end = ends[8 * bar + beat]
       found = if start <= last_start {
@@ -358,7 +343,6 @@ pub inline fn read_beats(text: [u8], edit at: Size, beats_before: Size, edit str
       }
 
       strip.set(bar, beat, holes)
-      prove text[start..start + 64][..Int(end >> 56)] == text[start..start + Int(end >> 56)]
       proof one_more_is_read(
         text,
         at,
@@ -391,7 +375,6 @@ inline fn holes_if_as_printed(line: [u8], end: u64, number: ProofOnly<Int>) -> H
   holes = full & grid.tooth_columns  // The edges match both lines.
   proof matches_make_line(line, full, silent)
   proof masked_end_matches(line, end, number)
-  proof line_is_put(line, holes, end, number)
   holes
 }
 

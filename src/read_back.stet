@@ -91,14 +91,12 @@ simd fn Reader.add_printed_beats(edit self, text: [u8], start: Size) -> Size {
 
   var at = start
   loop {
-    invariant start <= at <= text.size and @next is :beat_or_edge and @book.is_in_tune
     invariant @book.beats % max_beats == 0 and @book.beats <= @beats < @book.beats + max_beats
     invariant all_lines(@book, @strip, @beats) == (old self).lines_of_beats() + text[start..at]
 
     spec (from, was) = (at, @strip)
     count = paper.read_beats(text, edit at, @beats, edit @strip)
     proof more_lines(was, @strip, @beats - @book.beats, count, @book.beats)
-    prove text[start..at] == text[start..from] + text[from..at]
     @line += count
     @beats += count
     if @beats - @book.beats < max_beats { return at }
@@ -122,8 +120,6 @@ proof fn more_lines(was: Strip, strip: Strip, first: Int, count: Int, beats_befo
     more_lines(was, strip, first, count - 1, beats_before)
     prove strip_chords(strip, 0, first + count)[..first + count - 1]
       == strip_chords(strip, 0, first + count - 1)
-    prove strip_chords(strip, first, first + count)[..count - 1]
-      == strip_chords(strip, first, first + count - 1)
   }
 }
 
@@ -196,9 +192,6 @@ simd fn store_stave(edit book: Book, strip: Strip, beats: Beats) {
   claim stored_lines(book) == all_lines(old book, strip, book.beats)
 
   stave = strip.to_stave(beats)
-  prove every beat in 0..beats {
-    appearance.stave_chord(stave, beat) == appearance.strip_chord(strip, beat)
-  }
 
   prove stave_chords(stave) == strip_chords(strip, 0, beats)
   book.add_stave(stave)

@@ -85,13 +85,7 @@ pub proof fn typed_keys_read_back(marks: u64, beats: Int) {
   claim notation.has_no_stray(keys)
   claim notation.beats_in(keys) == range_list(0, beats).map(beat => has_bit(marks, beat))
 
-  if beats > 0 {
-    typed_keys_read_back(marks, beats - 1)
-    before = typed_keys(marks, beats - 1)
-    prove keys[..keys.size - 1] == before or keys[..keys.size - 1] == before + ['|']
-    prove (before + ['|'])[..before.size] == before
-    prove notation.beats_in(keys) == notation.beats_in(before) + [has_bit(marks, beats - 1)]
-  }
+  if beats > 0 { typed_keys_read_back(marks, beats - 1) }
 }
 
 // Types out a page. Each tune has a blank line before it.
@@ -106,7 +100,6 @@ pub simd fn add_page(edit out: Buffer, page: Page) {
       == (old out).written() + page.stored[..done].flat_map(stored => typed(stored))
 
     add_entry(edit out, entry, proof_only(page.stored[done]))
-    prove page.stored[..done + 1] == page.stored[..done] + [page.stored[done]]
     spec done += 1
   }
 }
@@ -146,9 +139,6 @@ inline fn put_stave(edit room: [u8], stave: PackedStave) -> Size {
 
   var teeth = stave.teeth, at = 0
   spec var lowest = tooth_count
-  prove every count in tooth_count..=64 {
-    count_ones(teeth, count) == count_ones(teeth, tooth_count)
-  }
 
   for rank in reverse 0..teeth.count_ones() {
     invariant 0 <= lowest <= tooth_count and rank == count_ones(stave.teeth, lowest)
@@ -163,9 +153,7 @@ inline fn put_stave(edit room: [u8], stave: PackedStave) -> Size {
     proof silent_teeth_have_no_rows(stave.stave, tooth + 1, lowest)
     room.prefetch(at + look_ahead)
     room.prefetch(at + look_ahead + 64)
-    spec before = room[..at]
     put_row(edit room[at..at + max_row_size], tooth, stave.row(rank), stave.beats)
-    prove room[..at + size] == before + room[at..at + max_row_size][..size]
     teeth ^= u32(1) << tooth
     at += size
     spec lowest = tooth
@@ -186,16 +174,10 @@ inline fn put_row(edit row: [u8], tooth: Tooth, marks: u64, beats: Beats) {
   (keys, last_bar) = (first_keys(marks), last_keys(marks))
   size = row_size(beats)
   row.store_le64(0, labels[tooth])
-  proof label_is_packed(tooth)
-  prove every at in 0..label_size { row[at] == byte_of(labels[tooth], at) }
   row[label_size..label_size + 64].copy_from(keys)
   row[label_size + 63..label_size + 71].copy_from(last_bar)
   row[size - 2..size].copy_from("|\n")
   proof keys_by_place(marks, beats)
-  prove row[..label_size] == typed_label(tooth)
-  prove every at in 0..size - 2 - label_size { row[label_size + at] == key_at(marks, at) }
-  prove row[label_size..size - 2] == typed_keys(marks, beats)
-  prove row[..size] == row[..label_size] + row[label_size..size - 2] + row[size - 2..size]
 }
 
 inline fn first_keys(marks: u64) -> [u8; 64] {

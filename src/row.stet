@@ -50,7 +50,6 @@ pub simd fn pack(typed: [u8], edit runs: List<Run>) {
   var start: Size = 0
   while start + block_size <= typed.size {
     invariant start <= typed.size and has_no_stray(typed[..start])
-    invariant beats_of(runs) == beats_in(typed[..start]) and are_trim(runs)
 
     run = pack_block(typed[start..start + block_size], start)
     proof adding_run(runs, run, typed, start, start + block_size)
@@ -63,7 +62,6 @@ pub simd fn pack(typed: [u8], edit runs: List<Run>) {
     padded[..typed.size - start].copy_from(typed[start..])
     run = pack_block(padded, start)
     proof spaces_take_no_time(padded, typed.size - start)
-    prove padded[..typed.size - start] == typed[start..typed.size]
     proof adding_run(runs, run, typed, start, typed.size)
     runs.push(run)
   }
@@ -75,8 +73,6 @@ proof fn adding_run(runs: [Run], run: Run, typed: [u8], start: Int, end: Int) {
   claim beats_of(runs + [run]) == beats_in(typed[..end])
 
   notation.beats_join(typed[..start], typed[start..end])
-  prove typed[..start] + typed[start..end] == typed[..end]
-  prove (runs + [run])[..runs.size] == runs
   prove range_list(0, run.beats).map(beat => has_bit(run.marks, beat))
     == beats_in(typed[start..end])
 }
@@ -98,10 +94,6 @@ inline fn pack_block(block: [u8], start: Size) -> Run {
   rests = masks.bitmask_x64(at => (block[at] == '.') | (block[at] == '-'))
   gaps = masks.bitmask_x64(at => (block[at] == '|') | (block[at] == ' ') | (block[at] == '\t'))
   strays = ~(marks | rests | gaps)
-  prove every at in 0..64 {
-    has_bit(strays, at) == not (has_bit(marks, at) or has_bit(rests, at) or has_bit(gaps, at))
-      and has_bit(marks | rests, at) == (has_bit(marks, at) or has_bit(rests, at))
-  } by bits
 
   if strays != 0 { fail Stray { offset: start + masks.first_set_bit(strays) } }
 
@@ -120,6 +112,7 @@ inline fn close_gaps(marks: u64, gaps: u64) -> u64 {
   var closed = marks, gaps_left = gaps
   spec var beats = ~gaps
   while gaps_left != 0 {
+    // Closing a gap moves the marks and the beats together.
     invariant picked(closed, beats, 64) == picked(marks, ~gaps, 64)
     invariant closed & ~beats == 0 and beats & gaps_left == 0
     invariant beats | gaps_left == first_run(beats | gaps_left)
@@ -158,11 +151,6 @@ pub inline fn add_to(edit melody: Melody, tooth: Tooth, runs: [Run]) {
     }
 
     melody.add_marks(tooth, first_beat, run.marks)
-    prove runs[..at + 1][..at] == runs[..at]
-    prove every beat in 0..melody.beats {
-      is_marked(beats_of(runs[..at + 1]), beat)
-        == (is_marked(beats_of(runs[..at]), beat) or has_bit(run.marks, beat - first_beat))
-    }
 
     first_beat += run.beats
   }

@@ -99,12 +99,7 @@ simd fn Reader.add_aligned_staves(edit self, text: [u8], start: Size) -> Size {
 
   var at = start
   while aligned.read_stave(text, at) is some(found) {
-    invariant has_gained(@book.stored(), (old @book).stored(), text, start, at)
-    invariant @book.stored().size >= (old @book).stored().size
-
-    spec before = @book.stored()
     @book.add_stave(found.stave)
-    prove @book.stored()[..before.size] == before
     @line += found.lines
     @line_of_bare_title = none
     at = found.end

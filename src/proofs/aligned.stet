@@ -50,13 +50,9 @@ proof fn key_names_label(text: [u8], at: Int, size: Int, key: u64) {
 
   claim if tooth_with_key(key) is some(tooth) { is_label(text, at, size, tooth) }
 
-  prove every k in 0..8 { (key ^ spaces).le_bytes()[k] == byte_of(key ^ spaces, k) }
   prove if key >> 24 == 0 {
     every k in 3..8 { byte_of(key ^ spaces, k) == ' ' }
   } by bits
-
-  prove text[at..at + name_size_at(text, at, size)]
-    == (key ^ spaces).le_bytes()[..name_size_at(text, at, size)]
 }
 
 spec fn Template.has_read(self, keys: [u8], model: [u8], marks: u64) -> Bool {
@@ -107,7 +103,6 @@ proof fn only_line_end_is_other(model: [u8], left: Template, right: Template) {
   last = model.size - 1
   cr = if keys_end(model) < last { last - 1 } else { -1 }
   prove has_bit(left.others, last) or has_bit(right.others, last - window_size)
-  prove cr < 0 or has_bit(left.others, cr) or has_bit(right.others, cr - window_size)
   prove every at in 0..keys_end(model) {
     not has_bit(left.others, at) and not has_bit(right.others, at - window_size)
   } by {
@@ -130,11 +125,8 @@ proof fn halves_are_read(
   claim is_read(beats_in(keys), true, left_marks, left.beats, right_marks, right.beats)
   claim beats_in(keys).size == left.beats.count_ones() + right.beats.count_ones()
 
-  prove keys == left_of(keys) + right_of(keys)
-
   notation.beats_join(left_of(keys), right_of(keys))
   notation.masks_pick_beats(left_of(keys), left.beats, left_marks)
-  notation.masks_pick_beats(right_of(keys), right.beats, right_marks)
   bits.picked_size(left_marks, left.beats)
   bits.picked_size(right_marks, right.beats)
 }
@@ -162,20 +154,9 @@ proof fn body_makes_row(
   (end, next) = (from + keys_end(model), from + model.size)
   prove every k in at..name_end { text[k] is '#' | '0'..='9' | 'A'..='G' | 'a'..='g' }
   prove text[from] == model[0] and name_end <= from < end
-  prove every k in from..end { notation.is_beat(text[k]) or notation.is_gap(text[k]) } by {
-    prove text[k] == text[from..next][k - from]
-  }
 
-  prove text[next - 1] == '\n' and text[end] == model[keys_end(model)]
-  prove every k in at..next - 1 { text[k] != '\n' }
-  prove text[at..].find_or_end('\n') == next - 1 - at
   prove row == text[at..end]
   prove notation.name_size(row) == name_end - at
-  prove row[..name_end - at] == text[at..name_end]
-  prove keys_of(row) == text[name_end..from] + text[from..end]
-  prove text[from..next] == text[from..end] + text[end..next]
   notation.beats_join(text[name_end..from], text[from..end])
-  notation.beats_join(text[from..end], text[end..next])
   notation.without_beats(text[name_end..from])
-  notation.without_beats(text[end..next])
 }

@@ -90,51 +90,13 @@ spec fn is_page(bytes: [u8], entries: [Stored], beats_before: Int) -> Bool {
   bytes == all_encoded(entries) + repeated_byte(0, margin) and are_in_order(entries, beats_before)
 }
 
-proof fn adding_entry(bytes: [u8], entries: [Stored], beats_before: Int, entry: Stored) {
-  require is_open_page(bytes, entries, beats_before, entry.beats_before), entry.is_valid()
-  claim is_open_page(bytes + encoded(entry), entries + [entry], beats_before, entry.beats_after())
-}
-
 proof fn first_of_page(bytes: [u8], entries: [Stored], beats_before: Int) {
   require is_page(bytes, entries, beats_before), bytes.size > margin
   claim entries.size > 0 and entries[0].is_valid() and entries[0].beats_before == beats_before
   claim appears_at(bytes, encoded(entries[0]), 0)
   claim is_page(bytes[encoded(entries[0]).size..], entries[1..], entries[0].beats_after())
 
-  prove entries.size > 0
   prove entries == [entries[0]] + entries[1..]
-  prove all_encoded(entries) == encoded(entries[0]) + all_encoded(entries[1..])
-}
-
-proof fn title_reads_back(bytes: [u8], stored: Stored) {
-  require stored.is_valid(), appears_at(bytes, encoded(stored), 0), bytes[0] == title_tag
-  claim stored.content is :title(title)
-    and bytes[1..].find_or_end('\n') == title.size
-    and bytes[1..1 + title.size] == title
-
-  prove bytes[0] == encoded(stored)[0]
-
-  if stored.content is :title(title) {
-    prove every at in 0..title.size { bytes[1..][at] == title[at] } by {
-      prove encoded(stored)[at + 1] == title[at]
-    }
-
-    prove bytes[1..][title.size] == encoded(stored)[title.size + 1]
-  }
-}
-
-proof fn tally_reads_back(bytes: [u8], stored: Stored) {
-  require stored.is_valid(), appears_at(bytes, encoded(stored), 0), bytes[0] == tally_tag
-  claim stored.content is :tally(holes) and leb128.first(bytes[1..]) == holes
-  claim 1 + leb128.end(bytes[1..], 0) == encoded(stored).size
-
-  prove bytes[0] == encoded(stored)[0]
-
-  if stored.content is :tally(holes) {
-    prove bytes[..encoded(stored).size] == encoded(stored)
-    prove bytes[1..][..leb128.encoding(holes).size] == encoded(stored)[1..]
-    leb128.reads_back(bytes[1..], u64(holes))
-  }
 }
 
 spec fn stave_in(stored: Stored) -> Stave {
@@ -195,7 +157,6 @@ proof fn row_reads_back(stave: Stave, rows: [u8], tooth: Int, start: Int) {
   }
 
   loaded_word_has_bytes(rows, start)
-  prove every at in 0..size { byte_of(word, at) == byte_of(row, at) }
   same_first_beats(word, row, stave.beats)
 }
 

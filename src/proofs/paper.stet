@@ -29,15 +29,6 @@ spec fn are_ends_after(ends: [u64], beats: Int) -> Bool {
 proof fn size_of_end(number: Int) {
   require 0 <= number < 10_000
   claim line_end(number).size == 2 + Int(number > 9) + Int(number > 99) + Int(number > 999)
-
-  buffer.decimal_size(number, 1 + Int(number > 9) + Int(number > 99) + Int(number > 999))
-}
-
-proof fn top_byte_is_apart(text: u64, size: Int) {
-  require u8.wrap(text >> 56) == 0, 0 <= size < 256
-
-  spec end = text | (u64(size) <<% 56)
-  claim end >> 56 == size and every at in 0..7 { byte_of(end, at) == byte_of(text, at) } by bits
 }
 
 proof fn tables_make_line(line: [u8], holes: Holes) {
@@ -50,13 +41,6 @@ proof fn tables_make_line(line: [u8], holes: Holes) {
   prove are_cells(low_cells[u8.wrap(holes)], u8.wrap(holes), 0)
   prove are_cells(middle_cells[u8.wrap(holes >> 8)], u8.wrap(holes >> 8), 8)
   prove are_cells(high_cells[u8.wrap(holes >> 16)], u8.wrap(holes >> 16), 16)
-  prove every at in 0..8 {
-    has_bit(u8.wrap(holes), at) == has_bit(holes, at)
-      and has_bit(u8.wrap(holes >> 8), at) == has_bit(holes, 8 + at)
-      and has_bit(u8.wrap(holes >> 16), at) == has_bit(holes, 16 + at)
-  } by bits
-
-  prove every column in 0..tooth_count + 2 { shows_column(line, holes, column) } by { cases column }
 
   columns_make_line(line, holes)
 }
@@ -79,14 +63,6 @@ proof fn columns_make_line(line: [u8], holes: Holes) {
   }
 }
 
-proof fn line_is_put(line: [u8], holes: Holes, end: u64, number: Int) {
-  require line.size == 64, is_end_of(end, number), line[..cells_size] == edged(chord_of(holes))
-  require every at in 0..line_end(number).size { line[cells_size + at] == byte_of(end, at) }
-  claim line[..Int(end >> 56)] == beat_line(chord_of(holes), number)
-
-  prove line[cells_size..Int(end >> 56)] == line_end(number)
-}
-
 proof fn one_more_line(strip: Strip, beat: Int, holes: Holes, beats_before: Int) {
   require 0 <= beat,
     every tooth in 0..tooth_count { has_bit(holes, tooth + 1) == strip.plays(tooth, beat) }
@@ -94,8 +70,6 @@ proof fn one_more_line(strip: Strip, beat: Int, holes: Holes, beats_before: Int)
     == first_lines(strip, beat, beats_before) + beat_line(chord_of(holes), beats_before + beat + 1)
 
   prove chord_of(holes) == strip_chord(strip, beat)
-
-  next_line(strip, beat, beats_before)
 }
 
 proof fn next_line(strip: Strip, beat: Int, beats_before: Int) {
@@ -103,8 +77,6 @@ proof fn next_line(strip: Strip, beat: Int, beats_before: Int) {
   claim first_lines(strip, beat + 1, beats_before)
     == first_lines(strip, beat, beats_before)
       + beat_line(strip_chord(strip, beat), beats_before + beat + 1)
-
-  prove strip_chords(strip, 0, beat + 1)[..beat] == strip_chords(strip, 0, beat)
 }
 
 proof fn lines_only_grow(strip: Strip, fewer: Int, more: Int, beats_before: Int) {
@@ -124,7 +96,6 @@ proof fn size_of_first_lines(strip: Strip, count: Int, beats_before: Int) {
 
   if count > 0 {
     size_of_first_lines(strip, count - 1, beats_before)
-    next_line(strip, count - 1, beats_before)
     size_of_end(beats_before + count)
   }
 }
@@ -148,7 +119,6 @@ proof fn matches_make_line(line: [u8], full: u32, silent: u32) {
       and has_bit(holes, column) == (1 <= column <= tooth_count and has_bit(full, column))
   } by bits
 
-  prove every column in 0..tooth_count + 2 { shows_column(line, holes, column) } by { cases column }
   columns_make_line(line, holes)
 }
 
@@ -158,9 +128,7 @@ proof fn masked_end_matches(line: [u8], end: u64, number: Int) {
   claim every at in 0..line_end(number).size { line[cells_size + at] == byte_of(end, at) }
 
   (word, size) = (line.load_le64(cells_size), line_end(number).size)
-  prove end_masks[cells_size + size] == (1 << (8 * size)) - 1 by { cases size }
-  prove every at in 0..5 { at >= size or byte_of(word, at) == byte_of(end, at) } by { cases size }
-  loaded_word_has_bytes(line, cells_size)
+  prove every at in 0..5 { at >= size or byte_of(word, at) == byte_of(end, at) }
 }
 
 proof fn one_more_is_read(
@@ -187,7 +155,6 @@ proof fn one_more_is_read(
   claim has_read(text, start, new_end, was, new_strip, beats_before, count + 1)
 
   appearance.new_beat_adds_line(strip, new_strip, first, first + count, holes, beats_before)
-  prove text[start..new_end] == text[start..end] + text[end..new_end]
 }
 
 proof fn first_staves_are_punched(melody: Melody, beats_before: Size, count: Int) {

@@ -15,13 +15,6 @@ proof fn keys_by_place(marks: u64, count: Int) {
   if count > 1 { keys_by_place(marks, count - 1) }
 }
 
-proof fn label_is_packed(tooth: Tooth) {
-  claim typed_label(tooth).size == label_size by { cases tooth }
-  claim every at in 0..label_size { byte_of(labels[tooth], at) == typed_label(tooth)[at] } by {
-    cases tooth
-  }
-}
-
 proof fn highest_tooth(all: u32, left: u32, lowest: Int) {
   require 0 <= lowest <= tooth_count, count_ones(all, lowest) > 0
   require every tooth in 0..32 {
