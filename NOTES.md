@@ -11,6 +11,7 @@
 4. Transposing the strip back gives my melody.
 5. If I type a note that the box can't play, I'm told which one and where, and I get no strip.
 6. A songbook of a few million beats takes seconds at most.
+7. The tiles are transposed by vector instructions, many tiles together, in both directions.
 
 ## Other rules that a user would notice
 - A row for a note that the box can't play is a mistake even if it has no marks.

@@ -96,18 +96,36 @@ slow/load.py times a made-up songbook of 63 million beats, which is 815 MB typed
 A songbook of four million beats takes about 15 ms and 17 MB, if its output is thrown away. Each beat takes several times as long in a stave that isn't lined up or has over 64 beats, and after a tune's first 10,000 beats or so. Set STET_CORES to use fewer cores.
 
 ## What's proved
-These are about the bits, and each is about one step.
-- When a stave is read a row at a time, adding a row's marks adds exactly those, loses none that were there, and puts none after its last beat. Cutting it into runs of 64 beats keeps every mark in its place.
-- Putting a row in the tiles gives its note exactly those marks, and changes no other note. The padding beside the notes gets none.
-- The strip has a hole at a note and beat exactly if the tiles have a mark there, as if each had been moved by itself. The holes that are fetched to print a beat are exactly that beat's.
-- Transposing the strip back gives the same marks, and none after the last beat.
-- A pitch gets a tooth exactly if it's in the box's list, and then it's that pitch's tooth.
+The claims follow a mark from its typed row to its printed hole, and back. They compare the fast code with plain descriptions that take one byte or one mark at a time: src/notation.stet for what's typed, and src/appearance.stet for what's printed.
 
-## What's only tested
-- Reading the typed text: note names, packing rows, staves that are read all at once, where staves and tunes begin, and reporting mistakes with their places, unplayable notes among them.
-- Keeping the packed rows in memory and fetching them again, which comes between the proved steps.
-- Sharing the work among cores, and putting it back in order.
-- Printing the strip, which includes stopping at its last beat, and reading and typing out the text for `--back`.
-- The whole program, against plain versions that move one mark at a time. src/plain.tests is compared with it on generated songbooks and strips, with and without mistakes. test/songbook.py does that on songbooks of three and four million beats, reads them back, and checks the time.
+**Reading**
+- A note's name gives its pitch. A pitch gets a tooth exactly if it's in the box's list, and then it's that pitch's tooth.
+- A row that's accepted gives its own note exactly its marks, each at its beat, wherever its bar lines are. It changes no other note, and no two marks share a hole.
+- Staves that are read all at once are stored with exactly the marks of their rows, each stave once and in order. None with a mistake is read that way.
+- A row for a note that the box can't play is reported, with that pitch. A reader forgets no mistake, and gives no songbook to print if it found one.
 
-Sizes and indexes that aren't proved safe are checked at run time.
+**Keeping**
+- A songbook in memory gives back exactly the titles, marks and counts that were put in it, in order, wherever its pages end. A stave of any length is stored whole, and its tune gains just as many beats. Each 64 beats add their marks to the count of holes.
+
+**Punching**
+- The strip has a hole at a note and beat exactly if a mark was stored there. It has none beside its teeth or after its last beat.
+- The text for a stave is one numbered line for each of its beats, with an `O` for each mark and a `.` for each rest, as if each had been moved by itself. Nothing that's written past the last beat is kept. Titles and counts are printed as they were stored.
+
+**`--back`**
+- Transposing a strip back gives the same marks, and none after the last beat.
+- The beats that `--back` stores would be printed as exactly the lines that it took for beats. No two melodies print alike, so they're the melody that was punched.
+- It types each stored mark at its own note and beat, and no others.
+
+## Where the proofs stop
+These are only tested:
+- Cutting the input into lines, telling a row from a title, a comment or a blank line, and so where tunes and the other staves begin and end. The proofs about a single row begin once it has been picked out, and take its line and column as given.
+- That right input is accepted, in either direction, and that ordinary staves and lines take the fast paths. The proofs say what accepted input means.
+- The other mistakes, and the wording and places of all of them.
+- Sharing the work among cores, putting it back in order, and writing it out. That includes printing nothing if there's a mistake.
+- A strip's heading and last edge, and `--back`'s checks of those and of the counts.
+- That the transpose is vector instructions. test/vector_code.py reads the machine code for SSE, AVX2 and AVX-512, and is skipped on processors other than x86-64.
+- The time. test/songbook.py punches songbooks of three and four million beats, compares them with strips made a mark at a time, and reads them back.
+
+The whole program is also compared with a plain version, src/plain.tests, on generated songbooks and strips, with and without mistakes.
+
+The proofs are about calls that return. Sizes and indexes that aren't proved safe are checked at run time, and so is the rule that strips read by another core are only added between two strips.

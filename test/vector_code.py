@@ -1,7 +1,7 @@
 #!/usr/bin/env python3
-"""Builds the program, and checks in its machine code that the transpose is vector instructions, both
-when punching and for --back. No other test would notice if it weren't, since scalar code gives the
-same strip and still takes less than a second."""
+"""Builds the program, and checks in its machine code that the transpose is vector instructions,
+both when punching and for --back. No other test would notice if it weren't, since scalar code gives
+the same strip and still takes less than a second."""
 import os
 import platform
 import re
