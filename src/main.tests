@@ -1,5 +1,6 @@
 // These tests run the real main on a simulated machine.
-import server/scenarios { CommandResult, run_command, start_command }
+import sim
+import server/scenarios { CommandResult, run_command, start_command, write_file }
 import ./plain { Outcome }
 import ./samples
 
@@ -151,5 +152,21 @@ test "many mistakes each get a line" with scenarios {
   typed = "Eb4 x\n\n".repeat(600)
   with_tool(() => {
     expect run_command("", input: typed) == as_command(plain.punch(typed))
+  })
+}
+
+test "a songbook that's saved again during its reading isn't mixed with the old one"
+    with scenarios {
+  first = "tune: a\nC4 x.\n".repeat(400)
+  with_tool(() => {
+    write_file("book.txt", first)
+    (result, _) = sim.pause_at_file_operation(
+      5,  // The second read.
+      1m,
+      () => run_command("book.txt"),
+      _ => write_file("book.txt", first.replace("C4", "D4")),
+    )
+
+    expect not (result.stdout.contains("| O .") and result.stdout.contains("| . O"))
   })
 }
