@@ -170,3 +170,32 @@ test "a songbook that's saved again during its reading isn't mixed with the old 
     expect not (result.stdout.contains("| O .") and result.stdout.contains("| . O"))
   })
 }
+
+// Both ends of the file have the note, and `middle` is how many bytes are between them.
+fn spread_out(note: Str, middle: Size) -> Text {
+  "tune: a\n{note} x.\n#{"-".repeat(middle)}\ntune: b\n{note} .x\n"
+}
+
+test "a file that's written at any moment gives one version's strips, or none" with scenarios {
+  // The larger one is read in pieces, on several cores.
+  middle = each(10_000, 1_200_000)
+  before = spread_out("C4", middle)
+  after = spread_out("D4", middle + each(-3, 0, 3))
+  (operation, last_operation) = (each(1..=12), 12)
+  with_tool(() => {
+    write_file("book.txt", before)
+    (result, written) = sim.pause_at_file_operation(
+      operation,
+      1m,
+      () => run_command("book.txt"),
+      _ => write_file("book.txt", after),
+    )
+
+    if operation == last_operation { expect written is none }  // So none was left out.
+    if result.exit_code == 2 and written is not none {
+      expect result.stdout == "" and result.stderr.starts_with("punchstrip: \"book.txt\": ")
+    } else {
+      expect [before, after].any(typed => result == as_command(plain.punch(typed)))
+    }
+  })
+}
