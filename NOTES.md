@@ -22,6 +22,7 @@
 - A title has to be UTF-8 with no control characters, tabs included.
 - A row with no beats, a tune with no rows and input with no tunes are mistakes. A tune of nothing but rests isn't.
 - Every row with a mistake is reported. Apart from an unplayable note, that's just the row's first mistake.
+- A file whose size or time changes while it's being read is refused, with exit code 2.
 - A tune's strip is one length, with no page breaks, and its beats are numbered from 1.
 - `--back` takes strips only as they were printed, apart from their titles and the blank lines between them, and stops at the first line that differs. So a hole that's added by hand is refused unless the strip's count is changed too.
 - `--back` doesn't recover comments, spellings, bar lines or staves. It types 64 beats to a stave and 8 to a bar.

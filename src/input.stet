@@ -4,6 +4,7 @@
 // lines.
 import cores
 import io
+import system { Stat }
 import ./lines { LineReader, Splitter, Tunes }
 import ./pages { Page }
 import ./spare { Shelves, Spare }
@@ -22,10 +23,25 @@ pub fn read<R: LineReader>(path: Path?, piece_size: Size = usual_piece_size) -> 
   }
 
   stat = file.stat()
+  book = read_opened<R>(file, stat, piece_size) catch failure {
+    check_unchanged(file, stat)
+    fail failure
+  }
+
+  check_unchanged(file, stat)
+  book
+}
+
+// What was read from a file while it was being written may be parts of two versions.
+fn check_unchanged(file: io.File, before: Stat) {
+  if before.kind is :file and file.stat() != before { fail file.error(:changed) }
+}
+
+fn read_opened<R: LineReader>(file: io.File, stat: Stat, piece_size: Size) -> List<Page> {
   if stat.kind is :file and stat.size > 2 * piece_size {
     read_file<R>(file, stat.size, piece_size)
   } else {
-    read_stream<R>(file.into_reader(), piece_size)
+    read_stream<R>(file.reader(), piece_size)
   }
 }
 

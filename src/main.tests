@@ -193,7 +193,8 @@ test "a file that's written at any moment gives one version's strips, or none" w
 
     if operation == last_operation { expect written is none }  // So none was left out.
     if result.exit_code == 2 and written is not none {
-      expect result.stdout == "" and result.stderr.starts_with("punchstrip: \"book.txt\": ")
+      stderr = "punchstrip: \"book.txt\": it has changed since it was read\n"
+      expect result == CommandResult { exit_code: 2, stderr }
     } else {
       expect [before, after].any(typed => result == as_command(plain.punch(typed)))
     }
