@@ -48,6 +48,13 @@ test "two marks can't share a hole, however their note is spelled" {
     == ["2:1: line 1 already has this note (a blank line starts a new stave)"]
 }
 
+test "a repeated note is reported even if its first row has a mistake" {
+  repeated = "already has this note (a blank line starts a new stave)"
+  wrong_row = each("D4 x?", "D4 ||", "D4 x")
+  expect problems_in("C4 x.\n{wrong_row}\nD4 .x")[1..] == ["3:1: line 2 {repeated}"]
+  expect problems_in("D4 x?\nD4 .x")[1..] == ["2:1: line 1 {repeated}"]
+}
+
 test "each other mistake is named" {
   expect problems_in(" H4 x")
     == ["1:2: expected a note such as C4, F#4 or Bb4, and then a space or a bar line"]
