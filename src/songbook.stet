@@ -167,6 +167,16 @@ fn Reader.add_row(edit self, text: [u8], column: Size) {
     }
   }
 
+  // A stave remembers each note that has had a row, right or wrong, and refuses it another.
+  claim every tooth in 0..tooth_count {
+    is_named = tooth_of(text) is some(named) and named == tooth
+    @has_row_for(tooth) == (is_named or (old self).has_row_for(tooth))
+  }
+
+  claim if tooth_of(text) is some(tooth) and (old self).has_row_for(tooth) {
+    any found in @problems { found.line == @line }
+  }
+
   // A row that's accepted adds exactly its marks to its stave, at its own note.
   spec beats = beats_in(keys_of(text))
   spec was_in_stave = old @stave is not none
@@ -190,6 +200,10 @@ fn Reader.add_row(edit self, text: [u8], column: Size) {
   }
 
   @place_row(tooth) catch reason { @report(column, reason) }
+}
+
+spec fn Reader.has_row_for(self, tooth: Tooth) -> Bool {
+  @stave is some(stave) and stave.line_of_tooth[tooth] is not none
 }
 
 // The stave is as long as `beats`, and has those marks as well as any that it had before. None of
