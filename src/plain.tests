@@ -36,13 +36,14 @@ fn tally(tune: Tune) -> Text {
   "{tune.beats.size.with_noun("beat")}, {holes.with_noun("hole")}"
 }
 
-data Row { tooth: Int?, line: Size, beats: Size }
+data Row { line: Size, beats: Size }
 
 type Typist {
   tunes: List<Tune> = [],
   problems: List<Problem> = [],
   line: Size = 0,
-  stave: List<Row> = [],
+  first_row: Row? = none,  // Of those in the stave whose beats could be counted.
+  line_of_tooth: Map<Int, Size> = Map(),
   line_of_bare_title: Size? = none,
 }
 
@@ -50,8 +51,10 @@ fn Typist.report(edit self, column: Size, take reason: Reason) {
   @problems.push(Problem { line: @line, column, reason })
 }
 
+fn Typist.end_stave(edit self) { (@first_row, @line_of_tooth) = (none, Map()) }
+
 fn Typist.end_tune(edit self) {
-  @stave = []
+  @end_stave()
   if @line_of_bare_title is some(line) {
     @problems.push(Problem { line, column: 1, reason: :empty_tune })
   }
@@ -64,6 +67,7 @@ fn Typist.add_row(edit self, text: [u8], column: Size) {
   pitch = box.parse_pitch(name) else return @report(column, :not_a_note)
   tooth = box.tooth_for(pitch).map(found => Int(found))
   if tooth is none { @report(column, :unplayable(name.utf8_lossy(), pitch)) }
+  own_line = if tooth is some(own) { @line_of_tooth.get_or_insert(own, @line) } else { @line }
 
   var marks = List<Bool>()
   for at in name.size..text.size {
@@ -76,17 +80,18 @@ fn Typist.add_row(edit self, text: [u8], column: Size) {
   }
 
   if marks.is_empty() { return @report(column, :empty_row) }
-  if @stave.first() is some(first) and first.beats != marks.size {
+  if @first_row is some(first) and first.beats != marks.size {
     return @report(column, :uneven_row(marks.size, first.line, first.beats))
   }
 
-  if tooth is not none and @stave.first_where(row => row.tooth == tooth) is some(earlier) {
-    return @report(column, :repeated_note(earlier.line))
-  }
+  if own_line != @line { return @report(column, :repeated_note(own_line)) }
 
   edit beats = @tunes[@tunes.size - 1].beats
-  if @stave.is_empty() { beats.grow_by(marks.size, List.filled(tooth_count, false)) }
-  @stave.push(Row { tooth, line: @line, beats: marks.size })
+  if @first_row is none {
+    @first_row = Row { line: @line, beats: marks.size }
+    beats.grow_by(marks.size, List.filled(tooth_count, false))
+  }
+
   played = tooth else return
   for at, is_marked in marks { beats[beats.size - marks.size + at][played] = is_marked }
 }
@@ -98,7 +103,7 @@ pub fn punch(input: [u8]) -> Outcome {
     text = line.trim_start()
     column = line.size - text.size + 1
     if text.is_empty() {
-      typist.stave = []
+      typist.end_stave()
     } else if text.strip_prefix("tune:") is some(typed) {
       typist.end_tune()
       if title_in(typed) is none { typist.report(column, :bad_title) }

@@ -15,8 +15,9 @@ const untitled = "Untitled"
 const printable_ascii = ascii_set_where(char => char is ' '..='~')
 const name_ends = ascii_set("| \t")
 
-// Rows that are played together. The first of them sets the number of beats.
-type Stave { first_line: Size, line_of_tooth: [Size?; tooth_count] = [none; tooth_count] }
+// Rows that are played together. The first whose beats can be counted is at `first_line`, and sets
+// their number. Until then, the stave's melody has none.
+type Stave { first_line: Size = 0, line_of_tooth: [Size?; tooth_count] = [none; tooth_count] }
 
 pub type Reader {
   book: Book = Book(),
@@ -179,11 +180,11 @@ fn Reader.add_row(edit self, text: [u8], column: Size) {
 
   // A row that's accepted adds exactly its marks to its stave, at its own note.
   spec beats = beats_in(keys_of(text))
-  spec was_in_stave = old @stave is not none
+  spec had_beats = old @stave is not none and old @melody.beats > 0
   claim if @problems.size == old @problems.size {
     tooth_of(text) is some(tooth)
       and has_no_stray(keys_of(text))
-      and @has_added(tooth, beats, old @melody, was_in_stave)
+      and @has_added(tooth, beats, old @melody, had_beats)
   }
 
   if not @book.is_in_tune { @start_tune(untitled, column) }
@@ -195,11 +196,13 @@ fn Reader.add_row(edit self, text: [u8], column: Size) {
   tooth = box.tooth_for(pitch)
   if tooth is none { @report(column, :unplayable(name.utf8_lossy(), pitch)) }
 
+  if @stave is none { @start_stave() }
+  earlier_line = if tooth is some(own) { @enter_row(own) } else { none }
   row.pack(text[name.size..], edit @runs) catch stray {
     return @report(column + name.size + stray.offset, :stray)
   }
 
-  @place_row(tooth) catch reason { @report(column, reason) }
+  @place_row(tooth, earlier_line) catch reason { @report(column, reason) }
 }
 
 spec fn Reader.has_row_for(self, tooth: Tooth) -> Bool {
@@ -213,47 +216,60 @@ spec fn Reader.has_added(
   tooth: Tooth,
   beats: [Bool],
   before: Melody,
-  was_in_stave: Bool,
+  had_beats: Bool,
 ) -> Bool {
   @stave is not none
     and @melody.beats == beats.size
-    and (not was_in_stave or before.beats == beats.size)
+    and (not had_beats or before.beats == beats.size)
     and every other in 0..tooth_count {
       every beat in 0..beats.size {
         is_new = other == tooth and is_marked(beats, beat)
-        is_old = was_in_stave and before.plays(other, beat)
+        is_old = had_beats and before.plays(other, beat)
         @melody.plays(other, beat) == (is_new or is_old) and not (other == tooth and is_old)
       }
     }
 }
 
+// Records that a tooth has a row on this line. If it already has one, this returns that row's line.
+fn Reader.enter_row(edit self, tooth: Tooth) -> Size? {
+  edit stave = @stave else panic("a row is in a stave")
+  if stave.line_of_tooth[tooth] is some(line) { return line }
+  stave.line_of_tooth[tooth] = @line
+  none
+}
+
 // Puts the latest row in its stave. A row with no tooth only has its length checked.
-fn Reader.place_row(edit self, playable: Tooth?) fails Reason {
+fn Reader.place_row(edit self, playable: Tooth?, earlier_line: Size?) fails Reason {
   proved require @book.is_in_tune and row.are_trim(@runs)
+  proved require if playable is some(tooth) and earlier_line is none {
+    @has_row_for(tooth) and every beat in 0..@melody.beats { not @melody.plays(tooth, beat) }
+  }
+
   claim @problems == old @problems and @line == old @line
   claim if succeeds and playable is some(tooth) {
-    @has_added(tooth, row.beats_of(old @runs), old @melody, old @stave is not none)
+    @has_added(tooth, row.beats_of(old @runs), old @melody, old @melody.beats > 0)
   }
 
   beats = @runs.sum(run => run.beats)
   if beats == 0 { fail :empty_row }
-  if @stave is none { @start_stave(beats) }
-  edit stave = @stave else panic("a stave has just been started")
+  edit stave = @stave else panic("a row is in a stave")
+  if @melody.beats == 0 {
+    stave.first_line = @line
+    @melody.reset(beats)
+  }
+
   if beats != @melody.beats { fail :uneven_row(beats, stave.first_line, @melody.beats) }
 
   // Two rows for one tooth could put two marks in one hole.
-  tooth = playable else return
-  if stave.line_of_tooth[tooth] is some(first_line) { fail :repeated_note(first_line) }
-  stave.line_of_tooth[tooth] = @line
-
-  row.add_to(edit @melody, tooth, @runs)
+  if earlier_line is some(line) { fail :repeated_note(line) }
+  if playable is some(tooth) { row.add_to(edit @melody, tooth, @runs) }
 }
 
-fn Reader.start_stave(edit self, beats: Size) {
+fn Reader.start_stave(edit self) {
   proved require @book.is_in_tune
 
-  @stave = Stave { first_line: @line }
-  @melody.reset(beats)
+  @stave = Stave {}
+  @melody.reset(0)
 }
 
 simd fn Reader.end_stave(edit self) {
