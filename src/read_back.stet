@@ -62,6 +62,11 @@ pub Reader is LineReader {
   }
 
   fn finish(take self) -> Tunes fails Rejected {
+    // The end of the input loses no beat.
+    claim if succeeds {
+      pages.stored_in(result.pages).flat_map(stored => lines_of(stored)) == @lines_of_beats()
+    }
+
     if @next is not :title { fail rejection(@line, 1, :unfinished_strip) }
     if @book.is_empty() { fail rejection(1, 1, :no_tunes) }
     Tunes { lines: @line, pages: (take @book).finish() }

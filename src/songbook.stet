@@ -40,6 +40,12 @@ pub type Reader {
   // No problem that has been found is forgotten.
   claim every method { (old @problems).is_prefix_of(@problems) }
 
+// What the book will have once the latest stave has been stored.
+spec fn Reader.gathered(self) -> [Stored] {
+  if @stave is none { return @book.stored() }
+  @book.stored() + pages.staves_of(@melody, @book.beats, @melody.stave_count())
+}
+
 pub Reader is LineReader {
   fn new() -> Reader { Reader {} }
 
@@ -55,6 +61,9 @@ pub Reader is LineReader {
     // There's no book to print if there was a problem.
     claim if succeeds { @problems.is_empty() }
     claim if fails rejected { @problems.is_prefix_of(rejected.problems) }
+
+    // The end of the input loses no stave.
+    claim if succeeds { @gathered().is_prefix_of(pages.stored_in(result.pages)) }
 
     @end_tune()
     if @book.is_empty() {
@@ -72,6 +81,13 @@ pub Reader is LineReader {
   }
 
   fn add_tunes(edit self, take tunes: Tunes) {
+    // No stave is lost on either side of the seam.
+    spec added = pages.stored_in((old tunes).pages)
+    claim {
+      seam = @gathered().size - added.size
+      (old self).gathered().is_prefix_of(@gathered()[..seam]) and @gathered()[seam..] == added
+    }
+
     @end_tune()
     @line += tunes.lines
     @book.append(take tunes.pages)
@@ -110,6 +126,9 @@ simd fn Reader.add_aligned_staves(edit self, text: [u8], start: Size) -> Size {
 }
 
 fn Reader.add_line(edit self, line: [u8]) {
+  // A line that ends a stave doesn't lose it.
+  claim if @stave is none { (old self).gathered().is_prefix_of(@gathered()) }
+
   @line += 1
   text = line.trim_start()
   column = line.size - text.size + 1
@@ -142,6 +161,7 @@ proof fn line_feed_is_a_char(text: Str) {
 
 fn Reader.start_tune(edit self, typed_title: [u8], column: Size) {
   claim @book.is_in_tune and @stave is none and @line == old @line
+  claim (old self).gathered().is_prefix_of(@gathered())
 
   @end_tune()
   title = parse_title(typed_title)
@@ -274,8 +294,7 @@ fn Reader.start_stave(edit self) {
 
 simd fn Reader.end_stave(edit self) {
   // A stave is stored once, and whole.
-  spec staves = pages.staves_of(old @melody, old @book.beats, (old @melody).stave_count())
-  claim @book.stored() == (old @book).stored() + if old @stave is none { [] } else { staves }
+  claim @book.stored() == (old self).gathered()
   claim @stave is none
 
   if @stave is none { return }
