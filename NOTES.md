@@ -3,6 +3,10 @@
 ## Open questions about the spec
 - Is plain text "printable" enough? The strip is text for a fixed-width font, and the invented box is sized to fit it. There's no SVG or PDF.
 - Should a tune with a note that the box can't play still get a strip? Here it doesn't, and nor do the other tunes in its file, since a strip that silently lacks a note would waste paper and punching.
+- Should a comment end a stave? Here it doesn't, so that a row can be commented out. But if only `# verse 2` is between two staves of one length with no note in common, they're played together without a warning.
+- Should a carriage return by itself end a line, as on old Macs? Here it doesn't. It's refused among a row's beats, but a comment runs on to the next line feed, so rows after it can be left out without a warning.
+- Should a byte-order mark be allowed after the start of the input? Here it isn't, so files that each have one are refused once they're joined by `cat`.
+- Should `--back` notice a hole that was moved? Here it reads the changed melody, since a strip has only its counts to be checked by. Nor does it notice that whole strips are missing.
 
 ## Rules that must always hold
 1. Every mark that I type becomes exactly one hole, at its own note and beat.

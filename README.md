@@ -96,16 +96,18 @@ slow/load.py times a made-up songbook of 63 million beats, which is 815 MB typed
 A songbook of four million beats takes about 15 ms and 17 MB, if its output is thrown away. Each beat takes several times as long in a stave that isn't lined up or has over 64 beats, and after a tune's first 10,000 beats or so. Set STET_CORES to use fewer cores.
 
 ## What's proved
-The claims follow a mark from its typed row to its printed hole, and back. They compare the fast code with plain descriptions that take one byte or one mark at a time: src/notation.stet for what's typed, and src/appearance.stet for what's printed.
+There are claims about each step from a typed row to its printed holes, and back, though not about the program as a whole. They compare the fast code with plain descriptions that take one byte or one mark at a time: src/notation.stet for what's typed, and src/appearance.stet for what's printed.
 
 **Reading**
 - A note's name gives its pitch. A pitch gets a tooth exactly if it's in the box's list, and then it's that pitch's tooth.
 - A row that's accepted gives its own note exactly its marks, each at its beat, wherever its bar lines are. It changes no other note, and no two marks share a hole.
+- A stave's second row for a note is reported, even if the first had a mistake.
+- No stave is lost where it, its tune or the input ends.
 - Staves that are read all at once are stored with exactly the marks of their rows, each stave once and in order. None with a mistake is read that way.
 - A row for a note that the box can't play is reported, with that pitch. A reader forgets no mistake, and gives no songbook to print if it found one.
 
 **Keeping**
-- A songbook in memory gives back exactly the titles, marks and counts that were put in it, in order, wherever its pages end. A stave of any length is stored whole, and its tune gains just as many beats. Each 64 beats add their marks to the count of holes.
+- A songbook in memory gives back exactly the titles, marks and counts that were put in it, in order, wherever its pages end. A stave of any length is stored whole, and its tune gains just as many beats.
 
 **Punching**
 - The strip has a hole at a note and beat exactly if a mark was stored there. It has none beside its teeth or after its last beat.
@@ -113,16 +115,18 @@ The claims follow a mark from its typed row to its printed hole, and back. They 
 
 **`--back`**
 - Transposing a strip back gives the same marks, and none after the last beat.
-- The beats that `--back` stores would be printed as exactly the lines that it took for beats. No two melodies print alike, so they're the melody that was punched.
+- The beats that `--back` stores would be printed as exactly the lines that it took for beats, and none is lost where the input ends. No two melodies print alike, so they're the melody that was punched.
 - It types each stored mark at its own note and beat, and no others.
 
 ## Where the proofs stop
 These are only tested:
 - Cutting the input into lines, telling a row from a title, a comment or a blank line, and so where tunes and the other staves begin and end. The proofs about a single row begin once it has been picked out, and take its line and column as given.
+- That a comment changes nothing, that a strip's title is the one that was typed, and that its count of holes is right for the whole tune.
 - That right input is accepted, in either direction, and that ordinary staves and lines take the fast paths. The proofs say what accepted input means.
 - The other mistakes, and the wording and places of all of them.
 - Sharing the work among cores, putting it back in order, and writing it out. That includes printing nothing if there's a mistake.
-- A strip's heading and last edge, and `--back`'s checks of those and of the counts.
+- Refusing a file that changes while it's read. That goes by its size and time, so a write that changes neither isn't noticed.
+- A strip's heading, which names each column's note, its last edge, and `--back`'s checks of those and of the counts.
 - That the transpose is vector instructions. test/vector_code.py reads the machine code for SSE, AVX2 and AVX-512, and is skipped on processors other than x86-64.
 - The time. test/songbook.py punches songbooks of three and four million beats, compares them with strips made a mark at a time, and reads them back.
 
