@@ -200,3 +200,23 @@ test "a file that's written at any moment gives one version's strips, or none" w
     }
   })
 }
+
+const lone_return = "a carriage return has to have a line feed straight after it"
+
+test "rows that a carriage return hides in a comment aren't lost without a word" with scenarios {
+  typed = "tune: A\nC4 x.\n\n# chorus\rE4 .x\rG4 x.\n\nC5 xx\n"
+  with_tool(() => {
+    write_file("song.txt", typed)
+    expect run_command("song.txt")
+      == CommandResult { exit_code: 1, stderr: "song.txt:4:9: {lone_return}\n" }
+    expect run_command("", input: typed)
+      == CommandResult { exit_code: 1, stderr: "<stdin>:4:9: {lone_return}\n" }
+  })
+}
+
+test "two staves with a carriage return between them aren't punched as one" with scenarios {
+  with_tool(() => {
+    expect run_command("", input: "C4 x.\n\rD4 .x\n")
+      == CommandResult { exit_code: 1, stderr: "<stdin>:2:1: {lone_return}\n" }
+  })
+}
