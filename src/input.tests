@@ -55,6 +55,21 @@ test "strips that are read in pieces are the plain version's" (size: u8, piece: 
   check<read_back.Reader>(input, 1 + 8 * Int(piece), retype.add_page, plain.recover(input))
 }
 
+test "whatever the line endings, every row is punched or there's a mistake" (size: u8, piece: u8) {
+  tunes = "tune: a\n# verse\nC4 x.\nE4 .x\n\n# chorus\nD4 x\n".repeat(size % 16)
+  typed = "{samples.any_songbook(size).trim_end()}\n{tunes}"
+  input = samples.with_mixed_line_ends(typed)
+  trace(input)
+  expected = plain.punch(input)
+  if input.replace("\r\n", "\n").has('\r') {
+    expect not expected.problems.is_empty()
+  } else {
+    expect expected == plain.punch(typed)
+  }
+
+  check<songbook.Reader>(input, 1 + 3 * Int(piece), paper.add_page, expected)
+}
+
 test "mistakes keep their order and their lines beside tunes that other cores have read" {
   tunes = "tune: a\nC4 x\n".repeat(4)
   typed = "{tunes}tune: bare\n{tunes}C4 x\n{tunes}D4 xx\n{tunes}tune: last"

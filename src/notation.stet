@@ -45,6 +45,13 @@ pub spec fn line_at(text: [u8], at: Int) -> [u8] {
   if at < end < text.size and text[end - 1] == '\r' { text[at..end - 1] } else { text[at..end] }
 }
 
+// From `start` to `end`, an editor that also breaks lines at carriage returns shows the same lines.
+pub spec fn has_plain_line_ends(text: [u8], start: Int, end: Int) -> Bool {
+  every at in max(start, 0)..min(end, text.size) {
+    text[at] != '\r' or at + 1 < text.size and text[at + 1] == '\n'
+  }
+}
+
 pub spec fn after_lines(text: [u8], start: Int, count: Int) -> Int {
   if count <= 0 { start } else { next_line(text, after_lines(text, start, count - 1)) }
 }

@@ -30,6 +30,19 @@ pub fn with_any_line_ends(text: Str) -> Text {
   "{if one_in(8) { "\u{feff}" } else { "" }}{if one_in(4) { changed.trim_end() } else { changed }}"
 }
 
+// Gives a few lines another ending, or all of them. The last may have had none.
+pub fn with_mixed_line_ends(text: Str) -> Text {
+  lines = text.lines()
+  rarity = sim.one_of([1, lines.size, lines.size])
+  odd_ends = sim.one_of([["\r\n"], ["\r"], ["\n\r"], ["\r\r\n"], ["\r", "\n\r", "\r \n", "\r\n"]])
+  var mixed = ""
+  for line in lines {
+    mixed.add("{line}{if one_in(rarity) { sim.one_of(odd_ends) } else { "\n" }}")
+  }
+
+  mixed
+}
+
 fn any_stave(beats: Int) -> Text {
   keys = sim.one_of(["x......", "x.", "xX.-", "x", "."])
   bar_line = sim.one_of(["|", "|", " ", " | ", "\t"])

@@ -4,7 +4,7 @@ import ./bits { is_marked }
 import ./box { Tooth, tooth_count }
 import ./grid { Melody }
 import ./lines { LineReader, Tunes }
-import ./notation { beats_in, has_no_stray, keys_of, pitch_of, tooth_of }
+import ./notation { beats_in, has_no_stray, has_plain_line_ends, keys_of, pitch_of, tooth_of }
 import ./pages { Book, Stored }
 import ./problem { Problem, Reason, Rejected }
 import ./row
@@ -50,6 +50,9 @@ pub Reader is LineReader {
   fn new() -> Reader { Reader {} }
 
   fn add_lines(edit self, text: [u8]) {
+    // Either I see the lines that were read, whatever my editor, or I'm told of a mistake.
+    claim has_plain_line_ends(text, 0, text.size) or @problems.size > old @problems.size
+
     var at: Size = 0
     while at < text.size {
       if @book.is_in_tune and @stave is none { at = @add_aligned_staves(text, at) }
