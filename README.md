@@ -56,6 +56,7 @@ Print the strip in a fixed-width font, cut it out and punch each `O`. A note's n
 - A note is a letter, then `#` or `b` if it needs one, and an octave. C4 is middle C.
 - Rows with no blank line between them are a stave, and sound together. They need the same number of beats, and each note can have only one. The next stave carries on the tune.
 - `tune: TITLE` starts a tune, so one file can be a whole songbook. A line that begins with `#` is a comment.
+- A line ends with a line feed, or a carriage return and a line feed. Any other carriage return is a mistake, even in a comment.
 
 Mistakes are reported with their line and column, and then no strip is printed.
 
@@ -104,7 +105,8 @@ There are claims about each step from a typed row to its printed holes, and back
 - A stave's second row for a note is reported, even if the first had a mistake.
 - No stave is lost where it, its tune or the input ends.
 - Staves that are read all at once are stored with exactly the marks of their rows, each stave once and in order. None with a mistake is read that way.
-- A row for a note that the box can't play is reported, with that pitch. A reader forgets no mistake, and gives no songbook to print if it found one.
+- A row for a note that the box can't play is reported, with that pitch. A reader forgets no mistake, lists them in the order of their lines, and gives no songbook to print if it found one.
+- If the lines that a reader of typed tunes is given have a carriage return that isn't straight before a line feed, it finds a mistake.
 
 **Keeping**
 - A songbook in memory gives back exactly the titles, marks and counts that were put in it, in order, wherever its pages end. A stave of any length is stored whole, and its tune gains just as many beats.

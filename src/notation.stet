@@ -116,3 +116,18 @@ pub proof fn blank_line(text: [u8], at: Int, size: Int) {
   require size == 1 and text[at] == '\n' or size == 2 and text[at] == '\r' and text[at + 1] == '\n'
   claim line_at(text, at).size == 0 and next_line(text, at) == at + size
 }
+
+pub proof fn plain_line_end(text: [u8], at: Int) {
+  require not line_at(text, at).has('\r')
+  claim has_plain_line_ends(text, at, next_line(text, at))
+}
+
+pub proof fn rows_have_plain_line_ends(text: [u8], start: Int, count: Int, beats: Int) {
+  require are_rows(text, start, count, beats)
+  claim has_plain_line_ends(text, start, after_lines(text, start, count))
+
+  if count > 0 {
+    rows_have_plain_line_ends(text, start, count - 1, beats)
+    plain_line_end(text, after_lines(text, start, count - 1))
+  }
+}

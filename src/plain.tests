@@ -51,13 +51,17 @@ fn Typist.report(edit self, column: Size, take reason: Reason) {
   @problems.push(Problem { line: @line, column, reason })
 }
 
+// Reports that rows are missing, before any carriage return from that line on.
+fn Typist.report_earlier(edit self, line: Size, take reason: Reason) {
+  at = @problems.find_where(found => found.line >= line and found.reason is :lone_return)
+  @problems.insert(at else @problems.size, Problem { line, column: 1, reason })
+}
+
 fn Typist.end_stave(edit self) { (@first_row, @line_of_tooth) = (none, Map()) }
 
 fn Typist.end_tune(edit self) {
   @end_stave()
-  if @line_of_bare_title is some(line) {
-    @problems.push(Problem { line, column: 1, reason: :empty_tune })
-  }
+  if @line_of_bare_title is some(line) { @report_earlier(line, :empty_tune) }
 }
 
 fn Typist.add_row(edit self, text: [u8], column: Size) {
@@ -112,10 +116,13 @@ pub fn punch(input: [u8]) -> Outcome {
     } else if text[0] != '#' {
       typist.add_row(text, column)
     }
+
+    is_refused = typist.problems.any(found => found.line == typist.line)
+    if line.find('\r') is some(at) and not is_refused { typist.report(at + 1, :lone_return) }
   }
 
   typist.end_tune()
-  if typist.tunes.is_empty() { return refusal(1, 1, :no_tunes) }
+  if typist.tunes.is_empty() { typist.report_earlier(1, :no_tunes) }
   if not typist.problems.is_empty() { return Outcome { problems: typist.problems } }
   Outcome { printed: typist.tunes.map(tune => strip_of(tune)).join("\n") }
 }

@@ -16,6 +16,7 @@ pub type Reason =
   | empty_row
   | uneven_row(beats: Size, first_line: Size, first_beats: Size)
   | bad_title
+  | lone_return
   | empty_tune
   | no_tunes
   | damaged_strip(expected: Text)
@@ -32,6 +33,7 @@ pub fn Reason.message(self) -> Text {
     :empty_row => "this row has no beats"
     :uneven_row(beats, first_line, first_beats) => "this row has {beats.with_noun("beat", "beats")}, but line {first_line} has {first_beats.with_commas()}"
     :bad_title => "a title has to be UTF-8, with no control characters"
+    :lone_return => "a carriage return has to have a line feed straight after it"
     :empty_tune => "this tune has no rows"
     :no_tunes => "there's no tune here"
     :damaged_strip(expected) => "this isn't a strip as it was printed: expected \"{expected}\""

@@ -37,6 +37,9 @@ pub type Reader {
       }
     }
   }
+  // No problem is on a line that hasn't been read.
+  claim every found in @problems { found.line <= @line }
+  claim if @line_of_bare_title is some(line) { line <= @line }
   // No problem that has been found is forgotten.
   claim every method { (old @problems).is_prefix_of(@problems) }
 
@@ -55,6 +58,8 @@ pub Reader is LineReader {
 
     var at: Size = 0
     while at < text.size {
+      invariant has_plain_line_ends(text, 0, at) or @problems.size > old @problems.size
+
       if @book.is_in_tune and @stave is none { at = @add_aligned_staves(text, at) }
       if at < text.size { @add_line(lines.next_line(text, edit at)) }
     }
@@ -63,7 +68,17 @@ pub Reader is LineReader {
   fn finish(take self) -> Tunes fails Rejected {
     // There's no book to print if there was a problem.
     claim if succeeds { @problems.is_empty() }
-    claim if fails rejected { @problems.is_prefix_of(rejected.problems) }
+
+    // Every problem is told, in the order of the lines.
+    claim if fails rejected {
+      every found in @problems {
+        rejected.problems.count(told => told == found) >= @problems.count(had => had == found)
+      }
+    }
+
+    claim if fails Rejected { problems } {
+      every at in 1..problems.size { problems[at - 1].line <= problems[at].line }
+    }
 
     // The end of the input loses no stave.
     claim if succeeds { @gathered().is_prefix_of(pages.stored_in(result.pages)) }
@@ -73,6 +88,8 @@ pub Reader is LineReader {
       @problems.push(Problem { line: 1, column: 1, reason: :no_tunes })
     }
 
+    // That rows are missing is only found after the lines where they should have been.
+    @problems.sort_by(found => (found.line, found.reason is :lone_return))
     if not @problems.is_empty() { fail Rejected { problems: take @problems } }
     Tunes { lines: @line, pages: (take @book).finish() }
   }
@@ -116,9 +133,13 @@ spec fn has_gained(stored: [Stored], before: [Stored], text: [u8], start: Int, e
 simd fn Reader.add_aligned_staves(edit self, text: [u8], start: Size) -> Size {
   proved require @book.is_in_tune
   claim has_gained(@book.stored(), (old @book).stored(), text, start, result)
+  claim has_plain_line_ends(text, start, result)
 
   var at = start
   while aligned.read_stave(text, at) is some(found) {
+    invariant has_plain_line_ends(text, start, at)
+
+    proof aligned.stave_has_plain_line_ends(found, text, at)
     @book.add_stave(found.stave)
     @line += found.lines
     @line_of_bare_title = none
@@ -131,6 +152,7 @@ simd fn Reader.add_aligned_staves(edit self, text: [u8], start: Size) -> Size {
 fn Reader.add_line(edit self, line: [u8]) {
   // A line that ends a stave doesn't lose it.
   claim if @stave is none { (old self).gathered().is_prefix_of(@gathered()) }
+  claim if line.has('\r') { @problems.size > old @problems.size }
 
   @line += 1
   text = line.trim_start()
@@ -141,6 +163,12 @@ fn Reader.add_line(edit self, line: [u8]) {
     @start_tune(title, column)
   } else if not text.starts_with("#") {
     @add_row(text, column)
+    if column == 1 { return }  // Only its indent could have a carriage return and be accepted.
+  }
+
+  // An editor may break the line at a carriage return, and show rows that weren't read as rows.
+  if line.find('\r') is some(at) and @problems.last()?.line != @line {
+    @report(at + 1, :lone_return)
   }
 }
 

@@ -65,6 +65,48 @@ test "each other mistake is named" {
   expect problems_in(each("", "# only a comment\n\n")) == ["1:1: there's no tune here"]
 }
 
+const lone_return = "a carriage return has to have a line feed straight after it"
+
+test "a line's first carriage return that has no line feed is reported, at its byte" {
+  (line, column) = each(
+    ("# für\rD4 x\rE4 x\n", 7),
+    ("# a\r\r\n", 4),
+    ("# a\r", 4),
+    ("\r# a\n", 1),
+    (" \r\rD4 x\r\n", 2),
+    ("\r\r\n", 1),
+    ("\t\r \n", 2),
+    ("\r", 1),
+    ("\rtune: b\nC4 x", 1),
+    ("tune: \rb\nC4 x", 7),
+    ("tune: b\r\r\nC4 x", 8),
+  )
+
+  expect problems_in("C4 x\n{line}") == ["2:{column}: {lone_return}"]
+}
+
+test "a line that has another mistake as well as a carriage return is reported for that" {
+  expect problems_in("tune: a\rC4 x\nC4 x\rD4 x\n\rEb4 x") == [
+    "1:1: a title has to be UTF-8, with no control characters",
+    "2:5: expected x for a mark, . or - for a rest, or a bar line",
+    "3:2: the box can't play Eb4 (nearest: D4 or E4)",
+  ]
+}
+
+test "a carriage return neither hides another mistake nor makes one, and all are in order" {
+  expect problems_in("tune: a\r\r\n#\rC4 x\n\rtune: b\n\rC4 x\nC4 .\n\r\r\nC4 xx") == [
+    "1:1: this tune has no rows",
+    "1:8: {lone_return}",
+    "2:2: {lone_return}",
+    "3:1: {lone_return}",
+    "4:1: {lone_return}",
+    "5:1: line 4 already has this note (a blank line starts a new stave)",
+    "6:1: {lone_return}",
+  ]
+
+  expect problems_in("\n# a\rC4 x\r") == ["1:1: there's no tune here", "2:4: {lone_return}"]
+}
+
 test "a title can't send commands to a printer or a terminal" {
   expect problems_in(concat(["tune: a", [each(u8(0x1b), u8(0xff))], "b\nC4 x"]))
     == ["1:1: a title has to be UTF-8, with no control characters"]

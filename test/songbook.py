@@ -87,5 +87,20 @@ assert (refused.returncode, refused.stdout) == (1, "")
 assert refused.stderr == "".join(
     f"wrong:{at + 1}:1: the box can't play Eb4 (nearest: D4 or E4)\n" for at in wrong)
 
+# So does a carriage return that hides a row, wherever it is in a file or a pipe.
+hidden = sorted({1, len(lines) - 2, *wrong})
+with open("many-tunes") as typed:
+    lines = typed.readlines()
+for at in hidden:
+    lines[at] = "# chorus\r" + lines[at]
+with open("hidden", "w") as typed:
+    typed.writelines(lines)
+for source, command in ("hidden", '"$PROGRAM" hidden'), ("<stdin>", 'cat hidden | "$PROGRAM"'):
+    refused = subprocess.run(command, shell=True, capture_output=True, text=True)
+    assert (refused.returncode, refused.stdout) == (1, "")
+    assert refused.stderr == "".join(
+        f"{source}:{at + 1}:9: a carriage return has to have a line feed straight after it\n"
+        for at in hidden)
+
 rows, lines = make_stave(1001)
 check("one-long-stave", [[({note: row * 3001 for note, row in rows.items()}, lines * 3001)]])

@@ -160,3 +160,16 @@ proof fn body_makes_row(
   notation.beats_join(text[name_end..from], text[from..end])
   notation.without_beats(text[name_end..from])
 }
+
+pub proof fn stave_has_plain_line_ends(found: Found, text: [u8], start: Int) {
+  require found.is_typed_at(text, start)
+  claim notation.has_plain_line_ends(text, start, found.end)
+
+  beats = found.stave.beats
+  if are_rows(text, start, found.lines, beats) {
+    notation.rows_have_plain_line_ends(text, start, found.lines, beats)
+  } else {
+    notation.rows_have_plain_line_ends(text, start, found.lines - 1, beats)
+    notation.plain_line_end(text, after_lines(text, start, found.lines - 1))
+  }
+}
