@@ -220,3 +220,33 @@ test "two staves with a carriage return between them aren't punched as one" with
       == CommandResult { exit_code: 1, stderr: "<stdin>:2:1: {lone_return}\n" }
   })
 }
+
+test "files that each have a byte-order mark can be joined" with scenarios {
+  files = [
+    "\u{feff}tune: A\r\nC4 x\r\n",
+    "\u{feff}tune: B\r\nD4 .x\r\n",
+    "\u{feff}# third\r\ntune: C\r\nE4 x\r\n",
+  ]
+  strips = plain.punch("tune: A\nC4 x\ntune: B\nD4 .x\ntune: C\nE4 x\n").printed
+  with_tool(() => {
+    expect run_command("", input: files.join("")) == CommandResult { stdout: strips }
+  })
+}
+
+test "files of strips that each have a byte-order mark can be joined" with scenarios {
+  strips = ["tune: A\nC4 x.", "tune: B\nD6 .x"].map(typed => "\u{feff}{plain.punch(typed).printed}")
+  with_tool(() => {
+    expect run_command("--back", input: strips.join(""))
+      == CommandResult { stdout: "tune: A\nC4  |x.|\n\ntune: B\nD6  |.x|\n" }
+  })
+}
+
+test "byte-order marks end no stave and take no column, and alone they're blank" with scenarios {
+  with_tool(() => {
+    expect run_command("", input: "C4 x.\n\u{feff}D4 .x\n\u{feff}\n\u{feff}\u{feff}C4 x\n")
+      == CommandResult { stdout: plain.punch("C4 x.x\nD4 .x.").printed }
+    stderr = "<stdin>:3:3: the box can't play Eb4 (nearest: D4 or E4)\n"
+    expect run_command("", input: "\u{feff}tune: A\nC4 x\n\u{feff}  Eb4 x\n")
+      == CommandResult { exit_code: 1, stderr }
+  })
+}
