@@ -70,6 +70,39 @@ test "whatever the line endings, every row is punched or there's a mistake" (siz
   check<songbook.Reader>(input, 1 + 3 * Int(piece), paper.add_page, expected)
 }
 
+test "byte-order marks that start lines change no strip or report" (
+  size: u8,
+  piece: u8,
+  mistakes: u8,
+) {
+  typed = "{samples.any_songbook(size)}\n{"tune: a\nC4 x.\n\nD4 .\n".repeat(size % 32)}"
+  unmarked = with_mistakes(typed, mistakes % 3)
+  input = samples.with_byte_order_marks(unmarked)
+  trace(input.utf8_lossy())
+  check<songbook.Reader>(input, 1 + 3 * Int(piece), paper.add_page, plain.punch(unmarked))
+}
+
+test "byte-order marks that start lines change nothing for --back" (
+  size: u8,
+  piece: u8,
+  mistakes: u8,
+) {
+  strips = plain.punch(
+    "tune: a\nC4 x.\nD6 xx\ntune: b\nG4 {"x..".repeat(25)}\n".repeat(1 + size % 4)
+  ).printed
+  unmarked = with_mistakes(samples.with_any_line_ends(strips), mistakes % 3)
+  input = samples.with_byte_order_marks(unmarked)
+  trace(input.utf8_lossy())
+  check<read_back.Reader>(input, 1 + 8 * Int(piece), retype.add_page, plain.recover(unmarked))
+}
+
+test "a strip that's cut short is reported in the same place if byte-order marks follow it" {
+  strip = plain.punch("C4 x.").printed.lines()
+  unmarked = "{strip[..each(1..=strip.size)].join("\n")}\n"
+  input = "{unmarked}{"\u{feff}".repeat(each(1, 2))}"
+  check<read_back.Reader>(input, each(1, 100), retype.add_page, plain.recover(unmarked))
+}
+
 test "mistakes keep their order and their lines beside tunes that other cores have read" {
   tunes = "tune: a\nC4 x\n".repeat(4)
   typed = "{tunes}tune: bare\n{tunes}C4 x\n{tunes}D4 xx\n{tunes}tune: last"

@@ -43,6 +43,16 @@ pub fn with_mixed_line_ends(text: Str) -> Text {
   mixed
 }
 
+// Puts byte-order marks at the starts of some lines, or all of them, and perhaps after the last.
+pub fn with_byte_order_marks(input: [u8]) -> List<u8> {
+  rarity = sim.one_of([1, 4, 20])
+  lines = input.split('\n').map(line => {
+    concat(["\u{feff}".repeat(if one_in(rarity) { 1 + Sim.below(3) } else { 0 }), line])
+  })
+
+  lines.join("\n")
+}
+
 fn any_stave(beats: Int) -> Text {
   keys = sim.one_of(["x......", "x.", "xX.-", "x", "."])
   bar_line = sim.one_of(["|", "|", " ", " | ", "\t"])
