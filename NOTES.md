@@ -4,7 +4,6 @@
 - Is plain text "printable" enough? The strip is text for a fixed-width font, and the invented box is sized to fit it. There's no SVG or PDF.
 - Should a tune with a note that the box can't play still get a strip? Here it doesn't, and nor do the other tunes in its file, since a strip that silently lacks a note would waste paper and punching.
 - Should a comment end a stave? Here it doesn't, so that a row can be commented out. But if only `# verse 2` is between two staves of one length with no note in common, they're played together without a warning.
-- Should a byte-order mark be allowed after the start of the input? Here it isn't, so files that each have one are refused once they're joined by `cat`.
 - Should `--back` notice a hole that was moved? Here it reads the changed melody, since a strip has only its counts to be checked by. Nor does it notice that whole strips are missing.
 
 ## Rules that must always hold
@@ -16,6 +15,7 @@
 6. A songbook of a few million beats takes seconds at most.
 7. The tiles are transposed by vector instructions, many tiles together, in both directions.
 8. Whatever my line endings are, a row that I typed is either punched or I'm told of a mistake. That's so anywhere in a songbook of any size, from a file or a pipe.
+9. Byte-order marks at the starts of lines never change a strip, a typed-out tune or the place of a report.
 
 ## Other rules that a user would notice
 - A row for a note that the box can't play is a mistake even if it has no marks.
@@ -27,8 +27,9 @@
 - A row with no beats, a tune with no rows and input with no tunes are mistakes. A tune of nothing but rests isn't.
 - Every row with a mistake is reported. Apart from an unplayable note, that's just the row's first mistake.
 - A carriage return by itself doesn't end a line. In typed tunes, one that isn't straight before a line feed is a mistake, even at the very end. Its line is reported once, at the first of them, unless that line is refused for another mistake. The line still counts as the row, title, comment or blank line that it otherwise is.
+- Byte-order marks at the very start of a line are ignored in both directions, however many there are. They take no column, and don't start a tune or end a stave. A line with nothing else before its ending is blank, and marks that end the input aren't a line. Anywhere else, one is a character like any other.
 - Mistakes are reported in the order of their lines, and columns count bytes.
 - A file whose size or time changes while it's being read is refused, with exit code 2.
 - A tune's strip is one length, with no page breaks, and its beats are numbered from 1.
-- `--back` takes strips only as they were printed, apart from their titles and the blank lines between them, and stops at the first line that differs. So a hole that's added by hand is refused unless the strip's count is changed too.
+- `--back` takes strips only as they were printed, apart from their titles, the blank lines between them and byte-order marks that start lines, and stops at the first line that differs. So a hole that's added by hand is refused unless the strip's count is changed too.
 - `--back` doesn't recover comments, spellings, bar lines or staves. It types 64 beats to a stave and 8 to a bar.

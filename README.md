@@ -57,6 +57,7 @@ Print the strip in a fixed-width font, cut it out and punch each `O`. A note's n
 - Rows with no blank line between them are a stave, and sound together. They need the same number of beats, and each note can have only one. The next stave carries on the tune.
 - `tune: TITLE` starts a tune, so one file can be a whole songbook. A line that begins with `#` is a comment.
 - A line ends with a line feed, or a carriage return and a line feed. Any other carriage return is a mistake, even in a comment.
+- Byte-order marks at the start of a line are ignored, by `--back` too. So files can be joined with `cat`, if each ends with a line ending.
 
 Mistakes are reported with their line and column, and then no strip is printed.
 
@@ -94,7 +95,7 @@ slow/load.py times a made-up songbook of 63 million beats, which is 815 MB typed
 | Punching | 0.15 s | 1.0 s | 112 MB |
 | `--back` | 0.19 s | 0.6 s | 139 MB |
 
-A songbook of four million beats takes about 15 ms and 17 MB, if its output is thrown away. Each beat takes several times as long in a stave that isn't lined up or has over 64 beats, and after a tune's first 10,000 beats or so. Set STET_CORES to use fewer cores.
+A songbook of four million beats takes about 15 ms and 17 MB, if its output is thrown away. Each beat takes several times as long in a stave that isn't lined up or has over 64 beats, and after a tune's first 10,000 beats or so. A songbook with a byte-order mark before every title is read on one core. Set STET_CORES to use fewer cores.
 
 ## What's proved
 There are claims about each step from a typed row to its printed holes, and back, though not about the program as a whole. They compare the fast code with plain descriptions that take one byte or one mark at a time: src/notation.stet for what's typed, and src/appearance.stet for what's printed.
@@ -122,7 +123,7 @@ There are claims about each step from a typed row to its printed holes, and back
 
 ## Where the proofs stop
 These are only tested:
-- Cutting the input into lines, telling a row from a title, a comment or a blank line, and so where tunes and the other staves begin and end. The proofs about a single row begin once it has been picked out, and take its line and column as given.
+- Cutting the input into lines, ignoring byte-order marks, telling a row from a title, a comment or a blank line, and so where tunes and the other staves begin and end. The proofs about a single row begin once it has been picked out, and take its line and column as given.
 - That a comment changes nothing, that a strip's title is the one that was typed, and that its count of holes is right for the whole tune.
 - That right input is accepted, in either direction, and that ordinary staves and lines take the fast paths. The proofs say what accepted input means.
 - The other mistakes, and the wording and places of all of them.

@@ -49,7 +49,7 @@ test "a stave with any one byte changed is read as the plain version reads it" {
 }
 
 test "generated songbooks are read as the plain version reads them" (size: u8, mistakes: u8) {
-  var typed = concat(["\n", samples.any_songbook(size).trim_prefix("\u{feff}"), "\n"])
+  var typed = concat(["\n", samples.any_songbook(size), "\n"])
   for _ in 0..mistakes % 3 { typed = concat([samples.damaged(typed), "\n"]) }
   typed.extend(filler)
   trace(typed.utf8_lossy())

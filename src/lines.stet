@@ -22,7 +22,7 @@ pub trait LineReader: Owned {
 
 const byte_order_mark = "\u{feff}"
 
-pub type Splitter<R> { reader: R, waiting: List<u8> = [], is_at_start: Bool = true }
+pub type Splitter<R> { reader: R, waiting: List<u8> = [] }
 
 pub fn Splitter.new<R: LineReader>(take reader: R) -> Splitter<R> { Splitter { reader } }
 
@@ -51,10 +51,8 @@ pub fn Splitter.finish<R: LineReader>(take self) -> List<Page> {
 }
 
 fn Splitter.read_waiting<R: LineReader>(edit self) {
-  has_mark = @is_at_start and @waiting.starts_with(byte_order_mark)
-  @reader.add_lines(@waiting[if has_mark { byte_order_mark.size } else { 0 }..])
+  @reader.add_lines(@waiting)
   @waiting.clear()
-  @is_at_start = false
 }
 
 pub fn read_tunes<R: LineReader>(text: [u8]) -> Tunes {
@@ -63,11 +61,15 @@ pub fn read_tunes<R: LineReader>(text: [u8]) -> Tunes {
   reader.finish()
 }
 
-// Returns the line that begins at `at`, without its LF or CR LF, and moves `at` past it.
-pub inline fn next_line(text: [u8], edit at: Size) -> [u8] {
+// Returns the line that begins at `at`, without the byte-order marks at its start or its LF or
+// CR LF, and moves `at` past it. Marks that end the input aren't a line, and so don't move a
+// report.
+pub inline fn next_line(text: [u8], edit at: Size) -> [u8]? {
   from text
 
+  while text[at..].starts_with(byte_order_mark) { at += byte_order_mark.size }
   rest = text[at..]
+  if rest.is_empty() { return none }
   end = rest.find_or_end('\n')
   if end == rest.size {
     at = text.size

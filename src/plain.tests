@@ -19,7 +19,14 @@ const heading: List<Text> = [
 
 const last_edge = "+-----------------------------------------+"
 
-fn lines_of(input: [u8]) -> List<[u8]> { (input.strip_prefix("\u{feff}") else input).lines() }
+fn lines_of(input: [u8]) -> List<List<u8>> {
+  unmarked = input.split('\n').map(line => without_marks(line)).join("\n")
+  unmarked.lines().map(line => copy line)
+}
+
+fn without_marks(line: [u8]) -> List<u8> {
+  if line.strip_prefix("\u{feff}") is some(rest) { without_marks(rest) } else { copy line }
+}
 
 fn title_in(typed: [u8]) -> Text? {
   title = try typed.trim().utf8()

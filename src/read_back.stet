@@ -57,7 +57,7 @@ pub Reader is LineReader {
       }
 
       if @next is :beat_or_edge { at = @add_printed_beats(text, at) }
-      if at < text.size { @add_line(lines.next_line(text, edit at)) }
+      if lines.next_line(text, edit at) is some(line) { @add_line(line) }
     }
   }
 

@@ -61,7 +61,7 @@ pub Reader is LineReader {
       invariant has_plain_line_ends(text, 0, at) or @problems.size > old @problems.size
 
       if @book.is_in_tune and @stave is none { at = @add_aligned_staves(text, at) }
-      if at < text.size { @add_line(lines.next_line(text, edit at)) }
+      if lines.next_line(text, edit at) is some(line) { @add_line(line) }
     }
   }
 

@@ -107,6 +107,15 @@ test "a carriage return neither hides another mistake nor makes one, and all are
   expect problems_in("\n# a\rC4 x\r") == ["1:1: there's no tune here", "2:4: {lone_return}"]
 }
 
+test "a byte-order mark is only ignored whole, and at the very start of a line" {
+  not_a_note = "expected a note such as C4, F#4 or Bb4, and then a space or a bar line"
+  expect problems_in("C4 x\n \u{feff}D4 x") == ["2:2: {not_a_note}"]
+  expect problems_in(concat(["C4 x\n", "\u{feff}".bytes[..2], "D4 x"])) == ["2:1: {not_a_note}"]
+  expect problems_in("C4 x\u{feff}")
+    == ["1:5: expected x for a mark, . or - for a rest, or a bar line"]
+  expect problems_in("C4 x\n\u{feff}# \u{feff}\rD4 x") == ["2:6: {lone_return}"]
+}
+
 test "a title can't send commands to a printer or a terminal" {
   expect problems_in(concat(["tune: a", [each(u8(0x1b), u8(0xff))], "b\nC4 x"]))
     == ["1:1: a title has to be UTF-8, with no control characters"]

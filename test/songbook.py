@@ -102,5 +102,13 @@ for source, command in ("hidden", '"$PROGRAM" hidden'), ("<stdin>", 'cat hidden 
         f"{source}:{at + 1}:9: a carriage return has to have a line feed straight after it\n"
         for at in hidden)
 
+# Byte-order marks change nothing, whether they start each tune or every line.
+for start in "tune:", "":
+    for name, arguments, expected in ("many-tunes", [], "strip"), ("strip", ["--back"], "recovered"):
+        with open(name) as unmarked, open("marked", "w", encoding="utf-8") as marked:
+            marked.writelines("\ufeff" + line if line.startswith(start) else line for line in unmarked)
+        run([*arguments, "marked"], "output")
+        subprocess.run(["cmp", expected, "output"], check=True)
+
 rows, lines = make_stave(1001)
 check("one-long-stave", [[({note: row * 3001 for note, row in rows.items()}, lines * 3001)]])
