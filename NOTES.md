@@ -1,10 +1,7 @@
 # Notes
 
 ## Open questions about the spec
-- Is plain text "printable" enough? The strip is text for a fixed-width font, and the invented box is sized to fit it. There's no SVG or PDF.
-- Should a tune with a note that the box can't play still get a strip? Here it doesn't, and nor do the other tunes in its file, since a strip that silently lacks a note would waste paper and punching.
-- Should a comment end a stave? Here it doesn't, so that a row can be commented out. But if only `# verse 2` is between two staves of one length with no note in common, they're played together without a warning.
-- Should `--back` notice a hole that was moved? Here it reads the changed melody, since a strip has only its counts to be checked by. Nor does it notice that whole strips are missing.
+- Should a form feed, a vertical tab or a Unicode line break (U+0085, U+2028 or U+2029) in a comment be a mistake, as a carriage return is? Here it isn't, since they aren't taken for line endings. But if an editor breaks a comment at one, the row that it shows after that is left out without a warning.
 
 ## Rules that must always hold
 1. Every mark that I type becomes exactly one hole, at its own note and beat.
@@ -18,10 +15,12 @@
 9. Byte-order marks at the starts of lines never change a strip, a typed-out tune or the place of a report.
 
 ## Other rules that a user would notice
+- A strip is plain text for a fixed-width font. There's no SVG or PDF.
+- One mistake withholds every strip in the input.
 - A row for a note that the box can't play is a mistake even if it has no marks.
 - Two spellings of a note, such as A#4 and Bb4, are one note, and can't both have a row in a stave. A note's letter may be in lower case.
 - Only the number of beats in a stave's rows has to agree. Their bar lines needn't line up.
-- A comment takes a whole line, and doesn't end a stave.
+- A comment takes a whole line, and doesn't end a stave, so that rows can be commented out.
 - Rows before any title, or under an empty one, are a tune called "Untitled".
 - A title has to be UTF-8 with no control characters, tabs included.
 - A row with no beats, a tune with no rows and input with no tunes are mistakes. A tune of nothing but rests isn't.
@@ -32,4 +31,5 @@
 - A file whose size or time changes while it's being read is refused, with exit code 2.
 - A tune's strip is one length, with no page breaks, and its beats are numbered from 1.
 - `--back` takes strips only as they were printed, apart from their titles, the blank lines between them and byte-order marks that start lines, and stops at the first line that differs. So a hole that's added by hand is refused unless the strip's count is changed too.
+- `--back` needn't notice a moved hole or a missing strip.
 - `--back` doesn't recover comments, spellings, bar lines or staves. It types 64 beats to a stave and 8 to a bar.

@@ -55,11 +55,12 @@ Print the strip in a fixed-width font, cut it out and punch each `O`. A note's n
 - A row is a note and then its beats: `x` or `X` for a mark, and `.` or `-` for a rest. Bar lines, spaces and tabs take no time.
 - A note is a letter, then `#` or `b` if it needs one, and an octave. C4 is middle C.
 - Rows with no blank line between them are a stave, and sound together. They need the same number of beats, and each note can have only one. The next stave carries on the tune.
-- `tune: TITLE` starts a tune, so one file can be a whole songbook. A line that begins with `#` is a comment.
+- `tune: TITLE` starts a tune, so one file can be a whole songbook.
+- A line that begins with `#` is a comment. It doesn't end a stave, so you can comment a row out. **Two staves with only a comment between them are read as one,** so leave a blank line there too.
 - A line ends with a line feed, or a carriage return and a line feed. Any other carriage return is a mistake, even in a comment.
 - Byte-order marks at the start of a line are ignored, by `--back` too. So files can be joined with `cat`, if each ends with a line ending.
 
-Mistakes are reported with their line and column, and then no strip is printed.
+Mistakes are reported with their line and column, and then no strip is printed for any tune in the input.
 
     $ echo 'Eb4 x..x' | tmp/punchstrip
     <stdin>:1:1: the box can't play Eb4 (nearest: D4 or E4)
@@ -79,6 +80,8 @@ Mistakes are reported with their line and column, and then no strip is printed.
     E4  |..x...x.|........|
     D4  |........|x.......|
     C4  |x.......|..x...x.|
+
+`--back` checks a strip by its layout and its counts. So it doesn't notice a hole that was moved, and types out the changed melody. Nor does it notice that a whole strip is missing.
 
 It exits with 1 for a mistake in the input, 2 for a wrong option or input that can't be read, and 3 if the output couldn't be written.
 

@@ -59,6 +59,14 @@ test "a file from Windows gives the same strip" with scenarios {
   })
 }
 
+test "a comment doesn't end a stave, so a row can be commented out" with scenarios {
+  typed = "tune: A\r\nC4 x.\r\n# verse 2\r\n# E4 xx\r\nG4 .x\r\n\r\nC5 x\r\n"
+  strip = plain.punch("tune: A\nC4 x..\nG4 .x.\nC5 ..x\n").printed
+  with_tool(() => {
+    expect run_command("", input: typed) == CommandResult { stdout: strip }
+  })
+}
+
 test "unplayable notes are reported with their places, and no strip is printed" with scenarios {
   report = """
     wrong.txt:4:2: the box can't play C#4 (nearest: C4 or D4)
