@@ -128,6 +128,8 @@ pub proof fn rows_have_plain_line_ends(text: [u8], start: Int, count: Int, beats
 
   if count > 0 {
     rows_have_plain_line_ends(text, start, count - 1, beats)
+
+    // Neither a note's name nor a row's keys can have a carriage return.
     plain_line_end(text, after_lines(text, start, count - 1))
   }
 }

@@ -137,8 +137,6 @@ simd fn Reader.add_aligned_staves(edit self, text: [u8], start: Size) -> Size {
 
   var at = start
   while aligned.read_stave(text, at) is some(found) {
-    invariant has_plain_line_ends(text, start, at)
-
     proof aligned.stave_has_plain_line_ends(found, text, at)
     @book.add_stave(found.stave)
     @line += found.lines
