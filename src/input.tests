@@ -61,10 +61,11 @@ test "whatever the line endings, every row is punched or there's a mistake" (siz
   input = samples.with_mixed_line_ends(typed)
   trace(input)
   expected = plain.punch(input)
-  if input.replace("\r\n", "\n").has('\r') {
+  with_line_feeds = input.replace("\r\n", "\n")
+  if with_line_feeds.has('\r') {
     expect not expected.problems.is_empty()
   } else {
-    expect expected == plain.punch(typed)
+    expect expected == plain.punch(with_line_feeds)
   }
 
   check<songbook.Reader>(input, 1 + 3 * Int(piece), paper.add_page, expected)
