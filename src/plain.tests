@@ -95,14 +95,13 @@ fn Typist.add_row(edit self, text: [u8], column: Size) {
     return @report(column, :uneven_row(marks.size, first.line, first.beats))
   }
 
-  if own_line != @line { return @report(column, :repeated_note(own_line)) }
-
   edit beats = @tunes[@tunes.size - 1].beats
   if @first_row is none {
     @first_row = Row { line: @line, beats: marks.size }
     beats.grow_by(marks.size, List.filled(tooth_count, false))
   }
 
+  if own_line != @line { return @report(column, :repeated_note(own_line)) }
   played = tooth else return
   for at, is_marked in marks { beats[beats.size - marks.size + at][played] = is_marked }
 }

@@ -1,3 +1,5 @@
+import ./plain
+
 fn read(typed: [u8]) -> List<pages.Page> { lines.read_tunes<Reader>(typed).pages }
 
 fn holes_in(typed: Str) -> List<u32> {
@@ -53,6 +55,12 @@ test "a repeated note is reported even if its first row has a mistake" {
   wrong_row = each("D4 x?", "D4 ||", "D4 x")
   expect problems_in("C4 x.\n{wrong_row}\nD4 .x")[1..] == ["3:1: line 2 {repeated}"]
   expect problems_in("D4 x?\nD4 .x")[1..] == ["2:1: line 1 {repeated}"]
+}
+
+test "the first row whose beats can be counted sets a stave's length, even if it's a repeat" {
+  typed = "C4 x?\nC4 x.\nD4 x"
+  expect problems_in(typed)[2..] == ["3:1: this row has 1 beat, but line 2 has 2"]
+  expect plain.punch(typed).problems.map(found => found.line) == [1, 2, 3]
 }
 
 test "each other mistake is named" {
