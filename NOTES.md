@@ -1,18 +1,21 @@
 # Notes
 
 ## Open questions about the spec
-- Should a form feed, a vertical tab or a Unicode line break (U+0085, U+2028 or U+2029) in a comment be a mistake, as a carriage return is? Here it isn't, since they aren't taken for line endings. But if an editor breaks a comment at one, the row that it shows after that is left out without a warning.
+None.
 
 ## Rules that must always hold
-1. Every mark that I type becomes exactly one hole, at its own note and beat.
+1. Every mark that I type becomes exactly one hole, at its own beat, and at its own note after its tune's shift.
 2. There's never a hole that I didn't type, wherever my tune begins or ends in a tile.
 3. My strip is the one that I'd get by moving the marks one at a time.
 4. Transposing the strip back gives my melody.
-5. If I type a note that the box can't play, I'm told which one and where, and I get no strip.
-6. A songbook of a few million beats takes seconds at most.
+5. If I type a note that the box can't play after its tune's shift, I'm told which one and where, as I typed it, and I get no strip.
+6. A few million beats take seconds at most, as a songbook or as one tune, shifted, fitted or neither.
 7. The tiles are transposed by vector instructions, many tiles together, in both directions.
 8. Whatever my line endings are, a row that I typed is either punched or I'm told of a mistake. That's so anywhere in a songbook of any size, from a file or a pipe.
 9. Byte-order marks at the starts of lines never change a strip, a typed-out tune or the place of a report.
+10. All of a tune's marks move by the same number of semitones, the one on its strip. A shift never affects another tune.
+11. If any shift in range makes every row playable, fitting finds one, and it never moves a tune that already fits. That's so anywhere in a songbook of any size, from a file or a pipe.
+12. `--back` gives my melody at the pitches that I typed, and punching what it types gives the same strip.
 
 ## Other rules that a user would notice
 - A strip is plain text for a fixed-width font. There's no SVG or PDF.
@@ -21,15 +24,19 @@
 - Two spellings of a note, such as A#4 and Bb4, are one note, and can't both have a row in a stave. A note's letter may be in lower case.
 - Only the number of beats in a stave's rows has to agree. Their bar lines needn't line up.
 - A comment takes a whole line, and doesn't end a stave, so that rows can be commented out.
+- A form feed, a vertical tab or a Unicode line break doesn't end a line, and is accepted in a comment.
+- A refused shift line counts as a comment, so it starts no tune, doesn't make a later one the second, and doesn't keep `--fit` from its tune. It's reported once, for the first of these that applies: its value, coming after a row, or being the second.
+- `shift:` and `fit` are in lower case. A number may have leading zeros, and `-0` is 0. The line may be indented as any other may, but anything except spaces and tabs around its value, even a carriage return, makes that a bad value.
+- A line that's reported for not starting with a note counts as a row, so a shift line after it is too late.
 - Rows before any title, or under an empty one, are a tune called "Untitled".
 - A title has to be UTF-8 with no control characters, tabs included.
 - A row with no beats, a tune with no rows and input with no tunes are mistakes. A tune of nothing but rests isn't.
 - Every row with a mistake is reported. Apart from an unplayable note, that's just the row's first mistake.
-- A carriage return by itself doesn't end a line. In typed tunes, one that isn't straight before a line feed is a mistake, even at the very end. Its line is reported once, at the first of them, unless that line is refused for another mistake. The line still counts as the row, title, comment or blank line that it otherwise is.
+- A carriage return by itself doesn't end a line. In typed tunes, one that isn't straight before a line feed is a mistake, even at the very end. Its line is reported once, at the first of them, unless that line is refused for another mistake. The line still counts as the row, title, shift line, comment or blank line that it otherwise is.
 - Byte-order marks at the very start of a line are ignored in both directions, however many there are. They take no column, and don't start a tune or end a stave. A line with nothing else before its ending is blank, and marks that end the input aren't a line. Anywhere else, one is a character like any other.
 - Mistakes are reported in the order of their lines, and columns count bytes.
 - A file whose size or time changes while it's being read is refused, with exit code 2.
 - A tune's strip is one length, with no page breaks, and its beats are numbered from 1.
 - `--back` takes strips only as they were printed, apart from their titles, the blank lines between them and byte-order marks that start lines, and stops at the first line that differs. So a hole that's added by hand is refused unless the strip's count is changed too.
-- `--back` needn't notice a moved hole or a missing strip.
+- `--back` needn't notice a moved hole, a missing strip, or a shift line that was removed or changed to another that could be printed.
 - `--back` doesn't recover comments, spellings, bar lines or staves. It types 64 beats to a stave and 8 to a bar.

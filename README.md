@@ -58,6 +58,7 @@ Print the strip in a fixed-width font, cut it out and punch each `O`. A note's n
 - `tune: TITLE` starts a tune, so one file can be a whole songbook.
 - A line that begins with `#` is a comment. It doesn't end a stave, so you can comment a row out. **Two staves with only a comment between them are read as one,** so leave a blank line there too.
 - A line ends with a line feed, or a carriage return and a line feed. Any other carriage return is a mistake, even in a comment.
+- A form feed, a vertical tab or a Unicode line break doesn't end a line, and is accepted in a comment. If your editor breaks a comment at one, what it shows after that is still comment, and isn't punched.
 - Byte-order marks at the start of a line are ignored, by `--back` too. So files can be joined with `cat`, if each ends with a line ending.
 
 Mistakes are reported with their line and column, and then no strip is printed for any tune in the input.
