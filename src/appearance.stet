@@ -56,6 +56,10 @@ pub spec fn beat_lines(chords: [[Bool]], beats_before: Int) -> [u8] {
 
 pub spec fn title_lines(title: [u8]) -> [u8] { "\ntune: ".bytes + title + ['\n'] }
 
+pub spec fn shift_line(shift: Int) -> [u8] {
+  (if shift > 0 { "shift: +".bytes } else { "shift: ".bytes }) + signed_decimal(shift) + ['\n']
+}
+
 pub spec fn tally_line(beats: Int, holes: Int) -> [u8] {
   decimal_with_commas(beats)
     + (if beats == 1 { " beat, ".bytes } else { " beats, ".bytes })

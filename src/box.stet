@@ -9,6 +9,10 @@ pub type Tooth = Int where 0 <= it < tooth_count
 // Semitones above C0.
 pub type Pitch = Int
 
+// How many semitones a tune's notes are moved up, from where they're typed to where they're played.
+pub const max_shift = 36
+pub type Shift = Int where -max_shift <= it <= max_shift
+
 pub const note_names: List<Text> = [
   "C4", "D4", "E4", "F4", "F#4", "G4", "A4", "Bb4", "B4",
   "C5", "D5", "E5", "F5", "F#5", "G5", "A5", "Bb5", "B5",
@@ -16,6 +20,10 @@ pub const note_names: List<Text> = [
 ]
 
 const pitches: List<Pitch> = note_names.map(name => parse_pitch(name) else panic("not a note"))
+
+// How the program spells each pitch from C0 to B9.
+pub const spellings: List<Text> = List.filled_by(120, pitch => "{scale[pitch % 12]}{pitch / 12}")
+const scale: List<Text> = ["C", "C#", "D", "Eb", "E", "F", "F#", "G", "Ab", "A", "Bb", "B"]
 
 table semitones_above_c(letter: u8) -> Int? {
   'c'  => 0
@@ -61,13 +69,16 @@ pub fn tooth_for(pitch: Pitch) -> Tooth? {
   pitches.find(pitch).map(at => Tooth(at))
 }
 
-// Returns the names of the box's closest notes below and above a pitch, where it has them.
-pub fn neighbors(pitch: Pitch) -> List<Text> {
+// Returns the closest notes below and above a typed pitch that could be typed in its place.
+pub fn neighbors(pitch: Pitch, shift: Shift) -> List<Text> {
   var names = List<Text>()
-  if pitches.find_last_where(other => other < pitch) is some(below) {
-    names.push(note_names[below])
+  if pitches.last_where(other => other < pitch + shift) is some(below) {
+    names.push(spellings[below - shift])
   }
 
-  if pitches.find_where(other => other > pitch) is some(above) { names.push(note_names[above]) }
+  if pitches.first_where(other => other > pitch + shift) is some(above) {
+    names.push(spellings[above - shift])
+  }
+
   names
 }

@@ -20,7 +20,13 @@ test "other words aren't notes" {
 
 test "a note that the box lacks has no tooth, but has neighbors" {
   expect tooth_for(pitch_of(each("B3", "C#4", "D#6"))) is none
-  expect neighbors(pitch_of("B3")) == ["C4"]
-  expect neighbors(pitch_of("C#4")) == ["C4", "D4"]
-  expect neighbors(pitch_of("D#6")) == ["D6"]
+  expect neighbors(pitch_of("B3"), 0) == ["C4"]
+  expect neighbors(pitch_of("C#4"), 0) == ["C4", "D4"]
+  expect neighbors(pitch_of("D#6"), 0) == ["D6"]
+}
+
+test "under a shift, the neighbors are notes to type" {
+  expect neighbors(pitch_of("F4"), -2) == ["E4", "F#4"]
+  expect neighbors(pitch_of("Cb0"), 36) == ["C1"]
+  expect neighbors(pitch_of("B#9"), -36) == ["D9"]
 }

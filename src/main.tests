@@ -258,3 +258,23 @@ test "byte-order marks end no stave and take no column, and alone they're blank"
       == CommandResult { exit_code: 1, stderr }
   })
 }
+
+// The strip for some rows of the box's own notes, under these lines.
+fn strip_under(top: Str, rows: Str) -> Text {
+  plain.punch(rows).printed.replace("tune: Untitled", top)
+}
+
+test "a shifted strip says so under its title, and has the box's own columns" with scenarios {
+  typed = "tune: In D\nshift: -2\nD5  |...x|\nC#5 |..x.|\nF#4 |.x..|\nD4  |x..x|\n\ntune: As typed\nD4 x.\n"
+  strips = [
+    strip_under("tune: In D\nshift: -2", "C5 ...x\nB4 ..x.\nE4 .x..\nC4 x..x"),
+    strip_under("tune: As typed", "D4 x."),
+  ]
+  with_tool(() => {
+    expect run_command("", input: typed) == CommandResult { stdout: strips.join("\n") }
+    expect run_command("", input: "shift: 05\nG3 x")
+      == CommandResult { stdout: strip_under("tune: Untitled\nshift: +5", "C4 x") }
+    expect run_command("", input: waltz.replace("Waltz", "Waltz\nshift: 0"))
+      == CommandResult { stdout: waltz_strip }
+  })
+}

@@ -1,6 +1,6 @@
 // What a typed row means, a byte at a time. Only claims use this, and the code shares none of it.
 import ./bits { picked }
-import ./box { Pitch, Tooth }
+import ./box { Pitch, Shift, Tooth }
 
 pub spec fn is_mark(key: u8) -> Bool { key == 'x' or key == 'X' }
 pub spec fn is_beat(key: u8) -> Bool { is_mark(key) or key == '.' or key == '-' }
@@ -32,6 +32,10 @@ pub spec fn pitch_of(row: [u8]) -> Pitch? {
 }
 
 pub spec fn tooth_of(row: [u8]) -> Tooth? { box.tooth_for(try pitch_of(row)) }
+
+pub spec fn shifted_tooth_of(row: [u8], shift: Shift) -> Tooth? {
+  box.tooth_for((try pitch_of(row)) + shift)
+}
 
 // Where the line after the one at `at` begins.
 pub spec fn next_line(text: [u8], at: Int) -> Int {

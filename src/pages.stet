@@ -6,17 +6,20 @@
 // - 1 to 64 is a stave of that many beats. Three bytes follow with a bit for each tooth that's
 //   played, and then those teeth's rows, from the lowest, in as few bytes as hold the beats.
 // - `title_tag` starts a tune, and is followed by its title and a line feed.
+// - `shift_tag` comes before the first stave of a shifted tune. One byte follows, with how far its
+//   shift is above the lowest.
 // - `tally_tag` ends a tune, and is followed by its number of holes, in LEB128.
 part proofs/pages
 
 import leb128
 import masks
-import ./box { tooth_count }
+import ./box { Shift, max_shift, tooth_count }
 import ./buffer { Buffer }
 import ./grid { Beats, Marks, Melody, Stave }
 
 const title_tag = 0
 const tally_tag = 65
+const shift_tag = 66
 
 // Rows are loaded and stored by whole words, which can reach this far past the last of them.
 const margin = 8
@@ -31,30 +34,35 @@ const lines_in_page = 8192
 const lines_around_strip = 8
 
 // What was put in a book. Only the claims have these, and the code has just their bytes.
-pub spec data Stored { beats_before: Int, content: Content }
-pub spec type Content = title(List<u8>) | stave(Stave) | tally(holes: Int)
+pub spec data Stored { beats_before: Int, shift: Shift, content: Content }
+pub spec type Content = title(List<u8>) | shift(Shift) | stave(Stave) | tally(holes: Int)
 
 pub type Page {
   bytes: List<u8>,
-  pub readonly beats_before: Size,  // Of the tune that the page begins in.
+  pub readonly beats_before: Size,  // Of the tune that the page begins in, as the shift is.
+  pub readonly shift: Shift,
   pub readonly lines: Size,
   pub readonly stored: ProofOnly<List<Stored>>,
 }
-  claim is_page(@bytes, @stored, @beats_before)
+  claim is_page(@bytes, @stored, @beats_before, @shift)
 
 pub type Book {
   pages: List<Page> = [],
   open_page: Buffer = Buffer(),
   lines: Size = 0,
   beats_before: Size = 0,
+  shift_before: Shift = 0,
   pub readonly is_in_tune: Bool = false,
-  pub readonly beats: Size = 0,  // Of the latest tune, as the holes are.
+  pub readonly beats: Size = 0,  // Of the latest tune, as the holes and the shift are.
   pub readonly holes: Size = 0,
+  pub readonly shift: Shift = 0,
   in_open_page: ProofOnly<List<Stored>> = proof_only([]),
 }
   claim is_open_page(@open_page.written(), @in_open_page, @beats_before, @beats)
-  // Each tune is counted from nothing.
-  claim @is_in_tune or (@beats == 0 and @holes == 0)
+  claim keep_shift(@in_open_page, @shift_before)
+    and @shift == shift_after(@in_open_page, @in_open_page.size, @shift_before)
+  // Each tune is counted from nothing, and has no other tune's shift.
+  claim @is_in_tune or (@beats == 0 and @holes == 0 and @shift == 0)
 
 pub spec fn stored_in(pages: [Page]) -> [Stored] { pages.flat_map(page => page.stored) }
 
@@ -62,7 +70,7 @@ pub spec fn Book.stored(self) -> [Stored] { stored_in(@pages) + @in_open_page }
 
 // The same, once the latest tune has its tally.
 pub spec fn Book.ended(self) -> [Stored] {
-  tally = Stored { beats_before: @beats, content: :tally(@holes) }
+  tally = Stored { beats_before: @beats, shift: @shift, content: :tally(@holes) }
   if @is_in_tune { @stored() + [tally] } else { @stored() }
 }
 
@@ -76,12 +84,13 @@ pub fn Book.is_empty(self) -> Bool { @pages.is_empty() and @open_page.size == 0 
 
 pub fn Book.start_tune(edit self, title: [u8]) {
   proved require not title.has('\n')
-  claim @stored() == (old self).ended() + [Stored { beats_before: 0, content: :title(title) }]
-  claim @is_in_tune and @beats == 0 and @holes == 0
+  claim @stored()
+    == (old self).ended() + [Stored { beats_before: 0, shift: 0, content: :title(title) }]
+  claim @is_in_tune and @beats == 0 and @holes == 0 and @shift == 0
 
   @end_tune()
   @make_room(title.size + 2)
-  spec entry = Stored { beats_before: @beats, content: :title(title) }
+  spec entry = Stored { beats_before: @beats, shift: @shift, content: :title(title) }
   @in_open_page = proof_only(@in_open_page + [entry])
   @open_page.add([u8(title_tag)])
   @open_page.add(title)
@@ -90,17 +99,36 @@ pub fn Book.start_tune(edit self, title: [u8]) {
   @is_in_tune = true
 }
 
+pub fn Book.shift_tune(edit self, shift: Shift) {
+  proved require @is_in_tune
+
+  // A strip has one shift line at most, which is for all of its beats.
+  require @beats == 0 and @shift == 0 and shift != 0
+
+  claim @stored()
+    == (old self).stored() + [Stored { beats_before: 0, shift: 0, content: :shift(shift) }]
+  claim @is_in_tune and @beats == 0 and @shift == shift
+
+  @make_room(2)
+  spec entry = Stored { beats_before: @beats, shift: @shift, content: :shift(shift) }
+  @in_open_page = proof_only(@in_open_page + [entry])
+  @open_page.add([u8(shift_tag), u8(shift + max_shift)])
+  @lines += 1
+  @shift = shift
+}
+
 pub inline fn Book.add_stave(edit self, stave: Stave) {
   proved require @is_in_tune and stave.is_trim()
   claim @stored()
-    == (old self).stored() + [Stored { beats_before: old @beats, content: :stave(stave) }]
+    == (old self).stored()
+      + [Stored { beats_before: old @beats, shift: @shift, content: :stave(stave) }]
   claim @beats == old @beats + stave.beats
   claim @holes == old @holes + stave.rows.sum(row => row.count_ones())
-  claim @is_in_tune
+  claim @is_in_tune and @shift == old @shift
 
   teeth = played_teeth(stave)
   @make_room(4 + teeth.count_ones() * row_size(stave.beats))
-  spec entry = Stored { beats_before: @beats, content: :stave(stave) }
+  spec entry = Stored { beats_before: @beats, shift: @shift, content: :stave(stave) }
   @in_open_page = proof_only(@in_open_page + [entry])
   add_packed(edit @open_page, stave, teeth)
   @lines += stave.beats
@@ -155,25 +183,29 @@ inline fn put_packed(edit entry: [u8], stave: Stave, teeth: u32) -> Size {
 // Adds a stave of any length, 64 beats at a time.
 pub inline fn Book.add_melody(edit self, melody: Melody) {
   proved require @is_in_tune
-  claim @stored() == (old self).stored() + staves_of(melody, old @beats, melody.stave_count())
-  claim @beats == old @beats + melody.beats and @is_in_tune
+  claim @stored()
+    == (old self).stored() + staves_of(melody, old @beats, @shift, melody.stave_count())
+  claim @beats == old @beats + melody.beats and @is_in_tune and @shift == old @shift
 
   for at in 0..melody.stave_count() {
-    invariant @beats == old @beats + min(64 * at, melody.beats) and @is_in_tune
+    invariant @beats == old @beats + min(64 * at, melody.beats)
+      and @is_in_tune
+      and @shift == old @shift
 
     @add_stave(melody.stave(at))
   }
 }
 
 // The first `count` staves of a melody.
-pub spec fn staves_of(melody: Melody, beats_before: Int, count: Int) -> [Stored] {
+pub spec fn staves_of(melody: Melody, beats_before: Int, shift: Shift, count: Int) -> [Stored] {
   if count <= 0 or 64 * (count - 1) >= melody.beats { return [] }
   last = Stored {
     beats_before: beats_before + 64 * (count - 1),
+    shift,
     content: :stave(melody.stave(count - 1)),
   }
 
-  staves_of(melody, beats_before, count - 1) + [last]
+  staves_of(melody, beats_before, shift, count - 1) + [last]
 }
 
 // The pages have to hold whole tunes.
@@ -198,11 +230,11 @@ fn Book.end_tune(edit self) {
 
   if not @is_in_tune { return }
   @make_room(1 + leb128.max_size)
-  spec entry = Stored { beats_before: @beats, content: :tally(@holes) }
+  spec entry = Stored { beats_before: @beats, shift: @shift, content: :tally(@holes) }
   @in_open_page = proof_only(@in_open_page + [entry])
   @open_page.add([u8(tally_tag)])
   add_leb128(edit @open_page, @holes)
-  (@is_in_tune, @beats, @holes) = (false, 0, 0)
+  (@is_in_tune, @beats, @holes, @shift) = (false, 0, 0, 0)
 }
 
 inline fn add_leb128(edit page: Buffer, number: Size) {
@@ -222,7 +254,8 @@ inline fn add_leb128(edit page: Buffer, number: Size) {
 
 spec fn Book.has_same_tunes(self, other: Book) -> Bool {
   @stored() == other.stored()
-    and (@is_in_tune, @beats, @holes) == (other.is_in_tune, other.beats, other.holes)
+    and (@is_in_tune, @beats, @holes, @shift)
+      == (other.is_in_tune, other.beats, other.holes, other.shift)
 }
 
 inline fn Book.make_room(edit self, size: Size) {
@@ -239,12 +272,13 @@ fn Book.turn_page(edit self) {
   @pages.push(Page {
     bytes: copy @open_page.written(),
     beats_before: @beats_before,
+    shift: @shift_before,
     lines: @lines,
     stored: @in_open_page,
   })
 
   @open_page.clear()
-  (@lines, @beats_before, @in_open_page) = (0, @beats, proof_only([]))
+  (@lines, @beats_before, @shift_before, @in_open_page) = (0, @beats, @shift, proof_only([]))
 }
 
 inline fn row_size(beats: Beats) -> Int { (beats + 7) / 8 }
@@ -314,27 +348,37 @@ pub inline fn PackedStave.unpack(self) -> Marks {
 
 pub type Entry =
   | title([u8])
-  | stave(PackedStave, beats_before: Size)
+  | shift(Shift)
+  | stave(PackedStave, beats_before: Size, shift: Shift)
   | tally(beats: Size, holes: Size)
 
 pub spec fn Entry.is_stored(self, stored: Stored) -> Bool {
   match self {
     :title(title) => stored.content is :title(own) and title == own
-    :stave(packed, before) =>
-      stored.content is :stave(own) and packed.stave == own and before == stored.beats_before
+    :shift(shift) => stored.content is :shift(own) and shift == own
+    :stave(packed, before, shift) => stored.content is :stave(own)
+      and packed.stave == own
+      and before == stored.beats_before
+      and shift == stored.shift
     :tally(beats, holes) =>
       stored.content is :tally(own) and holes == own and beats == stored.beats_before
   }
 }
 
 // The entries of a page that are still to come.
-pub type Entries { bytes: [u8], at: Size, beats_before: Size, stored: ProofOnly<List<Stored>> }
-  claim @at <= @bytes.size and is_page(@bytes[@at..], @stored, @beats_before)
+pub type Entries {
+  bytes: [u8],
+  at: Size,
+  beats_before: Size,
+  shift: Shift,
+  stored: ProofOnly<List<Stored>>,
+}
+  claim @at <= @bytes.size and is_page(@bytes[@at..], @stored, @beats_before, @shift)
 
 pub inline fn Page.entries(self) -> Entries {
   claim result.remaining() == @stored
 
-  Entries { bytes: @bytes, at: 0, beats_before: @beats_before, stored: @stored }
+  Entries { bytes: @bytes, at: 0, beats_before: @beats_before, shift: @shift, stored: @stored }
 }
 
 pub spec fn Entries.remaining(self) -> [Stored] { @stored }
@@ -350,13 +394,14 @@ pub Entries is Iterator {
     }
 
     if @at >= @bytes.size - margin { return none }
-    proof first_of_page(@bytes[@at..], @stored, @beats_before)
-    (entry, size) = read_entry(@bytes[@at..], @beats_before, proof_only(@stored[0]))
+    proof first_of_page(@bytes[@at..], @stored, @beats_before, @shift)
+    (entry, size) = read_entry(@bytes[@at..], @beats_before, @shift, proof_only(@stored[0]))
     @at += size
-    @beats_before = match entry {
-      :title(_) => @beats_before
-      :stave(stave, _) => @beats_before + stave.beats
-      :tally(_, _) => 0
+    match entry {
+      :title(_) => {}
+      :shift(shift) => @shift = shift
+      :stave(stave, _, _) => @beats_before += stave.beats
+      :tally(_, _) => (@beats_before, @shift) = (0, 0)
     }
 
     @stored = proof_only(@stored[1..])
@@ -365,8 +410,13 @@ pub Entries is Iterator {
 }
 
 // Returns the entry that the bytes begin with, and its size.
-inline fn read_entry(bytes: [u8], beats_before: Size, stored: ProofOnly<Stored>) -> (Entry, Size) {
-  proved require stored.beats_before == beats_before and stored.is_valid()
+inline fn read_entry(
+  bytes: [u8],
+  beats_before: Size,
+  shift: Shift,
+  stored: ProofOnly<Stored>,
+) -> (Entry, Size) {
+  proved require stored.beats_before == beats_before and stored.shift == shift and stored.is_valid()
   proved require appears_at(bytes, encoded(stored), 0)
   claim result.0.is_stored(stored) and result.1 == encoded(stored).size
 
@@ -375,6 +425,7 @@ inline fn read_entry(bytes: [u8], beats_before: Size, stored: ProofOnly<Stored>)
       size = bytes[1..].find_or_end('\n')
       (:title(bytes[1..1 + size]), size + 2)
     }
+    pages.shift_tag => (:shift(Shift(Int(bytes[1]) - max_shift)), 2)
     pages.tally_tag => {
       var at = 1
       holes = leb128.read(bytes, edit at) else panic("a tally has a number")
@@ -384,7 +435,7 @@ inline fn read_entry(bytes: [u8], beats_before: Size, stored: ProofOnly<Stored>)
       (beats, teeth) = (Beats(bytes[0]), bytes.load_le32(0) >> 8)
       proof stave_reads_back(bytes, stored)
       stave = PackedStave { beats, teeth, rows: bytes[4..], stave: proof_only(stave_in(stored)) }
-      (:stave(stave, beats_before), 4 + teeth.count_ones() * row_size(beats))
+      (:stave(stave, beats_before, shift), 4 + teeth.count_ones() * row_size(beats))
     }
   }
 }

@@ -8,7 +8,9 @@ pub fn tunes_in(book: [Page]) -> List<Tune> {
     for entry in page.entries() {
       match entry {
         :title(title) => tunes.push(Tune { title: title.utf8_lossy() })
-        :stave(packed, beats_before) => {
+        :shift(shift) => tunes[tunes.size - 1].shift = shift
+        :stave(packed, beats_before, shift) => {
+          expect shift == tunes[tunes.size - 1].shift
           edit beats = tunes[tunes.size - 1].beats
           expect beats_before == beats.size
           stave = packed.unpack().to_strip().to_stave(max_beats)
@@ -38,14 +40,15 @@ fn beats_of(stave: Stave) -> List<List<Bool>> {
   List.filled_by(stave.beats, beat => stave.rows.map(row => (row >> beat) & 1 == 1))
 }
 
-data Step { starts_tune: Bool, stave: Stave }
+data Step { starts_tune: Bool, shift: Shift, stave: Stave }
 
 test "a book gives back the tunes that were put in it" (steps: List<Step>) {
   var book = Book(), expected = List<Tune>()
   for at, step in steps {
     if at == 0 or step.starts_tune {
       book.start_tune("No. {at}")
-      expected.push(Tune { title: "No. {at}" })
+      if step.shift != 0 { book.shift_tune(step.shift) }
+      expected.push(Tune { title: "No. {at}", shift: step.shift })
     }
 
     var stave = step.stave
@@ -80,4 +83,16 @@ test "a title can be larger than a page" {
   book.start_tune(title)
   book.add_stave(Stave { beats: 1, rows: [1; tooth_count] })
   expect tunes_in(book.finish()) == [Tune { title, beats: [List.filled(tooth_count, true)] }]
+}
+
+test "a shift lasts to the end of its tune, wherever the pages end" {
+  title = "a".repeat(page_size - each(8..16))
+  stave = Stave { beats: 64, rows: [1; tooth_count] }
+  var book = Book()
+  book.start_tune(title)
+  book.shift_tune(-36)
+  for _ in 0..50 { book.add_stave(stave) }
+  book.start_tune("b")
+  for _ in 0..50 { book.add_stave(stave) }
+  expect tunes_in(book.finish()).map(tune => tune.shift) == [-36, 0]
 }

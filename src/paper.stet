@@ -5,11 +5,11 @@ import masks
 import ./appearance {
   beat_line, beat_lines, chord_of, edged, line_end, stave_chords, strip_chord, strip_chords,
 }
-import ./box { note_names, tooth_count }
+import ./box { Shift, note_names, tooth_count }
 import ./buffer { Buffer }
 import ./grid { Beats, Holes, Melody, Strip, max_beats }
 import ./pages { Entry, Page, PackedStave, Stored }
-import ./songbook { title_prefix }
+import ./songbook { shift_prefix, title_prefix }
 
 const hole = "O "
 const no_hole = ". "
@@ -101,20 +101,28 @@ fn eight_cells(holes: u8, first_column: Int) -> [u8; 16] {
 
 pub spec fn printed(stored: Stored) -> [u8] {
   match stored.content {
-    :title(title) => appearance.title_lines(title) + heading_text.bytes
-    :stave(stave) => beat_lines(stave_chords(stave), stored.beats_before)
+    :title(title) => appearance.title_lines(title)
+    :shift(shift) => appearance.shift_line(shift)
+    :stave(stave) =>
+      heading_at(stored.beats_before) + beat_lines(stave_chords(stave), stored.beats_before)
     :tally(holes) => last_edge.bytes + ['\n'] + appearance.tally_line(stored.beats_before, holes)
   }
 }
 
+// The heading comes with a tune's first beat, and so under its title and any shift.
+spec fn heading_at(beats_before: Int) -> [u8] {
+  if beats_before == 0 { heading_text.bytes } else { [] }
+}
+
 // What's stored of a melody prints as if its marks had been moved one at a time: a line for each of
 // its beats, with a hole for each of its marks.
-pub proof fn melody_is_punched(melody: Melody, beats_before: Size) {
-  claim pages.staves_of(melody, beats_before, melody.stave_count())
+pub proof fn melody_is_punched(melody: Melody, beats_before: Size, shift: Shift) {
+  claim pages.staves_of(melody, beats_before, shift, melody.stave_count())
       .flat_map(stored => printed(stored))
-    == beat_lines(appearance.melody_chords(melody, melody.beats), beats_before)
+    == (if melody.beats > 0 { heading_at(beats_before) } else { [] })
+      + beat_lines(appearance.melody_chords(melody, melody.beats), beats_before)
 
-  first_staves_are_punched(melody, beats_before, melody.stave_count())
+  first_staves_are_punched(melody, beats_before, shift, melody.stave_count())
 }
 
 // Prints a page. Each tune has a blank line before it.
@@ -138,11 +146,12 @@ inline fn add_entry(edit out: Buffer, entry: Entry, stored: ProofOnly<Stored>) {
   claim out.written() == (old out).written() + printed(stored)
 
   match entry {
-    :title(title) => {
-      add_title(edit out, title)
-      out.add(heading_text)
+    :title(title) => add_title(edit out, title)
+    :shift(shift) => add_shift(edit out, shift)
+    :stave(stave, beats_before, _) => {
+      if beats_before == 0 { out.add(heading_text) }
+      add_beats(edit out, strip_of(stave), stave.beats, beats_before)
     }
-    :stave(stave, beats_before) => add_beats(edit out, strip_of(stave), stave.beats, beats_before)
     :tally(beats, holes) => {
       out.add(last_edge)
       out.add("\n")
@@ -266,6 +275,17 @@ pub fn add_title(edit out: Buffer, title: [u8]) {
   out.add(title_prefix)
   out.add(" ")
   out.add(title)
+  out.add("\n")
+}
+
+pub fn add_shift(edit out: Buffer, shift: Shift) {
+  require shift != 0
+
+  claim out.written() == (old out).written() + appearance.shift_line(shift)
+
+  out.add(shift_prefix)
+  if shift > 0 { out.add(" +") } else { out.add(" -") }
+  out.add_number(u64(shift.abs()))
   out.add("\n")
 }
 

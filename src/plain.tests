@@ -1,11 +1,11 @@
 // The whole program, written plainly, for the tests to compare the fast one with. It works from
 // README.md and NOTES.md, and moves one mark at a time. It shares only the box and the wording of
 // the problems with the program.
-import ./box { note_names, tooth_count }
+import ./box { Shift, note_names, tooth_count }
 import ./problem { Problem, Reason }
 
 // Each beat says which teeth are played.
-pub data Tune { title: Text, beats: List<List<Bool>> = [] }
+pub data Tune { title: Text, shift: Shift = 0, beats: List<List<Bool>> = [] }
 
 // Nothing is printed if there's a problem.
 pub data Outcome { printed: Text = "", problems: List<Problem> = [] }
@@ -18,6 +18,8 @@ const heading: List<Text> = [
 ]
 
 const last_edge = "+-----------------------------------------+"
+
+const blanks = ascii_set(" \t")
 
 fn lines_of(input: [u8]) -> List<List<u8>> {
   unmarked = input.split('\n').map(line => without_marks(line)).join("\n")
@@ -32,6 +34,24 @@ fn title_in(typed: [u8]) -> Text? {
   title = try typed.trim().utf8()
   if title.chars.any(char => char.is_unsafe_to_print()) { return none }
   if title.is_empty() { "Untitled" } else { title }
+}
+
+fn shift_in(typed: [u8]) -> Shift? {
+  digits = if typed.starts_with("+") or typed.starts_with("-") { typed[1..] } else { typed }
+  if digits.is_empty() { return none }
+  var size = 0
+  for digit in digits {
+    size = 10 * size + (try digit.to_digit(10))
+    if size > 36 { return none }
+  }
+
+  Shift(if typed[0] == '-' { -size } else { size })
+}
+
+fn shift_line(shift: Shift) -> Text { "shift: {if shift > 0 { "+" } else { "" }}{shift}" }
+
+fn top_lines(tune: Tune) -> Text {
+  "tune: {tune.title}\n{if tune.shift == 0 { "" } else { "{shift_line(tune.shift)}\n" }}"
 }
 
 fn beat_line(beat: [Bool], number: Int) -> Text {
@@ -52,6 +72,7 @@ type Typist {
   first_row: Row? = none,  // Of those in the stave whose beats could be counted.
   line_of_tooth: Map<Int, Size> = Map(),
   line_of_bare_title: Size? = none,
+  line_of_shift: Size? = none,
 }
 
 fn Typist.report(edit self, column: Size, take reason: Reason) {
@@ -69,6 +90,20 @@ fn Typist.end_stave(edit self) { (@first_row, @line_of_tooth) = (none, Map()) }
 fn Typist.end_tune(edit self) {
   @end_stave()
   if @line_of_bare_title is some(line) { @report_earlier(line, :empty_tune) }
+  @line_of_shift = none
+}
+
+fn Typist.add_shift(edit self, value: [u8], column: Size) {
+  shift = shift_in(value) else return @report(column, :bad_shift)
+  if @tunes.is_empty() {
+    @tunes.push(Tune { title: "Untitled" })
+    @line_of_bare_title = @line
+  }
+
+  if @line_of_bare_title is none { return @report(column, :late_shift) }
+  if @line_of_shift is some(line) { return @report(column, :repeated_shift(line)) }
+  @line_of_shift = @line
+  @tunes[@tunes.size - 1].shift = shift
 }
 
 fn Typist.add_row(edit self, text: [u8], column: Size) {
@@ -76,8 +111,12 @@ fn Typist.add_row(edit self, text: [u8], column: Size) {
   @line_of_bare_title = none
   name = text[..text.find_where(key => key is '|' | ' ' | '\t') else text.size]
   pitch = box.parse_pitch(name) else return @report(column, :not_a_note)
-  tooth = box.tooth_for(pitch).map(found => Int(found))
-  if tooth is none { @report(column, :unplayable(name.utf8_lossy(), pitch)) }
+  shift = @tunes[@tunes.size - 1].shift
+  tooth = box.tooth_for(pitch + shift).map(found => Int(found))
+  if tooth is none {
+    @report(column, :unplayable(name.utf8_lossy(), pitch, shift))
+  }
+
   own_line = if tooth is some(own) { @line_of_tooth.get_or_insert(own, @line) } else { @line }
 
   var marks = List<Bool>()
@@ -119,6 +158,8 @@ pub fn punch(input: [u8]) -> Outcome {
       if title_in(typed) is none { typist.report(column, :bad_title) }
       typist.tunes.push(Tune { title: title_in(typed) else "" })
       typist.line_of_bare_title = typist.line
+    } else if text.strip_prefix("shift:") is some(value) {
+      typist.add_shift(value.trim_chars(blanks), column)
     } else if text[0] != '#' {
       typist.add_row(text, column)
     }
@@ -134,7 +175,7 @@ pub fn punch(input: [u8]) -> Outcome {
 }
 
 fn strip_of(tune: Tune) -> Text {
-  var strip = "tune: {tune.title}\n{heading.join("\n")}\n"
+  var strip = "{top_lines(tune)}{heading.join("\n")}\n"
   for at, beat in tune.beats { strip.add("{beat_line(beat, at + 1)}\n") }
   "{strip}{last_edge}\n{tally(tune)}\n"
 }

@@ -9,13 +9,16 @@ pub data Problem { line: Size, column: Size, reason: Reason }
 pub data Rejected { problems: List<Problem> }
 
 pub type Reason =
-  | unplayable(name: Text, pitch: box.Pitch)
+  | unplayable(name: Text, pitch: box.Pitch, shift: box.Shift)
   | not_a_note
   | stray
   | repeated_note(first_line: Size)
   | empty_row
   | uneven_row(beats: Size, first_line: Size, first_beats: Size)
   | bad_title
+  | bad_shift
+  | late_shift
+  | repeated_shift(first_line: Size)
   | lone_return
   | empty_tune
   | no_tunes
@@ -24,8 +27,15 @@ pub type Reason =
 
 pub fn Reason.message(self) -> Text {
   match self {
-    :unplayable(name, pitch) =>
-      "the box can't play {name} (nearest: {box.neighbors(pitch).join(" or ")})"
+    :unplayable(name, pitch, shift) => {
+      shifted = if shift == 0 {
+        ""
+      } else {
+        " shifted by {if shift > 0 { "+" } else { "" }}{shift}"
+      }
+
+      "the box can't play {name}{shifted} (nearest: {box.neighbors(pitch, shift).join(" or ")})"
+    }
     :not_a_note => "expected a note such as C4, F#4 or Bb4, and then a space or a bar line"
     :stray => "expected x for a mark, . or - for a rest, or a bar line"
     :repeated_note(first_line) =>
@@ -33,6 +43,9 @@ pub fn Reason.message(self) -> Text {
     :empty_row => "this row has no beats"
     :uneven_row(beats, first_line, first_beats) => "this row has {beats.with_noun("beat", "beats")}, but line {first_line} has {first_beats.with_commas()}"
     :bad_title => "a title has to be UTF-8, with no control characters"
+    :bad_shift => "a shift has to be a whole number from -{box.max_shift} to {box.max_shift}"
+    :late_shift => "a shift has to come before its tune's first row"
+    :repeated_shift(first_line) => "line {first_line} already gives this tune's shift"
     :lone_return => "a carriage return has to have a line feed straight after it"
     :empty_tune => "this tune has no rows"
     :no_tunes => "there's no tune here"

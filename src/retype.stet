@@ -72,6 +72,7 @@ spec fn typed_stave(stave: Stave) -> [u8] {
 spec fn typed(stored: Stored) -> [u8] {
   match stored.content {
     :title(title) => appearance.title_lines(title)
+    :shift(shift) => appearance.shift_line(shift)
     :stave(stave) => (if stored.beats_before > 0 { "\n".bytes } else { [] }) + typed_stave(stave)
     :tally(_) => []
   }
@@ -110,7 +111,8 @@ inline fn add_entry(edit out: Buffer, entry: Entry, stored: ProofOnly<Stored>) {
 
   match entry {
     :title(title) => paper.add_title(edit out, title)
-    :stave(stave, beats_before) => {
+    :shift(shift) => paper.add_shift(edit out, shift)
+    :stave(stave, beats_before, _) => {
       if beats_before > 0 { out.add("\n") }
       add_stave(edit out, stave)
     }

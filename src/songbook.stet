@@ -1,18 +1,22 @@
 // Reads typed tunes, a line at a time. README.md describes the format.
 import ./aligned
 import ./bits { is_marked }
-import ./box { Tooth, tooth_count }
+import ./box { Shift, Tooth, tooth_count }
 import ./grid { Melody }
 import ./lines { LineReader, Tunes }
-import ./notation { beats_in, has_no_stray, has_plain_line_ends, keys_of, pitch_of, tooth_of }
+import ./notation {
+  beats_in, has_no_stray, has_plain_line_ends, keys_of, pitch_of, shifted_tooth_of,
+}
 import ./pages { Book, Stored }
 import ./problem { Problem, Reason, Rejected }
 import ./row
 
 pub const title_prefix = "tune:"
+pub const shift_prefix = "shift:"
 const title_line = "\n{title_prefix}"
 const untitled = "Untitled"
 const printable_ascii = ascii_set_where(char => char is ' '..='~')
+const blanks = ascii_set(" \t")
 const name_ends = ascii_set("| \t")
 
 // Rows that are played together. The first whose beats can be counted is at `first_line`, and sets
@@ -24,9 +28,11 @@ pub type Reader {
   problems: List<Problem> = [],
   line: Size = 0,
   stave: Stave? = none,
-  melody: Melody = Melody(),         // The marks of that stave.
+  melody: Melody = Melody(),  // The marks of that stave.
   line_of_bare_title: Size? = none,  // The latest title, until a row follows it.
-  runs: List<row.Run> = [],          // The latest row's beats.
+  runs: List<row.Run> = [],  // The latest row's beats.
+  shift: Shift = 0,  // Of the latest tune. The book is given it with the first stave.
+  line_of_shift: Size? = none,
 }
   claim @stave is none or @book.is_in_tune
   // A tooth has no marks until it has had its row.
@@ -46,7 +52,7 @@ pub type Reader {
 // What the book will have once the latest stave has been stored.
 spec fn Reader.gathered(self) -> [Stored] {
   if @stave is none { return @book.stored() }
-  @book.stored() + pages.staves_of(@melody, @book.beats, @melody.stave_count())
+  @book.stored() + pages.staves_of(@melody, @book.beats, @book.shift, @melody.stave_count())
 }
 
 pub Reader is LineReader {
@@ -60,7 +66,7 @@ pub Reader is LineReader {
     while at < text.size {
       invariant has_plain_line_ends(text, 0, at) or @problems.size > old @problems.size
 
-      if @book.is_in_tune and @stave is none { at = @add_aligned_staves(text, at) }
+      if @book.is_in_tune and @stave is none and @shift == 0 { at = @add_aligned_staves(text, at) }
       if lines.next_line(text, edit at) is some(line) { @add_line(line) }
     }
   }
@@ -159,6 +165,9 @@ fn Reader.add_line(edit self, line: [u8]) {
     @end_stave()
   } else if text.strip_prefix(title_prefix) is some(title) {
     @start_tune(title, column)
+    (@shift, @line_of_shift) = (0, none)
+  } else if text.strip_prefix(shift_prefix) is some(value) {
+    @set_shift(value.trim_chars(blanks), column) catch reason { @report(column, reason) }
   } else if not text.starts_with("#") {
     @add_row(text, column)
     if column == 1 { return }  // Only its indent could have a carriage return and be accepted.
@@ -206,24 +215,40 @@ fn Reader.end_tune(edit self) {
   }
 }
 
+pub fn parse_shift(typed: [u8]) -> Shift? { Shift.of(try typed.to_int()) }
+
+fn Reader.set_shift(edit self, value: [u8], column: Size) fails Reason {
+  // A line that's refused does no more than a comment.
+  claim if fails { identical(self, old self) }
+
+  shift = parse_shift(value) else fail :bad_shift
+  if @book.is_in_tune and @line_of_bare_title is none { fail :late_shift }
+  if @line_of_shift is some(line) { fail :repeated_shift(line) }
+
+  if not @book.is_in_tune { @start_tune(untitled, column) }
+  @line_of_shift = @line
+  @shift = shift
+}
+
 fn Reader.add_row(edit self, text: [u8], column: Size) {
   // A note that the box can't play is reported where it was typed.
-  claim if pitch_of(text) is some(pitch) and tooth_of(text) is none {
+  claim if pitch_of(text) is some(pitch) and shifted_tooth_of(text, @shift) is none {
     any found in @problems {
       found.line == @line
         and found.column == column
-        and found.reason is :unplayable(_, named)
+        and found.reason is :unplayable(_, named, shift)
         and named == pitch
+        and shift == @shift
     }
   }
 
   // A stave remembers each note that has had a row, right or wrong, and refuses it another.
   claim every tooth in 0..tooth_count {
-    is_named = tooth_of(text) is some(named) and named == tooth
+    is_named = shifted_tooth_of(text, @shift) is some(named) and named == tooth
     @has_row_for(tooth) == (is_named or (old self).has_row_for(tooth))
   }
 
-  claim if tooth_of(text) is some(tooth) and (old self).has_row_for(tooth) {
+  claim if shifted_tooth_of(text, @shift) is some(tooth) and (old self).has_row_for(tooth) {
     any found in @problems { found.line == @line }
   }
 
@@ -231,7 +256,7 @@ fn Reader.add_row(edit self, text: [u8], column: Size) {
   spec beats = beats_in(keys_of(text))
   spec had_beats = old @stave is not none and old @melody.beats > 0
   claim if @problems.size == old @problems.size {
-    tooth_of(text) is some(tooth)
+    shifted_tooth_of(text, @shift) is some(tooth)
       and has_no_stray(keys_of(text))
       and @has_added(tooth, beats, old @melody, had_beats)
   }
@@ -242,8 +267,10 @@ fn Reader.add_row(edit self, text: [u8], column: Size) {
   name = text[..text.find_in_or_end(name_ends)]
   prove name.size == notation.name_size(text)
   pitch = box.parse_pitch(name) else return @report(column, :not_a_note)
-  tooth = box.tooth_for(pitch)
-  if tooth is none { @report(column, :unplayable(name.utf8_lossy(), pitch)) }
+  tooth = box.tooth_for(pitch + @shift)
+  if tooth is none {
+    @report(column, :unplayable(name.utf8_lossy(), pitch, @shift))
+  }
 
   if @stave is none { @start_stave() }
   earlier_line = if tooth is some(own) { @enter_row(own) } else { none }
@@ -317,6 +344,7 @@ fn Reader.place_row(edit self, playable: Tooth?, earlier_line: Size?) fails Reas
 fn Reader.start_stave(edit self) {
   proved require @book.is_in_tune
 
+  if @book.shift != @shift { @book.shift_tune(@shift) }
   @stave = Stave {}
   @melody.reset(0)
 }

@@ -135,3 +135,68 @@ test "of ASCII, a title can have exactly what's safe to print" {
     expect is_refused == Char(u8(byte)).is_unsafe_to_print()
   }
 }
+
+fn shifts_in(typed: Str) -> List<Int> { pages.tunes_in(read(typed)).map(tune => Int(tune.shift)) }
+
+test "a shift moves every stave of its own tune, and no other" {
+  // The comment leaves room for the staves to be read all at once.
+  typed = "shift: 2\nC4 x\n\nD4 x\n\ntune: b\nC4 x\n\n#{"-".repeat(200)}"
+  expect holes_in(typed) == [0b10, 0b100, 1]
+  expect shifts_in(typed) == [2, 0]
+  expect holes_in("shift: 36\nC1 x\ntune:\nshift: -36\nD9 x") == [1, 1 << 19]
+}
+
+test "a shift may have a sign, leading zeros, and spaces and tabs around it" {
+  line = each("shift:2", " \tshift:\t +2 \t", "shift: {"0".repeat(40)}2\r", "\u{feff}shift: 2")
+  expect shifts_in("tune: a\n\n# up\n{line}\n\nC4 x") == [2]
+  expect shifts_in("shift: {each("0", "-0", "+00")}\nC4 x") == [0]
+}
+
+const bad_shift = "a shift has to be a whole number from -36 to 36"
+const late_shift = "a shift has to come before its tune's first row"
+
+test "any other value is a mistake" {
+  value = each(
+    "",
+    "+",
+    "37",
+    "-37",
+    "+-2",
+    "- 2",
+    "2 2",
+    "1_0",
+    "0x2",
+    "2.0",
+    "2 # up",
+    "Fit",
+    "2\u{c}",
+    "2\r ",
+    "18446744073709551618",
+  )
+  expect problems_in("tune: a\n  shift: {value}\nC4 x") == ["2:3: {bad_shift}"]
+}
+
+test "a shift line that's refused counts as a comment" {
+  expect problems_in("shift: 99\ntune: a\nC4 x") == ["1:1: {bad_shift}"]
+  expect problems_in("shift: 99\nshift: 1\nB3 x") == ["1:1: {bad_shift}"]
+  expect problems_in("shift: 0\n shift: 1\nC4 x") == ["2:2: line 1 already gives this tune's shift"]
+  expect problems_in("C4 x\nshift: 1\nD4 xx")
+    == ["2:1: {late_shift}", "3:1: this row has 2 beats, but line 1 has 1"]
+}
+
+test "a shift is too late after any row, however that was read" {
+  expect problems_in("tune: A\nC4 x\n\n  shift: 2\nD4 x\n#{"-".repeat(each(0, 200))}")
+    == ["4:3: {late_shift}"]
+  expect problems_in("H4 x\nshift: 2")[1..] == ["2:1: {late_shift}"]
+}
+
+test "a shift before any title starts a tune, which needs rows" {
+  expect problems_in("\nshift: 2\ntune: a\nC4 x") == ["2:1: this tune has no rows"]
+}
+
+test "a note that's unplayable once it's shifted is reported as it was typed" {
+  expect problems_in("tune: A\nshift: -2\nF4 x.\nC#5 .x\n")
+    == ["3:1: the box can't play F4 shifted by -2 (nearest: E4 or F#4)"]
+  expect problems_in("shift: 1\n d4 .")
+    == ["2:2: the box can't play d4 shifted by +1 (nearest: C#4 or Eb4)"]
+}

@@ -38,6 +38,7 @@ spec fn encoded(stored: Stored) -> [u8] {
 
   match stored.content {
     :title(title) => [u8(title_tag)] + title + ['\n']
+    :shift(shift) => [u8(shift_tag), u8(shift + max_shift)]
     :stave(stave) => packed(stave)
     :tally(holes) => [u8(tally_tag)] + leb128.encoding(max(holes, 0))
   }
@@ -46,6 +47,7 @@ spec fn encoded(stored: Stored) -> [u8] {
 spec fn Stored.is_valid(self) -> Bool {
   match @content {
     :title(title) => not title.has('\n')
+    :shift(_) => true
     :stave(stave) => stave.is_trim()
     :tally(holes) => 0 <= holes <= 1 << 56
   }
@@ -53,7 +55,7 @@ spec fn Stored.is_valid(self) -> Bool {
 
 spec fn Stored.beats_after(self) -> Int {
   match @content {
-    :title(_) => @beats_before
+    :title(_) | :shift(_) => @beats_before
     :stave(stave) => @beats_before + stave.beats
     :tally(_) => 0
   }
@@ -72,6 +74,25 @@ spec fn are_in_order(entries: [Stored], beats_before: Int) -> Bool {
   }
 }
 
+spec fn Stored.shift_after(self) -> Int {
+  match @content {
+    :title(_) | :stave(_) => @shift
+    :shift(shift) => shift
+    :tally(_) => 0
+  }
+}
+
+spec fn shift_after(entries: [Stored], count: Int, shift_before: Int) -> Int {
+  require 0 <= count <= entries.size
+
+  if count == 0 { shift_before } else { entries[count - 1].shift_after() }
+}
+
+// A shift lasts from its own entry to the end of its tune, so a stave's bytes needn't have it.
+spec fn keep_shift(entries: [Stored], shift_before: Int) -> Bool {
+  every at in 0..entries.size { entries[at].shift == shift_after(entries, at, shift_before) }
+}
+
 spec fn all_encoded(entries: [Stored]) -> [u8] {
   claim entries.size == 0 or result.size > 0 by {
     if entries.size > 0 { prove entries == [entries[0]] + entries[1..] }
@@ -86,15 +107,22 @@ spec fn is_open_page(bytes: [u8], entries: [Stored], beats_before: Int, beats: I
     and beats == beats_after(entries, entries.size, beats_before)
 }
 
-spec fn is_page(bytes: [u8], entries: [Stored], beats_before: Int) -> Bool {
-  bytes == all_encoded(entries) + repeated_byte(0, margin) and are_in_order(entries, beats_before)
+spec fn is_page(bytes: [u8], entries: [Stored], beats_before: Int, shift: Int) -> Bool {
+  bytes == all_encoded(entries) + repeated_byte(0, margin)
+    and are_in_order(entries, beats_before)
+    and keep_shift(entries, shift)
 }
 
-proof fn first_of_page(bytes: [u8], entries: [Stored], beats_before: Int) {
-  require is_page(bytes, entries, beats_before), bytes.size > margin
+proof fn first_of_page(bytes: [u8], entries: [Stored], beats_before: Int, shift: Int) {
+  require is_page(bytes, entries, beats_before, shift), bytes.size > margin
   claim entries.size > 0 and entries[0].is_valid() and entries[0].beats_before == beats_before
-  claim appears_at(bytes, encoded(entries[0]), 0)
-  claim is_page(bytes[encoded(entries[0]).size..], entries[1..], entries[0].beats_after())
+  claim entries[0].shift == shift and appears_at(bytes, encoded(entries[0]), 0)
+  claim is_page(
+    bytes[encoded(entries[0]).size..],
+    entries[1..],
+    entries[0].beats_after(),
+    entries[0].shift_after(),
+  )
 
   prove entries == [entries[0]] + entries[1..]
 }
