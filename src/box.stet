@@ -69,6 +69,15 @@ pub fn tooth_for(pitch: Pitch) -> Tooth? {
   pitches.find(pitch).map(at => Tooth(at))
 }
 
+// Returns the pitch to type for a tooth.
+pub inline fn typed_pitch(tooth: Tooth, shift: Shift) -> Pitch { pitches[tooth] - shift }
+
+// The note that's typed out for a tooth is punched on that tooth again.
+pub proof fn spelling_reads_back(tooth: Tooth, shift: Shift) {
+  claim parse_pitch(spellings[typed_pitch(tooth, shift)]) is some(pitch)
+    and tooth_for(pitch + shift) == tooth
+}
+
 // Returns the closest notes below and above a typed pitch that could be typed in its place.
 pub fn neighbors(pitch: Pitch, shift: Shift) -> List<Text> {
   var names = List<Text>()

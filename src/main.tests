@@ -278,3 +278,30 @@ test "a shifted strip says so under its title, and has the box's own columns" wi
       == CommandResult { stdout: waltz_strip }
   })
 }
+
+test "--back types a strip's shift, and its rows at the pitches that were typed" with scenarios {
+  strips = [
+    strip_under("tune: In E\nshift: +8", "C4 x..\nE4 .x.\nB4 ..x"),
+    strip_under("tune: Silence\nshift: -1", "C4 .."),
+    strip_under("tune: Plain", "Bb4 x"),
+  ].join("\n")
+  typed = """
+    tune: In E
+    shift: +8
+    Eb4 |..x|
+    Ab3 |.x.|
+    E3  |x..|
+
+    tune: Silence
+    shift: -1
+    C#4 |..|
+
+    tune: Plain
+    Bb4 |x|
+
+    """
+  with_tool(() => {
+    expect run_command("--back", input: strips) == CommandResult { stdout: typed }
+    expect run_command("", input: typed) == CommandResult { stdout: strips }
+  })
+}

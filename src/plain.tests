@@ -199,7 +199,10 @@ pub fn recover(input: [u8]) -> Outcome {
     edit tune = tunes[tunes.size - 1]
     var expected = ""
     lines_in_strip += 1
-    if lines_in_strip - 2 < heading.size {
+    shift = if line.strip_prefix("shift:") is some(value) { shift_in(value.trim()) } else { none }
+    if lines_in_strip == 2 and tune.shift == 0 and shift is some(given) and given != 0 {
+      (expected, lines_in_strip, tune.shift) = (shift_line(given), 1, given)
+    } else if lines_in_strip - 2 < heading.size {
       expected = heading[lines_in_strip - 2]
     } else if has_edge {
       (expected, lines_in_strip, has_edge) = (tally(tune), 0, false)
@@ -222,15 +225,21 @@ pub fn recover(input: [u8]) -> Outcome {
 }
 
 fn typed_out(tune: Tune) -> Text {
-  "tune: {tune.title}\n{tune.beats.chunks(64).map(stave => typed_stave(stave)).join("\n")}"
+  top_lines(tune) + tune.beats.chunks(64).map(stave => typed_stave(stave, tune.shift)).join("\n")
 }
 
-fn typed_stave(beats: [List<Bool>]) -> Text {
+// The note that shifts to a tooth.
+pub fn typed_note(tooth: Int, shift: Int) -> Text {
+  pitch = (box.parse_pitch(note_names[tooth]) else panic("not a note")) - shift
+  "{"C C# D Eb E F F# G Ab A Bb B".words().list()[pitch % 12]}{pitch / 12}"
+}
+
+fn typed_stave(beats: [List<Bool>], shift: Shift) -> Text {
   var typed = ""
   for tooth in reverse 0..tooth_count {
     is_last_chance = tooth == 0 and typed.is_empty()
     if not is_last_chance and not beats.any(beat => beat[tooth]) { continue }
-    typed.add("{note_names[tooth].pad_end(3)} |")
+    typed.add("{typed_note(tooth, shift).pad_end(3)} |")
     for bar in beats.chunks(8) {
       for beat in bar {
         typed.add(if beat[tooth] { "x" } else { "." })

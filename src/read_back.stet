@@ -1,13 +1,14 @@
 // Reads printed strips, a line at a time. It stops at the first line that differs from what would
 // have been printed, so that a damaged strip isn't taken for another tune.
 import ./appearance { beat_lines, stave_chords, strip_chords }
+import ./box { Shift }
 import ./buffer { Buffer }
 import ./grid { Beats, Strip, max_beats }
 import ./lines { LineReader, Tunes }
 import ./pages { Book, Stored }
 import ./paper
 import ./problem { Problem, Reason, Rejected }
-import ./songbook { title_prefix }
+import ./songbook { shift_prefix, title_prefix }
 
 // The part of a strip that the next line should be.
 type Part = title | heading(Size) | beat_or_edge | tally
@@ -138,7 +139,9 @@ fn Reader.add_line(edit self, line: [u8]) fails Rejected {
   @line += 1
   match @next {
     :title => if not line.is_empty() { @start_tune(line) }
-    :heading(at) => {
+    :heading(at) => if at == 0 and @book.shift == 0 and shift_in(line) is some(shift) {
+      @shift_tune(line, shift)
+    } else {
       @check(line, paper.heading[at])
       @next = if at + 1 < paper.heading.size { :heading(at + 1) } else { :beat_or_edge }
     }
@@ -170,6 +173,25 @@ fn Reader.start_tune(edit self, line: [u8]) {
   @book.start_tune(title)
   @beats = 0
   @next = :heading(0)
+}
+
+// Returns the shift that a line is meant to give. A shift of zero has no line.
+fn shift_in(line: [u8]) -> Shift? {
+  shift = try songbook.parse_shift((try line.strip_prefix(shift_prefix)).trim())
+  if shift == 0 { none } else { shift }
+}
+
+fn Reader.shift_tune(edit self, line: [u8], shift: Shift) {
+  proved require @next is :heading(_)
+
+  // The shift that's stored would be printed as exactly this line.
+  claim if succeeds { appearance.shift_line(@book.shift) == line + ['\n'] }
+  claim if succeeds { @lines_of_beats() == (old self).lines_of_beats() }
+
+  @reprinted.clear()
+  paper.add_shift(edit @reprinted, shift)
+  @check_reprinted(line)
+  @book.shift_tune(shift)
 }
 
 fn Reader.add_beat(edit self, line: [u8]) {

@@ -74,3 +74,31 @@ test "a strip is read past the end of the table of numbers" {
   book = typed_book("G5 {"x..".repeat(3400)}")
   expect pages.text_of(read(printed(book)), retype.add_page) == pages.text_of(book, retype.add_page)
 }
+
+test "every shift is read back, with the note that was typed for each tooth" {
+  shift = each(-36..=36)
+  rows = List.filled_by(20, tooth => "{plain.typed_note(19 - tooth, shift).pad_end(3)} |x|\n")
+  line = if shift == 0 { "" } else { "shift: {if shift > 0 { "+" } else { "" }}{shift}\n" }
+  typed = "tune: a\n{line}{rows.join("")}"
+  expect recovered(printed(typed_book(typed))) == Outcome { printed: typed }
+}
+
+test "a shift line is only taken as it would be printed, and straight under the title" {
+  (line, place) = each(
+    ("shift: 2", "2:8:"),
+    ("shift: +02", "2:9:"),
+    ("shift:+2", "2:7:"),
+    ("shift: +2 ", "2:10:"),
+    (" shift: +2", "2:2:"),
+    ("shift: +0", "2:1:"),
+    ("shift: +37", "2:1:"),
+    ("shift: fit", "2:1:"),
+    ("\nshift: +2", "2:1:"),
+    ("shift: +2\nshift: +2", "3:1:"),
+    ("{paper.heading[0]}\nshift: +2", "3:1:"),
+  )
+
+  strip = printed(typed_book("shift: 2\nC4 x")).replace("shift: +2", line)
+  expect problem_in(strip) is some(report) and report.starts_with(place)
+  expect recovered(strip) == plain.recover(strip)
+}

@@ -3,7 +3,7 @@
 part proofs/retype
 
 import ./appearance
-import ./box { Tooth, note_names, tooth_count }
+import ./box { Pitch, Shift, spellings, tooth_count, typed_pitch }
 import ./buffer { Buffer }
 import ./grid { Beats, Stave }
 import ./notation
@@ -13,7 +13,7 @@ import ./paper
 const beats_in_bar = 8
 
 const label_size = 5
-const labels: List<u64> = note_names.map(name => "{name.pad_end(3)} |".bytes.load_le64_padded())
+const labels: List<u64> = spellings.map(name => "{name.pad_end(3)} |".bytes.load_le64_padded())
 const max_row_size = label_size + 8 * (beats_in_bar + 1) + 1
 
 // How far ahead the output is fetched into the nearest cache, which makes storing it quicker.
@@ -44,36 +44,42 @@ spec fn typed_keys(marks: u64, count: Int) -> [u8] {
   if count > 1 and count % 8 == 1 { before + ['|'] + [key] } else { before + [key] }
 }
 
-spec fn typed_label(tooth: Tooth) -> [u8] {
-  name = note_names[tooth].bytes
+spec fn typed_label(pitch: Int) -> [u8] {
+  if not (0 <= pitch < spellings.size) { return [] }
+  name = spellings[pitch].bytes
   name + if name.size == 2 { "  |".bytes } else { " |".bytes }
 }
 
-spec fn typed_row(tooth: Tooth, marks: u64, beats: Int) -> [u8] {
-  typed_label(tooth) + typed_keys(marks, beats) + "|\n".bytes
+spec fn typed_row(pitch: Int, marks: u64, beats: Int) -> [u8] {
+  typed_label(pitch) + typed_keys(marks, beats) + "|\n".bytes
 }
 
 // The rows of the played teeth, from the highest down to `lowest`.
-spec fn typed_rows(stave: Stave, lowest: Int) -> [u8] {
+spec fn typed_rows(stave: Stave, shift: Shift, lowest: Int) -> [u8] {
   require 0 <= lowest
   decreases tooth_count - lowest
 
   if lowest >= tooth_count { return [] }
   marks = stave.rows[lowest]
-  typed_rows(stave, lowest + 1)
-    + if marks != 0 { typed_row(lowest, marks, stave.beats) } else { [] }
+  typed_rows(stave, shift, lowest + 1)
+    + if marks != 0 { typed_row(typed_pitch(lowest, shift), marks, stave.beats) } else { [] }
 }
 
-spec fn typed_stave(stave: Stave) -> [u8] {
+spec fn typed_stave(stave: Stave, shift: Shift) -> [u8] {
   is_silent = every tooth in 0..tooth_count { stave.rows[tooth] == 0 }
-  if is_silent { typed_row(0, 0, stave.beats) } else { typed_rows(stave, 0) }
+  if is_silent {
+    typed_row(typed_pitch(0, shift), 0, stave.beats)
+  } else {
+    typed_rows(stave, shift, 0)
+  }
 }
 
 spec fn typed(stored: Stored) -> [u8] {
   match stored.content {
     :title(title) => appearance.title_lines(title)
     :shift(shift) => appearance.shift_line(shift)
-    :stave(stave) => (if stored.beats_before > 0 { "\n".bytes } else { [] }) + typed_stave(stave)
+    :stave(stave) =>
+      (if stored.beats_before > 0 { "\n".bytes } else { [] }) + typed_stave(stave, stored.shift)
     :tally(_) => []
   }
 }
@@ -91,7 +97,8 @@ pub proof fn typed_keys_read_back(marks: u64, beats: Int) {
 
 // Types out a page. Each tune has a blank line before it.
 pub simd fn add_page(edit out: Buffer, page: Page) {
-  // Each stored mark is typed at its own note and beat, and nothing else is.
+  // Each stored mark is typed at its own beat and the note that shifts to its tooth,
+  // and nothing else is.
   claim out.written() == (old out).written() + page.stored.flat_map(stored => typed(stored))
 
   spec var done = 0
@@ -112,30 +119,30 @@ inline fn add_entry(edit out: Buffer, entry: Entry, stored: ProofOnly<Stored>) {
   match entry {
     :title(title) => paper.add_title(edit out, title)
     :shift(shift) => paper.add_shift(edit out, shift)
-    :stave(stave, beats_before, _) => {
+    :stave(stave, beats_before, shift) => {
       if beats_before > 0 { out.add("\n") }
-      add_stave(edit out, stave)
+      add_stave(edit out, stave, shift)
     }
     :tally(_, _) => {}
   }
 }
 
-inline fn add_stave(edit out: Buffer, stave: PackedStave) {
-  claim out.written() == (old out).written() + typed_stave(stave.stave)
+inline fn add_stave(edit out: Buffer, stave: PackedStave, shift: Shift) {
+  claim out.written() == (old out).written() + typed_stave(stave.stave, shift)
 
-  size = put_stave(edit out.room(tooth_count * max_row_size + 2 * look_ahead), stave)
+  size = put_stave(edit out.room(tooth_count * max_row_size + 2 * look_ahead), stave, shift)
   out.keep(size)
 }
 
 // Writes a row for each note that's played, from the highest down, and returns their size.
-inline fn put_stave(edit room: [u8], stave: PackedStave) -> Size {
-  claim result <= room.size and room[..result] == typed_stave(stave.stave)
+inline fn put_stave(edit room: [u8], stave: PackedStave, shift: Shift) -> Size {
+  claim result <= room.size and room[..result] == typed_stave(stave.stave, shift)
 
   size = row_size(stave.beats)
 
   // Without a row, the stave's beats would be lost.
   if stave.teeth == 0 {
-    put_row(edit room, 0, 0, stave.beats)
+    put_row(edit room, typed_pitch(0, shift), 0, stave.beats)
     return size
   }
 
@@ -148,21 +155,26 @@ inline fn put_stave(edit room: [u8], stave: PackedStave) -> Size {
       has_bit(teeth, tooth) == (tooth < lowest and has_bit(stave.teeth, tooth))
     }
 
-    invariant 0 <= at <= room.size and room[..at] == typed_rows(stave.stave, lowest)
+    invariant 0 <= at <= room.size and room[..at] == typed_rows(stave.stave, shift, lowest)
 
     tooth = teeth.bit_width() - 1
     proof highest_tooth(stave.teeth, teeth, lowest)
-    proof silent_teeth_have_no_rows(stave.stave, tooth + 1, lowest)
+    proof silent_teeth_have_no_rows(stave.stave, shift, tooth + 1, lowest)
     room.prefetch(at + look_ahead)
     room.prefetch(at + look_ahead + 64)
-    put_row(edit room[at..at + max_row_size], tooth, stave.row(rank), stave.beats)
+    put_row(
+      edit room[at..at + max_row_size],
+      typed_pitch(tooth, shift),
+      stave.row(rank),
+      stave.beats,
+    )
     teeth ^= u32(1) << tooth
     at += size
     spec lowest = tooth
   }
 
   proof no_teeth_are_left(stave.teeth, lowest)
-  proof silent_teeth_have_no_rows(stave.stave, 0, lowest)
+  proof silent_teeth_have_no_rows(stave.stave, shift, 0, lowest)
   prove has_bit(stave.teeth, stave.teeth.trailing_zeros())
   at
 }
@@ -170,12 +182,12 @@ inline fn put_stave(edit room: [u8], stave: PackedStave) -> Size {
 inline fn row_size(beats: Beats) -> Size { label_size + beats + (beats - 1) / beats_in_bar + 2 }
 
 // Writes all eight bars, and then ends the row after its last beat.
-inline fn put_row(edit row: [u8], tooth: Tooth, marks: u64, beats: Beats) {
-  claim row_size(beats) <= row.size and row[..row_size(beats)] == typed_row(tooth, marks, beats)
+inline fn put_row(edit row: [u8], pitch: Pitch, marks: u64, beats: Beats) {
+  claim row_size(beats) <= row.size and row[..row_size(beats)] == typed_row(pitch, marks, beats)
 
   (keys, last_bar) = (first_keys(marks), last_keys(marks))
   size = row_size(beats)
-  row.store_le64(0, labels[tooth])
+  row.store_le64(0, labels[pitch])
   row[label_size..label_size + 64].copy_from(keys)
   row[label_size + 63..label_size + 71].copy_from(last_bar)
   row[size - 2..size].copy_from("|\n")

@@ -1,5 +1,7 @@
-import ./songbook
+import ./box { Tooth }
 import ./lines
+import ./plain
+import ./songbook
 
 fn read(typed: Str) -> List<Page> { lines.read_tunes<songbook.Reader>(typed).pages }
 
@@ -16,13 +18,17 @@ test "a silent stave keeps its beats" {
 }
 
 // One row of a stave of its own, whose marks repeat every 64 beats.
-data Phrase { starts_tune: Bool, tooth: Tooth, marks: u64, last_beat: u8 }
+data Phrase { starts_tune: Bool, shift: Shift?, tooth: Tooth, marks: u64, last_beat: u8 }
 
 test "what's typed out reads as the same songbook" (first: Phrase, rest: List<Phrase>) {
-  var typed = ""
+  var typed = "", shift = 0
   for at, phrase in [first] + rest {
-    if phrase.starts_tune { typed.add("tune: No. {at}\n") }
-    typed.add("{note_names[phrase.tooth]} ")
+    if phrase.starts_tune {
+      shift = phrase.shift else 0
+      typed.add("tune: No. {at}\nshift: {shift}\n")
+    }
+
+    typed.add("{plain.typed_note(phrase.tooth, shift)} ")
     for beat in 0..=Int(phrase.last_beat) {
       typed.add(if (phrase.marks >> (beat % 64)) & 1 == 1 { "x" } else { "." })
     }

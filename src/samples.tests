@@ -2,7 +2,8 @@
 // damages them.
 import random
 import sim
-import ./box { note_names, tooth_count }
+import ./box { tooth_count }
+import ./plain
 
 fn one_in(count: Int) -> Bool { Sim.below(count) == count - 1 }
 
@@ -14,9 +15,14 @@ pub fn any_songbook(size: u8) -> Text {
       typed.add(sim.one_of(["tune: No. {tune}\n", "tune:\n", "tune:Für Elise \n\n", " tune: a\n"]))
     }
 
+    shift = if one_in(3) { Sim.below(73) - 36 } else { 0 }
+    if shift != 0 or one_in(8) {
+      typed.add(sim.one_of(["shift: {shift}\n", "# key\n\tshift:{shift} \n\n"]))
+    }
+
     for stave in 0..=Sim.below(3) {
       if stave > 0 { typed.add(sim.one_of(["\n", "\n", " \t\n", "\n# verse\n"])) }
-      typed.add(any_stave(1 + Sim.below(sim.one_of([9, 64, 64, 140]))))
+      typed.add(any_stave(1 + Sim.below(sim.one_of([9, 64, 64, 140])), shift))
     }
 
     if one_in(2) { typed.add("\n") }
@@ -53,7 +59,7 @@ pub fn with_byte_order_marks(input: [u8]) -> List<u8> {
   lines.join("\n")
 }
 
-fn any_stave(beats: Int) -> Text {
+fn any_stave(beats: Int, shift: Int) -> Text {
   keys = sim.one_of(["x......", "x.", "xX.-", "x", "."])
   bar_line = sim.one_of(["|", "|", " ", " | ", "\t"])
   bar = sim.one_of([8, 6, 4, 3, 1, beats])
@@ -63,7 +69,9 @@ fn any_stave(beats: Int) -> Text {
   var typed = "", rng = random.new(u64(Sim.below(1000)))
   for step in 0..=Sim.below(sim.one_of([3, 8, tooth_count])) {
     if one_in(40) { typed.add(sim.one_of(["# a comment\n", " "])) }
-    typed.add(any_spelling((first_tooth + 7 * step) % tooth_count).pad_end(name_width) + opening)
+    typed.add(
+      any_spelling((first_tooth + 7 * step) % tooth_count, shift).pad_end(name_width) + opening
+    )
     own_bar = if one_in(40) { bar + 1 } else { bar }
     for beat in 0..beats {
       if beat > 0 and beat % own_bar == 0 { typed.add(bar_line) }
@@ -76,8 +84,8 @@ fn any_stave(beats: Int) -> Text {
   typed
 }
 
-fn any_spelling(tooth: Int) -> Text {
-  name = note_names[tooth]
+fn any_spelling(tooth: Int, shift: Int) -> Text {
+  name = plain.typed_note(tooth, shift)
   match Sim.below(10) {
     8 => name.lower_ascii()
     9 => name.replace("Bb", "A#").replace("F#", "Gb").replace("C5", "B#4").replace("E4", "Fb4")
