@@ -19,7 +19,7 @@ pub const note_names: List<Text> = [
   "C6", "D6",
 ]
 
-const pitches: List<Pitch> = note_names.map(name => parse_pitch(name) else panic("not a note"))
+pub const pitches: List<Pitch> = note_names.map(name => parse_pitch(name) else panic("not a note"))
 
 // How the program spells each pitch from C0 to B9.
 pub const spellings: List<Text> = List.filled_by(120, pitch => "{scale[pitch % 12]}{pitch / 12}")
@@ -60,6 +60,10 @@ pub fn parse_pitch(name: [u8]) -> Pitch? {
   }
 
   12 * (try octave.to_digit(10)) + (try semitones_above_c(letter.lower_ascii())) + accidental
+}
+
+pub spec fn plays(pitch: Int) -> Bool {
+  any tooth in 0..tooth_count { pitches[tooth] == pitch }
 }
 
 pub fn tooth_for(pitch: Pitch) -> Tooth? {

@@ -124,3 +124,9 @@ test "a file that has become shorter isn't taken for a whole songbook" {
   io.save("book", "C4 x\n")
   expect read_file<songbook.Reader>(io.open("book"), 9, 2) fails io.Error { reason: :busy, .. }
 }
+
+test "a tune is fitted as a whole, wherever the pieces are cut" {
+  late_sharp = "tune: a\nshift: fit\nD4 x.\nF#4 .x\n\nG4 x\n\nC#5 x\n"
+  typed = "{late_sharp}tune: b\nC4 x\ntune: c\nshift: 12\nG3 x\n".repeat(4) + each("", "C9 x")
+  check<songbook.Reader>(typed, 1 + 3 * each(0..50), paper.add_page, plain.punch(typed))
+}

@@ -305,3 +305,10 @@ test "--back types a strip's shift, and its rows at the pitches that were typed"
     expect run_command("", input: typed) == CommandResult { stdout: strips }
   })
 }
+
+test "a fitted strip gives the shift that was chosen" with scenarios {
+  with_tool(() => {
+    expect run_command("", input: "shift: fit\nEb4 x.x\n")
+      == CommandResult { stdout: strip_under("tune: Untitled\nshift: +1", "E4 x.x") }
+  })
+}

@@ -63,6 +63,24 @@ fn tally(tune: Tune) -> Text {
   "{tune.beats.size.with_noun("beat")}, {holes.with_noun("hole")}"
 }
 
+fn first_word(text: [u8]) -> [u8] {
+  text[..text.find_where(key => key is '|' | ' ' | '\t') else text.size]
+}
+
+pub fn best_shift(rows: [Int]) -> Shift {
+  ranks = List.filled_by(73, at => at - 36).map(shift => {
+    (rows.count(pitch => box.tooth_for(pitch + shift) is none), shift.abs(), -shift)
+  })
+
+  Shift(-ranks.sorted()[0].2)
+}
+
+// Fits the rows that come before any title.
+fn fitted(lines: [List<u8>]) -> Shift {
+  end = lines.find_where(line => line.trim_start().starts_with("tune:")) else lines.size
+  best_shift(lines[..end].filter_map(line => box.parse_pitch(first_word(line.trim_start()))))
+}
+
 data Row { line: Size, beats: Size }
 
 type Typist {
@@ -93,8 +111,9 @@ fn Typist.end_tune(edit self) {
   @line_of_shift = none
 }
 
-fn Typist.add_shift(edit self, value: [u8], column: Size) {
-  shift = shift_in(value) else return @report(column, :bad_shift)
+fn Typist.add_shift(edit self, value: [u8], column: Size, later: [List<u8>]) {
+  given = if value == "fit".bytes { fitted(later) } else { shift_in(value) }
+  shift = given else return @report(column, :bad_shift)
   if @tunes.is_empty() {
     @tunes.push(Tune { title: "Untitled" })
     @line_of_bare_title = @line
@@ -109,7 +128,7 @@ fn Typist.add_shift(edit self, value: [u8], column: Size) {
 fn Typist.add_row(edit self, text: [u8], column: Size) {
   if @tunes.is_empty() { @tunes.push(Tune { title: "Untitled" }) }
   @line_of_bare_title = none
-  name = text[..text.find_where(key => key is '|' | ' ' | '\t') else text.size]
+  name = first_word(text)
   pitch = box.parse_pitch(name) else return @report(column, :not_a_note)
   shift = @tunes[@tunes.size - 1].shift
   tooth = box.tooth_for(pitch + shift).map(found => Int(found))
@@ -146,8 +165,9 @@ fn Typist.add_row(edit self, text: [u8], column: Size) {
 }
 
 pub fn punch(input: [u8]) -> Outcome {
+  lines = lines_of(input)
   var typist = Typist {}
-  for line in lines_of(input) {
+  for line in lines {
     typist.line += 1
     text = line.trim_start()
     column = line.size - text.size + 1
@@ -159,7 +179,7 @@ pub fn punch(input: [u8]) -> Outcome {
       typist.tunes.push(Tune { title: title_in(typed) else "" })
       typist.line_of_bare_title = typist.line
     } else if text.strip_prefix("shift:") is some(value) {
-      typist.add_shift(value.trim_chars(blanks), column)
+      typist.add_shift(value.trim_chars(blanks), column, lines[typist.line..])
     } else if text[0] != '#' {
       typist.add_row(text, column)
     }

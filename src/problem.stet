@@ -43,7 +43,8 @@ pub fn Reason.message(self) -> Text {
     :empty_row => "this row has no beats"
     :uneven_row(beats, first_line, first_beats) => "this row has {beats.with_noun("beat", "beats")}, but line {first_line} has {first_beats.with_commas()}"
     :bad_title => "a title has to be UTF-8, with no control characters"
-    :bad_shift => "a shift has to be a whole number from -{box.max_shift} to {box.max_shift}"
+    :bad_shift =>
+      "a shift has to be fit, or a whole number from -{box.max_shift} to {box.max_shift}"
     :late_shift => "a shift has to come before its tune's first row"
     :repeated_shift(first_line) => "line {first_line} already gives this tune's shift"
     :lone_return => "a carriage return has to have a line feed straight after it"

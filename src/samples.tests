@@ -17,7 +17,7 @@ pub fn any_songbook(size: u8) -> Text {
 
     shift = if one_in(3) { Sim.below(73) - 36 } else { 0 }
     if shift != 0 or one_in(8) {
-      typed.add(sim.one_of(["shift: {shift}\n", "# key\n\tshift:{shift} \n\n"]))
+      typed.add(sim.one_of(["shift: {shift}\n", "shift: fit\n", "# key\n\tshift:{shift} \n\n"]))
     }
 
     for stave in 0..=Sim.below(3) {

@@ -1,7 +1,8 @@
 // Reads typed tunes, a line at a time. README.md describes the format.
 import ./aligned
 import ./bits { is_marked }
-import ./box { Shift, Tooth, tooth_count }
+import ./box { Pitch, Shift, Tooth, tooth_count }
+import ./fit
 import ./grid { Melody }
 import ./lines { LineReader, Tunes }
 import ./notation {
@@ -33,6 +34,10 @@ pub type Reader {
   runs: List<row.Run> = [],  // The latest row's beats.
   shift: Shift = 0,  // Of the latest tune. The book is given it with the first stave.
   line_of_shift: Size? = none,
+  // No row of a tune that's to be fitted can be placed before its last is seen, so its lines wait
+  // here, unread.
+  is_fitting: Bool = false,
+  held: List<u8> = [],
 }
   claim @stave is none or @book.is_in_tune
   // A tooth has no marks until it has had its row.
@@ -66,8 +71,13 @@ pub Reader is LineReader {
     while at < text.size {
       invariant has_plain_line_ends(text, 0, at) or @problems.size > old @problems.size
 
-      if @book.is_in_tune and @stave is none and @shift == 0 { at = @add_aligned_staves(text, at) }
-      if lines.next_line(text, edit at) is some(line) { @add_line(line) }
+      if @is_fitting {
+        at = @hold_tune(text, at)
+        if at == text.size { return }
+        @fit_tune()
+      }
+
+      at = @read_next(text, at)
     }
   }
 
@@ -89,6 +99,7 @@ pub Reader is LineReader {
     // The end of the input loses no stave.
     claim if succeeds { @gathered().is_prefix_of(pages.stored_in(result.pages)) }
 
+    @fit_tune()
     @end_tune()
     if @book.is_empty() {
       @problems.push(Problem { line: 1, column: 1, reason: :no_tunes })
@@ -114,10 +125,59 @@ pub Reader is LineReader {
       (old self).gathered().is_prefix_of(@gathered()[..seam]) and @gathered()[seam..] == added
     }
 
+    @fit_tune()
     @end_tune()
     @line += tunes.lines
     @book.append(take tunes.pages)
   }
+}
+
+// Holds the lines before the next title, and returns where they end.
+fn Reader.hold_tune(edit self, text: [u8], start: Size) -> Size {
+  end = next_title(text, start)
+  @held.extend(text[start..end])
+  end
+}
+
+// Returns where the next title's line begins, or else where the text ends.
+fn next_title(text: [u8], start: Size) -> Size {
+  var at = start
+  loop {
+    line_start = at
+    line = lines.next_line(text, edit at) else return text.size
+    if line.trim_start().starts_with(title_prefix) { return line_start }
+  }
+}
+
+// Reads the lines that were held, if there are any, under the shift that suits them best.
+fn Reader.fit_tune(edit self) {
+  if not @is_fitting { return }
+  text = replace(edit @held, [])
+  @is_fitting = false
+  @shift = fit.best_shift(pitches_in(text))
+
+  var at: Size = 0
+  while at < text.size { at = @read_next(text, at) }
+}
+
+// Returns the pitch of each row whose note can be read. No other line begins with a note.
+fn pitches_in(text: [u8]) -> List<Pitch> {
+  var pitches = List<Pitch>(), at: Size = 0
+  while lines.next_line(text, edit at) is some(line) {
+    if box.parse_pitch(name_in(line.trim_start())) is some(pitch) { pitches.push(pitch) }
+  }
+
+  pitches
+}
+
+inline fn name_in(typed_row: [u8]) -> [u8] { typed_row[..typed_row.find_in_or_end(name_ends)] }
+
+// Reads any staves that can be read at once, and then one line. Returns where that ends.
+inline fn Reader.read_next(edit self, text: [u8], start: Size) -> Size {
+  var at = start
+  if @book.is_in_tune and @stave is none and @shift == 0 { at = @add_aligned_staves(text, at) }
+  if lines.next_line(text, edit at) is some(line) { @add_line(line) }
+  at
 }
 
 // The book has gained the staves that are typed from `start` to `end`, and nothing else.
@@ -221,13 +281,14 @@ fn Reader.set_shift(edit self, value: [u8], column: Size) fails Reason {
   // A line that's refused does no more than a comment.
   claim if fails { identical(self, old self) }
 
-  shift = parse_shift(value) else fail :bad_shift
+  number = parse_shift(value)
+  if number is none and value != "fit".bytes { fail :bad_shift }
   if @book.is_in_tune and @line_of_bare_title is none { fail :late_shift }
   if @line_of_shift is some(line) { fail :repeated_shift(line) }
 
   if not @book.is_in_tune { @start_tune(untitled, column) }
   @line_of_shift = @line
-  @shift = shift
+  if number is some(shift) { @shift = shift } else { @is_fitting = true }
 }
 
 fn Reader.add_row(edit self, text: [u8], column: Size) {
@@ -264,7 +325,7 @@ fn Reader.add_row(edit self, text: [u8], column: Size) {
   if not @book.is_in_tune { @start_tune(untitled, column) }
   @line_of_bare_title = none
 
-  name = text[..text.find_in_or_end(name_ends)]
+  name = name_in(text)
   prove name.size == notation.name_size(text)
   pitch = box.parse_pitch(name) else return @report(column, :not_a_note)
   tooth = box.tooth_for(pitch + @shift)

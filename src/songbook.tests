@@ -152,7 +152,7 @@ test "a shift may have a sign, leading zeros, and spaces and tabs around it" {
   expect shifts_in("shift: {each("0", "-0", "+00")}\nC4 x") == [0]
 }
 
-const bad_shift = "a shift has to be a whole number from -36 to 36"
+const bad_shift = "a shift has to be fit, or a whole number from -36 to 36"
 const late_shift = "a shift has to come before its tune's first row"
 
 test "any other value is a mistake" {
@@ -199,4 +199,31 @@ test "a note that's unplayable once it's shifted is reported as it was typed" {
     == ["3:1: the box can't play F4 shifted by -2 (nearest: E4 or F#4)"]
   expect problems_in("shift: 1\n d4 .")
     == ["2:2: the box can't play d4 shifted by +1 (nearest: C#4 or Eb4)"]
+}
+
+test "fitting looks at all of a tune's staves, and stops at the next title" {
+  title = each("tune: b", " \ttune: b", "\u{feff}tune: b")
+  expect shifts_in("shift: fit\nD4 x.\nF#4 .x\n\n\u{feff} C#5 x.\nG4 .x\n{title}\nC4 x") == [-2, 0]
+}
+
+test "fitting counts a row with no marks or with another mistake, but not a comment" {
+  expect shifts_in("shift: fit\nC4 x\nB3 .\n# C2 x") == [5]
+  expect problems_in("shift: fit\nC4 x\nB3 ?")
+    == ["3:4: expected x for a mark, . or - for a rest, or a bar line"]
+}
+
+test "rows that are still unplayable are reported under the fitted shift" {
+  typed = "tune: Chromatic\nshift: fit\nC4  x....\nDb4 .x...\nD4  ..x..\nEb4 ...x.\nE4  ....x\n"
+  expect problems_in(typed) == ["4:1: the box can't play Db4 shifted by +2 (nearest: C4 or D4)"]
+}
+
+test "a fitted tune's other mistakes keep their lines" {
+  expect problems_in("shift: fit\nshift: 2\nEb4 x\n#\rC4 x\nD#4 x\nshift: fit\ntune:\nshift: fit")
+    == [
+      "2:1: line 1 already gives this tune's shift",
+      "4:2: {lone_return}",
+      "5:1: line 3 already has this note (a blank line starts a new stave)",
+      "6:1: {late_shift}",
+      "7:1: this tune has no rows",
+    ]
 }
