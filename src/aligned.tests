@@ -12,7 +12,7 @@ const narrow = "C4 |x..|.X|\nF#4 |-.x|..|\nbb5   |...|x.|\n"
 const wide = "D6|{"x.......|".repeat(8)}\r\nGb4|{".......x|".repeat(8)}\r\n"
 
 fn punched(typed: [u8]) -> Outcome {
-  book = lines.read_tunes<songbook.Reader>(typed).pages catch rejected {
+  book = lines.read_tunes(songbook.Reader(), typed).pages catch rejected {
     return Outcome { problems: rejected.problems }
   }
 

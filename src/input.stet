@@ -14,16 +14,20 @@ const usual_piece_size = 1 << 19
 
 type Piece = unread(List<u8>) | read(head: List<u8>, middle: Tunes, tail: List<u8>)
 
-// Reads a file, or else standard input, with the reader `R`.
-pub fn read<R: LineReader>(path: Path?, piece_size: Size = usual_piece_size) -> List<Page> {
+// Reads a file, or else standard input, with copies of a reader that has read nothing yet.
+pub fn read<R: LineReader>(
+  fresh: R,
+  path: Path?,
+  piece_size: Size = usual_piece_size,
+) -> List<Page> {
   file = if path is some(named) {
     io.open(named)
   } else {
-    io.open_stdin() else return read_stream<R>(io.stdin(), piece_size)
+    io.open_stdin() else return read_stream(fresh, io.stdin(), piece_size)
   }
 
   stat = file.stat()
-  book = read_opened<R>(file, stat, piece_size) catch failure {
+  book = read_opened(fresh, file, stat, piece_size) catch failure {
     check_unchanged(file, stat)
     fail failure
   }
@@ -37,23 +41,23 @@ fn check_unchanged(file: io.File, before: Stat) {
   if before.kind is :file and file.stat() != before { fail file.error(:changed) }
 }
 
-fn read_opened<R: LineReader>(file: io.File, stat: Stat, piece_size: Size) -> List<Page> {
+fn read_opened<R: LineReader>(fresh: R, file: io.File, stat: Stat, piece_size: Size) -> List<Page> {
   if stat.kind is :file and stat.size > 2 * piece_size {
-    read_file<R>(file, stat.size, piece_size)
+    read_file(fresh, file, stat.size, piece_size)
   } else {
-    read_stream<R>(file.reader(), piece_size)
+    read_stream(fresh, file.reader(), piece_size)
   }
 }
 
-fn read_file<R: LineReader>(file: io.File, size: Size, piece_size: Size) -> List<Page> {
+fn read_file<R: LineReader>(fresh: R, file: io.File, size: Size, piece_size: Size) -> List<Page> {
   starts = List.filled_by(size.ceil_div(piece_size), at => at * piece_size)
   with Spare = Shelves() {
     cores
-      .fold(starts, :in_order, Splitter(R.new()), start => {
+      .fold(starts, :in_order, Splitter(fresh), start => {
         var loan = spare.borrow()
         edit bytes = loan.buffer.room(min(piece_size, size - start))
         if file.read_at(start, edit bytes) < bytes.size { fail file.error(:busy) }
-        piece = read_piece<R>(bytes)
+        piece = read_piece(fresh, bytes)
         Spare.give_back(loan)
         piece
       }, add_piece)
@@ -62,8 +66,8 @@ fn read_file<R: LineReader>(file: io.File, size: Size, piece_size: Size) -> List
 }
 
 // A short input isn't worth starting the other cores for.
-fn read_stream<R: LineReader>(take input: io.Reader, piece_size: Size) -> List<Page> {
-  var splitter = Splitter(R.new())
+fn read_stream<R: LineReader>(fresh: R, take input: io.Reader, piece_size: Size) -> List<Page> {
+  var splitter = Splitter(fresh)
   while input.position() < 2 * piece_size {
     splitter.add(input.next() else return splitter.finish())
   }
@@ -73,15 +77,15 @@ fn read_stream<R: LineReader>(take input: io.Reader, piece_size: Size) -> List<P
     (edit source) => source.next(),
     :in_order,
     splitter,
-    bytes => read_piece<R>(bytes),
+    bytes => read_piece(fresh, bytes),
     add_piece,
   )
   whole.finish()
 }
 
-fn read_piece<R: LineReader>(bytes: [u8]) -> Piece {
+fn read_piece<R: LineReader>(fresh: R, bytes: [u8]) -> Piece {
   (start, end) = R.whole_tunes_in(bytes) else return :unread(copy bytes)
-  middle = lines.read_tunes<R>(bytes[start..end]) catch _ { return :unread(copy bytes) }
+  middle = lines.read_tunes(fresh, bytes[start..end]) catch _ { return :unread(copy bytes) }
   :read(copy bytes[..start], middle, copy bytes[end..])
 }
 

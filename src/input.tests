@@ -21,15 +21,16 @@ fn outcome_of(
 
 // Reads the input both at offsets and in order.
 fn check<R: LineReader>(
+  fresh: R,
   input: [u8],
   piece_size: Size,
   add_page: fn(edit Buffer, Page),
   expected: Outcome,
 ) {
   io.save("book", input)
-  expect outcome_of(() => read_file<R>(io.open("book"), input.size, piece_size), add_page)
+  expect outcome_of(() => read_file(fresh, io.open("book"), input.size, piece_size), add_page)
     == expected
-  expect outcome_of(() => read_stream<R>(io.reader("book"), piece_size), add_page) == expected
+  expect outcome_of(() => read_stream(fresh, io.reader("book"), piece_size), add_page) == expected
 }
 
 fn with_mistakes(input: [u8], count: Int) -> List<u8> {
@@ -45,14 +46,14 @@ test "a songbook that's read in pieces is the plain version's" (size: u8, piece:
   typed = "{samples.any_songbook(size)}\n{"tune: a\nC4 x.\n\nD4 .\n".repeat(size % 32)}"
   input = with_mistakes(typed, mistakes % 3)
   trace(input.utf8_lossy())
-  check<songbook.Reader>(input, 1 + 3 * Int(piece), paper.add_page, plain.punch(input))
+  check(songbook.Reader(), input, 1 + 3 * Int(piece), paper.add_page, plain.punch(input))
 }
 
 test "strips that are read in pieces are the plain version's" (size: u8, piece: u8, mistakes: u8) {
   strips = plain.punch("tune: a\nC4 x.\nD6 xx\ntune: b\nG4 x\n".repeat(1 + size % 12)).printed
   input = with_mistakes(samples.with_any_line_ends(strips), mistakes % 3)
   trace(input.utf8_lossy())
-  check<read_back.Reader>(input, 1 + 8 * Int(piece), retype.add_page, plain.recover(input))
+  check(read_back.Reader(), input, 1 + 8 * Int(piece), retype.add_page, plain.recover(input))
 }
 
 test "whatever the line endings, every row is punched or there's a mistake" (size: u8, piece: u8) {
@@ -68,7 +69,7 @@ test "whatever the line endings, every row is punched or there's a mistake" (siz
     expect expected == plain.punch(with_line_feeds)
   }
 
-  check<songbook.Reader>(input, 1 + 3 * Int(piece), paper.add_page, expected)
+  check(songbook.Reader(), input, 1 + 3 * Int(piece), paper.add_page, expected)
 }
 
 test "byte-order marks that start lines change no strip or report" (
@@ -80,7 +81,7 @@ test "byte-order marks that start lines change no strip or report" (
   unmarked = with_mistakes(typed, mistakes % 3)
   input = samples.with_byte_order_marks(unmarked)
   trace(input.utf8_lossy())
-  check<songbook.Reader>(input, 1 + 3 * Int(piece), paper.add_page, plain.punch(unmarked))
+  check(songbook.Reader(), input, 1 + 3 * Int(piece), paper.add_page, plain.punch(unmarked))
 }
 
 test "byte-order marks that start lines change nothing for --back" (
@@ -94,39 +95,65 @@ test "byte-order marks that start lines change nothing for --back" (
   unmarked = with_mistakes(samples.with_any_line_ends(strips), mistakes % 3)
   input = samples.with_byte_order_marks(unmarked)
   trace(input.utf8_lossy())
-  check<read_back.Reader>(input, 1 + 8 * Int(piece), retype.add_page, plain.recover(unmarked))
+  check(read_back.Reader(), input, 1 + 8 * Int(piece), retype.add_page, plain.recover(unmarked))
 }
 
 test "a strip that's cut short is reported in the same place if byte-order marks follow it" {
   strip = plain.punch("C4 x.").printed.lines()
   unmarked = "{strip[..each(1..=strip.size)].join("\n")}\n"
   input = "{unmarked}{"\u{feff}".repeat(each(1, 2))}"
-  check<read_back.Reader>(input, each(1, 100), retype.add_page, plain.recover(unmarked))
+  check(read_back.Reader(), input, each(1, 100), retype.add_page, plain.recover(unmarked))
 }
 
 test "mistakes keep their order and their lines beside tunes that other cores have read" {
   tunes = "tune: a\nC4 x\n".repeat(4)
   typed = "{tunes}tune: bare\n{tunes}C4 x\n{tunes}D4 xx\n{tunes}tune: last"
   expect plain.punch(typed).problems.map(found => found.line) == [9, 18, 27, 36]
-  check<songbook.Reader>(typed, each(1..=80), paper.add_page, plain.punch(typed))
+  check(songbook.Reader(), typed, each(1..=80), paper.add_page, plain.punch(typed))
 }
 
 test "the middle of an ordinary piece is read by the core that has it" {
   typed = "tune: a\nC4 x\n".repeat(4)
-  expect read_piece<songbook.Reader>(typed) is :read(_, Tunes { lines: 4, .. }, _)
+  expect read_piece(songbook.Reader(), typed) is :read(_, Tunes { lines: 4, .. }, _)
   strips = plain.punch(typed).printed
   for piece in [strips, strips.replace("\n", "\r\n")] {
-    expect read_piece<read_back.Reader>(piece) is :read(_, Tunes { lines: 18, .. }, _)
+    expect read_piece(read_back.Reader(), piece) is :read(_, Tunes { lines: 18, .. }, _)
   }
 }
 
 test "a file that has become shorter isn't taken for a whole songbook" {
   io.save("book", "C4 x\n")
-  expect read_file<songbook.Reader>(io.open("book"), 9, 2) fails io.Error { reason: :busy, .. }
+  expect read_file(songbook.Reader(), io.open("book"), 9, 2) fails io.Error { reason: :busy, .. }
 }
 
 test "a tune is fitted as a whole, wherever the pieces are cut" {
   late_sharp = "tune: a\nshift: fit\nD4 x.\nF#4 .x\n\nG4 x\n\nC#5 x\n"
   typed = "{late_sharp}tune: b\nC4 x\ntune: c\nshift: 12\nG3 x\n".repeat(4) + each("", "C9 x")
-  check<songbook.Reader>(typed, 1 + 3 * each(0..50), paper.add_page, plain.punch(typed))
+  check(songbook.Reader(), typed, 1 + 3 * each(0..50), paper.add_page, plain.punch(typed))
+}
+
+test "fitting every tune, in pieces, is as the plain version does it" (
+  size: u8,
+  piece: u8,
+  mistakes: u8,
+) {
+  tunes = "tune: a\nD4 x.\nF#4 .x\n\nC#5 .\n".repeat(size % 8)
+  typed = "{samples.any_songbook(size)}\n{tunes}".replace("shift: ", "# ")
+  input = samples.with_byte_order_marks(with_mistakes(typed, mistakes % 3))
+  trace(input.utf8_lossy())
+  expected = plain.punch(input, fits_all: true)
+  if mistakes % 3 == 0 { expect expected.problems.is_empty() }
+  check(songbook.Reader(fits_all: true), input, 1 + Int(piece), paper.add_page, expected)
+}
+
+test "fitting every tune moves none in a songbook that's accepted already" (size: u8, piece: u8) {
+  typed = samples.any_songbook(size)
+  trace(typed)
+  check(
+    songbook.Reader(fits_all: true),
+    typed,
+    1 + 3 * Int(piece),
+    paper.add_page,
+    plain.punch(typed),
+  )
 }

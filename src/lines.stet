@@ -5,9 +5,7 @@ import ./problem { Rejected }
 // Whole tunes with no mistakes, and the number of lines that they took.
 pub data Tunes { pages: List<Page>, lines: Size }
 
-pub trait LineReader: Owned {
-  new() -> Self
-
+pub trait LineReader: Owned + Copy {
   // Reads lines that each end with a line feed, except perhaps the last of the input.
   add_lines(edit self, text: [u8]) fails Rejected
   finish(take self) -> Tunes fails Rejected
@@ -55,8 +53,7 @@ fn Splitter.read_waiting<R: LineReader>(edit self) {
   @waiting.clear()
 }
 
-pub fn read_tunes<R: LineReader>(text: [u8]) -> Tunes {
-  var reader = R.new()
+pub fn read_tunes<R: LineReader>(take reader: R, text: [u8]) -> Tunes {
   reader.add_lines(text)
   reader.finish()
 }

@@ -7,7 +7,6 @@ Echo is LineReader {
     while next_line(text, edit at) is some(line) { @seen.push(line.utf8_lossy()) }
   }
 
-  fn new() -> Echo { Echo {} }
   fn finish(take self) -> Tunes { Tunes { pages: [], lines: @seen.size } }
   fn whole_tunes_in(_piece: [u8]) -> (Size, Size)? { none }
   fn add_tunes(edit self, take _tunes: Tunes) {}

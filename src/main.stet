@@ -14,17 +14,18 @@ import ./songbook
 // Turns tunes that are typed as one row for each note into punch strips for the Linnet 20.
 data Options {
   back: Bool,       // read printed strips, and type out their tunes
+  fit: Bool,        // shift each tune that has no shift line into the key that suits the box best
   file: cli.File?,  // the file to read, in place of standard input
-}
+} where not (fit and back), "--fit can't be used with --back"
 
 Options is cli.Cli { file as "FILE" }
 
 fn run(options: Options) {
   path = options.file?.path()
   if options.back {
-    output.print(input.read<read_back.Reader>(path), retype.add_page)
+    output.print(input.read(read_back.Reader(), path), retype.add_page)
   } else {
-    output.print(input.read<songbook.Reader>(path), paper.add_page)
+    output.print(input.read(songbook.Reader(fits_all: options.fit), path), paper.add_page)
   }
 }
 

@@ -312,3 +312,49 @@ test "a fitted strip gives the shift that was chosen" with scenarios {
       == CommandResult { stdout: strip_under("tune: Untitled\nshift: +1", "E4 x.x") }
   })
 }
+
+test "--fit fits each tune that has no shift line" with scenarios {
+  typed = """
+    tune: Fits
+    G4 x.
+
+    tune: Late sharp
+    D4 x.
+    F#4 .x
+
+    C#5 x.
+    G4 .x
+
+    tune: Low
+    # an octave up
+      shift:12
+    G3 x
+
+    """
+  strips = [
+    strip_under("tune: Fits", "G4 x."),
+    strip_under("tune: Late sharp\nshift: -2", "C4 x...\nE4 .x..\nB4 ..x.\nF4 ...x"),
+    strip_under("tune: Low\nshift: +12", "G4 x"),
+  ]
+  with_tool(() => {
+    write_file("book.txt", typed)
+    expect run_command("--fit book.txt") == CommandResult { stdout: strips.join("\n") }
+  })
+}
+
+test "a shift of zero keeps a tune from --fit, but a refused shift line doesn't" with scenarios {
+  with_tool(() => {
+    expect run_command("--fit", input: "shift: 0\nEb4 x").stderr
+      == "<stdin>:2:1: the box can't play Eb4 (nearest: D4 or E4)\n"
+    expect run_command("--fit", input: "Eb4 x\nshift: 0").stderr
+      == "<stdin>:2:1: a shift has to come before its tune's first row\n"
+  })
+}
+
+test "--fit with --back is a wrong option" with scenarios {
+  with_tool(() => {
+    result = run_command(each("--fit --back", "--back --fit"), input: waltz_strip)
+    expect result.exit_code == 2 and result.stdout == ""
+    expect result.stderr.contains("--fit can't be used with --back")
+  })
+}

@@ -49,7 +49,7 @@ fn Sample.add_stave(edit self, beats_so_far: Int, beats: Int) {
 }
 
 fn punched(typed: [u8]) -> Text {
-  pages.text_of(lines.read_tunes<songbook.Reader>(typed).pages, add_page)
+  pages.text_of(lines.read_tunes(songbook.Reader(), typed).pages, add_page)
 }
 
 test "the printed strip is the model's, with one hole for each mark" (size: u8) {

@@ -126,7 +126,6 @@ fn Typist.add_shift(edit self, value: [u8], column: Size, later: [List<u8>]) {
 }
 
 fn Typist.add_row(edit self, text: [u8], column: Size) {
-  if @tunes.is_empty() { @tunes.push(Tune { title: "Untitled" }) }
   @line_of_bare_title = none
   name = first_word(text)
   pitch = box.parse_pitch(name) else return @report(column, :not_a_note)
@@ -164,7 +163,7 @@ fn Typist.add_row(edit self, text: [u8], column: Size) {
   for at, is_marked in marks { beats[beats.size - marks.size + at][played] = is_marked }
 }
 
-pub fn punch(input: [u8]) -> Outcome {
+pub fn punch(input: [u8], fits_all: Bool = false) -> Outcome {
   lines = lines_of(input)
   var typist = Typist {}
   for line in lines {
@@ -176,11 +175,19 @@ pub fn punch(input: [u8]) -> Outcome {
     } else if text.strip_prefix("tune:") is some(typed) {
       typist.end_tune()
       if title_in(typed) is none { typist.report(column, :bad_title) }
-      typist.tunes.push(Tune { title: title_in(typed) else "" })
+      shift: Shift = if fits_all { fitted(lines[typist.line..]) } else { 0 }
+      typist.tunes.push(Tune { title: title_in(typed) else "", shift })
       typist.line_of_bare_title = typist.line
     } else if text.strip_prefix("shift:") is some(value) {
       typist.add_shift(value.trim_chars(blanks), column, lines[typist.line..])
     } else if text[0] != '#' {
+      if typist.tunes.is_empty() {
+        typist.tunes.push(Tune {
+          title: "Untitled",
+          shift: if fits_all { fitted(lines) } else { 0 },
+        })
+      }
+
       typist.add_row(text, column)
     }
 

@@ -45,9 +45,9 @@ spec fn all_lines(book: Book, strip: Strip, beats: Int) -> [u8] {
   stored_lines(book) + beat_lines(strip_chords(strip, 0, beats - book.beats), book.beats)
 }
 
-pub Reader is LineReader {
-  fn new() -> Reader { Reader {} }
+pub fn Reader.new() -> Reader { Reader {} }
 
+pub Reader is LineReader {
   fn add_lines(edit self, text: [u8]) fails Rejected {
     var at: Size = 0
     while at < text.size {

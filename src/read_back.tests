@@ -1,11 +1,11 @@
 import ./plain { Outcome }
 import ./retype
 
-fn typed_book(typed: Str) -> List<pages.Page> { lines.read_tunes<songbook.Reader>(typed).pages }
+fn typed_book(typed: Str) -> List<pages.Page> { lines.read_tunes(songbook.Reader(), typed).pages }
 
 fn printed(book: [pages.Page]) -> List<u8> { pages.text_of(book, paper.add_page).into_bytes() }
 
-fn read(strips: [u8]) -> List<pages.Page> { lines.read_tunes<Reader>(strips).pages }
+fn read(strips: [u8]) -> List<pages.Page> { lines.read_tunes(Reader(), strips).pages }
 
 fn problem_in(strips: [u8]) -> Text? {
   _ = read(strips) catch rejected {

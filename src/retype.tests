@@ -3,7 +3,7 @@ import ./lines
 import ./plain
 import ./songbook
 
-fn read(typed: Str) -> List<Page> { lines.read_tunes<songbook.Reader>(typed).pages }
+fn read(typed: Str) -> List<Page> { lines.read_tunes(songbook.Reader(), typed).pages }
 
 fn retyped(book: [Page]) -> Text { pages.text_of(book, add_page) }
 

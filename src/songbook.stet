@@ -25,6 +25,7 @@ const name_ends = ascii_set("| \t")
 type Stave { first_line: Size = 0, line_of_tooth: [Size?; tooth_count] = [none; tooth_count] }
 
 pub type Reader {
+  fits_all: Bool,  // Each tune is fitted first, and then a number on its shift line overrules that.
   book: Book = Book(),
   problems: List<Problem> = [],
   line: Size = 0,
@@ -60,9 +61,9 @@ spec fn Reader.gathered(self) -> [Stored] {
   @book.stored() + pages.staves_of(@melody, @book.beats, @book.shift, @melody.stave_count())
 }
 
-pub Reader is LineReader {
-  fn new() -> Reader { Reader {} }
+pub fn Reader.new(fits_all: Bool = false) -> Reader { Reader { fits_all, is_fitting: fits_all } }
 
+pub Reader is LineReader {
   fn add_lines(edit self, text: [u8]) {
     // Either I see the lines that were read, whatever my editor, or I'm told of a mistake.
     claim has_plain_line_ends(text, 0, text.size) or @problems.size > old @problems.size
@@ -225,7 +226,7 @@ fn Reader.add_line(edit self, line: [u8]) {
     @end_stave()
   } else if text.strip_prefix(title_prefix) is some(title) {
     @start_tune(title, column)
-    (@shift, @line_of_shift) = (0, none)
+    (@shift, @line_of_shift, @is_fitting) = (0, none, @fits_all)
   } else if text.strip_prefix(shift_prefix) is some(value) {
     @set_shift(value.trim_chars(blanks), column) catch reason { @report(column, reason) }
   } else if not text.starts_with("#") {
@@ -288,7 +289,7 @@ fn Reader.set_shift(edit self, value: [u8], column: Size) fails Reason {
 
   if not @book.is_in_tune { @start_tune(untitled, column) }
   @line_of_shift = @line
-  if number is some(shift) { @shift = shift } else { @is_fitting = true }
+  if number is some(shift) { @shift = shift } else if not @fits_all { @is_fitting = true }
 }
 
 fn Reader.add_row(edit self, text: [u8], column: Size) {

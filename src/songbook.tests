@@ -1,6 +1,6 @@
 import ./plain
 
-fn read(typed: [u8]) -> List<pages.Page> { lines.read_tunes<Reader>(typed).pages }
+fn read(typed: [u8]) -> List<pages.Page> { lines.read_tunes(Reader(), typed).pages }
 
 fn holes_in(typed: Str) -> List<u32> {
   pages.tunes_in(read(typed)).flat_map(tune => tune.beats).map(beat => {
