@@ -8,17 +8,15 @@ spec fn unplayable(rows: [Pitch], shift: Int) -> Int {
   rows.count(pitch => not box.plays(pitch + shift))
 }
 
-// Any other shift leaves more rows unplayable, or else is further from zero, or else is downward.
-pub spec fn is_best(shift: Int, rows: [Pitch]) -> Bool {
-  every other in -36..=36 {
-    unplayable(rows, shift) < unplayable(rows, other)
-      or unplayable(rows, shift) == unplayable(rows, other)
-        and (shift.abs() < other.abs() or shift.abs() == other.abs() and shift >= other)
-  }
+// It leaves fewer rows unplayable, or else is nearer to zero, or else isn't the downward one.
+spec fn is_preferred(shift: Int, other: Int, rows: [Pitch]) -> Bool {
+  unplayable(rows, shift) < unplayable(rows, other)
+    or unplayable(rows, shift) == unplayable(rows, other)
+      and (shift.abs() < other.abs() or shift.abs() == other.abs() and shift >= other)
 }
 
 pub fn best_shift(rows: [Pitch]) -> Shift {
-  claim is_best(result, rows)
+  claim every other in -36..=36 { is_preferred(result, other, rows) }
 
   // A tune that can be played in some key is, and one that fits already isn't moved.
   claim every shift in -36..=36 {
@@ -30,6 +28,9 @@ pub fn best_shift(rows: [Pitch]) -> Shift {
   playable = count_playable(rows)
   var best: Shift = 0
   for distance in 1..max_shift + 1 {
+    invariant best.abs() < distance
+    invariant every other in 1 - distance..distance { is_preferred(best, other, rows) }
+
     if playable[max_shift + distance] > playable[max_shift + best] { best = distance }
     if playable[max_shift - distance] > playable[max_shift + best] { best = -distance }
   }

@@ -191,6 +191,7 @@ inline fn put_row(edit row: [u8], pitch: Pitch, marks: u64, beats: Beats) {
   row[label_size..label_size + 64].copy_from(keys)
   row[label_size + 63..label_size + 71].copy_from(last_bar)
   row[size - 2..size].copy_from("|\n")
+  proof label_is_typed(pitch)
   proof keys_by_place(marks, beats)
 }
 

@@ -41,6 +41,10 @@ pub type Reader {
   held: List<u8> = [],
 }
   claim @stave is none or @book.is_in_tune
+  // Once a tune has a stave, its rows are read under just one shift, which is the one on its strip.
+  claim @book.shift == @shift and not @is_fitting and @line_of_bare_title is none
+    or @stave is none and @book.beats == 0 and @book.shift == 0
+  claim @is_fitting or @held.is_empty()
   // A tooth has no marks until it has had its row.
   claim if @stave is some(stave) {
     every tooth in 0..tooth_count {
@@ -61,16 +65,23 @@ spec fn Reader.gathered(self) -> [Stored] {
   @book.stored() + pages.staves_of(@melody, @book.beats, @book.shift, @melody.stave_count())
 }
 
+spec fn has_lone_return(text: [u8]) -> Bool { not has_plain_line_ends(text, 0, text.size) }
+
 pub fn Reader.new(fits_all: Bool = false) -> Reader { Reader { fits_all, is_fitting: fits_all } }
 
 pub Reader is LineReader {
   fn add_lines(edit self, text: [u8]) {
     // Either I see the lines that were read, whatever my editor, or I'm told of a mistake.
-    claim has_plain_line_ends(text, 0, text.size) or @problems.size > old @problems.size
+    // A carriage return in lines that are held stays there until it's told.
+    spec was_held = has_lone_return(old @held) and (old @held).ends_with("\n")
+    claim if has_lone_return(text) or was_held {
+      @problems.size > old @problems.size or has_lone_return(@held)
+    }
 
     var at: Size = 0
     while at < text.size {
       invariant has_plain_line_ends(text, 0, at) or @problems.size > old @problems.size
+      invariant not was_held or @held == old @held or @problems.size > old @problems.size
 
       if @is_fitting {
         at = @hold_tune(text, at)
@@ -84,7 +95,7 @@ pub Reader is LineReader {
 
   fn finish(take self) -> Tunes fails Rejected {
     // There's no book to print if there was a problem.
-    claim if succeeds { @problems.is_empty() }
+    claim if succeeds { @problems.is_empty() and not has_lone_return(@held) }
 
     // Every problem is told, in the order of the lines.
     claim if fails rejected {
@@ -135,6 +146,9 @@ pub Reader is LineReader {
 
 // Holds the lines before the next title, and returns where they end.
 fn Reader.hold_tune(edit self, text: [u8], start: Size) -> Size {
+  proved require @is_fitting and start <= text.size
+  claim start <= result <= text.size and @held == old @held + text[start..result]
+
   end = next_title(text, start)
   @held.extend(text[start..end])
   end
@@ -152,13 +166,20 @@ fn next_title(text: [u8], start: Size) -> Size {
 
 // Reads the lines that were held, if there are any, under the shift that suits them best.
 fn Reader.fit_tune(edit self) {
+  claim @held.is_empty() and (old self).gathered().is_prefix_of(@gathered())
+  claim if has_lone_return(old @held) { @problems.size > old @problems.size }
+
   if not @is_fitting { return }
   text = replace(edit @held, [])
   @is_fitting = false
   @shift = fit.best_shift(pitches_in(text))
 
   var at: Size = 0
-  while at < text.size { at = @read_next(text, at) }
+  while at < text.size {
+    invariant has_plain_line_ends(text, 0, at) or @problems.size > old @problems.size
+
+    at = @read_next(text, at)
+  }
 }
 
 // Returns the pitch of each row whose note can be read. No other line begins with a note.
@@ -175,6 +196,11 @@ inline fn name_in(typed_row: [u8]) -> [u8] { typed_row[..typed_row.find_in_or_en
 
 // Reads any staves that can be read at once, and then one line. Returns where that ends.
 inline fn Reader.read_next(edit self, text: [u8], start: Size) -> Size {
+  require not @is_fitting
+
+  claim has_plain_line_ends(text, start, result) or @problems.size > old @problems.size
+  claim (old @book).stored().is_prefix_of(@book.stored())
+
   var at = start
   if @book.is_in_tune and @stave is none and @shift == 0 { at = @add_aligned_staves(text, at) }
   if lines.next_line(text, edit at) is some(line) { @add_line(line) }
@@ -184,6 +210,7 @@ inline fn Reader.read_next(edit self, text: [u8], start: Size) -> Size {
 // The book has gained the staves that are typed from `start` to `end`, and nothing else.
 spec fn has_gained(stored: [Stored], before: [Stored], text: [u8], start: Int, end: Int) -> Bool {
   decreases stored.size
+  claim if result { before.is_prefix_of(stored) }
 
   if stored.size <= before.size { return stored == before and start == end }
   any found: aligned.Found {
@@ -198,7 +225,8 @@ spec fn has_gained(stored: [Stored], before: [Stored], text: [u8], start: Int, e
 
 // Returns where the first line is that has to be read by itself.
 simd fn Reader.add_aligned_staves(edit self, text: [u8], start: Size) -> Size {
-  proved require @book.is_in_tune
+  // These staves are read at their typed pitches.
+  proved require @book.is_in_tune and @shift == 0 and @book.shift == 0 and not @is_fitting
   claim has_gained(@book.stored(), (old @book).stored(), text, start, result)
   claim has_plain_line_ends(text, start, result)
 
@@ -215,8 +243,11 @@ simd fn Reader.add_aligned_staves(edit self, text: [u8], start: Size) -> Size {
 }
 
 fn Reader.add_line(edit self, line: [u8]) {
+  proved require not @is_fitting
+
   // A line that ends a stave doesn't lose it.
   claim if @stave is none { (old self).gathered().is_prefix_of(@gathered()) }
+  claim (old @book).stored().is_prefix_of(@book.stored())
   claim if line.has('\r') { @problems.size > old @problems.size }
 
   @line += 1
@@ -293,6 +324,8 @@ fn Reader.set_shift(edit self, value: [u8], column: Size) fails Reason {
 }
 
 fn Reader.add_row(edit self, text: [u8], column: Size) {
+  proved require not @is_fitting
+
   // A note that the box can't play is reported where it was typed.
   claim if pitch_of(text) is some(pitch) and shifted_tooth_of(text, @shift) is none {
     any found in @problems {
@@ -404,7 +437,7 @@ fn Reader.place_row(edit self, playable: Tooth?, earlier_line: Size?) fails Reas
 }
 
 fn Reader.start_stave(edit self) {
-  proved require @book.is_in_tune
+  proved require @book.is_in_tune and not @is_fitting and @line_of_bare_title is none
 
   if @book.shift != @shift { @book.shift_tune(@shift) }
   @stave = Stave {}

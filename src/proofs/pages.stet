@@ -134,7 +134,8 @@ spec fn stave_in(stored: Stored) -> Stave {
 proof fn stave_reads_back(bytes: [u8], stored: Stored) {
   spec stave = stave_in(stored)
 
-  require appears_at(bytes, encoded(stored), 0), bytes[0] != title_tag, bytes[0] != tally_tag
+  require appears_at(bytes, encoded(stored), 0)
+  require bytes[0] != title_tag, bytes[0] != shift_tag, bytes[0] != tally_tag
 
   claim stored.content is :stave(_) and bytes.size >= 4 and bytes[0] == stave.beats
   claim bytes.load_le32(0) >> 8 == teeth_of(stave, tooth_count)

@@ -15,6 +15,17 @@ proof fn keys_by_place(marks: u64, count: Int) {
   if count > 1 { keys_by_place(marks, count - 1) }
 }
 
+proof fn label_is_typed(pitch: Int) {
+  require 0 <= pitch < labels.size
+  claim typed_label(pitch).size == label_size
+  claim every at in 0..label_size { typed_label(pitch)[at] == byte_of(labels[pitch], at) }
+
+  prove every own in 0..labels.size {
+    typed_label(own).size == label_size
+      and every at in 0..label_size { typed_label(own)[at] == byte_of(labels[own], at) }
+  }
+}
+
 proof fn highest_tooth(all: u32, left: u32, lowest: Int) {
   require 0 <= lowest <= tooth_count, count_ones(all, lowest) > 0
   require every tooth in 0..32 {
