@@ -82,12 +82,57 @@ Mistakes are reported with their line and column, and then no strip is printed f
     D4  |........|x.......|
     C4  |x.......|..x...x.|
 
-`--back` checks a strip by its layout and its counts. So it doesn't notice a hole that was moved, and types out the changed melody. Nor does it notice that a whole strip is missing.
+`--back` checks a strip by its layout and its counts. So it doesn't notice a hole that was moved, and types out the changed melody. Nor does it notice that a whole strip is missing, or that a shift line was removed or changed to another.
 
 It exits with 1 for a mistake in the input, 2 for a wrong option or input that can't be read, and 3 if the output couldn't be written.
 
+## Changing key
+A major scale fits the box only in C, F and G. You can type a tune in another key as it's written, and have it moved. This one is in D.
+
+    $ cat examples/joy.txt
+    tune: Joy to the World
+    shift: fit
+    D5  |x...|....|
+    C#5 |.x..|....|
+    B4  |..x.|....|
+    A4  |...x|....|
+    G4  |....|x...|
+    F#4 |....|.x..|
+    E4  |....|..x.|
+    D4  |....|...x|
+
+    $ tmp/punchstrip examples/joy.txt
+    tune: Joy to the World
+    shift: -2
+      C D E F F G A B B C D E F F G A B B C D
+              #     b           #     b
+      4 4 4 4 4 4 4 4 4 5 5 5 5 5 5 5 5 5 6 6
+    +-------------- this end in --------------+
+    | . . . . . . . . . O . . . . . . . . . . | 1
+    | . . . . . . . . O . . . . . . . . . . . | 2
+    | . . . . . . O . . . . . . . . . . . . . | 3
+    | . . . . . O . . . . . . . . . . . . . . | 4
+    | . . . O . . . . . . . . . . . . . . . . | 5
+    | . . O . . . . . . . . . . . . . . . . . | 6
+    | . O . . . . . . . . . . . . . . . . . . | 7
+    | O . . . . . . . . . . . . . . . . . . . | 8
+    +-----------------------------------------+
+    8 beats, 8 holes
+
+- `shift: N` moves every note of its tune up N semitones, or down if N is negative, from -36 to 36. A tune may have one shift line, after its title and before its first row. One before any title or row starts the tune "Untitled".
+- `shift: fit` takes the shift that leaves the fewest rows unplayable, over all the tune's staves. Among equals, it takes the nearest to zero, and then the upward one. Every row whose note can be read counts, even with no marks or with another mistake.
+- `--fit` fits each tune that has no shift line, and `shift: 0` keeps a tune where it is. `--fit` can't be used with `--back`.
+- The strip gives the shift under its title, unless it's zero. Its columns are still the box's own notes.
+- `--back` types the shift line, and the rows at the pitches that you typed. A silent stave's one row is the note that shifts to C4. Notes are spelled C, C#, D, Eb, E, F, F#, G, Ab, A, Bb and B.
+
+A note that still can't be played is reported as you typed it, with what you could type there instead.
+
+    $ printf 'shift: -2\nF4 x\n' | tmp/punchstrip
+    <stdin>:2:1: the box can't play F4 shifted by -2 (nearest: E4 or F#4)
+
 ## How it works
 - The input is read in pieces on all cores (src/input.stet). A stave whose bar lines line up is packed into bits all at once (src/aligned.stet), and any other a row at a time (src/row.stet).
+- A tune that's to be fitted is held as text until its end, and then read under the best shift (src/fit.stet). A shifted tune is read a row at a time.
 - Nothing is printed until all of the input has been checked, so the packed rows wait in memory, at about a bit and a quarter for each beat of a row (src/pages.stet).
 - Each 64 beats are then laid out in eight-by-eight tiles (src/grid.stet). Masks and shifts transpose all of those tiles together, one in each lane of a vector (src/tiles.stet).
 - The lines are printed from tables, again on all cores (src/paper.stet and src/output.stet).
@@ -99,35 +144,39 @@ slow/load.py times a made-up songbook of 63 million beats, which is 815 MB typed
 | Punching | 0.15 s | 1.0 s | 112 MB |
 | `--back` | 0.19 s | 0.6 s | 139 MB |
 
-A songbook of four million beats takes about 15 ms and 17 MB, if its output is thrown away. Each beat takes several times as long in a stave that isn't lined up or has over 64 beats, and after a tune's first 10,000 beats or so. A songbook with a byte-order mark before every title is read on one core. Set STET_CORES to use fewer cores.
+A songbook of four million beats takes about 15 ms and 17 MB, if its output is thrown away. Each beat takes several times as long in a stave that isn't lined up or has over 64 beats, and after a tune's first 10,000 beats or so. A songbook with a byte-order mark before every title is read on one core. With `--fit`, the large songbook takes 0.5 s. Fitting a tune takes up to about three times its typed size in memory. Set STET_CORES to use fewer cores.
 
 ## What's proved
 There are claims about each step from a typed row to its printed holes, and back, though not about the program as a whole. They compare the fast code with plain descriptions that take one byte or one mark at a time: src/notation.stet for what's typed, and src/appearance.stet for what's printed.
 
 **Reading**
 - A note's name gives its pitch. A pitch gets a tooth exactly if it's in the box's list, and then it's that pitch's tooth.
-- A row that's accepted gives its own note exactly its marks, each at its beat, wherever its bar lines are. It changes no other note, and no two marks share a hole.
+- A row that's accepted gives its own note, moved by its tune's shift, exactly its marks, each at its beat, wherever its bar lines are. It changes no other note, and no two marks share a hole.
+- Once a tune has a stave, its rows are read under the shift that's stored for its strip. Only an unshifted tune has staves read all at once.
+- Given the pitches of a tune's rows, fitting takes the shift that leaves the fewest unplayable, then the nearest to zero, then the upward one. So it makes them all playable if any shift can, and doesn't move them if they already are. Gathering those pitches, and reading the tune under that shift, are only tested.
 - A stave's second row for a note is reported, even if the first had a mistake.
 - No stave is lost where it, its tune or the input ends.
 - Staves that are read all at once are stored with exactly the marks of their rows, each stave once and in order. None with a mistake is read that way.
-- A row for a note that the box can't play is reported, with that pitch. A reader forgets no mistake, lists them in the order of their lines, and gives no songbook to print if it found one.
-- If the lines that a reader of typed tunes is given have a carriage return that isn't straight before a line feed, it finds a mistake.
+- A row for a note that the box can't play after the shift is reported, with the typed pitch and the shift. A reader forgets no mistake, lists them in the order of their lines, and gives no songbook to print if it found one.
+- If the lines that a reader of typed tunes is given have a carriage return that isn't straight before a line feed, it finds a mistake. In a tune that's being fitted, that may be later, but it gives no songbook while it still holds such a line.
 
 **Keeping**
-- A songbook in memory gives back exactly the titles, marks and counts that were put in it, in order, wherever its pages end. A stave of any length is stored whole, and its tune gains just as many beats.
+- A songbook in memory gives back exactly the titles, shifts, marks and counts that were put in it, in order, wherever its pages end. A stave of any length is stored whole, and its tune gains just as many beats.
 
 **Punching**
 - The strip has a hole at a note and beat exactly if a mark was stored there. It has none beside its teeth or after its last beat.
-- The text for a stave is one numbered line for each of its beats, with an `O` for each mark and a `.` for each rest, as if each had been moved by itself. Nothing that's written past the last beat is kept. Titles and counts are printed as they were stored.
+- The text for a stave is one numbered line for each of its beats, with an `O` for each mark and a `.` for each rest, as if each had been moved by itself. Nothing that's written past the last beat is kept. Titles, shifts and counts are printed as they were stored.
 
 **`--back`**
 - Transposing a strip back gives the same marks, and none after the last beat.
 - The beats that `--back` stores would be printed as exactly the lines that it took for beats, and none is lost where the input ends. No two melodies print alike, so they're the melody that was punched.
-- It types each stored mark at its own note and beat, and no others.
+- A shift that it stores would be printed as exactly the line that it came from.
+- It types each stored shift, and each stored mark at its own beat and at the note that shifts to its tooth, and no others. That note's name reads back as the same tooth under the same shift.
 
 ## Where the proofs stop
 These are only tested:
-- Cutting the input into lines, ignoring byte-order marks, telling a row from a title, a comment or a blank line, and so where tunes and the other staves begin and end. The proofs about a single row begin once it has been picked out, and take its line and column as given.
+- Cutting the input into lines, ignoring byte-order marks, telling a row from a title, a shift line, a comment or a blank line, and so where tunes and the other staves begin and end. The proofs about a single row begin once it has been picked out, and take its line and column as given.
+- Reading a shift line's value, that it affects no other tune, and which tunes `--fit` fits.
 - That a comment changes nothing, that a strip's title is the one that was typed, and that its count of holes is right for the whole tune.
 - That right input is accepted, in either direction, and that ordinary staves and lines take the fast paths. The proofs say what accepted input means.
 - The other mistakes, and the wording and places of all of them.
@@ -135,8 +184,8 @@ These are only tested:
 - Refusing a file that changes while it's read. That goes by its size and time, so a write that changes neither isn't noticed.
 - A strip's heading, which names each column's note, its last edge, and `--back`'s checks of those and of the counts.
 - That the transpose is vector instructions. test/vector_code.py reads the machine code for SSE, AVX2 and AVX-512, and is skipped on processors other than x86-64.
-- The time. test/songbook.py punches songbooks of three and four million beats, compares them with strips made a mark at a time, and reads them back.
+- The time. test/songbook.py punches songbooks of three and four million beats, compares them with strips made a mark at a time, and reads them back. test/shifted.py shifts and fits three million, as a songbook and as one tune, from a file and a pipe.
 
 The whole program is also compared with a plain version, src/plain.tests, on generated songbooks and strips, with and without mistakes.
 
-The proofs are about calls that return. Sizes and indexes that aren't proved safe are checked at run time, and so is the rule that strips read by another core are only added between two strips.
+The proofs are about calls that return. Sizes and indexes that aren't proved safe are checked at run time, and so are these rules: strips read by another core are only added between two strips, a tune's shift is stored at most once and before its beats, and no line is read while its tune is waiting to be fitted.
