@@ -231,6 +231,7 @@ inline fn put_bar(
   for cache_line in 0..6 { lines.prefetch(look_ahead + 64 * cache_line) }
   var size = 0
   for beat in 0..8 {
+    // Each beat adds its own line to those before it.
     invariant 0 <= size <= lines.size
       and before + lines[..size] == first_lines(strip, 8 * bar + beat, beats_before)
 

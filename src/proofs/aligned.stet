@@ -171,6 +171,5 @@ pub proof fn stave_has_plain_line_ends(found: Found, text: [u8], start: Int) {
   } else {
     // The last line is the blank one that ends the stave.
     notation.rows_have_plain_line_ends(text, start, found.lines - 1, beats)
-    notation.plain_line_end(text, after_lines(text, start, found.lines - 1))
   }
 }

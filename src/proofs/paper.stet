@@ -41,8 +41,6 @@ proof fn tables_make_line(line: [u8], holes: Holes) {
   prove are_cells(low_cells[u8.wrap(holes)], u8.wrap(holes), 0)
   prove are_cells(middle_cells[u8.wrap(holes >> 8)], u8.wrap(holes >> 8), 8)
   prove are_cells(high_cells[u8.wrap(holes >> 16)], u8.wrap(holes >> 16), 16)
-
-  columns_make_line(line, holes)
 }
 
 spec fn shows_column(line: [u8], holes: Holes, column: Int) -> Bool {
@@ -114,11 +112,6 @@ proof fn matches_make_line(line: [u8], full: u32, silent: u32) {
   spec holes = full & grid.tooth_columns
   claim line[..cells_size] == edged(chord_of(holes))
 
-  prove every column in 0..tooth_count + 2 {
-    (has_bit(full, column) or has_bit(silent, column))
-      and has_bit(holes, column) == (1 <= column <= tooth_count and has_bit(full, column))
-  } by bits
-
   columns_make_line(line, holes)
 }
 
@@ -167,9 +160,6 @@ proof fn first_staves_are_punched(melody: Melody, beats_before: Size, shift: Shi
     first_staves_are_punched(melody, beats_before, shift, count - 1)
     (stave, start) = (melody.stave(count - 1), 64 * (count - 1))
     before = appearance.melody_chords(melody, start)
-    prove every beat in 0..stave.beats {
-      appearance.stave_chord(stave, beat) == appearance.melody_chord(melody, start + beat)
-    }
 
     prove appearance.melody_chords(melody, start + stave.beats) == before + stave_chords(stave)
     appearance.lines_join(before, stave_chords(stave), beats_before)
