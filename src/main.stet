@@ -16,7 +16,7 @@ data Options {
   back: Bool,       // read printed strips, and type out their tunes
   fit: Bool,        // shift each tune that has no shift line into the key that suits the box best
   file: cli.File?,  // the file to read, in place of standard input
-} where not (fit and back), "--fit can't be used with --back"
+}
 
 Options is cli.Cli { file as "FILE" }
 
@@ -44,6 +44,10 @@ fn report_problems(source: Str, rejected: Rejected) -> u8 {
 
 fn main() -> u8 {
   options = cli.read<Options>("punchstrip") catch e { return cli.report(e) }
+  if options.fit and options.back {
+    return cli.report(cli.invalid("punchstrip", "--fit can't be used with --back"))
+  }
+
   source = if options.file is some(file) { file.text() } else { "<stdin>" }
   run(options) catch failure {
     return match failure {
