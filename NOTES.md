@@ -1,27 +1,29 @@
 # Notes
 
 ## Open questions about the spec
-None.
+- **Should two rows be allowed to mark one note at the same beat,** as when both hands strike it together? The ticket lets a note have several rows, but doesn't mention this. Two marks would then make one hole, and `--back` would give just one of them, against "every mark becomes exactly one hole" (rule 1). So it's still a mistake, and the report gives both lines and the beat. Allowing it would mean rewording that rule.
 
 ## Rules that must always hold
-1. Every mark that I type becomes exactly one hole, at its own beat, and at its own note after its tune's shift.
+1. Every mark that I type becomes exactly one hole, at its own beat, and at its own note after its tune's shift. No two marks share a hole.
 2. There's never a hole that I didn't type, wherever my tune begins or ends in a tile.
 3. My strip is the one that I'd get by moving the marks one at a time.
 4. Transposing the strip back gives my melody.
 5. If I type a note that the box can't play after its tune's shift, I'm told which one and where, as I typed it, and I get no strip.
-6. A few million beats take seconds at most, as a songbook or as one tune, shifted, fitted or neither.
+6. A few million beats take seconds at most, as a songbook or as one tune, shifted, fitted or neither, and however many rows a note has.
 7. The tiles are transposed by vector instructions, many tiles together, in both directions.
 8. Whatever my line endings are, a row that I typed is either punched or I'm told of a mistake. That's so anywhere in a songbook of any size, from a file or a pipe.
 9. Byte-order marks at the starts of lines never change a strip, a typed-out tune or the place of a report.
 10. All of a tune's marks move by the same number of semitones, the one on its strip. A shift never affects another tune.
 11. If any shift in range makes every row playable, fitting finds one, and it never moves a tune that already fits. That's so anywhere in a songbook of any size, from a file or a pipe.
 12. `--back` gives my melody at the pitches that I typed, and punching what it types gives the same strip.
+13. Sharing a row's marks out among several rows for that note, in any order, doesn't change the strip. That's so whether or not the bar lines line up, anywhere in a songbook of any size.
 
 ## Other rules that a user would notice
 - A strip is plain text for a fixed-width font. There's no SVG or PDF.
 - One mistake withholds every strip in the input.
 - A row for a note that the box can't play is a mistake even if it has no marks.
-- Two spellings of a note, such as A#4 and Bb4, are one note, and can't both have a row in a stave. A note's letter may be in lower case.
+- Two spellings of a note, such as A#4 and Bb4, are one note. A note's letter may be in lower case.
+- A row that marks a beat which its note already has in that stave is reported at its note. The report gives the first such beat, counted from the start of the stave, and the first line that marked it. The row's other marks still count against later rows, but those of a row with an unplayable note, a stray character or the wrong number of beats don't.
 - Only the number of beats in a stave's rows has to agree. Their bar lines needn't line up.
 - A comment takes a whole line, and doesn't end a stave, so that rows can be commented out.
 - A form feed, a vertical tab or a Unicode line break doesn't end a line, and is accepted in a comment.
@@ -39,4 +41,4 @@ None.
 - A tune's strip is one length, with no page breaks, and its beats are numbered from 1.
 - `--back` takes strips only as they were printed, apart from their titles, the blank lines between them and byte-order marks that start lines, and stops at the first line that differs. So a hole that's added by hand is refused unless the strip's count is changed too.
 - `--back` needn't notice a moved hole, a missing strip, or a shift line that was removed or changed to another that could be printed.
-- `--back` doesn't recover comments, spellings, bar lines or staves. It types 64 beats to a stave and 8 to a bar.
+- `--back` doesn't recover comments, spellings, bar lines, staves or how a note's marks were shared among rows. It types 64 beats to a stave and 8 to a bar.
