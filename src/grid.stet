@@ -136,6 +136,30 @@ inline fn with_marks(low: u64, high: u64, shift: Int, marks: u64) -> (u64, u64) 
   (low | (marks <<% shift), high | ((marks >> 1) >> (63 - shift)))
 }
 
+// Returns a tooth's marks at 64 beats. The lowest bit stands for `first_beat`.
+pub inline fn Melody.marks_from(self, tooth: Tooth, first_beat: Size) -> u64 {
+  claim every bit in 0..64 {
+    has_bit(result, bit) == has_mark(@rows[tooth], first_beat + bit)
+  }
+
+  row = @rows[tooth]
+  (at, shift) = (first_beat / 64, first_beat % 64)
+
+  // It's all rests after the row stops.
+  marks_across(row.get(at) else 0, row.get(at + 1) else 0, shift)
+}
+
+// Reads 64 marks from two words of a row, from bit `shift` of the first on.
+inline fn marks_across(low: u64, high: u64, shift: Int) -> u64 {
+  require 0 <= shift < 64
+
+  claim every at in 0..64 {
+    has_bit(result, at) == (has_bit(low, at + shift) or has_bit(high, at + shift - 64))
+  } by bits
+
+  (low >> shift) | ((high <<% 1) <<% (63 - shift))
+}
+
 pub fn Melody.stave_count(self) -> Size { @beats.ceil_div(max_beats) }
 
 // Returns the beats from `64 * at` on.

@@ -42,6 +42,14 @@ test "the strip is the one made by moving marks one at a time" (runs: List<Run>)
   expect count_holes(strips) == expected.sum(holes => holes.count_ones())
 }
 
+test "a tooth's marks can be read from any beat" (run: Run, first_beat: u8) {
+  marks = melody_of([run]).marks_from(run.tooth, first_beat)
+  for bit in 0..64 {
+    in_run = Int(first_beat) + bit - run.first_beat
+    expect (marks >> bit) & 1 == if 0 <= in_run < 64 { (run.marks >> in_run) & 1 } else { 0 }
+  }
+}
+
 test "transposing back recovers the melody" (runs: List<Run>) {
   for stave in staves_of(melody_of(runs)) { expect strip_of(stave).to_stave(stave.beats) == stave }
 }

@@ -129,6 +129,18 @@ inline fn close_gaps(marks: u64, gaps: u64) -> u64 {
   closed
 }
 
+// Returns the first beat that a packed row marks and that its tooth plays already.
+pub fn first_repeat(melody: Melody, tooth: Tooth, runs: [Run]) -> Size? {
+  var first_beat: Size = 0
+  for run in runs {
+    repeats = run.marks & melody.marks_from(tooth, first_beat)
+    if repeats != 0 { return first_beat + masks.first_set_bit(repeats) }
+    first_beat += run.beats
+  }
+
+  none
+}
+
 // Gives a tooth the marks of a packed row.
 pub inline fn add_to(edit melody: Melody, tooth: Tooth, runs: [Run]) {
   proved require are_trim(runs)

@@ -56,3 +56,16 @@ test "every other byte is refused, at its own offset" {
     }
   }
 }
+
+test "a row's first repeated mark is found at any beat, wherever the bar lines are" {
+  beats = 140
+  for beat in 0..beats {
+    var melody = Melody()
+    melody.reset(beats)
+    add_to(edit melody, 3, packed(".".repeat(beat) + "x".repeat(beats - beat)))
+
+    expect first_repeat(melody, 3, packed("x| ".repeat(beats))) == beat
+    expect first_repeat(melody, 3, packed("x| ".repeat(beat) + ".".repeat(beats - beat))) is none
+    expect first_repeat(melody, 4, packed("x".repeat(beats))) is none
+  }
+}
