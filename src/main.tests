@@ -358,3 +358,25 @@ test "--fit with --back is a wrong option" with scenarios {
     expect result.stderr.contains("--fit can't be used with --back")
   })
 }
+
+test "two hands can share a note, and --back types one row for it" with scenarios {
+  typed = "tune: Two hands\n# right\nC5 |x...|\nG4 |.x..|\n# left\nG4 |...x|\nC4 |x.x.|\n"
+  strip = strip_under("tune: Two hands", "C5 x...\nG4 .x.x\nC4 x.x.")
+  with_tool(() => {
+    expect run_command("", input: typed) == CommandResult { stdout: strip }
+    expect run_command("--back", input: strip)
+      == CommandResult { stdout: "tune: Two hands\nC5  |x...|\nG4  |.x.x|\nC4  |x.x.|\n" }
+  })
+}
+
+test "a note can have several rows in a fitted or a shifted tune" with scenarios {
+  typed =
+    "tune: In D\nC#5 x...\nD4 .x..\nDb5 ..|x.\nD4 ---X\n\ntune: Low\nshift: 12\nG3 .x\nG3 x.\n"
+  strips = [
+    strip_under("tune: In D\nshift: -2", "B4 x.x.\nC4 .x.x"),
+    strip_under("tune: Low\nshift: +12", "G4 xx"),
+  ]
+  with_tool(() => {
+    expect run_command("--fit", input: typed) == CommandResult { stdout: strips.join("\n") }
+  })
+}

@@ -88,7 +88,7 @@ type Typist {
   problems: List<Problem> = [],
   line: Size = 0,
   first_row: Row? = none,  // Of those in the stave whose beats could be counted.
-  line_of_tooth: Map<Int, Size> = Map(),
+  line_of_mark: Map<(Int, Int), Size> = Map(),  // By its tooth, and its beat in the stave.
   line_of_bare_title: Size? = none,
   line_of_shift: Size? = none,
 }
@@ -103,7 +103,7 @@ fn Typist.report_earlier(edit self, line: Size, take reason: Reason) {
   @problems.insert(at else @problems.size, Problem { line, column: 1, reason })
 }
 
-fn Typist.end_stave(edit self) { (@first_row, @line_of_tooth) = (none, Map()) }
+fn Typist.end_stave(edit self) { (@first_row, @line_of_mark) = (none, Map()) }
 
 fn Typist.end_tune(edit self) {
   @end_stave()
@@ -135,8 +135,6 @@ fn Typist.add_row(edit self, text: [u8], column: Size) {
     @report(column, :unplayable(name.utf8_lossy(), pitch, shift))
   }
 
-  own_line = if tooth is some(own) { @line_of_tooth.get_or_insert(own, @line) } else { @line }
-
   var marks = List<Bool>()
   for at in name.size..text.size {
     match text[at] {
@@ -158,9 +156,16 @@ fn Typist.add_row(edit self, text: [u8], column: Size) {
     beats.grow_by(marks.size, List.filled(tooth_count, false))
   }
 
-  if own_line != @line { return @report(column, :repeated_note(own_line)) }
   played = tooth else return
-  for at, is_marked in marks { beats[beats.size - marks.size + at][played] = is_marked }
+  var repeats = List<Reason>()
+  for at, is_marked in marks {
+    if not is_marked { continue }
+    beats[beats.size - marks.size + at][played] = true
+    first_line = @line_of_mark.get_or_insert((played, at), @line)
+    if first_line != @line { repeats.push(:repeated_mark(first_line, at + 1)) }
+  }
+
+  if repeats.first() is some(reason) { @report(column, reason) }
 }
 
 pub fn punch(input: [u8], fits_all: Bool = false) -> Outcome {

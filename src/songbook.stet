@@ -8,6 +8,7 @@ import ./lines { LineReader, Tunes }
 import ./notation {
   beats_in, has_no_stray, has_plain_line_ends, keys_of, pitch_of, shifted_tooth_of,
 }
+import ./origins { Origins }
 import ./pages { Book, Stored }
 import ./problem { Problem, Reason, Rejected }
 import ./row
@@ -22,7 +23,7 @@ const name_ends = ascii_set("| \t")
 
 // Rows that are played together. The first whose beats can be counted is at `first_line`, and sets
 // their number. Until then, the stave's melody has none.
-type Stave { first_line: Size = 0, line_of_tooth: [Size?; tooth_count] = [none; tooth_count] }
+type Stave { first_line: Size = 0, origins: Origins = Origins() }
 
 pub type Reader {
   fits_all: Bool,  // Each tune is fitted first, and then a number on its shift line overrules that.
@@ -45,11 +46,11 @@ pub type Reader {
   claim @book.shift == @shift and not @is_fitting and @line_of_bare_title is none
     or @stave is none and @book.beats == 0 and @book.shift == 0
   claim @is_fitting or @held.is_empty()
-  // A tooth has no marks until it has had its row.
+  // A tooth has no marks until it has had a row.
   claim if @stave is some(stave) {
     every tooth in 0..tooth_count {
       every beat in 0..@melody.beats {
-        stave.line_of_tooth[tooth] is not none or not @melody.plays(tooth, beat)
+        stave.origins.has_row_for(tooth) or not @melody.plays(tooth, beat)
       }
     }
   }
@@ -337,16 +338,6 @@ fn Reader.add_row(edit self, text: [u8], column: Size) {
     }
   }
 
-  // A stave remembers each note that has had a row, right or wrong, and refuses it another.
-  claim every tooth in 0..tooth_count {
-    is_named = shifted_tooth_of(text, @shift) is some(named) and named == tooth
-    @has_row_for(tooth) == (is_named or (old self).has_row_for(tooth))
-  }
-
-  claim if shifted_tooth_of(text, @shift) is some(tooth) and (old self).has_row_for(tooth) {
-    any found in @problems { found.line == @line }
-  }
-
   // A row that's accepted adds exactly its marks to its stave, at its own note.
   spec beats = beats_in(keys_of(text))
   spec had_beats = old @stave is not none and old @melody.beats > 0
@@ -368,20 +359,15 @@ fn Reader.add_row(edit self, text: [u8], column: Size) {
   }
 
   if @stave is none { @start_stave() }
-  earlier_line = if tooth is some(own) { @enter_row(own) } else { none }
   row.pack(text[name.size..], edit @runs) catch stray {
     return @report(column + name.size + stray.offset, :stray)
   }
 
-  @place_row(tooth, earlier_line) catch reason { @report(column, reason) }
+  @place_row(tooth) catch reason { @report(column, reason) }
 }
 
-spec fn Reader.has_row_for(self, tooth: Tooth) -> Bool {
-  @stave is some(stave) and stave.line_of_tooth[tooth] is not none
-}
-
-// The stave is as long as `beats`, and has those marks as well as any that it had before. None of
-// those were on the same tooth, so no two marks share a hole.
+// The stave is as long as `beats`, and has those marks as well as any that it had before. No two
+// of them share a hole.
 spec fn Reader.has_added(
   self,
   tooth: Tooth,
@@ -396,25 +382,14 @@ spec fn Reader.has_added(
       every beat in 0..beats.size {
         is_new = other == tooth and is_marked(beats, beat)
         is_old = had_beats and before.plays(other, beat)
-        @melody.plays(other, beat) == (is_new or is_old) and not (other == tooth and is_old)
+        @melody.plays(other, beat) == (is_new or is_old) and not (is_new and is_old)
       }
     }
 }
 
-// Records that a tooth has a row on this line. If it already has one, this returns that row's line.
-fn Reader.enter_row(edit self, tooth: Tooth) -> Size? {
-  edit stave = @stave else panic("a row is in a stave")
-  if stave.line_of_tooth[tooth] is some(line) { return line }
-  stave.line_of_tooth[tooth] = @line
-  none
-}
-
 // Puts the latest row in its stave. A row with no tooth only has its length checked.
-fn Reader.place_row(edit self, playable: Tooth?, earlier_line: Size?) fails Reason {
+fn Reader.place_row(edit self, playable: Tooth?) fails Reason {
   proved require @book.is_in_tune and row.are_trim(@runs)
-  proved require if playable is some(tooth) and earlier_line is none {
-    @has_row_for(tooth) and every beat in 0..@melody.beats { not @melody.plays(tooth, beat) }
-  }
 
   claim @problems == old @problems and @line == old @line
   claim if succeeds and playable is some(tooth) {
@@ -431,9 +406,16 @@ fn Reader.place_row(edit self, playable: Tooth?, earlier_line: Size?) fails Reas
 
   if beats != @melody.beats { fail :uneven_row(beats, stave.first_line, @melody.beats) }
 
-  // Two rows for one tooth could put two marks in one hole.
-  if earlier_line is some(line) { fail :repeated_note(line) }
-  if playable is some(tooth) { row.add_to(edit @melody, tooth, @runs) }
+  tooth = playable else return
+  is_later_row = stave.origins.has_row_for(tooth)
+  repeat = if is_later_row { row.first_repeat(@melody, tooth, @runs) } else { none }
+  stave.origins.add_row(@line, @melody, tooth, @runs)
+  row.add_to(edit @melody, tooth, @runs)
+
+  // Two marks can't share a hole. The row was still added, so later ones are checked against it.
+  if repeat is some(beat) {
+    fail :repeated_mark(stave.origins.line_of(tooth, beat), beat + 1)
+  }
 }
 
 fn Reader.start_stave(edit self) {

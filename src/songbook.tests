@@ -45,22 +45,65 @@ test "a row with an unplayable note still has its other mistakes found" {
   ]
 }
 
-test "two marks can't share a hole, however their note is spelled" {
-  expect problems_in("A#4 x\nBb4 x")
-    == ["2:1: line 1 already has this note (a blank line starts a new stave)"]
+test "a note can have any number of rows, in any spelling, with or without marks" {
+  typed = """
+    Bb4 |x...|....|
+    A#4 |..x.|....|
+    F4  |x...|x...|
+    Bb4 |....|....|
+    Bb4 |....|...x|
+
+    Bb4 |x.|
+    Bb4 |.x|
+    """
+  expect holes_in(typed) == holes_in("Bb4 x.x....xxx\nF4 x...x.....")
 }
 
-test "a repeated note is reported even if its first row has a mistake" {
-  repeated = "already has this note (a blank line starts a new stave)"
+test "a note's rows are combined past the 64th beat" {
+  rests = ".".repeat(62)
+  expect holes_in("D6 x{rests}x..\nD6 .{rests}.x.") == holes_in("D6 x{rests}xx.")
+}
+
+test "each of a note's rows needs its stave's beats, and a note that the box can play" {
+  expect problems_in("G4 x...\nG4 .x..\nG4 ..x") == ["3:1: this row has 3 beats, but line 1 has 4"]
+  expect problems_in("Eb4 x.\nC4 x.\nEb4 {each(".x", "x.")}") == [
+    "1:1: the box can't play Eb4 (nearest: D4 or E4)",
+    "3:1: the box can't play Eb4 (nearest: D4 or E4)",
+  ]
+}
+
+fn repeated(line: Int, beat: Int) -> Text {
+  "line {line} already has this note at beat {beat} (a blank line starts a new stave)"
+}
+
+test "two marks can't share a hole, however their note is spelled" {
+  expect problems_in("A#4 x\nBb4 x") == ["2:1: {repeated(line: 1, beat: 1)}"]
+}
+
+test "a row's first repeated mark is reported, with its beat in the stave and its first line" {
+  expect problems_in("G4 xx\n\nG4 ...x\nC4 .x..\nG4 .x..\nG4 x...\n  G4 .|X.x")
+    == ["7:3: {repeated(line: 5, beat: 2)}"]
+}
+
+test "a repeated mark is reported even if its first row repeats another" {
+  expect problems_in("D4 x.\nD4 xx\nD4 .x\nD4 x.") == [
+    "2:1: {repeated(line: 1, beat: 1)}",
+    "3:1: {repeated(line: 2, beat: 2)}",
+    "4:1: {repeated(line: 1, beat: 1)}",
+  ]
+}
+
+test "a row whose beats are wrong doesn't make a mistake of its note's next row" {
   wrong_row = each("D4 x?", "D4 ||", "D4 x")
-  expect problems_in("C4 x.\n{wrong_row}\nD4 .x")[1..] == ["3:1: line 2 {repeated}"]
-  expect problems_in("D4 x?\nD4 .x")[1..] == ["2:1: line 1 {repeated}"]
+  expect problems_in("C4 x.\n{wrong_row}\nD4 {each(".x", "x.")}")
+    == problems_in("C4 x.\n{wrong_row}")
+  expect problems_in("D4 x?\nD4 .x") == problems_in("D4 x?")
 }
 
 test "the first row whose beats can be counted sets a stave's length, even if it's a repeat" {
   typed = "C4 x?\nC4 x.\nD4 x"
-  expect problems_in(typed)[2..] == ["3:1: this row has 1 beat, but line 2 has 2"]
-  expect plain.punch(typed).problems.map(found => found.line) == [1, 2, 3]
+  expect problems_in(typed)[1..] == ["3:1: this row has 1 beat, but line 2 has 2"]
+  expect plain.punch(typed).problems.map(found => found.line) == [1, 3]
 }
 
 test "each other mistake is named" {
@@ -102,13 +145,13 @@ test "a line that has another mistake as well as a carriage return is reported f
 }
 
 test "a carriage return neither hides another mistake nor makes one, and all are in order" {
-  expect problems_in("tune: a\r\r\n#\rC4 x\n\rtune: b\n\rC4 x\nC4 .\n\r\r\nC4 xx") == [
+  expect problems_in("tune: a\r\r\n#\rC4 x\n\rtune: b\n\rC4 x\nC4 x\n\r\r\nC4 xx") == [
     "1:1: this tune has no rows",
     "1:8: {lone_return}",
     "2:2: {lone_return}",
     "3:1: {lone_return}",
     "4:1: {lone_return}",
-    "5:1: line 4 already has this note (a blank line starts a new stave)",
+    "5:1: {repeated(line: 4, beat: 1)}",
     "6:1: {lone_return}",
   ]
 
@@ -212,6 +255,11 @@ test "fitting counts a row with no marks or with another mistake, but not a comm
     == ["3:4: expected x for a mark, . or - for a rest, or a bar line"]
 }
 
+test "fitting counts each of a note's rows" {
+  expect problems_in("shift: fit\nC4 x.\nD7 x.\nD7 .x")
+    == ["2:1: the box can't play C4 shifted by -12 (nearest: C5)"]
+}
+
 test "rows that are still unplayable are reported under the fitted shift" {
   typed = "tune: Chromatic\nshift: fit\nC4  x....\nDb4 .x...\nD4  ..x..\nEb4 ...x.\nE4  ....x\n"
   expect problems_in(typed) == ["4:1: the box can't play Db4 shifted by +2 (nearest: C4 or D4)"]
@@ -222,7 +270,7 @@ test "a fitted tune's other mistakes keep their lines" {
     == [
       "2:1: line 1 already gives this tune's shift",
       "4:2: {lone_return}",
-      "5:1: line 3 already has this note (a blank line starts a new stave)",
+      "5:1: {repeated(line: 3, beat: 1)}",
       "6:1: {late_shift}",
       "7:1: this tune has no rows",
     ]
