@@ -39,6 +39,12 @@ test "a row's line feed can be anywhere in either window" {
   }
 }
 
+test "a lined-up stave loses none of a note's rows, and no repeated mark gets through" {
+  keys = ["..", "x.", ".x", "xx"]
+  typed = "tune: a\nBb4 |{each(keys)}|\nC4  |x.|\nA#4 |{each(keys)}|\n\n{filler}"
+  expect punched(typed) == plain.punch(typed)
+}
+
 test "a stave with any one byte changed is read as the plain version reads it" {
   stave = each("{narrow}\n", "C4 x.\nD4 .x\n\n", "{wide}\r\n")
   byte = each("xX.,/-| \t\r\n#b48\u{0}@`".bytes)

@@ -1,4 +1,5 @@
 // Pieces are tiny here, so that a small songbook is cut in many places and shared among the cores.
+import sim
 import system { FakeDisk, FakeStdin }
 import ./buffer { Buffer }
 import ./paper
@@ -156,4 +157,26 @@ test "fitting every tune moves none in a songbook that's accepted already" (size
     paper.add_page,
     plain.punch(typed),
   )
+}
+
+test "sharing a row's marks out doesn't change the strip" (size: u8, piece: u8, fits_all: Bool) {
+  typed = samples.any_songbook(size).replace("shift: ", if fits_all { "# " } else { "shift: " })
+  input = samples.with_marks_shared_out(typed)
+  trace(input)
+  expected = plain.punch(typed, fits_all)
+  expect expected.problems.is_empty()
+  check(songbook.Reader(fits_all), input, 1 + 9 * Int(piece), paper.add_page, expected)
+}
+
+test "mistakes among a note's rows are the plain version's" (size: u8, piece: u8, mistakes: u8) {
+  var input = with_mistakes(samples.with_marks_shared_out(samples.any_songbook(size)), mistakes % 3)
+
+  // Another row may have these marks already.
+  for _ in 0..min(mistakes / 8, input.size) {
+    at = Sim.below(input.size)
+    if input[at] == '.' { input[at] = 'x' }
+  }
+
+  trace(input.utf8_lossy())
+  check(songbook.Reader(), input, 1 + 9 * Int(piece), paper.add_page, plain.punch(input))
 }

@@ -5,6 +5,8 @@ import sim
 import ./box { tooth_count }
 import ./plain
 
+const name_ends = ascii_set("| \t")
+
 fn one_in(count: Int) -> Bool { Sim.below(count) == count - 1 }
 
 // Returns a songbook that has no mistakes.
@@ -91,6 +93,41 @@ fn any_spelling(tooth: Int, shift: Int) -> Text {
     9 => name.replace("Bb", "A#").replace("F#", "Gb").replace("C5", "B#4").replace("E4", "Fb4")
     else => name
   }
+}
+
+// Shares each row's marks out among up to four rows, and shuffles the rows that are together.
+pub fn with_marks_shared_out(typed: Str) -> Text {
+  var lines = List<Text>(), first_row = 0, rng = random.new(u64(Sim.below(1000)))
+  is_lined_up = one_in(2)
+  for line in typed.trim_prefix("\u{feff}").lines() {
+    text = line.trim_start()
+    name = text[..text.find_in(name_ends) else text.size]
+    if box.parse_pitch(name) is none {
+      lines.push(line)
+      first_row = lines.size
+      continue
+    }
+
+    for keys in shared_out(text[name.size..], edit rng) {
+      at = 1 + rng.below(keys.size)
+      row = "{name}{keys[..at]}{if is_lined_up { "" } else { "|" }}{keys[at..]}"
+      lines.insert(rng.between(first_row, lines.size), row)
+    }
+  }
+
+  with_any_line_ends(lines.join("\n") + "\n")
+}
+
+fn shared_out(keys: Str, edit rng: random.Rng) -> List<Text> {
+  var rows: List<Text> = List.filled(1 + rng.below(4), "")
+  for key in keys.chars {
+    chosen = rng.below(rows.size)
+    for at in 0..rows.size {
+      rows[at].push_char(if key is 'x' | 'X' and at != chosen { '.' } else { key })
+    }
+  }
+
+  rows
 }
 
 // Changes, adds or drops a byte or a line, or cuts the input short.
