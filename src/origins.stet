@@ -13,7 +13,12 @@ pub type Origins {
   later: List<NewMarks> = [],
 }
 
-pub inline fn Origins.new() -> Origins { Origins {} }
+pub fn Origins.new() -> Origins { Origins {} }
+
+pub inline fn Origins.clear(edit self) {
+  for edit line in @first_lines { line = none }
+  @later.clear()
+}
 
 pub inline fn Origins.has_row_for(self, tooth: Tooth) -> Bool { @first_lines[tooth] is not none }
 

@@ -23,7 +23,7 @@ const name_ends = ascii_set("| \t")
 
 // Rows that are played together. The first whose beats can be counted is at `first_line`, and sets
 // their number. Until then, the stave's melody has none.
-type Stave { first_line: Size = 0, origins: Origins = Origins() }
+type Stave { first_line: Size = 0 }
 
 pub type Reader {
   fits_all: Bool,  // Each tune is fitted first, and then a number on its shift line overrules that.
@@ -32,6 +32,7 @@ pub type Reader {
   line: Size = 0,
   stave: Stave? = none,
   melody: Melody = Melody(),  // The marks of that stave.
+  origins: Origins = Origins(),  // Of those marks.
   line_of_bare_title: Size? = none,  // The latest title, until a row follows it.
   runs: List<row.Run> = [],  // The latest row's beats.
   shift: Shift = 0,  // Of the latest tune. The book is given it with the first stave.
@@ -47,10 +48,10 @@ pub type Reader {
     or @stave is none and @book.beats == 0 and @book.shift == 0
   claim @is_fitting or @held.is_empty()
   // A tooth has no marks until it has had a row.
-  claim if @stave is some(stave) {
+  claim if @stave is not none {
     every tooth in 0..tooth_count {
       every beat in 0..@melody.beats {
-        stave.origins.has_row_for(tooth) or not @melody.plays(tooth, beat)
+        @origins.has_row_for(tooth) or not @melody.plays(tooth, beat)
       }
     }
   }
@@ -407,15 +408,13 @@ fn Reader.place_row(edit self, playable: Tooth?) fails Reason {
   if beats != @melody.beats { fail :uneven_row(beats, stave.first_line, @melody.beats) }
 
   tooth = playable else return
-  is_later_row = stave.origins.has_row_for(tooth)
+  is_later_row = @origins.has_row_for(tooth)
   repeat = if is_later_row { row.first_repeat(@melody, tooth, @runs) } else { none }
-  stave.origins.add_row(@line, @melody, tooth, @runs)
+  @origins.add_row(@line, @melody, tooth, @runs)
   row.add_to(edit @melody, tooth, @runs)
 
   // Two marks can't share a hole. The row was still added, so later ones are checked against it.
-  if repeat is some(beat) {
-    fail :repeated_mark(stave.origins.line_of(tooth, beat), beat + 1)
-  }
+  if repeat is some(beat) { fail :repeated_mark(@origins.line_of(tooth, beat), beat + 1) }
 }
 
 fn Reader.start_stave(edit self) {
@@ -424,6 +423,7 @@ fn Reader.start_stave(edit self) {
   if @book.shift != @shift { @book.shift_tune(@shift) }
   @stave = Stave {}
   @melody.reset(0)
+  @origins.clear()
 }
 
 simd fn Reader.end_stave(edit self) {

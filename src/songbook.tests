@@ -85,6 +85,10 @@ test "a row's first repeated mark is reported, with its beat in the stave and it
     == ["7:3: {repeated(line: 5, beat: 2)}"]
 }
 
+test "a repeated mark isn't traced to an earlier stave" {
+  expect problems_in("G4 x.\nG4 .x\n\nG4 .x\nG4 .x") == ["5:1: {repeated(line: 4, beat: 2)}"]
+}
+
 test "a repeated mark is reported even if its first row repeats another" {
   expect problems_in("D4 x.\nD4 xx\nD4 .x\nD4 x.") == [
     "2:1: {repeated(line: 1, beat: 1)}",
