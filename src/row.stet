@@ -129,16 +129,42 @@ inline fn close_gaps(marks: u64, gaps: u64) -> u64 {
   closed
 }
 
+// The tooth plays none of the marks that these beats have before `end`.
+pub spec fn has_no_repeat(melody: Melody, tooth: Tooth, beats: [Bool], end: Int) -> Bool {
+  every beat in 0..end { not (is_marked(beats, beat) and melody.plays(tooth, beat)) }
+}
+
 // Returns the first beat that a packed row marks and that its tooth plays already.
 pub fn first_repeat(melody: Melody, tooth: Tooth, runs: [Run]) -> Size? {
+  proved require are_trim(runs)
+
+  spec beats = beats_of(runs)
+  claim has_no_repeat(melody, tooth, beats, result else beats.size)
+  claim if result is some(beat) { is_marked(beats, beat) and melody.plays(tooth, beat) }
+
   var first_beat: Size = 0
-  for run in runs {
+  for at, run in runs {
+    invariant first_beat == beats_of(runs[..at]).size
+    invariant has_no_repeat(melody, tooth, beats, first_beat)
+
+    proof first_runs_have_first_beats(runs, at + 1)
+    prove every bit in 0..run.beats {
+      has_bit(run.marks, bit) == is_marked(beats, first_beat + bit)
+    }
+
     repeats = run.marks & melody.marks_from(tooth, first_beat)
     if repeats != 0 { return first_beat + masks.first_set_bit(repeats) }
     first_beat += run.beats
   }
 
   none
+}
+
+proof fn first_runs_have_first_beats(runs: [Run], count: Int) {
+  require 0 <= count <= runs.size
+  claim beats_of(runs[..count]).is_prefix_of(beats_of(runs))
+
+  if count < runs.size { first_runs_have_first_beats(runs[..runs.size - 1], count) }
 }
 
 // Gives a tooth the marks of a packed row.

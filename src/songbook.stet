@@ -43,6 +43,7 @@ pub type Reader {
   held: List<u8> = [],
 }
   claim @stave is none or @book.is_in_tune
+  claim @line_of_bare_title is none or @book.is_in_tune
   // Once a tune has a stave, its rows are read under just one shift, which is the one on its strip.
   claim @book.shift == @shift and not @is_fitting and @line_of_bare_title is none
     or @stave is none and @book.beats == 0 and @book.shift == 0
@@ -348,6 +349,16 @@ fn Reader.add_row(edit self, text: [u8], column: Size) {
       and @has_added(tooth, beats, old @melody, had_beats)
   }
 
+  // However many rows its note has had, one that's otherwise right is refused only if it repeats
+  // a mark.
+  spec fits_stave = beats.size > 0 and (not had_beats or beats.size == old @melody.beats)
+  claim if shifted_tooth_of(text, @shift) is some(tooth)
+      and has_no_stray(keys_of(text))
+      and fits_stave {
+    (@problems.size == old @problems.size)
+      == (not had_beats or row.has_no_repeat(old @melody, tooth, beats, beats.size))
+  }
+
   if not @book.is_in_tune { @start_tune(untitled, column) }
   @line_of_bare_title = none
 
@@ -392,9 +403,17 @@ spec fn Reader.has_added(
 fn Reader.place_row(edit self, playable: Tooth?) fails Reason {
   proved require @book.is_in_tune and row.are_trim(@runs)
 
+  spec typed = row.beats_of(old @runs)
   claim @problems == old @problems and @line == old @line
   claim if succeeds and playable is some(tooth) {
-    @has_added(tooth, row.beats_of(old @runs), old @melody, old @melody.beats > 0)
+    @has_added(tooth, typed, old @melody, old @melody.beats > 0)
+  }
+
+  claim if playable is some(tooth) and typed.size > 0 {
+    succeeds
+      == (old @melody.beats == 0
+        or old @melody.beats == typed.size
+          and row.has_no_repeat(old @melody, tooth, typed, typed.size))
   }
 
   beats = @runs.sum(run => run.beats)
