@@ -54,7 +54,7 @@ Print the strip in a fixed-width font, cut it out and punch each `O`. A note's n
 ## Typing a tune
 - A row is a note and then its beats: `x` or `X` for a mark, and `.` or `-` for a rest. Bar lines, spaces and tabs take no time.
 - A note is a letter, then `#` or `b` if it needs one, and an octave. C4 is middle C.
-- Rows with no blank line between them are a stave, and sound together. They need the same number of beats, and each note can have only one. The next stave carries on the tune.
+- Rows with no blank line between them are a stave, and sound together. They need the same number of beats, and a note can have several (see below). The next stave carries on the tune.
 - `tune: TITLE` starts a tune, so one file can be a whole songbook.
 - A line that begins with `#` is a comment. It doesn't end a stave, so you can comment a row out. **Two staves with only a comment between them are read as one,** so leave a blank line there too.
 - A line ends with a line feed, or a carriage return and a line feed. Any other carriage return is a mistake, even in a comment.
@@ -85,6 +85,38 @@ Mistakes are reported with their line and column, and then no strip is printed f
 `--back` checks a strip by its layout and its counts. So it doesn't notice a hole that was moved, and types out the changed melody. Nor does it notice that a whole strip is missing, or that a shift line was removed or changed to another.
 
 It exits with 1 for a mistake in the input, 2 for a wrong option or input that can't be read, and 3 if the output couldn't be written.
+
+## Several rows for a note
+A note can have any number of rows, anywhere in its stave, so you can copy a score one hand at a time. All of their marks are punched in that note's column, in a shifted or fitted tune too.
+
+    $ cat examples/hands.txt
+    tune: Two hands
+    # right
+    C5 |x...|
+    G4 |.x..|
+    # left
+    G4 |...x|
+    C4 |x.x.|
+
+    $ tmp/punchstrip examples/hands.txt
+    tune: Two hands
+      C D E F F G A B B C D E F F G A B B C D
+              #     b           #     b
+      4 4 4 4 4 4 4 4 4 5 5 5 5 5 5 5 5 5 6 6
+    +-------------- this end in --------------+
+    | O . . . . . . . . O . . . . . . . . . . | 1
+    | . . . . . O . . . . . . . . . . . . . . | 2
+    | O . . . . . . . . . . . . . . . . . . . | 3
+    | . . . . . O . . . . . . . . . . . . . . | 4
+    +-----------------------------------------+
+    4 beats, 5 holes
+
+Every mark needs a hole of its own. So if both hands strike a note at the same beat, mark it in just one of the rows. The report counts beats from the start of the stave.
+
+    $ printf 'G4 .x.x\nG4 x..x\n' | tmp/punchstrip
+    <stdin>:2:1: line 1 already has this note at beat 4 (a blank line starts a new stave)
+
+`--back` types at most one row for a note in each stave.
 
 ## Changing key
 A major scale fits the box only in C, F and G. You can type a tune in another key as it's written, and have it moved. This one is in D.
@@ -131,7 +163,7 @@ A note that still can't be played is reported as you typed it, with what you cou
     <stdin>:2:1: the box can't play F4 shifted by -2 (nearest: E4 or F#4)
 
 ## How it works
-- The input is read in pieces on all cores (src/input.stet). A stave whose bar lines line up is packed into bits all at once (src/aligned.stet), and any other a row at a time (src/row.stet).
+- The input is read in pieces on all cores (src/input.stet). A stave whose bar lines line up, and whose notes have one row each, is packed into bits all at once (src/aligned.stet), and any other a row at a time (src/row.stet).
 - A tune that's to be fitted is held as text until its end, and then read under the best shift (src/fit.stet). A shifted tune is read a row at a time.
 - Nothing is printed until all of the input has been checked, so the packed rows wait in memory, at about a bit and a quarter for each beat of a row (src/pages.stet).
 - Each 64 beats are then laid out in eight-by-eight tiles (src/grid.stet). Masks and shifts transpose all of those tiles together, one in each lane of a vector (src/tiles.stet).
@@ -144,17 +176,17 @@ slow/load.py times a made-up songbook of 63 million beats, which is 815 MB typed
 | Punching | 0.15 s | 1.0 s | 112 MB |
 | `--back` | 0.19 s | 0.6 s | 139 MB |
 
-A songbook of four million beats takes about 15 ms and 17 MB, if its output is thrown away. Each beat takes several times as long in a stave that isn't lined up or has over 64 beats, and after a tune's first 10,000 beats or so. A songbook with a byte-order mark before every title is read on one core. With `--fit`, the large songbook takes 0.5 s. Fitting a tune takes up to about three times its typed size in memory. Set STET_CORES to use fewer cores.
+A songbook of four million beats takes about 15 ms and 17 MB, if its output is thrown away. Each beat takes several times as long in a stave that isn't lined up, has several rows for a note or has over 64 beats, and after a tune's first 10,000 beats or so. A songbook with a byte-order mark before every title is read on one core. With `--fit`, the large songbook takes 0.5 s. Fitting a tune takes up to about three times its typed size in memory. Set STET_CORES to use fewer cores.
 
 ## What's proved
 There are claims about each step from a typed row to its printed holes, and back, though not about the program as a whole. They compare the fast code with plain descriptions that take one byte or one mark at a time: src/notation.stet for what's typed, and src/appearance.stet for what's printed.
 
 **Reading**
 - A note's name gives its pitch. A pitch gets a tooth exactly if it's in the box's list, and then it's that pitch's tooth.
-- A row that's accepted gives its own note, moved by its tune's shift, exactly its marks, each at its beat, wherever its bar lines are. It changes no other note, and no two marks share a hole.
+- A row that's accepted gives its own note, moved by its tune's shift, exactly its marks, each at its beat, wherever its bar lines are. It keeps the marks of the stave's earlier rows, its own note's included, and no two marks share a hole.
 - Once a tune has a stave, its rows are read under the shift that's stored for its strip. Only an unshifted tune has staves read all at once.
 - Given the pitches of a tune's rows, fitting takes the shift that leaves the fewest unplayable, then the nearest to zero, then the upward one. So it makes them all playable if any shift can, and doesn't move them if they already are. Gathering those pitches, and reading the tune under that shift, are only tested.
-- A stave's second row for a note is reported, even if the first had a mistake.
+- A row with a playable note, no stray character and its stave's number of beats is refused exactly if it repeats a mark that its stave has, however many rows its note has had. The earlier line and the beat that the report gives are only tested.
 - No stave is lost where it, its tune or the input ends.
 - Staves that are read all at once are stored with exactly the marks of their rows, each stave once and in order. None with a mistake is read that way.
 - A row for a note that the box can't play after the shift is reported, with the typed pitch and the shift. A reader forgets no mistake, lists them in the order of their lines, and gives no songbook to print if it found one.
@@ -178,13 +210,14 @@ These are only tested:
 - Cutting the input into lines, ignoring byte-order marks, telling a row from a title, a shift line, a comment or a blank line, and so where tunes and the other staves begin and end. The proofs about a single row begin once it has been picked out, and take its line and column as given.
 - Reading a shift line's value, that it affects no other tune, and which tunes `--fit` fits.
 - That a comment changes nothing, that a strip's title is the one that was typed, and that its count of holes is right for the whole tune.
-- That right input is accepted, in either direction, and that ordinary staves and lines take the fast paths. The proofs say what accepted input means.
+- That right input is accepted as a whole, in either direction, and that ordinary staves and lines take the fast paths. The proofs say what accepted input means.
+- That sharing a row's marks out among several rows, in any order, gives the same strip. The proofs take one row at a time.
 - The other mistakes, and the wording and places of all of them.
 - Sharing the work among cores, putting it back in order, and writing it out. That includes printing nothing if there's a mistake.
 - Refusing a file that changes while it's read. That goes by its size and time, so a write that changes neither isn't noticed.
 - A strip's heading, which names each column's note, its last edge, and `--back`'s checks of those and of the counts.
 - That the transpose is vector instructions. test/vector_code.py reads the machine code for SSE, AVX2 and AVX-512, and is skipped on processors other than x86-64.
-- The time. test/songbook.py punches songbooks of three and four million beats, compares them with strips made a mark at a time, and reads them back. test/shifted.py shifts and fits three million, as a songbook and as one tune, from a file and a pipe.
+- The time. test/songbook.py punches songbooks of three and four million beats, compares them with strips made a mark at a time, and reads them back. test/shifted.py shifts and fits three million, as a songbook and as one tune, from a file and a pipe. test/shared_rows.py punches three million whose notes have several rows, and a stave of half a million rows.
 
 The whole program is also compared with a plain version, src/plain.tests, on generated songbooks and strips, with and without mistakes.
 
