@@ -97,9 +97,11 @@ fn Typist.report(edit self, column: Size, take reason: Reason) {
   @problems.push(Problem { line: @line, column, reason })
 }
 
-// Reports that rows are missing, before any carriage return from that line on.
+// Reports that rows are missing, before that line's carriage return and any later line's mistake.
 fn Typist.report_earlier(edit self, line: Size, take reason: Reason) {
-  at = @problems.find_where(found => found.line >= line and found.reason is :lone_return)
+  at = @problems.find_where(
+    found => found.line > line or found.line == line and found.reason is :lone_return
+  )
   @problems.insert(at else @problems.size, Problem { line, column: 1, reason })
 }
 

@@ -231,6 +231,12 @@ test "a shift line that's refused counts as a comment" {
     == ["2:1: {late_shift}", "3:1: this row has 2 beats, but line 1 has 1"]
 }
 
+test "missing rows are reported before a later line's refused shift" {
+  typed = "{each("tune:Für Elise ", "# no tune")}\n\nshift:"
+  expect problems_in(typed)[1..] == ["3:1: {bad_shift}"]
+  expect plain.punch(typed).problems.map(found => found.line) == [1, 3]
+}
+
 test "a shift is too late after any row, however that was read" {
   expect problems_in("tune: A\nC4 x\n\n  shift: 2\nD4 x\n#{"-".repeat(each(0, 200))}")
     == ["4:3: {late_shift}"]
