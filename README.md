@@ -182,15 +182,16 @@ A songbook of four million beats takes about 15 ms and 17 MB, if its output is t
 There are claims about each step from a typed row to its printed holes, and back, though not about the program as a whole. They compare the fast code with plain descriptions that take one byte or one mark at a time: src/notation.stet for what's typed, and src/appearance.stet for what's printed.
 
 **Reading**
-- A note's name gives its pitch. A pitch gets a tooth exactly if it's in the box's list, and then it's that pitch's tooth.
+- A note's name gives its pitch. Each pitch in the box's list goes to its own tooth, which is a column of the strip, and no other pitch gets one.
 - A row that's accepted gives its own note, moved by its tune's shift, exactly its marks, each at its beat, wherever its bar lines are. It keeps the marks of the stave's earlier rows, its own note's included, and no two marks share a hole.
-- Once a tune has a stave, its rows are read under the shift that's stored for its strip. Only an unshifted tune has staves read all at once.
-- Given the pitches of a tune's rows, fitting takes the shift that leaves the fewest unplayable, then the nearest to zero, then the upward one. So it makes them all playable if any shift can, and doesn't move them if they already are. Gathering those pitches, and reading the tune under that shift, are only tested.
-- A row with a playable note, no stray character and its stave's number of beats is refused exactly if it repeats a mark that its stave has, however many rows its note has had. The earlier line and the beat that the report gives are only tested.
-- No stave is lost where it, its tune or the input ends.
-- Staves that are read all at once are stored with exactly the marks of their rows, each stave once and in order. None with a mistake is read that way.
-- A row for a note that the box can't play after the shift is reported, with the typed pitch and the shift. A reader forgets no mistake, lists them in the order of their lines, and gives no songbook to print if it found one.
-- If the lines that a reader of typed tunes is given have a carriage return that isn't straight before a line feed, it finds a mistake. In a tune that's being fitted, that may be later, but it gives no songbook while it still holds such a line.
+- A row that's otherwise right is refused if it repeats a mark that its stave has, and accepted if it doesn't, however many rows its note has had.
+- A row for a note that the box can't play after the shift is a mistake.
+- Lined-up rows that are read all at once are stored as one stave, with exactly their marks. No row with a mistake is read that way.
+- A stave whose rows have been read isn't lost where it, its tune or the input ends.
+- All of a tune's staves are moved by one shift, the one that's stored for its strip.
+- Given the pitches of a tune's rows, fitting takes the shift that leaves the fewest unplayable, then the nearest to zero, then the upward one. So it makes them all playable if any shift from -36 to 36 can, and doesn't move them if they already are.
+- In typed tunes, a carriage return that isn't straight before a line feed is a mistake, in a fitted tune too.
+- Once a mistake is found, there's no songbook to print. Every mistake that was found is listed, in the order of the lines.
 
 **Keeping**
 - A songbook in memory gives back exactly the titles, shifts, marks and counts that were put in it, in order, wherever its pages end. A stave of any length is stored whole, and its tune gains just as many beats.
@@ -207,12 +208,14 @@ There are claims about each step from a typed row to its printed holes, and back
 
 ## Where the proofs stop
 These are only tested:
-- Cutting the input into lines, ignoring byte-order marks, telling a row from a title, a shift line, a comment or a blank line, and so where tunes and the other staves begin and end. The proofs about a single row begin once it has been picked out, and take its line and column as given.
+- Cutting the input into lines, ignoring byte-order marks, telling a row from a title, a shift line, a comment or a blank line, and so where tunes and staves begin and end. The proofs about a single row begin once it has been picked out, and take its line and column as given.
+- That a stave is never split in two, or stored twice.
+- That a fitted tune keeps all of its staves. Its lines wait unread until it ends, and the proofs don't cover gathering their pitches, or that they're then all read under the chosen shift.
 - Reading a shift line's value, that it affects no other tune, and which tunes `--fit` fits.
 - That a comment changes nothing, that a strip's title is the one that was typed, and that its count of holes is right for the whole tune.
 - That right input is accepted as a whole, in either direction, and that ordinary staves and lines take the fast paths. The proofs say what accepted input means.
 - That sharing a row's marks out among several rows, in any order, gives the same strip. The proofs take one row at a time.
-- The other mistakes, and the wording and places of all of them.
+- Finding the other mistakes, and what every report says. That includes its line and column, the name of an unplayable note, and the earlier line and the beat of a repeated mark.
 - Sharing the work among cores, putting it back in order, and writing it out. That includes printing nothing if there's a mistake.
 - Refusing a file that changes while it's read. That goes by its size and time, so a write that changes neither isn't noticed.
 - A strip's heading, which names each column's note, its last edge, and `--back`'s checks of those and of the counts.
@@ -221,4 +224,7 @@ These are only tested:
 
 The whole program is also compared with a plain version, src/plain.tests, on generated songbooks and strips, with and without mistakes.
 
-The proofs are about calls that return. Sizes and indexes that aren't proved safe are checked at run time, and so are these rules: strips read by another core are only added between two strips, a tune's shift is stored at most once and before its beats, and no line is read while its tune is waiting to be fitted.
+The proofs are about calls that return. So they don't rule out a crash. Sizes and indexes that aren't proved safe are checked at run time, and so are these rules:
+- Strips that another core has read are only added between two strips.
+- A tune's shift is stored at most once, and before its beats.
+- No line is read while its tune is waiting to be fitted.
