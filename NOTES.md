@@ -1,7 +1,7 @@
 # Notes
 
 ## Open questions about the spec
-- **Should two rows be allowed to mark one note at the same beat,** as when both hands strike it together? The ticket lets a note have several rows, but doesn't mention this. Two marks would then make one hole, and `--back` would give just one of them, against "every mark becomes exactly one hole" (rule 1). So it's still a mistake, and the report gives both lines and the beat. Allowing it would mean rewording that rule.
+None.
 
 ## Rules that must always hold
 1. Every mark that I type becomes exactly one hole, at its own beat, and at its own note after its tune's shift. No two marks share a hole.
@@ -37,8 +37,8 @@
 - A carriage return by itself doesn't end a line. In typed tunes, one that isn't straight before a line feed is a mistake, even at the very end. Its line is reported once, at the first of them, unless that line is refused for another mistake. The line still counts as the row, title, shift line, comment or blank line that it otherwise is.
 - Byte-order marks at the very start of a line are ignored in both directions, however many there are. They take no column, and don't start a tune or end a stave. A line with nothing else before its ending is blank, and marks that end the input aren't a line. Anywhere else, one is a character like any other.
 - Mistakes are reported in the order of their lines, and columns count bytes.
-- A file whose size or time changes while it's being read is refused, with exit code 2.
+- A file whose size or time changes while it's being read is refused, with exit code 2. A write that changes neither needn't be noticed.
 - A tune's strip is one length, with no page breaks, and its beats are numbered from 1.
-- `--back` takes strips only as they were printed, apart from their titles, the blank lines between them and byte-order marks that start lines, and stops at the first line that differs. So a hole that's added by hand is refused unless the strip's count is changed too.
+- `--back` takes strips only as they were printed, apart from their titles, the blank lines between them, byte-order marks that start lines, CR LF endings and a missing last line feed, and stops at the first line that differs. So a hole that's added by hand is refused unless the strip's count is changed too.
 - `--back` needn't notice a moved hole, a missing strip, or a shift line that was removed or changed to another that could be printed.
 - `--back` doesn't recover comments, spellings, bar lines, staves or how a note's marks were shared among rows. It types 64 beats to a stave and 8 to a bar.
