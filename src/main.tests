@@ -380,3 +380,17 @@ test "a note can have several rows in a fitted or a shifted tune" with scenarios
     expect run_command("--fit", input: typed) == CommandResult { stdout: strips.join("\n") }
   })
 }
+
+const blank_bar = "this bar has no beats (type . for each rest)"
+
+test "a bar of spaces isn't dropped from the tune without a word" with scenarios {
+  with_tool(() => {
+    stderr = "<stdin>:1:9: {blank_bar}\n<stdin>:2:4: {blank_bar}\n"
+    expect run_command("", input: "C4 |x...|    |\nE4 |    |x...|\n")
+      == CommandResult { exit_code: 1, stderr }
+
+    write_file("song.txt", "tune: In D\nC#5 |x.|.x|\nD4  |x.||\t |o.|\n")
+    expect run_command("--fit song.txt")
+      == CommandResult { exit_code: 1, stderr: "song.txt:3:9: {blank_bar}\n" }
+  })
+}
