@@ -45,6 +45,15 @@ test "a lined-up stave loses none of a note's rows, and no repeated mark gets th
   expect punched(typed) == plain.punch(typed)
 }
 
+test "a lined-up blank bar is reported, wherever it begins and ends in the windows" {
+  (width, opening) = (each(1, 2, 62, 63, 64, 65), each(" ", ""))
+  for start in 0..130 - width {
+    keys = "{opening}{"|x ".repeat(start)[..start]}|{" ".repeat(width)}|x\n"
+    typed = "tune: a\nC4{keys}A#4{keys}\n{filler}"
+    expect punched(typed) == plain.punch(typed)
+  }
+}
+
 test "a stave with any one byte changed is read as the plain version reads it" {
   stave = each("{narrow}\n", "C4 x.\nD4 .x\n\n", "{wide}\r\n")
   byte = each("xX.,/-| \t\r\n#b48\u{0}@`".bytes)

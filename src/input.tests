@@ -180,3 +180,12 @@ test "mistakes among a note's rows are the plain version's" (size: u8, piece: u8
   trace(input.utf8_lossy())
   check(songbook.Reader(), input, 1 + 9 * Int(piece), paper.add_page, plain.punch(input))
 }
+
+test "a blank bar anywhere in a songbook is reported" (size: u8, piece: u8, fits_all: Bool) {
+  tunes = "tune: a\nC4 |x.|..|\nE4 |.x|x.|\n\n".repeat(size % 16)
+  input = samples.with_blank_bar("{samples.any_songbook(size).trim_end()}\n{tunes}")
+  trace(input)
+  expected = plain.punch(input, fits_all)
+  expect expected.problems.any(found => found.reason is :blank_bar)
+  check(songbook.Reader(fits_all), input, 1 + 9 * Int(piece), paper.add_page, expected)
+}

@@ -4,10 +4,27 @@ import ./box { Pitch, Shift, Tooth }
 
 pub spec fn is_mark(key: u8) -> Bool { key == 'x' or key == 'X' }
 pub spec fn is_beat(key: u8) -> Bool { is_mark(key) or key == '.' or key == '-' }
+pub spec fn is_blank(key: u8) -> Bool { key == ' ' or key == '\t' }
 pub spec fn is_gap(key: u8) -> Bool { key == '|' or key == ' ' or key == '\t' }
 
 pub spec fn has_no_stray(keys: [u8]) -> Bool {
   every key in keys { is_beat(key) or is_gap(key) }
+}
+
+// The keys at `first` and `second` are bar lines, with only spaces or tabs between them.
+pub spec fn is_blank_bar(keys: [u8], first: Int, second: Int) -> Bool {
+  0 <= first
+    and first + 1 < second < keys.size
+    and keys[first] == '|'
+    and keys[second] == '|'
+    and every at in first + 1..second { is_blank(keys[at]) }
+}
+
+// Every bar that takes up room on the page takes time too.
+pub spec fn has_no_blank_bar(keys: [u8]) -> Bool {
+  every second in 0..keys.size {
+    every first in 0..second { not is_blank_bar(keys, first, second) }
+  }
 }
 
 // Says for each beat whether it has a mark.
@@ -77,6 +94,7 @@ pub spec fn are_rows(text: [u8], start: Int, count: Int, beats: Int) -> Bool {
   row = line_at(text, after_lines(text, start, count - 1))
   tooth_of(row) is some(tooth)
     and has_no_stray(keys_of(row))
+    and has_no_blank_bar(keys_of(row))
     and beats_in(keys_of(row)).size == beats
     and typed_for(tooth, text, start, count - 1).size == 0
     and are_rows(text, start, count - 1, beats)

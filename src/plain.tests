@@ -67,6 +67,11 @@ fn first_word(text: [u8]) -> [u8] {
   text[..text.find_where(key => key is '|' | ' ' | '\t') else text.size]
 }
 
+fn starts_blank_bar(keys: [u8]) -> Bool {
+  (bar, some(_)) = keys[1..].cut('|') else return false
+  not bar.is_empty() and bar.all(key => key is ' ' | '\t')
+}
+
 pub fn best_shift(rows: [Int]) -> Shift {
   ranks = List.filled_by(73, at => at - 36).map(shift => {
     (rows.count(pitch => box.tooth_for(pitch + shift) is none), shift.abs(), -shift)
@@ -142,6 +147,7 @@ fn Typist.add_row(edit self, text: [u8], column: Size) {
     match text[at] {
       'x' | 'X' => marks.push(true)
       '.' | '-' => marks.push(false)
+      '|' if starts_blank_bar(text[at..]) => return @report(column + at, :blank_bar)
       '|' | ' ' | '\t' => {}
       else => return @report(column + at, :stray)
     }

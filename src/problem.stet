@@ -12,6 +12,7 @@ pub type Reason =
   | unplayable(name: Text, pitch: box.Pitch, shift: box.Shift)
   | not_a_note
   | stray
+  | blank_bar
   | repeated_mark(first_line: Size, beat: Size)
   | empty_row
   | uneven_row(beats: Size, first_line: Size, first_beats: Size)
@@ -38,6 +39,7 @@ pub fn Reason.message(self) -> Text {
     }
     :not_a_note => "expected a note such as C4, F#4 or Bb4, and then a space or a bar line"
     :stray => "expected x for a mark, . or - for a rest, or a bar line"
+    :blank_bar => "this bar has no beats (type . for each rest)"
     :repeated_mark(first_line, beat) => "line {first_line} already has this note at beat {beat.with_commas()} (a blank line starts a new stave)"
     :empty_row => "this row has no beats"
     :uneven_row(beats, first_line, first_beats) => "this row has {beats.with_noun("beat", "beats")}, but line {first_line} has {first_beats.with_commas()}"

@@ -100,15 +100,14 @@ pub fn with_marks_shared_out(typed: Str) -> Text {
   var lines = List<Text>(), first_row = 0, rng = random.new(u64(Sim.below(1000)))
   is_lined_up = one_in(2)
   for line in typed.trim_prefix("\u{feff}").lines() {
-    text = line.trim_start()
-    name = text[..text.find_in(name_ends) else text.size]
-    if box.parse_pitch(name) is none {
+    if not is_row(line) {
       lines.push(line)
       first_row = lines.size
       continue
     }
 
-    for keys in shared_out(text[name.size..], edit rng) {
+    name = name_in(line)
+    for keys in shared_out(line.trim_start()[name.size..], edit rng) {
       at = 1 + rng.below(keys.size)
       row = "{name}{keys[..at]}{if is_lined_up { "" } else { "|" }}{keys[at..]}"
       lines.insert(rng.between(first_row, lines.size), row)
@@ -129,6 +128,33 @@ fn shared_out(keys: Str, edit rng: random.Rng) -> List<Text> {
 
   rows
 }
+
+// Puts a blank bar in a row, and perhaps in the same place in the rows that are together with it.
+pub fn with_blank_bar(typed: Str) -> Text {
+  var lines: List<Text> = typed.trim_prefix("\u{feff}").lines().map(line => "{line}")
+  chosen = sim.one_of(List.filled_by(lines.size, at => at).filter(at => is_row(lines[at])))
+  var first = chosen, last = chosen
+  if one_in(2) {
+    while first > 0 and is_row(lines[first - 1]) { first -= 1 }
+    while last + 1 < lines.size and is_row(lines[last + 1]) { last += 1 }
+  }
+
+  bar = "|{sim.one_of([" ", "\t", " \t"]).repeat(1 + Sim.below(sim.one_of([1, 4, 70])))}|"
+  from_end = Sim.below(lines[chosen].trim_start().size)
+  for edit row in lines[first..=last] {
+    keys_size = row.trim_start().size - name_in(row).size
+    row.insert(row.size - min(from_end, keys_size), bar)
+  }
+
+  with_any_line_ends(lines.join("\n") + "\n")
+}
+
+fn name_in(line: Str) -> Str {
+  text = line.trim_start()
+  text[..text.find_in(name_ends) else text.size]
+}
+
+fn is_row(line: Str) -> Bool { box.parse_pitch(name_in(line)) is not none }
 
 // Changes, adds or drops a byte or a line, or cuts the input short.
 pub fn damaged(input: [u8]) -> List<u8> {

@@ -6,7 +6,8 @@ import ./fit
 import ./grid { Melody }
 import ./lines { LineReader, Tunes }
 import ./notation {
-  beats_in, has_no_stray, has_plain_line_ends, keys_of, pitch_of, shifted_tooth_of,
+  beats_in, has_no_blank_bar, has_no_stray, has_plain_line_ends, keys_of, pitch_of,
+  shifted_tooth_of,
 }
 import ./origins { Origins }
 import ./pages { Book, Stored }
@@ -348,6 +349,9 @@ fn Reader.add_row(edit self, text: [u8], column: Size) {
       and has_no_stray(keys_of(text))
       and @has_added(tooth, beats, old @melody, had_beats)
   }
+
+  // No bar is dropped from the tune for being left blank.
+  claim if @problems.size == old @problems.size { has_no_blank_bar(keys_of(text)) }
 
   // However many rows its note has had, one that's otherwise right is refused only if it repeats
   // a mark.
