@@ -17,13 +17,15 @@ None.
 11. If any shift in range makes every row playable, fitting finds one, and it never moves a tune that already fits. That's so anywhere in a songbook of any size, from a file or a pipe.
 12. `--back` gives my melody at the pitches that I typed, and punching what it types gives the same strip.
 13. Sharing a row's marks out among several rows for that note, in any order, doesn't change the strip. That's so whether or not the bar lines line up, anywhere in a songbook of any size.
+14. I never get a strip from a row with a bar of only spaces or tabs. That's so lined up or not, shifted or fitted, anywhere in a songbook of any size.
 
 ## Other rules that a user would notice
 - A strip is plain text for a fixed-width font. There's no SVG or PDF.
 - One mistake withholds every strip in the input.
 - A row for a note that the box can't play is a mistake even if it has no marks.
 - Two spellings of a note, such as A#4 and Bb4, are one note. A note's letter may be in lower case.
-- A row that marks a beat which its note already has in that stave is reported at its note. The report gives the first such beat, counted from the start of the stave, and the first line that marked it. The row's other marks still count against later rows, but those of a row with an unplayable note, a stray character or the wrong number of beats don't.
+- A row that marks a beat which its note already has in that stave is reported at its note. The report gives the first such beat, counted from the start of the stave, and the first line that marked it. The row's other marks still count against later rows, but those of a row with an unplayable note, a stray character, a blank bar or the wrong number of beats don't.
+- A blank bar is two bar lines with nothing but one or more spaces or tabs between them. It's reported at the first of the two, as a stray character there would be, so a row with several of either reports only the leftmost.
 - Only the number of beats in a stave's rows has to agree. Their bar lines needn't line up.
 - A comment takes a whole line, and doesn't end a stave, so that rows can be commented out.
 - A form feed, a vertical tab or a Unicode line break doesn't end a line, and is accepted in a comment.

@@ -53,6 +53,7 @@ Print the strip in a fixed-width font, cut it out and punch each `O`. A note's n
 
 ## Typing a tune
 - A row is a note and then its beats: `x` or `X` for a mark, and `.` or `-` for a rest. Bar lines, spaces and tabs take no time.
+- **A space is never a rest,** so type `.` for each beat that a note is silent. A bar of only spaces or tabs, as in `C4 |x...|    |`, is a mistake. A double bar line, `||`, is fine.
 - A note is a letter, then `#` or `b` if it needs one, and an octave. C4 is middle C.
 - Rows with no blank line between them are a stave, and sound together. They need the same number of beats, and a note can have several (see below). The next stave carries on the tune.
 - `tune: TITLE` starts a tune, so one file can be a whole songbook.
@@ -185,7 +186,7 @@ There are claims about each step from a typed row to its printed holes, and back
 - A note's name gives its pitch. Each pitch in the box's list goes to its own tooth, which is a column of the strip, and no other pitch gets one.
 - A row that's accepted gives its own note, moved by its tune's shift, exactly its marks, each at its beat, wherever its bar lines are. It keeps the marks of the stave's earlier rows, its own note's included, and no two marks share a hole.
 - A row that's otherwise right is refused if it repeats a mark that its stave has, and accepted if it doesn't, however many rows its note has had.
-- A row for a note that the box can't play after the shift is a mistake.
+- A row for a note that the box can't play after the shift is a mistake. So is a row with a bar of only spaces or tabs.
 - Lined-up rows that are read all at once are stored as one stave, with exactly their marks. No row with a mistake is read that way.
 - A stave whose rows have been read isn't lost where it, its tune or the input ends.
 - All of a tune's staves are moved by one shift, the one that's stored for its strip.

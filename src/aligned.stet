@@ -5,11 +5,13 @@
 part proofs/aligned
 
 import masks
+import ./bars
 import ./bits { first_run, has_marks, picked, without_gap }
 import ./box { Tooth, tooth_count }
 import ./grid { Beats, Stave }
 import ./notation {
-  after_lines, are_rows, beats_in, has_no_stray, keys_of, line_at, tooth_of, typed_for,
+  after_lines, are_rows, beats_in, has_no_blank_bar, has_no_stray, keys_of, line_at, tooth_of,
+  typed_for,
 }
 
 // A row's label is its note and any spaces after it. The rest, up to and including its line feed,
@@ -86,6 +88,7 @@ inline fn read_rows(
   line_end_size = 1 + Int(first_body[last - 1] == '\r')
   if left.others.count_ones() + right.others.count_ones() != line_end_size { return none }
   beats = try Beats.of(left.beats.count_ones() + right.beats.count_ones())
+  if has_blank_bar(first_body, last, is_wide) { return none }
   spec model = first_body[..last + 1]
   prove left_of(model) == first_body[..window_size][..min(last + 1, window_size)]
   prove right_of(model)
@@ -142,6 +145,19 @@ inline fn read_rows(
   proof if blank_size > 0 { notation.blank_line(text, at, blank_size) }
   lines = teeth.count_ones() + Int(blank_size > 0)
   Found { stave: Stave { beats, rows }, end: at + blank_size, lines }
+}
+
+// The other rows have the first one's gaps, so only it has to be searched.
+inline fn has_blank_bar(body: [u8], last: Size, is_wide: Bool) -> Bool {
+  proved require body.size == 2 * window_size
+  proved require last < 2 * window_size and is_wide == (last >= window_size)
+  claim result == not has_no_blank_bar(body[..last + 1])
+
+  var scan = bars.Scan()
+  left = scan.blank_bar_ends(body[..window_size], proof_only(body), 0)
+  if not is_wide { return masks.first_set_bit(left) <= last }
+  right = scan.blank_bar_ends(body[window_size..], proof_only(body), window_size)
+  left != 0 or window_size + masks.first_set_bit(right) <= last
 }
 
 // Closes the gaps in both windows, and leaves all of each row's beats in `rows`.

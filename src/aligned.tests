@@ -29,6 +29,12 @@ test "ordinary staves are read at once" {
   expect read_stave("C4 x..x\nD4  ....\n\n{filler}", 0)?.stave.rows[0] == 0b1001
 }
 
+test "so are staves with spaces and double bar lines, even just before a blank bar" {
+  keys = "|| x . ||\tx |" + " . |".repeat(each(0, 20))
+  expect read_stave("C4 {keys} \nD4 {keys} \n\n{filler}", 0)?.lines == 3
+  expect read_stave("C4 {keys}\n\n| |\n{filler}", 0)?.lines == 2
+}
+
 test "a row's line feed can be anywhere in either window" {
   for beats in 1..=66 {
     for spaces_after in [0, 1, 61, 62, 63] {

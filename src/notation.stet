@@ -22,6 +22,7 @@ pub spec fn is_blank_bar(keys: [u8], first: Int, second: Int) -> Bool {
 
 // Every bar that takes up room on the page takes time too.
 pub spec fn has_no_blank_bar(keys: [u8]) -> Bool {
+  opaque
   every second in 0..keys.size {
     every first in 0..second { not is_blank_bar(keys, first, second) }
   }

@@ -67,9 +67,14 @@ fn first_word(text: [u8]) -> [u8] {
   text[..text.find_where(key => key is '|' | ' ' | '\t') else text.size]
 }
 
-fn starts_blank_bar(keys: [u8]) -> Bool {
-  (bar, some(_)) = keys[1..].cut('|') else return false
-  not bar.is_empty() and bar.all(key => key is ' ' | '\t')
+pub fn first_blank_bar(keys: [u8]) -> Int? {
+  for at, key in keys {
+    if key != '|' { continue }
+    (bar, some(_)) = keys[at + 1..].cut('|') else return none
+    if not bar.is_empty() and bar.all(inner => inner is ' ' | '\t') { return at }
+  }
+
+  none
 }
 
 pub fn best_shift(rows: [Int]) -> Shift {
@@ -143,11 +148,12 @@ fn Typist.add_row(edit self, text: [u8], column: Size) {
   }
 
   var marks = List<Bool>()
+  blank_bar = first_blank_bar(text)
   for at in name.size..text.size {
+    if at == blank_bar { return @report(column + at, :blank_bar) }
     match text[at] {
       'x' | 'X' => marks.push(true)
       '.' | '-' => marks.push(false)
-      '|' if starts_blank_bar(text[at..]) => return @report(column + at, :blank_bar)
       '|' | ' ' | '\t' => {}
       else => return @report(column + at, :stray)
     }

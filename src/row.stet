@@ -1,17 +1,19 @@
 // Packs the typed beats of one row, such as `|x..x|.x..|`, into bits.
 import masks
+import ./bars
 import ./bits { first_run, has_marks, is_marked, picked, without_gap }
 import ./box { Tooth, tooth_count }
 import ./grid { Melody }
-import ./notation { beats_in, has_no_stray }
+import ./notation { beats_in, has_no_blank_bar, has_no_stray, is_blank_bar }
+import ./problem { Reason }
 
 const block_size = 64
 
 // Up to 64 beats, with a bit set for each that has a mark. The first beat is the lowest bit.
 pub data Run { beats: Size, marks: u64 }
 
-// A byte that doesn't belong among a row's beats.
-pub data Stray { offset: Size }
+// A byte that doesn't belong among a row's beats, or the first bar line of a bar that's blank.
+pub data Mistake { offset: Size, reason: Reason }
 
 spec fn Run.holds(self, beats: [Bool]) -> Bool { @beats == beats.size and has_marks(@marks, beats) }
 
@@ -30,11 +32,17 @@ pub spec fn are_trim(runs: [Run]) -> Bool {
   }
 }
 
-spec fn is_first_stray(keys: [u8], at: Int) -> Bool {
-  0 <= at < keys.size
-    and has_no_stray(keys[..at])
-    and not notation.is_beat(keys[at])
-    and not notation.is_gap(keys[at])
+spec fn Mistake.is_first_in(self, keys: [u8]) -> Bool {
+  @offset < keys.size
+    and has_no_stray(keys[..@offset])
+    and has_no_blank_bar(keys[..=@offset])
+    and if @reason is :blank_bar {
+      any second in 0..keys.size { is_blank_bar(keys, @offset, second) }
+    } else {
+      @reason is :stray
+        and not notation.is_beat(keys[@offset])
+        and not notation.is_gap(keys[@offset])
+    }
 }
 
 // Replaces `runs` with one run for each 64 bytes of `typed`, so that rows can share one list.
@@ -42,16 +50,17 @@ pub simd fn pack(typed: [u8], edit runs: List<Run>) {
   // Each mark stays at its beat, and there are no others.
   claim if succeeds { beats_of(runs) == beats_in(typed) and are_trim(runs) }
 
-  // A row is refused exactly if it has a stray byte, and then the first is reported.
-  claim if succeeds { has_no_stray(typed) }
-  claim if fails stray { is_first_stray(typed, stray.offset) }
+  // A row is refused exactly if it has a stray byte or a blank bar, and then the first is reported.
+  claim if succeeds { has_no_stray(typed) and has_no_blank_bar(typed) }
+  claim if fails mistake { mistake.is_first_in(typed) }
 
   runs.clear()
-  var start: Size = 0
+  var start: Size = 0, scan = bars.Scan()
   while start + block_size <= typed.size {
     invariant start <= typed.size and has_no_stray(typed[..start])
+    invariant scan.is_at(typed, start) and has_no_blank_bar(typed[..start])
 
-    run = pack_block(typed[start..start + block_size], start)
+    run = pack_block(typed[start..start + block_size], typed, start, edit scan)
     proof adding_run(runs, run, typed, start, start + block_size)
     runs.push(run)
     start += block_size
@@ -60,7 +69,7 @@ pub simd fn pack(typed: [u8], edit runs: List<Run>) {
   if start < typed.size {
     var padded = [u8(' '); block_size]
     padded[..typed.size - start].copy_from(typed[start..])
-    run = pack_block(padded, start)
+    run = pack_block(padded, typed, start, edit scan)
     proof spaces_take_no_time(padded, typed.size - start)
     proof adding_run(runs, run, typed, start, typed.size)
     runs.push(run)
@@ -84,24 +93,44 @@ proof fn spaces_take_no_time(keys: [u8], size: Int) {
   if size < keys.size { spaces_take_no_time(keys[..keys.size - 1], size) }
 }
 
-inline fn pack_block(block: [u8], start: Size) -> Run {
+inline fn pack_block(block: [u8], typed: [u8], start: Size, edit scan: bars.Scan) -> Run {
   require block.size == block_size
+  proved require start <= typed.size and bars.is_block_of(block, typed, start)
+  proved require has_no_stray(typed[..start]) and has_no_blank_bar(typed[..start])
+  proved require scan.is_at(typed, start)
 
+  spec end = start + block_size
   claim if succeeds { has_no_stray(block) and result.holds(beats_in(block)) }
-  claim if fails stray { is_first_stray(block, stray.offset - start) }
+  claim if succeeds { has_no_blank_bar(typed[..min(end, typed.size)]) }
+  claim if succeeds and end <= typed.size { scan.is_at(typed, end) }
+  claim if fails mistake { mistake.is_first_in(typed) }
 
   marks = masks.bitmask_x64(at => (block[at] == 'x') | (block[at] == 'X'))
   rests = masks.bitmask_x64(at => (block[at] == '.') | (block[at] == '-'))
   gaps = masks.bitmask_x64(at => (block[at] == '|') | (block[at] == ' ') | (block[at] == '\t'))
   strays = ~(marks | rests | gaps)
 
-  if strays != 0 { fail Stray { offset: start + masks.first_set_bit(strays) } }
+  // A blank bar has no stray byte in it, so the mistake that ends first also begins first.
+  wrong = strays | scan.blank_bar_ends(block, proof_only(typed), start)
+  if wrong != 0 {
+    fail mistake_ending_at(typed, start + masks.first_set_bit(wrong))
+  }
 
   prove every at in 0..64 { has_bit(marks | rests, at) != has_bit(gaps, at) }
   prove marks | rests == ~gaps by bits
   proof notation.masks_pick_beats(block, marks | rests, marks)
   proof bits.picked_size(marks, marks | rests)
   Run { beats: (marks | rests).count_ones(), marks: close_gaps(marks, gaps) }
+}
+
+fn mistake_ending_at(typed: [u8], end: Size) -> Mistake {
+  proved require end < typed.size and has_no_stray(typed[..end]) and has_no_blank_bar(typed[..end])
+  proved require bars.ends_blank_bar(typed, end) or not has_no_stray([typed[end]])
+  claim result.is_first_in(typed)
+
+  if typed[end] != '|' { return Mistake { offset: end, reason: :stray } }
+  offset = typed[..end].find_last('|') else panic("a blank bar has two bar lines")
+  Mistake { offset, reason: :blank_bar }
 }
 
 // Takes out the bits that stand for bar lines and spaces, and moves the later marks down.

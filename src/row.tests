@@ -1,3 +1,5 @@
+import ./plain
+
 table Key | byte: u8 | is_marked: Bool? {
   mark    | 'x'      | true
   capital | 'X'      | true
@@ -32,8 +34,16 @@ test "packing agrees with reading one key at a time" (pattern: List<Key>, size: 
     List.filled_by(size, at => pattern[at % pattern.size])
   }
 
+  typed = keys.map(key => key.byte)
+  blank_bar = plain.first_blank_bar(typed)
+  runs = packed(typed) catch mistake {
+    expect mistake.offset == blank_bar and mistake.reason is :blank_bar
+    return
+  }
+
+  expect blank_bar is none
   var beats = List<Bool>()
-  for run in packed(keys.map(key => key.byte)) {
+  for run in runs {
     expect run.marks.bit_width() <= run.beats
     for bit in 0..run.beats { beats.push((run.marks >> bit) & 1 == 1) }
   }
@@ -47,12 +57,24 @@ test "every other byte is refused, at its own offset" {
       if Key.all.any(key => key.byte == byte) { continue }
       var typed = List.filled(130, u8('.'))
       typed[offset] = u8(byte)
-      _ = packed(typed) catch stray {
-        expect stray.offset == offset
+      _ = packed(typed) catch mistake {
+        expect mistake == Mistake { offset, reason: :stray }
         continue
       }
 
       panic("byte {byte} was accepted")
+    }
+  }
+}
+
+test "a blank bar is found across any number of blocks, and needs both of its bar lines" {
+  spaces = " ".repeat(each(1, 2, 62, 63, 64, 65, 128, 200))
+  for offset in 0..130 {
+    before = "x".repeat(offset)
+    expect packed("{before}|{spaces}|") fails Mistake { offset: found, reason: :blank_bar }
+      and found == offset
+    for after in ["|{spaces}x|", "|x{spaces}|", "{spaces}||{spaces}x"] {
+      expect packed(before + after).sum(run => run.beats) == offset + 1
     }
   }
 }

@@ -109,7 +109,8 @@ pub fn with_marks_shared_out(typed: Str) -> Text {
     name = name_in(line)
     for keys in shared_out(line.trim_start()[name.size..], edit rng) {
       at = 1 + rng.below(keys.size)
-      row = "{name}{keys[..at]}{if is_lined_up { "" } else { "|" }}{keys[at..]}"
+      barred = "{keys[..at]}|{keys[at..]}"
+      row = "{name}{if is_lined_up or plain.first_blank_bar(barred) is not none { keys } else { barred }}"
       lines.insert(rng.between(first_row, lines.size), row)
     }
   }

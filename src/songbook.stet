@@ -358,6 +358,7 @@ fn Reader.add_row(edit self, text: [u8], column: Size) {
   spec fits_stave = beats.size > 0 and (not had_beats or beats.size == old @melody.beats)
   claim if shifted_tooth_of(text, @shift) is some(tooth)
       and has_no_stray(keys_of(text))
+      and has_no_blank_bar(keys_of(text))
       and fits_stave {
     (@problems.size == old @problems.size)
       == (not had_beats or row.has_no_repeat(old @melody, tooth, beats, beats.size))
@@ -370,13 +371,26 @@ fn Reader.add_row(edit self, text: [u8], column: Size) {
   prove name.size == notation.name_size(text)
   pitch = box.parse_pitch(name) else return @report(column, :not_a_note)
   tooth = box.tooth_for(pitch + @shift)
+  prove pitch_of(text) == pitch and shifted_tooth_of(text, @shift) == tooth
+  prove text[name.size..] == keys_of(text)
   if tooth is none {
     @report(column, :unplayable(name.utf8_lossy(), pitch, @shift))
   }
 
   if @stave is none { @start_stave() }
-  row.pack(text[name.size..], edit @runs) catch stray {
-    return @report(column + name.size + stray.offset, :stray)
+  row.pack(text[name.size..], edit @runs) catch mistake {
+    prove not has_no_stray(keys_of(text)) or not has_no_blank_bar(keys_of(text))
+    return @report(column + name.size + mistake.offset, mistake.reason)
+  }
+
+  prove has_no_stray(keys_of(text)) and has_no_blank_bar(keys_of(text))
+  prove row.beats_of(@runs) == beats
+  prove (@melody.beats > 0) == had_beats
+  prove if had_beats { identical(@melody, old @melody) }
+  prove if tooth is not none {
+    @problems.size == old @problems.size
+  } else {
+    @problems.size > old @problems.size
   }
 
   @place_row(tooth) catch reason { @report(column, reason) }

@@ -110,6 +110,29 @@ test "the first row whose beats can be counted sets a stave's length, even if it
   expect plain.punch(typed).problems.map(found => found.line) == [1, 3]
 }
 
+const stray = "expected x for a mark, . or - for a rest, or a bar line"
+const blank_bar = "this bar has no beats (type . for each rest)"
+
+test "only the leftmost of a row's blank bars and stray characters is reported" {
+  (row, report) = each(
+    ("C4 | |", "1:4: {blank_bar}"),
+    ("  C4|\t|x| |", "1:5: {blank_bar}"),
+    ("C4 |x|| |?", "1:7: {blank_bar}"),
+    ("C4 |?| |x", "1:5: {stray}"),
+    ("C4 x| ? |", "1:7: {stray}"),
+    ("C4 x|\u{c}|", "1:6: {stray}"),
+    ("\rC4 x| |", "1:6: {blank_bar}"),
+  )
+
+  expect problems_in(row) == [report]
+}
+
+test "a row with a blank bar has its note checked, but sets no length and marks nothing" {
+  expect problems_in("C3 x| |") == ["1:1: the box can't play C3 (nearest: C4)", "1:5: {blank_bar}"]
+  expect problems_in("C4 x| |\nC4 x.\nC4 x| |") == ["1:5: {blank_bar}", "3:5: {blank_bar}"]
+  expect problems_in("shift: fit\nC4 x\nB3 x| |") == ["3:5: {blank_bar}"]
+}
+
 test "each other mistake is named" {
   expect problems_in(" H4 x")
     == ["1:2: expected a note such as C4, F#4 or Bb4, and then a space or a bar line"]

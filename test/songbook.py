@@ -70,6 +70,17 @@ def check(name, tunes):
     subprocess.run(["cmp", "expected", "strip"], check=True)
 
 
+def check_refused(lines, places, message):
+    with open("wrong", "w") as typed:
+        typed.writelines(lines)
+    for source, command in [("wrong", '"$PROGRAM" wrong'), ("wrong", '"$PROGRAM" --fit wrong'),
+                            ("<stdin>", 'cat wrong | "$PROGRAM"')]:
+        refused = subprocess.run(command, shell=True, capture_output=True, text=True)
+        assert (refused.returncode, refused.stdout) == (1, "")
+        assert refused.stderr == "".join(
+            f"{source}:{line}:{column}: {message}\n" for line, column in places)
+
+
 # Staves of every size put the start and end of a tune at every place in a tile.
 staves = [make_stave(beats) for beats in range(5, 156)]
 check("many-tunes", (rng.choices(staves, k=5) for _ in range(10_000)))
@@ -93,14 +104,20 @@ with open("many-tunes") as typed:
     lines = typed.readlines()
 for at in hidden:
     lines[at] = "# chorus\r" + lines[at]
-with open("hidden", "w") as typed:
-    typed.writelines(lines)
-for source, command in ("hidden", '"$PROGRAM" hidden'), ("<stdin>", 'cat hidden | "$PROGRAM"'):
-    refused = subprocess.run(command, shell=True, capture_output=True, text=True)
-    assert (refused.returncode, refused.stdout) == (1, "")
-    assert refused.stderr == "".join(
-        f"{source}:{at + 1}:9: a carriage return has to have a line feed straight after it\n"
-        for at in hidden)
+check_refused(lines, [(at + 1, 9) for at in hidden],
+              "a carriage return has to have a line feed straight after it")
+
+# So does a blank bar, in one row or lined up in all the rows of a stave.
+with open("many-tunes") as typed:
+    lines = typed.readlines()
+blank = {1, len(lines) - 2, *wrong[::2]}
+for at in wrong[1::2]:
+    first_row = at - NOTES.index("E4")
+    blank.update(range(first_row, first_row + len(NOTES)))
+check_refused(
+    [line[:-1] + "  |\n" if at in blank else line for at, line in enumerate(lines)],
+    [(at + 1, len(lines[at]) - 1) for at in sorted(blank)],
+    "this bar has no beats (type . for each rest)")
 
 # Byte-order marks change nothing, whether they start each tune or every line.
 for start in "tune:", "":

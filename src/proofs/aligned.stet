@@ -145,9 +145,10 @@ proof fn body_makes_row(
 
   require is_label(text, at, label_size, tooth), overlap == 0 or overlap == 1, is_body(model)
   require from + model.size <= text.size, is_like(text[from..from + model.size], model)
+  require has_no_blank_bar(model)
 
   claim notation.next_line(text, at) == from + model.size
-  claim tooth_of(row) == tooth and has_no_stray(keys_of(row))
+  claim tooth_of(row) == tooth and has_no_stray(keys_of(row)) and has_no_blank_bar(keys_of(row))
   claim beats_in(keys_of(row)) == beats_in(text[from..from + model.size])
 
   name_end = at + name_size_at(text, at, label_size)
@@ -159,6 +160,16 @@ proof fn body_makes_row(
   prove notation.name_size(row) == name_end - at
   notation.beats_join(text[name_end..from], text[from..end])
   notation.without_beats(text[name_end..from])
+
+  // The label has no bar line, so a blank bar in the row would be one in the model.
+  spec offset = from - name_end
+  prove every second in 0..keys_of(row).size {
+    every first in 0..second {
+      if notation.is_blank_bar(keys_of(row), first, second) {
+        notation.is_blank_bar(model, first - offset, second - offset)
+      }
+    }
+  }
 }
 
 pub proof fn stave_has_plain_line_ends(found: Found, text: [u8], start: Int) {
