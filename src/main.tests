@@ -394,3 +394,14 @@ test "a bar of spaces isn't dropped from the tune without a word" with scenarios
       == CommandResult { exit_code: 1, stderr: "song.txt:3:9: {blank_bar}\n" }
   })
 }
+
+const form_feed = "a form feed can't come before a row or a comment"
+
+test "two staves with a form feed between them aren't punched as one" with scenarios {
+  with_tool(() => {
+    expect run_command("", input: "C4 x.\n\u{c}D4 .x\n")
+      == CommandResult { exit_code: 1, stderr: "<stdin>:2:1: {form_feed}\n" }
+    expect run_command("", input: "C4 x.\n  \u{c}# verse 2\nD4 .x\n")
+      == CommandResult { exit_code: 1, stderr: "<stdin>:2:3: {form_feed}\n" }
+  })
+}
