@@ -189,3 +189,24 @@ test "a blank bar anywhere in a songbook is reported" (size: u8, piece: u8, fits
   expect expected.problems.any(found => found.reason is :blank_bar)
   check(songbook.Reader(fits_all), input, 1 + 9 * Int(piece), paper.add_page, expected)
 }
+
+test "a row or a comment is only accepted after spaces and tabs" (
+  size: u8,
+  piece: u8,
+  fits_all: Bool,
+) {
+  tunes = "tune: a\n# verse\nC4 x.\nE4 .x\n\n# chorus\nD4 x\n".repeat(size % 16)
+  typed = samples.with_odd_indents("{samples.any_songbook(size).trim_end()}\n{tunes}")
+  trace(typed)
+  expected = plain.punch(typed, fits_all)
+  for at, line in typed.lines() {
+    text = line.trim_start()
+    if text.is_empty() or text.starts_with("tune:") or text.starts_with("shift:") { continue }
+    if line[..line.size - text.size].bytes.any(byte => byte is not ' ' | '\t') {
+      expect expected.problems.any(found => found.line == at + 1)
+    }
+  }
+
+  input = samples.with_byte_order_marks(typed)
+  check(songbook.Reader(fits_all), input, 1 + 3 * Int(piece), paper.add_page, expected)
+}

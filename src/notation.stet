@@ -74,6 +74,15 @@ pub spec fn has_plain_line_ends(text: [u8], start: Int, end: Int) -> Bool {
   }
 }
 
+// The line is a row or a comment that begins at `start`, after any ASCII white space.
+pub spec fn is_row_or_comment(line: [u8], start: Int) -> Bool {
+  0 <= start < line.size
+    and (every at in 0..start { line[at].is_space() })
+    and not line[start].is_space()
+    and not line[start..].starts_with("tune:")
+    and not line[start..].starts_with("shift:")
+}
+
 pub spec fn after_lines(text: [u8], start: Int, count: Int) -> Int {
   if count <= 0 { start } else { next_line(text, after_lines(text, start, count - 1)) }
 }

@@ -107,10 +107,11 @@ fn Typist.report(edit self, column: Size, take reason: Reason) {
   @problems.push(Problem { line: @line, column, reason })
 }
 
-// Reports that rows are missing, before that line's carriage return and any later line's mistake.
+// Reports that rows are missing, before that line's carriage return or form feed, and before any
+// later line's mistake.
 fn Typist.report_earlier(edit self, line: Size, take reason: Reason) {
   at = @problems.find_where(
-    found => found.line > line or found.line == line and found.reason is :lone_return
+    found => found.line > line or found.line == line and found.reason is :lone_return | :form_feed
   )
   @problems.insert(at else @problems.size, Problem { line, column: 1, reason })
 }
@@ -182,6 +183,18 @@ fn Typist.add_row(edit self, text: [u8], column: Size) {
   if repeats.first() is some(reason) { @report(column, reason) }
 }
 
+fn Typist.check_breaks(edit self, line: [u8]) {
+  text = line.trim_start()
+  is_row_or_comment =
+    not (text.is_empty() or text.starts_with("tune:") or text.starts_with("shift:"))
+  for at, byte in line {
+    if byte == '\r' { return @report(at + 1, :lone_return) }
+    if byte == '\u{c}' and is_row_or_comment and at < line.size - text.size {
+      return @report(at + 1, :form_feed)
+    }
+  }
+}
+
 pub fn punch(input: [u8], fits_all: Bool = false) -> Outcome {
   lines = lines_of(input)
   var typist = Typist {}
@@ -211,7 +224,7 @@ pub fn punch(input: [u8], fits_all: Bool = false) -> Outcome {
     }
 
     is_refused = typist.problems.any(found => found.line == typist.line)
-    if line.find('\r') is some(at) and not is_refused { typist.report(at + 1, :lone_return) }
+    if not is_refused { typist.check_breaks(line) }
   }
 
   typist.end_tune()

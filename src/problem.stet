@@ -21,6 +21,7 @@ pub type Reason =
   | late_shift
   | repeated_shift(first_line: Size)
   | lone_return
+  | form_feed
   | empty_tune
   | no_tunes
   | damaged_strip(expected: Text)
@@ -49,6 +50,7 @@ pub fn Reason.message(self) -> Text {
     :late_shift => "a shift has to come before its tune's first row"
     :repeated_shift(first_line) => "line {first_line} already gives this tune's shift"
     :lone_return => "a carriage return has to have a line feed straight after it"
+    :form_feed => "a form feed can't come before a row or a comment"
     :empty_tune => "this tune has no rows"
     :no_tunes => "there's no tune here"
     :damaged_strip(expected) => "this isn't a strip as it was printed: expected \"{expected}\""

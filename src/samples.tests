@@ -61,6 +61,23 @@ pub fn with_byte_order_marks(input: [u8]) -> List<u8> {
   lines.join("\n")
 }
 
+// Indents a few lines, or all of them, with white space of any kind.
+pub fn with_odd_indents(text: Str) -> Text {
+  lines = text.trim_prefix("\u{feff}").lines()
+  rarity = sim.one_of([1, lines.size, lines.size])
+  pieces = sim.one_of([["\u{c}"], ["\u{c}", " ", "\t"], ["\u{c}", " ", "\r", "\u{b}"]])
+  var indented = ""
+  for line in lines {
+    if one_in(rarity) {
+      for _ in 0..=Sim.below(3) { indented.add(sim.one_of(pieces)) }
+    }
+
+    indented.add("{line}\n")
+  }
+
+  indented
+}
+
 fn any_stave(beats: Int, shift: Int) -> Text {
   keys = sim.one_of(["x......", "x.", "xX.-", "x", "."])
   bar_line = sim.one_of(["|", "|", " ", " | ", "\t"])

@@ -254,6 +254,13 @@ fn Reader.add_line(edit self, line: [u8]) {
   claim (old @book).stored().is_prefix_of(@book.stored())
   claim if line.has('\r') { @problems.size > old @problems.size }
 
+  // No editor shows a break in the indent of a row or a comment that's accepted.
+  claim every start in 0..line.size {
+    if notation.is_row_or_comment(line, start) and @problems.size == old @problems.size {
+      every at in 0..start { notation.is_blank(line[at]) }
+    }
+  }
+
   @line += 1
   text = line.trim_start()
   column = line.size - text.size + 1
