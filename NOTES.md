@@ -18,6 +18,7 @@ None.
 12. `--back` gives my melody at the pitches that I typed, and punching what it types gives the same strip.
 13. Sharing a row's marks out among several rows for that note, in any order, doesn't change the strip. That's so whether or not the bar lines line up, anywhere in a songbook of any size.
 14. I never get a strip from a row with a bar of only spaces or tabs. That's so lined up or not, shifted or fitted, anywhere in a songbook of any size.
+15. Nor do I get one from a row or a comment that's indented with a form feed, in any of those cases.
 
 ## Other rules that a user would notice
 - A strip is plain text for a fixed-width font. There's no SVG or PDF.
@@ -28,7 +29,8 @@ None.
 - A blank bar is two bar lines with nothing but one or more spaces or tabs between them. It's reported at the first of the two, as a stray character there would be, so a row with several of either reports only the leftmost.
 - Only the number of beats in a stave's rows has to agree. Their bar lines needn't line up.
 - A comment takes a whole line, and doesn't end a stave, so that rows can be commented out.
-- A form feed, a vertical tab or a Unicode line break doesn't end a line, and is accepted in a comment.
+- A form feed, a vertical tab or a Unicode line break doesn't end a line, and is accepted after a comment's `#`.
+- A form feed in the indent of a row or a comment is reported as a lone carriage return there would be. If a line has both, only the first is reported. One on an otherwise blank line, or before a title or a shift line, is accepted.
 - A refused shift line counts as a comment, so it starts no tune, doesn't make a later one the second, and doesn't keep `--fit` from its tune. It's reported once, for the first of these that applies: its value, coming after a row, or being the second.
 - `shift:` and `fit` are in lower case. A number may have leading zeros, and `-0` is 0. The line may be indented as any other may, but anything except spaces and tabs around its value, even a carriage return, makes that a bad value.
 - A line that's reported for not starting with a note counts as a row, so a shift line after it is too late.

@@ -59,7 +59,8 @@ Print the strip in a fixed-width font, cut it out and punch each `O`. A note's n
 - `tune: TITLE` starts a tune, so one file can be a whole songbook.
 - A line that begins with `#` is a comment. It doesn't end a stave, so you can comment a row out. **Two staves with only a comment between them are read as one,** so leave a blank line there too.
 - A line ends with a line feed, or a carriage return and a line feed. Any other carriage return is a mistake, even in a comment.
-- A form feed, a vertical tab or a Unicode line break doesn't end a line, and is accepted in a comment. If your editor breaks a comment at one, what it shows after that is still comment, and isn't punched.
+- A form feed, a vertical tab or a Unicode line break doesn't end a line, and is accepted after a comment's `#`. If your editor breaks a comment at one, what it shows after that is still comment, and isn't punched.
+- A form feed before a row or a comment is a mistake. For a page break, put it on a line of its own, which ends the stave, or before a title or a shift line.
 - Byte-order marks at the start of a line are ignored, by `--back` too. So files can be joined with `cat`, if each ends with a line ending.
 
 Mistakes are reported with their line and column, and then no strip is printed for any tune in the input.
@@ -192,6 +193,7 @@ There are claims about each step from a typed row to its printed holes, and back
 - All of a tune's staves are moved by one shift, the one that's stored for its strip.
 - Given the pitches of a tune's rows, fitting takes the shift that leaves the fewest unplayable, then the nearest to zero, then the upward one. So it makes them all playable if any shift from -36 to 36 can, and doesn't move them if they already are.
 - In typed tunes, a carriage return that isn't straight before a line feed is a mistake, in a fitted tune too.
+- A row or a comment whose indent has a form feed is a mistake.
 - Once a mistake is found, there's no songbook to print. Every mistake that was found is listed, in the order of the lines.
 
 **Keeping**

@@ -395,6 +395,14 @@ test "a bar of spaces isn't dropped from the tune without a word" with scenarios
   })
 }
 
+test "double bar lines, other spaces and other form feeds are still accepted" with scenarios {
+  typed = "\u{c}tune: A\nC4   || x . ||. x|  \nE4 .x|\tx.\n# page\u{c} two\n\u{c}\nG4 |x|\n"
+  with_tool(() => {
+    expect run_command("", input: typed)
+      == CommandResult { stdout: strip_under("tune: A", "C4 x..x.\nE4 .xx..\nG4 ....x") }
+  })
+}
+
 const form_feed = "a form feed can't come before a row or a comment"
 
 test "two staves with a form feed between them aren't punched as one" with scenarios {

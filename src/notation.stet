@@ -74,10 +74,11 @@ pub spec fn has_plain_line_ends(text: [u8], start: Int, end: Int) -> Bool {
   }
 }
 
-// The line is a row or a comment that begins at `start`, after any ASCII white space.
+// The line is a row or a comment that begins at `start`, after any ASCII white space that a line
+// can have.
 pub spec fn is_row_or_comment(line: [u8], start: Int) -> Bool {
   0 <= start < line.size
-    and (every at in 0..start { line[at].is_space() })
+    and (every at in 0..start { line[at].is_space() and line[at] != '\n' })
     and not line[start].is_space()
     and not line[start..].starts_with("tune:")
     and not line[start..].starts_with("shift:")

@@ -122,7 +122,7 @@ pub Reader is LineReader {
     }
 
     // That rows are missing is only found after the lines where they should have been.
-    @problems.sort_by(found => (found.line, found.reason is :lone_return))
+    @problems.sort_by(found => (found.line, found.reason is :lone_return | :form_feed))
     if not @problems.is_empty() { fail Rejected { problems: take @problems } }
     Tunes { lines: @line, pages: (take @book).finish() }
   }
@@ -264,6 +264,11 @@ fn Reader.add_line(edit self, line: [u8]) {
   @line += 1
   text = line.trim_start()
   column = line.size - text.size + 1
+  prove every start in 0..line.size {
+    not notation.is_row_or_comment(line, start) or start == column - 1
+  }
+
+  var form_feed: Int? = none  // In the indent of a row or a comment.
   if text.is_empty() {
     @end_stave()
   } else if text.strip_prefix(title_prefix) is some(title) {
@@ -271,13 +276,20 @@ fn Reader.add_line(edit self, line: [u8]) {
     (@shift, @line_of_shift, @is_fitting) = (0, none, @fits_all)
   } else if text.strip_prefix(shift_prefix) is some(value) {
     @set_shift(value.trim_chars(blanks), column) catch reason { @report(column, reason) }
-  } else if not text.starts_with("#") {
-    @add_row(text, column)
-    if column == 1 { return }  // Only its indent could have a carriage return and be accepted.
+  } else {
+    if not text.starts_with("#") {
+      @add_row(text, column)
+      if column == 1 { return }  // Only its indent could have a break and be accepted.
+    }
+
+    form_feed = line[..column - 1].find('\u{c}')
   }
 
-  // An editor may break the line at a carriage return, and show rows that weren't read as rows.
-  if line.find('\r') is some(at) and @problems.last()?.line != @line {
+  // An editor may break the line at either of these, and show rows or staves that weren't read.
+  if @problems.last()?.line == @line { return }
+  if form_feed is some(at) and not line[..at].has('\r') {
+    @report(at + 1, :form_feed)
+  } else if line.find('\r') is some(at) {
     @report(at + 1, :lone_return)
   }
 }

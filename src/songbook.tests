@@ -185,6 +185,40 @@ test "a carriage return neither hides another mistake nor makes one, and all are
   expect problems_in("\n# a\rC4 x\r") == ["1:1: there's no tune here", "2:4: {lone_return}"]
 }
 
+const form_feed = "a form feed can't come before a row or a comment"
+
+test "of a form feed in an indent and a carriage return, only the line's first is reported" {
+  (line, report) = each(
+    (" \u{c}\t\u{c}D4 x", "2:2: {form_feed}"),
+    ("\u{feff}\u{c}# a", "2:1: {form_feed}"),
+    ("\u{c}\rD4 x", "2:1: {form_feed}"),
+    ("\u{c}# a\rD4 x", "2:1: {form_feed}"),
+    ("\r\u{c}D4 x", "2:1: {lone_return}"),
+    ("#\u{c}\rD4 x", "2:3: {lone_return}"),
+    ("\u{c}\r ", "2:2: {lone_return}"),
+    ("\u{c}\rtune: b\nC4 x", "2:2: {lone_return}"),
+  )
+
+  expect problems_in("C4 x\n{line}") == [report]
+}
+
+test "a form feed neither hides another mistake nor makes one, and all are in order" {
+  expect problems_in("\u{c}C4 x\n\u{c}C4 x\n\u{c}Eb4 x\n\u{c}D4 x| |\n\u{c}shift: 1") == [
+    "1:1: {form_feed}",
+    "2:2: {repeated(line: 1, beat: 1)}",
+    "3:2: the box can't play Eb4 (nearest: D4 or E4)",
+    "4:6: {blank_bar}",
+    "5:2: {late_shift}",
+  ]
+
+  expect problems_in("\u{c}# a") == ["1:1: there's no tune here", "1:1: {form_feed}"]
+}
+
+test "a form feed is accepted on a blank line, before a title or a shift, and in a comment" {
+  expect holes_in("\u{c}tune: a\n \u{c}shift: 2\nC4 x\n # a\u{c}b\n \u{c}\t\r\nD4 x")
+    == [0b10, 0b100]
+}
+
 test "a byte-order mark is only ignored whole, and at the very start of a line" {
   not_a_note = "expected a note such as C4, F#4 or Bb4, and then a space or a bar line"
   expect problems_in("C4 x\n \u{feff}D4 x") == ["2:2: {not_a_note}"]

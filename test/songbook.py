@@ -119,6 +119,12 @@ check_refused(
     [(at + 1, len(lines[at]) - 1) for at in sorted(blank)],
     "this bar has no beats (type . for each rest)")
 
+# So does a form feed before a row.
+check_refused(
+    [" \f" + line if at in hidden else line for at, line in enumerate(lines)],
+    [(at + 1, 2) for at in hidden],
+    "a form feed can't come before a row or a comment")
+
 # Byte-order marks change nothing, whether they start each tune or every line.
 for start in "tune:", "":
     for name, arguments, expected in ("many-tunes", [], "strip"), ("strip", ["--back"], "recovered"):
