@@ -413,3 +413,23 @@ test "two staves with a form feed between them aren't punched as one" with scena
       == CommandResult { exit_code: 1, stderr: "<stdin>:2:3: {form_feed}\n" }
   })
 }
+
+test "a title keeps its direction marks, there and back" with scenarios {
+  top = "tune: שלום\u{200f} \u{200e}2\u{61c}"
+  with_tool(() => {
+    expect run_command("", input: "{top}\nC4 x.\n")
+      == CommandResult { stdout: strip_under(top, "C4 x.") }
+    expect run_command("--back", input: strip_under(top, "G4 .x"))
+      == CommandResult { stdout: "{top}\nG4  |.x|\n" }
+  })
+}
+
+test "a title's report points at the character that has to go" with scenarios {
+  bad_title = "a title has to be UTF-8, with no control characters"
+  with_tool(() => {
+    expect run_command("", input: "  tune: Für\u{202e}Elise\nC4 x\n")
+      == CommandResult { exit_code: 1, stderr: "<stdin>:1:13: {bad_title}\n" }
+    expect run_command("--back", input: strip_under("tune: Für\u{202e}Elise", "C4 x"))
+      == CommandResult { exit_code: 1, stderr: "<stdin>:1:11: {bad_title}\n" }
+  })
+}
