@@ -433,3 +433,21 @@ test "a title's report points at the character that has to go" with scenarios {
       == CommandResult { exit_code: 1, stderr: "<stdin>:1:11: {bad_title}\n" }
   })
 }
+
+test "any title comes through both ways as typed, or its first fault is reported" (
+  is_indented: Bool,
+) with scenarios {
+  title = samples.any_title()
+  trace(title)
+  typed = concat([if is_indented { "\u{feff} \ttune: \t" } else { "tune:" }, title, "\nC4 x\n"])
+  strip = concat(["\u{feff}tune: ", title, strip_under("", "C4 x")])
+  with_tool(() => {
+    punched = run_command("", input: typed)
+    expect punched == as_command(plain.punch(typed))
+    expect run_command("--back", input: strip) == as_command(plain.recover(strip))
+    if punched.exit_code == 0 and not title.trim().is_empty() {
+      expect run_command("--back", input: punched.stdout).stdout.bytes
+        == concat(["tune: ", title.trim(), "\nC4  |x|\n"])
+    }
+  })
+}

@@ -30,10 +30,27 @@ fn without_marks(line: [u8]) -> List<u8> {
   if line.strip_prefix("\u{feff}") is some(rest) { without_marks(rest) } else { copy line }
 }
 
-fn title_in(typed: [u8]) -> Text? {
-  title = try typed.trim().utf8()
-  if title.chars.any(char => char.is_unsafe_to_print()) { return none }
-  if title.is_empty() { "Untitled" } else { title }
+// Control characters, line breaks, those that turn a stretch of text around, and the library's
+// stand-ins for bytes that aren't UTF-8.
+pub fn is_refused_in_title(char: Char) -> Bool {
+  Int(char) is 0..=0x1f | 0x7f..=0x9f | 0x2028..=0x202e | 0x2066..=0x2069 | 0x10_fe80..=0x10_feff
+}
+
+// Returns the offset of the first character or byte that a title can't have.
+fn fault_in_title(typed: [u8]) -> Int? {
+  title = typed.trim()
+  for end in reverse 0..=title.size {
+    text = title[..end].utf8() else continue
+    if text.chars.any(char => is_refused_in_title(char)) { continue }
+    if end < title.size { return typed.size - typed.trim_start().size + end }
+    break
+  }
+
+  none
+}
+
+fn title_in(typed: [u8]) -> Text {
+  if typed.trim().is_empty() { "Untitled" } else { typed.trim().utf8_lossy() }
 }
 
 fn shift_in(typed: [u8]) -> Shift? {
@@ -206,9 +223,9 @@ pub fn punch(input: [u8], fits_all: Bool = false) -> Outcome {
       typist.end_stave()
     } else if text.strip_prefix("tune:") is some(typed) {
       typist.end_tune()
-      if title_in(typed) is none { typist.report(column, :bad_title) }
+      if fault_in_title(typed) is some(at) { typist.report(column + 5 + at, :bad_title) }
       shift: Shift = if fits_all { fitted(lines[typist.line..]) } else { 0 }
-      typist.tunes.push(Tune { title: title_in(typed) else "", shift })
+      typist.tunes.push(Tune { title: title_in(typed), shift })
       typist.line_of_bare_title = typist.line
     } else if text.strip_prefix("shift:") is some(value) {
       typist.add_shift(value.trim_chars(blanks), column, lines[typist.line..])
@@ -250,7 +267,8 @@ pub fn recover(input: [u8]) -> Outcome {
     if lines_in_strip == 0 {
       if line.is_empty() { continue }
       typed = line.strip_prefix("tune:") else return refusal(at + 1, 1, :damaged_strip("tune:"))
-      tunes.push(Tune { title: title_in(typed) else return refusal(at + 1, 1, :bad_title) })
+      if fault_in_title(typed) is some(fault) { return refusal(at + 1, 6 + fault, :bad_title) }
+      tunes.push(Tune { title: title_in(typed) })
       lines_in_strip = 1
       continue
     }

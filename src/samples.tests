@@ -33,6 +33,33 @@ pub fn any_songbook(size: u8) -> Text {
   with_any_line_ends(typed)
 }
 
+// Returns a title in any script, with any direction marks. Some have a fault or two.
+pub fn any_title() -> List<u8> {
+  var title = List<u8>()
+  for _ in 0..Sim.below(8) {
+    title.extend(sim.one_of([
+      "a",
+      " ",
+      "ü",
+      "של",
+      "س",
+      "𝄞",
+      "\u{200e}",
+      "\u{200f}",
+      "\u{61c}",
+      "\u{feff}",
+    ]))
+    if one_in(12) {
+      title.extend(sim.one_of(["\t", "\r", "\u{c}", "\u{1b}", "\u{85}", "\u{202e}", "\u{2067}"]))
+    }
+
+    if one_in(20) { title.push(u8(128 + Sim.below(128))) }
+    if one_in(20) { _ = title.pop() }
+  }
+
+  title
+}
+
 pub fn with_any_line_ends(text: Str) -> Text {
   changed = if one_in(5) { text.replace("\n", "\r\n") } else { "{text}" }
   "{if one_in(8) { "\u{feff}" } else { "" }}{if one_in(4) { changed.trim_end() } else { changed }}"

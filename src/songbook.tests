@@ -233,6 +233,13 @@ test "a title can't send commands to a printer or a terminal" {
     == ["1:1: a title has to be UTF-8, with no control characters"]
 }
 
+test "a title can have any character that the plain version doesn't list" {
+  for code in 0..=0x10_ffff {
+    char = Char.of(u32(code)) else continue
+    expect (parse_title("a{char}b") is none) == plain.is_refused_in_title(char)
+  }
+}
+
 test "of ASCII, a title can have exactly what's safe to print" {
   for byte in 0..128 {
     is_refused = parse_title(concat(["a", [u8(byte)], "b"])) is none
