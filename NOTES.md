@@ -19,6 +19,7 @@ None.
 13. Sharing a row's marks out among several rows for that note, in any order, doesn't change the strip. That's so whether or not the bar lines line up, anywhere in a songbook of any size.
 14. I never get a strip from a row with a bar of only spaces or tabs. That's so lined up or not, shifted or fitted, anywhere in a songbook of any size.
 15. Nor do I get one from a row or a comment that's indented with a form feed, in any of those cases.
+16. A title that's accepted comes through punching and `--back` with its direction marks unchanged.
 
 ## Other rules that a user would notice
 - A strip is plain text for a fixed-width font. There's no SVG or PDF.
@@ -35,7 +36,7 @@ None.
 - `shift:` and `fit` are in lower case. A number may have leading zeros, and `-0` is 0. The line may be indented as any other may, but anything except spaces and tabs around its value, even a carriage return, makes that a bad value.
 - A line that's reported for not starting with a note counts as a row, so a shift line after it is too late.
 - Rows before any title, or under an empty one, are a tune called "Untitled".
-- A title has to be UTF-8 with no control characters, tabs included.
+- A title has to be UTF-8 with no control characters, tabs included, and no Unicode line breaks or characters that change the direction of text, apart from the marks U+200E, U+200F and U+061C. It's reported at the first character or byte at fault, by `--back` too.
 - A row with no beats, a tune with no rows and input with no tunes are mistakes. A tune of nothing but rests isn't.
 - Every row with a mistake is reported. Apart from an unplayable note, that's just the row's first mistake.
 - A carriage return by itself doesn't end a line. In typed tunes, one that isn't straight before a line feed is a mistake, even at the very end. Its line is reported once, at the first of them, unless that line is refused for another mistake. The line still counts as the row, title, shift line, comment or blank line that it otherwise is.

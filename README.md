@@ -56,7 +56,7 @@ Print the strip in a fixed-width font, cut it out and punch each `O`. A note's n
 - **A space is never a rest,** so type `.` for each beat that a note is silent. A bar of only spaces or tabs, as in `C4 |x...|    |`, is a mistake. A double bar line, `||`, is fine.
 - A note is a letter, then `#` or `b` if it needs one, and an octave. C4 is middle C.
 - Rows with no blank line between them are a stave, and sound together. They need the same number of beats, and a note can have several (see below). The next stave carries on the tune.
-- `tune: TITLE` starts a tune, so one file can be a whole songbook.
+- `tune: TITLE` starts a tune, so one file can be a whole songbook. A title can be in any script, and keeps the unseen direction marks that Hebrew or Arabic may have (U+200E, U+200F and U+061C). A control character in it is a mistake, and the report gives its column, counted in bytes.
 - A line that begins with `#` is a comment. It doesn't end a stave, so you can comment a row out. **Two staves with only a comment between them are read as one,** so leave a blank line there too.
 - A line ends with a line feed, or a carriage return and a line feed. Any other carriage return is a mistake, even in a comment.
 - A form feed, a vertical tab or a Unicode line break doesn't end a line, and is accepted after a comment's `#`. If your editor breaks a comment at one, what it shows after that is still comment, and isn't punched.
@@ -215,7 +215,7 @@ These are only tested:
 - That a stave is never split in two, or stored twice.
 - That a fitted tune keeps all of its staves. Its lines wait unread until it ends, and the proofs don't cover gathering their pitches, or that they're then all read under the chosen shift.
 - Reading a shift line's value, that it affects no other tune, and which tunes `--fit` fits.
-- That a comment changes nothing, that a strip's title is the one that was typed, and that its count of holes is right for the whole tune.
+- That a comment changes nothing, which titles are accepted, that a strip's title is the one that was typed, direction marks included, and that its count of holes is right for the whole tune.
 - That right input is accepted as a whole, in either direction, and that ordinary staves and lines take the fast paths. The proofs say what accepted input means.
 - That sharing a row's marks out among several rows, in any order, gives the same strip. The proofs take one row at a time.
 - Finding the other mistakes, and what every report says. That includes its line and column, the name of an unplayable note, and the earlier line and the beat of a repeated mark.

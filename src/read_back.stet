@@ -169,7 +169,10 @@ fn Reader.start_tune(edit self, line: [u8]) {
 
   typed_title =
     line.strip_prefix(title_prefix) else fail rejection(@line, 1, :damaged_strip(title_prefix))
-  title = songbook.parse_title(typed_title) else fail rejection(@line, 1, :bad_title)
+  title = songbook.parse_title(typed_title) catch bad {
+    fail rejection(@line, 1 + title_prefix.size + bad.offset, :bad_title)
+  }
+
   @book.start_tune(title)
   @beats = 0
   @next = :heading(0)

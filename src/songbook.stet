@@ -272,10 +272,10 @@ fn Reader.add_line(edit self, line: [u8]) {
   if text.is_empty() {
     @end_stave()
   } else if text.strip_prefix(title_prefix) is some(title) {
-    @start_tune(title, column)
+    @add_title(title, column + title_prefix.size)
     (@shift, @line_of_shift, @is_fitting) = (0, none, @fits_all)
   } else if text.strip_prefix(shift_prefix) is some(value) {
-    @set_shift(value.trim_chars(blanks), column) catch reason { @report(column, reason) }
+    @set_shift(value.trim_chars(blanks)) catch reason { @report(column, reason) }
   } else {
     if not text.starts_with("#") {
       @add_row(text, column)
@@ -294,32 +294,48 @@ fn Reader.add_line(edit self, line: [u8]) {
   }
 }
 
-// Returns none for a title that couldn't be printed safely.
-pub fn parse_title(typed: [u8]) -> Str? {
-  claim if result is some(title) { not title.has('\n') }
+// Where the first character or byte is that couldn't be printed safely.
+pub data BadTitle { offset: Size }
 
-  title = try typed.trim().utf8()
-  is_plain = title.bytes.skip(0, printable_ascii) == title.size
-  if not is_plain and title.chars.any(char => char.is_unsafe_to_print()) { return none }
-  proof line_feed_is_a_char(title)
-  if title.is_empty() { untitled } else { title }
+pub fn parse_title(typed: [u8]) -> [u8] {
+  claim if succeeds { not result.has('\n') }
+
+  title = typed.trim()
+  indent = typed.size - typed.trim_start().size
+  var at = title.skip(0, printable_ascii)
+  while at < title.size {
+    invariant not title[..at].has('\n')
+
+    (char, size) = title.decode_char(at) else fail BadTitle { offset: indent + at }
+    if char.is_unsafe_to_print() and not is_direction_mark(char) {
+      fail BadTitle { offset: indent + at }
+    }
+
+    at += size
+  }
+
+  if title.is_empty() { untitled.bytes } else { title }
 }
 
-proof fn line_feed_is_a_char(text: Str) {
-  decreases text.size
-  claim if text.has('\n') { text.chars.remaining().has('\n') }
+// Text that's pasted in Hebrew or Arabic often has these, unseen.
+fn is_direction_mark(char: Char) -> Bool { char is '\u{200e}' | '\u{200f}' | '\u{61c}' }
 
-  if text.size > 0 { line_feed_is_a_char(text[utf8_width(text[0])..]) }
+fn Reader.add_title(edit self, typed: [u8], column: Size) {
+  title = parse_title(typed) catch bad {
+    @start_tune(untitled)
+    return @report(column + bad.offset, :bad_title)
+  }
+
+  @start_tune(title)
 }
 
-fn Reader.start_tune(edit self, typed_title: [u8], column: Size) {
+fn Reader.start_tune(edit self, title: [u8]) {
+  proved require not title.has('\n')
   claim @book.is_in_tune and @stave is none and @line == old @line
   claim (old self).gathered().is_prefix_of(@gathered())
 
   @end_tune()
-  title = parse_title(typed_title)
-  if title is none { @report(column, :bad_title) }
-  @book.start_tune(title else untitled)
+  @book.start_tune(title)
   @line_of_bare_title = @line
 }
 
@@ -332,7 +348,7 @@ fn Reader.end_tune(edit self) {
 
 pub fn parse_shift(typed: [u8]) -> Shift? { Shift.of(try typed.to_int()) }
 
-fn Reader.set_shift(edit self, value: [u8], column: Size) fails Reason {
+fn Reader.set_shift(edit self, value: [u8]) fails Reason {
   // A line that's refused does no more than a comment.
   claim if fails { identical(self, old self) }
 
@@ -341,7 +357,7 @@ fn Reader.set_shift(edit self, value: [u8], column: Size) fails Reason {
   if @book.is_in_tune and @line_of_bare_title is none { fail :late_shift }
   if @line_of_shift is some(line) { fail :repeated_shift(line) }
 
-  if not @book.is_in_tune { @start_tune(untitled, column) }
+  if not @book.is_in_tune { @start_tune(untitled) }
   @line_of_shift = @line
   if number is some(shift) { @shift = shift } else if not @fits_all { @is_fitting = true }
 }
@@ -383,7 +399,7 @@ fn Reader.add_row(edit self, text: [u8], column: Size) {
       == (not had_beats or row.has_no_repeat(old @melody, tooth, beats, beats.size))
   }
 
-  if not @book.is_in_tune { @start_tune(untitled, column) }
+  if not @book.is_in_tune { @start_tune(untitled) }
   @line_of_bare_title = none
 
   name = name_in(text)

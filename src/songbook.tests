@@ -165,7 +165,7 @@ test "a line's first carriage return that has no line feed is reported, at its b
 
 test "a line that has another mistake as well as a carriage return is reported for that" {
   expect problems_in("tune: a\rC4 x\nC4 x\rD4 x\n\rEb4 x") == [
-    "1:1: a title has to be UTF-8, with no control characters",
+    "1:8: a title has to be UTF-8, with no control characters",
     "2:5: expected x for a mark, . or - for a rest, or a bar line",
     "3:2: the box can't play Eb4 (nearest: D4 or E4)",
   ]
@@ -230,20 +230,36 @@ test "a byte-order mark is only ignored whole, and at the very start of a line" 
 
 test "a title can't send commands to a printer or a terminal" {
   expect problems_in(concat(["tune: a", [each(u8(0x1b), u8(0xff))], "b\nC4 x"]))
-    == ["1:1: a title has to be UTF-8, with no control characters"]
+    == ["1:8: a title has to be UTF-8, with no control characters"]
+}
+
+test "a title's first fault is reported at its byte, whether it's a character or not UTF-8" {
+  cut_short = "\u{200f}".bytes[..2]
+  (title, column) = each(
+    (concat([" \tü\u{200f}\t", cut_short]), 14),
+    (concat([" \rü", cut_short, "\u{1b}"]), 11),
+    (concat([cut_short]), 7),
+  )
+
+  expect problems_in(concat(["\u{feff} tune:", title, "\nC4 x"]))
+    == ["1:{column}: a title has to be UTF-8, with no control characters"]
+}
+
+fn is_refused(title: [u8]) -> Bool {
+  _ = parse_title(title) catch _ { return true }
+  false
 }
 
 test "a title can have any character that the plain version doesn't list" {
   for code in 0..=0x10_ffff {
     char = Char.of(u32(code)) else continue
-    expect (parse_title("a{char}b") is none) == plain.is_refused_in_title(char)
+    expect is_refused("a{char}b") == plain.is_refused_in_title(char)
   }
 }
 
 test "of ASCII, a title can have exactly what's safe to print" {
   for byte in 0..128 {
-    is_refused = parse_title(concat(["a", [u8(byte)], "b"])) is none
-    expect is_refused == Char(u8(byte)).is_unsafe_to_print()
+    expect is_refused(concat(["a", [u8(byte)], "b"])) == Char(u8(byte)).is_unsafe_to_print()
   }
 }
 
