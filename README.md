@@ -55,13 +55,15 @@ Print the strip in a fixed-width font, cut it out and punch each `O`. A note's n
 - A row is a note and then its beats: `x` or `X` for a mark, and `.` or `-` for a rest. Bar lines, spaces and tabs take no time.
 - **A space is never a rest,** so type `.` for each beat that a note is silent. A bar of only spaces or tabs, as in `C4 |x...|    |`, is a mistake. A double bar line, `||`, is fine.
 - A note is a letter, then `#` or `b` if it needs one, and an octave. C4 is middle C.
-- Rows with no blank line between them are a stave, and sound together. They need the same number of beats, and a note can have several (see below). The next stave carries on the tune.
+- Rows with no blank line between them are a stave, and sound together. They need the same number of beats, and a note can have several (see below). The next stave carries on the tune. **A forgotten blank line between staves of one length is noticed only if they share a mark,** at the same note and beat. Otherwise they're played on top of each other.
 - `tune: TITLE` starts a tune, so one file can be a whole songbook. A title can be in any script, and keeps the unseen direction marks that Hebrew or Arabic may have (U+200E, U+200F and U+061C). A control character in it is a mistake, and the report gives its column, counted in bytes.
 - A line that begins with `#` is a comment. It doesn't end a stave, so you can comment a row out. **Two staves with only a comment between them are read as one,** so leave a blank line there too.
+- **A sharp goes after its letter.** In `C4 x.\n#F4 .x\n`, the second line is a comment, so it gets no hole and no warning. Type `F#4 .x`.
 - A line ends with a line feed, or a carriage return and a line feed. Any other carriage return is a mistake, even in a comment.
 - A form feed, a vertical tab or a Unicode line break doesn't end a line, and is accepted after a comment's `#`. If your editor breaks a comment at one, what it shows after that is still comment, and isn't punched.
 - A form feed before a row or a comment is a mistake. For a page break, put it on a line of its own, which ends the stave, or before a title or a shift line.
-- Byte-order marks at the start of a line are ignored, by `--back` too. So files can be joined with `cat`, if each ends with a line ending.
+- Byte-order marks at the start of a line are ignored, by `--back` too.
+- Files can be joined with `cat`, if each ends with a line ending. **Each has to begin with a title,** since nothing else shows where it began. Otherwise its rows become part of the tune before, and take that tune's shift. With no blank line between, they also join that tune's last stave, and are played on top of it. So `tune: A\nshift: 2\nC4 x.\n` and then `G4 .x\n` give one strip of two beats, with the G4 punched as A4.
 
 Mistakes are reported with their line and column, and then no strip is printed for any tune in the input.
 

@@ -451,3 +451,17 @@ test "any title comes through both ways as typed, or its first fault is reported
     }
   })
 }
+
+test "a joined file with no title is played on top of the one before, and shifted" with scenarios {
+  with_tool(() => {
+    expect run_command("", input: "tune: A\nshift: 2\nC4 x.\n" + "G4 .x\n")
+      == CommandResult { stdout: strip_under("tune: A\nshift: +2", "D4 x.\nA4 .x") }
+  })
+}
+
+test "a row with a sharp before its letter is a comment" with scenarios {
+  with_tool(() => {
+    expect run_command("", input: "tune: A\nC4 x.\n#F4 .x\n")
+      == CommandResult { stdout: strip_under("tune: A", "C4 x.") }
+  })
+}
