@@ -52,12 +52,6 @@ pub inline fn Scan.blank_bar_ends(
   blank = spaces_after(bar_lines, spaces, @open)
   ends = bar_lines & moved_on(blank, @blank)
   proof marks_open_keys(keys, start, bar_lines | blank, 64)
-  prove every at in 0..64 {
-    has_bit(ends, at)
-      == (has_bit(bar_lines, at)
-        and if at == 0 { has_bit(@blank, 63) } else { has_bit(blank, at - 1) })
-  } by bits
-
   prove every at in start..start + 64 { has_bit(ends, at - start) == ends_blank_bar(keys, at) } by {
     open_keys_make_blank_bar(keys, at)
   }

@@ -333,6 +333,8 @@ fn Reader.start_tune(edit self, title: [u8]) {
   proved require not title.has('\n')
   claim @book.is_in_tune and @stave is none and @line == old @line
   claim (old self).gathered().is_prefix_of(@gathered())
+  claim (old @book).stored().is_prefix_of(@book.stored())
+  claim if not old @book.is_in_tune { @problems == old @problems }
 
   @end_tune()
   @book.start_tune(title)
@@ -419,9 +421,6 @@ fn Reader.add_row(edit self, text: [u8], column: Size) {
   }
 
   prove has_no_stray(keys_of(text)) and has_no_blank_bar(keys_of(text))
-  prove row.beats_of(@runs) == beats
-  prove (@melody.beats > 0) == had_beats
-  prove if had_beats { identical(@melody, old @melody) }
   prove if tooth is not none {
     @problems.size == old @problems.size
   } else {
