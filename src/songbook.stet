@@ -268,7 +268,6 @@ fn Reader.add_line(edit self, line: [u8]) {
     not notation.is_row_or_comment(line, start) or start == column - 1
   }
 
-  var form_feed: Int? = none  // In the indent of a row or a comment.
   if text.is_empty() {
     @end_stave()
   } else if text.strip_prefix(title_prefix) is some(title) {
@@ -277,21 +276,22 @@ fn Reader.add_line(edit self, line: [u8]) {
   } else if text.strip_prefix(shift_prefix) is some(value) {
     @set_shift(value.trim_chars(blanks)) catch reason { @report(column, reason) }
   } else {
-    if not text.starts_with("#") {
-      @add_row(text, column)
-      if column == 1 { return }  // Only its indent could have a break and be accepted.
+    is_row = not text.starts_with("#")
+    if is_row { @add_row(text, column) }
+    if line[..column - 1].find_where(byte => byte is '\r' | '\u{c}') is some(at) {
+      return @report_break(line, at)
     }
 
-    form_feed = line[..column - 1].find('\u{c}')
+    if is_row { return }  // Only its indent could have a carriage return and be accepted.
   }
 
-  // An editor may break the line at either of these, and show rows or staves that weren't read.
+  if line.find('\r') is some(at) { @report_break(line, at) }
+}
+
+// An editor may break the line there, and show rows or staves that weren't read as such.
+fn Reader.report_break(edit self, line: [u8], at: Size) {
   if @problems.last()?.line == @line { return }
-  if form_feed is some(at) and not line[..at].has('\r') {
-    @report(at + 1, :form_feed)
-  } else if line.find('\r') is some(at) {
-    @report(at + 1, :lone_return)
-  }
+  @report(at + 1, if line[at] == '\r' { :lone_return } else { :form_feed })
 }
 
 // Where the first character or byte is that couldn't be printed safely.
