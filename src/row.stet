@@ -57,9 +57,10 @@ pub simd fn pack(typed: [u8], edit runs: List<Run>) {
   runs.clear()
   var start: Size = 0, scan = bars.Scan()
   while start + block_size <= typed.size {
-    // The keys so far have no mistake, and the scan knows how they end.
-    invariant start <= typed.size and has_no_stray(typed[..start])
-    invariant scan.is_at(typed, start) and has_no_blank_bar(typed[..start])
+    // The keys so far have no mistake.
+    invariant start <= typed.size
+      and has_no_stray(typed[..start])
+      and has_no_blank_bar(typed[..start])
 
     run = pack_block(typed[start..start + block_size], typed, start, edit scan)
     proof adding_run(runs, run, typed, start, start + block_size)

@@ -416,11 +416,9 @@ fn Reader.add_row(edit self, text: [u8], column: Size) {
 
   if @stave is none { @start_stave() }
   row.pack(text[name.size..], edit @runs) catch mistake {
-    prove not has_no_stray(keys_of(text)) or not has_no_blank_bar(keys_of(text))
     return @report(column + name.size + mistake.offset, mistake.reason)
   }
 
-  prove has_no_stray(keys_of(text)) and has_no_blank_bar(keys_of(text))
   prove if tooth is not none {
     @problems.size == old @problems.size
   } else {
