@@ -1,23 +1,12 @@
-import ./lines
-import ./pages
-import ./paper
-import ./plain { Outcome }
+import ./helpers { punched }
+import ./plain
 import ./samples
-import ./songbook
 
 // This comes after a sample, so that its last stave isn't too near the end to be read at once.
 const filler = "#{"-".repeat(reach)}\n"
 
 const narrow = "C4 |x..|.X|\nF#4 |-.x|..|\nbb5   |...|x.|\n"
 const wide = "D6|{"x.......|".repeat(8)}\r\nGb4|{".......x|".repeat(8)}\r\n"
-
-fn punched(typed: [u8]) -> Outcome {
-  book = lines.read_tunes(songbook.Reader(), typed).pages catch rejected {
-    return Outcome { problems: rejected.problems }
-  }
-
-  Outcome { printed: pages.text_of(book, paper.add_page) }
-}
 
 test "ordinary staves are read at once" {
   var rows = [u64(0); tooth_count]

@@ -2,23 +2,15 @@
 import sim
 import system { FakeDisk, FakeStdin }
 import ./buffer { Buffer }
+import ./helpers { outcome_of }
 import ./paper
 import ./plain { Outcome }
-import ./problem { Rejected }
 import ./read_back
 import ./retype
 import ./samples
 import ./songbook
 
 with Fs, Disk, FileInfo, FileControl = FakeDisk.new()
-
-fn outcome_of(
-  read_book: fn() -> List<Page> fails Rejected | io.Error,
-  add_page: fn(edit Buffer, Page),
-) -> Outcome {
-  book = read_book() catch Rejected(rejected) { return Outcome { problems: rejected.problems } }
-  Outcome { printed: pages.text_of(book, add_page) }
-}
 
 // Reads the input both at offsets and in order.
 fn check<R: LineReader>(

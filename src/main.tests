@@ -1,6 +1,7 @@
 // These tests run the real main on a simulated machine.
 import sim
 import server/scenarios { CommandResult, run_command, start_command, write_file }
+import ./helpers { bad_title, blank_bar, form_feed, lone_return, reports_of }
 import ./plain { Outcome }
 import ./samples
 
@@ -113,11 +114,7 @@ test "a reader that goes away ends the tool with 141" with scenarios {
 }
 
 fn as_command(outcome: Outcome) -> CommandResult {
-  var stderr = ""
-  for found in outcome.problems {
-    stderr.add("<stdin>:{found.line}:{found.column}: {found.reason.message()}\n")
-  }
-
+  stderr = reports_of(outcome).map(report => "<stdin>:{report}\n").join("")
   CommandResult {
     exit_code: if stderr.is_empty() { 0 } else { 1 },
     stdout: outcome.printed,
@@ -208,8 +205,6 @@ test "a file that's written at any moment gives one version's strips, or none" w
     }
   })
 }
-
-const lone_return = "a carriage return has to have a line feed straight after it"
 
 test "rows that a carriage return hides in a comment aren't lost without a word" with scenarios {
   typed = "tune: A\nC4 x.\n\n# chorus\rE4 .x\rG4 x.\n\nC5 xx\n"
@@ -381,8 +376,6 @@ test "a note can have several rows in a fitted or a shifted tune" with scenarios
   })
 }
 
-const blank_bar = "this bar has no beats (type . for each rest)"
-
 test "a bar of spaces isn't dropped from the tune without a word" with scenarios {
   with_tool(() => {
     stderr = "<stdin>:1:9: {blank_bar}\n<stdin>:2:4: {blank_bar}\n"
@@ -402,8 +395,6 @@ test "double bar lines, other spaces and other form feeds are still accepted" wi
       == CommandResult { stdout: strip_under("tune: A", "C4 x..x.\nE4 .xx..\nG4 ....x") }
   })
 }
-
-const form_feed = "a form feed can't come before a row or a comment"
 
 test "two staves with a form feed between them aren't punched as one" with scenarios {
   with_tool(() => {
@@ -425,7 +416,6 @@ test "a title keeps its direction marks, there and back" with scenarios {
 }
 
 test "a title's report points at the character that has to go" with scenarios {
-  bad_title = "a title has to be UTF-8, with no control characters"
   with_tool(() => {
     expect run_command("", input: "  tune: Für\u{202e}Elise\nC4 x\n")
       == CommandResult { exit_code: 1, stderr: "<stdin>:1:13: {bad_title}\n" }

@@ -1,7 +1,7 @@
 // These tests go from typed text to printed text. The model works from README.md's description,
 // moves one mark at a time, and uses none of the program's code or tables.
 import sim
-import ./lines
+import ./helpers { punched }
 
 const model_notes = "C4 D4 E4 F4 F#4 G4 A4 Bb4 B4 C5 D5 E5 F5 F#5 G5 A5 Bb5 B5 C6 D6"
 
@@ -48,21 +48,17 @@ fn Sample.add_stave(edit self, beats_so_far: Int, beats: Int) {
   }
 }
 
-fn punched(typed: [u8]) -> Text {
-  pages.text_of(lines.read_tunes(songbook.Reader(), typed).pages, add_page)
-}
-
 test "the printed strip is the model's, with one hole for each mark" (size: u8) {
   sample = any_sample(size)
   trace(sample.typed)
-  printed = punched(sample.typed)
+  printed = punched(sample.typed).printed
   expect printed.lines().filter(line => line.starts_with("|")).join("\n")
     == sample.beat_lines.join("\n")
   expect printed.count("O") == sample.marks
 }
 
 test "a strip that's written in several pieces loses no beat" {
-  lines = punched("C4 " + "x..".repeat(4000)).lines().map(line => "{line}")
+  lines = punched("C4 " + "x..".repeat(4000)).printed.lines().map(line => "{line}")
   expect lines.size == 12_007 and lines[12_006] == "12,000 beats, 4,000 holes"
   for beat in 0..12_000 { expect lines[5 + beat].ends_with("| {beat + 1}") }
 }
@@ -79,8 +75,7 @@ test "a damaged songbook gives a strip or names a line of its own" (position: u8
   var typed = copy "# a\ntune: b\nF#4 |x.|-X|\nC4 .. xx\n\nBb5 x\n".bytes
   at = Int(position) % typed.size
   if byte is some(new) { typed[at] = new } else { typed.truncate(at) }
-  _ = punched(typed) catch rejected {
-    expect not rejected.problems.is_empty()
-    for found in rejected.problems { expect 1 <= found.line <= max(typed.lines().size, 1) }
-  }
+  outcome = punched(typed)
+  expect outcome.printed.is_empty() != outcome.problems.is_empty()
+  for found in outcome.problems { expect 1 <= found.line <= max(typed.lines().size, 1) }
 }

@@ -1,55 +1,40 @@
+import ./helpers { recovered, recovered_book, reports_of, typed_book }
 import ./plain { Outcome }
 import ./retype
 
-fn typed_book(typed: Str) -> List<pages.Page> { lines.read_tunes(songbook.Reader(), typed).pages }
-
 fn printed(book: [pages.Page]) -> List<u8> { pages.text_of(book, paper.add_page).into_bytes() }
 
-fn read(strips: [u8]) -> List<pages.Page> { lines.read_tunes(Reader(), strips).pages }
-
-fn problem_in(strips: [u8]) -> Text? {
-  _ = read(strips) catch rejected {
-    found = rejected.problems[0]
-    return "{found.line}:{found.column}: {found.reason.message()}"
-  }
-
-  none
-}
+fn problems_in(strips: [u8]) -> List<Text> { reports_of(recovered(strips)) }
 
 const two_tunes = "tune: a\nC4 x..\nD6 .xx\ntune: b\nF5 x.x.x.x.x.x\n"
 
 test "printed strips read back as the tunes that were typed" {
   book = typed_book(two_tunes)
-  expect pages.tunes_in(read(printed(book))) == pages.tunes_in(book)
+  expect pages.tunes_in(recovered_book(printed(book))) == pages.tunes_in(book)
 }
 
 test "a lost beat, a lost hole and a stray character are each noticed" {
   strips = printed(typed_book(two_tunes))
   damaged = "this isn't a strip as it was printed: expected"
   second_beat = "| . . . . . . . . . . . . . . . . . . . O | 2"
-  expect problem_in(strips.replace("{second_beat}\n", "")) == "7:45: {damaged} \"{second_beat}\""
-  expect problem_in(strips.replace("| O", "| .")) == "10:10: {damaged} \"3 beats, 2 holes\""
-  expect problem_in(strips.replace("| .", "| ?")) == "7:3: {damaged} \"{second_beat}\""
-  expect problem_in("C4 x") == "1:1: {damaged} \"tune:\""
+  expect problems_in(strips.replace("{second_beat}\n", "")) == ["7:45: {damaged} \"{second_beat}\""]
+  expect problems_in(strips.replace("| O", "| .")) == ["10:10: {damaged} \"3 beats, 2 holes\""]
+  expect problems_in(strips.replace("| .", "| ?")) == ["7:3: {damaged} \"{second_beat}\""]
+  expect problems_in("C4 x") == ["1:1: {damaged} \"tune:\""]
 }
 
 test "a strip that's cut short anywhere is refused" {
   strip = printed(typed_book("C4 x.x"))
-  for size in 0..strip.size - 1 { expect problem_in(strip[..size]) is not none }
+  for size in 0..strip.size - 1 { expect not problems_in(strip[..size]).is_empty() }
 }
 
 test "no change to one byte reads back as another melody" (position: u16, byte: u8) {
   book = typed_book(two_tunes)
   var strips = printed(book)
   strips[Int(position) % strips.size] = byte
-  recovered = read(strips) catch _ { return }
-  expect pages.tunes_in(recovered).map(tune => tune.beats)
+  changed = recovered_book(strips) catch _ { return }
+  expect pages.tunes_in(changed).map(tune => tune.beats)
     == pages.tunes_in(book).map(tune => tune.beats)
-}
-
-fn recovered(strips: [u8]) -> Outcome {
-  book = read(strips) catch rejected { return Outcome { problems: rejected.problems } }
-  Outcome { printed: pages.text_of(book, retype.add_page) }
 }
 
 test "ordinary lines are read many at once" {
@@ -72,7 +57,8 @@ test "a line with any one byte changed is read as the plain version reads it" {
 
 test "a strip is read past the end of the table of numbers" {
   book = typed_book("G5 {"x..".repeat(3400)}")
-  expect pages.text_of(read(printed(book)), retype.add_page) == pages.text_of(book, retype.add_page)
+  expect pages.text_of(recovered_book(printed(book)), retype.add_page)
+    == pages.text_of(book, retype.add_page)
 }
 
 test "every shift is read back, with the note that was typed for each tooth" {
@@ -99,6 +85,6 @@ test "a shift line is only taken as it would be printed, and straight under the 
   )
 
   strip = printed(typed_book("shift: 2\nC4 x")).replace("shift: +2", line)
-  expect problem_in(strip) is some(report) and report.starts_with(place)
+  expect problems_in(strip) is [report] and report.starts_with(place)
   expect recovered(strip) == plain.recover(strip)
 }

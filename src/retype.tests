@@ -1,14 +1,11 @@
 import ./box { Tooth }
-import ./lines
+import ./helpers { typed_book }
 import ./plain
-import ./songbook
-
-fn read(typed: Str) -> List<Page> { lines.read_tunes(songbook.Reader(), typed).pages }
 
 fn retyped(book: [Page]) -> Text { pages.text_of(book, add_page) }
 
 test "a silent stave keeps its beats" {
-  expect retyped(read("G5 x{".".repeat(73)}")) == """
+  expect retyped(typed_book("G5 x{".".repeat(73)}")) == """
     tune: Untitled
     G5  |x.......|........|........|........|........|........|........|........|
 
@@ -36,6 +33,6 @@ test "what's typed out reads as the same songbook" (first: Phrase, rest: List<Ph
     typed.add("\n\n")
   }
 
-  book = read(typed)
-  expect pages.tunes_in(read(retyped(book))) == pages.tunes_in(book)
+  book = typed_book(typed)
+  expect pages.tunes_in(typed_book(retyped(book))) == pages.tunes_in(book)
 }

@@ -1,21 +1,17 @@
+import ./helpers {
+  bad_shift, bad_title, blank_bar, form_feed, late_shift, lone_return, not_a_note, punched,
+  repeated, reports_of, stray, typed_book,
+}
 import ./plain
 
-fn read(typed: [u8]) -> List<pages.Page> { lines.read_tunes(Reader(), typed).pages }
+fn problems_in(typed: [u8]) -> List<Text> { reports_of(punched(typed)) }
 
 fn holes_in(typed: Str) -> List<u32> {
-  pages.tunes_in(read(typed)).flat_map(tune => tune.beats).map(beat => {
+  pages.tunes_in(typed_book(typed)).flat_map(tune => tune.beats).map(beat => {
     var holes = u32(0)
     for tooth, is_played in beat { holes |= u32(Int(is_played)) << tooth }
     holes
   })
-}
-
-fn problems_in(typed: [u8]) -> List<Text> {
-  _ = read(typed) catch rejected {
-    return rejected.problems.map(found => "{found.line}:{found.column}: {found.reason.message()}")
-  }
-
-  []
 }
 
 test "a stave's rows sound together, and staves follow each other" {
@@ -23,7 +19,7 @@ test "a stave's rows sound together, and staves follow each other" {
 }
 
 test "a title starts a tune, and the first tune doesn't need one" {
-  tunes = pages.tunes_in(read("C4 x..\ntune:  Für Elise \nC4 x\n\nC4 ..\ntune:\nC4 ."))
+  tunes = pages.tunes_in(typed_book("C4 x..\ntune:  Für Elise \nC4 x\n\nC4 ..\ntune:\nC4 ."))
   expect tunes.map(tune => tune.title) == ["Untitled", "Für Elise", "Untitled"]
   expect tunes.map(tune => tune.beats.size) == [3, 3, 1]
 }
@@ -41,7 +37,7 @@ test "a row with an unplayable note still has its other mistakes found" {
     "1:1: the box can't play C3 (nearest: C4)",
     "2:1: this row has 1 beat, but line 1 has 2",
     "3:1: the box can't play C7 (nearest: D6)",
-    "3:4: expected x for a mark, . or - for a rest, or a bar line",
+    "3:4: {stray}",
   ]
 }
 
@@ -70,10 +66,6 @@ test "each of a note's rows needs its stave's beats, and a note that the box can
     "1:1: the box can't play Eb4 (nearest: D4 or E4)",
     "3:1: the box can't play Eb4 (nearest: D4 or E4)",
   ]
-}
-
-fn repeated(line: Int, beat: Int) -> Text {
-  "line {line} already has this note at beat {beat} (a blank line starts a new stave)"
 }
 
 test "two marks can't share a hole, however their note is spelled" {
@@ -110,9 +102,6 @@ test "the first row whose beats can be counted sets a stave's length, even if it
   expect plain.punch(typed).problems.map(found => found.line) == [1, 3]
 }
 
-const stray = "expected x for a mark, . or - for a rest, or a bar line"
-const blank_bar = "this bar has no beats (type . for each rest)"
-
 test "only the leftmost of a row's blank bars and stray characters is reported" {
   (row, report) = each(
     ("C4 | |", "1:4: {blank_bar}"),
@@ -134,16 +123,13 @@ test "a row with a blank bar has its note checked, but sets no length and marks 
 }
 
 test "each other mistake is named" {
-  expect problems_in(" H4 x")
-    == ["1:2: expected a note such as C4, F#4 or Bb4, and then a space or a bar line"]
+  expect problems_in(" H4 x") == ["1:2: {not_a_note}"]
   expect problems_in("C4 ||") == ["1:1: this row has no beats"]
   expect problems_in("C4 x\nD4 .x") == ["2:1: this row has 2 beats, but line 1 has 1"]
   expect problems_in("tune: a\ntune: b\nC4 x\ntune: c")
     == ["1:1: this tune has no rows", "4:1: this tune has no rows"]
   expect problems_in(each("", "# only a comment\n\n")) == ["1:1: there's no tune here"]
 }
-
-const lone_return = "a carriage return has to have a line feed straight after it"
 
 test "a line's first carriage return that has no line feed is reported, at its byte" {
   (line, column) = each(
@@ -164,11 +150,8 @@ test "a line's first carriage return that has no line feed is reported, at its b
 }
 
 test "a line that has another mistake as well as a carriage return is reported for that" {
-  expect problems_in("tune: a\rC4 x\nC4 x\rD4 x\n\rEb4 x") == [
-    "1:8: a title has to be UTF-8, with no control characters",
-    "2:5: expected x for a mark, . or - for a rest, or a bar line",
-    "3:2: the box can't play Eb4 (nearest: D4 or E4)",
-  ]
+  expect problems_in("tune: a\rC4 x\nC4 x\rD4 x\n\rEb4 x")
+    == ["1:8: {bad_title}", "2:5: {stray}", "3:2: the box can't play Eb4 (nearest: D4 or E4)"]
 }
 
 test "a carriage return neither hides another mistake nor makes one, and all are in order" {
@@ -184,8 +167,6 @@ test "a carriage return neither hides another mistake nor makes one, and all are
 
   expect problems_in("\n# a\rC4 x\r") == ["1:1: there's no tune here", "2:4: {lone_return}"]
 }
-
-const form_feed = "a form feed can't come before a row or a comment"
 
 test "of a form feed in an indent and a carriage return, only the line's first is reported" {
   (line, report) = each(
@@ -220,17 +201,15 @@ test "a form feed is accepted on a blank line, before a title or a shift, and in
 }
 
 test "a byte-order mark is only ignored whole, and at the very start of a line" {
-  not_a_note = "expected a note such as C4, F#4 or Bb4, and then a space or a bar line"
   expect problems_in("C4 x\n \u{feff}D4 x") == ["2:2: {not_a_note}"]
   expect problems_in(concat(["C4 x\n", "\u{feff}".bytes[..2], "D4 x"])) == ["2:1: {not_a_note}"]
-  expect problems_in("C4 x\u{feff}")
-    == ["1:5: expected x for a mark, . or - for a rest, or a bar line"]
+  expect problems_in("C4 x\u{feff}") == ["1:5: {stray}"]
   expect problems_in("C4 x\n\u{feff}# \u{feff}\rD4 x") == ["2:6: {lone_return}"]
 }
 
 test "a title can't send commands to a printer or a terminal" {
   expect problems_in(concat(["tune: a", [each(u8(0x1b), u8(0xff))], "b\nC4 x"]))
-    == ["1:8: a title has to be UTF-8, with no control characters"]
+    == ["1:8: {bad_title}"]
 }
 
 test "a title's first fault is reported at its byte, whether it's a character or not UTF-8" {
@@ -241,8 +220,7 @@ test "a title's first fault is reported at its byte, whether it's a character or
     (concat([cut_short]), 7),
   )
 
-  expect problems_in(concat(["\u{feff} tune:", title, "\nC4 x"]))
-    == ["1:{column}: a title has to be UTF-8, with no control characters"]
+  expect problems_in(concat(["\u{feff} tune:", title, "\nC4 x"])) == ["1:{column}: {bad_title}"]
 }
 
 fn is_refused(title: [u8]) -> Bool {
@@ -263,7 +241,9 @@ test "of ASCII, a title can have exactly what's safe to print" {
   }
 }
 
-fn shifts_in(typed: Str) -> List<Int> { pages.tunes_in(read(typed)).map(tune => Int(tune.shift)) }
+fn shifts_in(typed: Str) -> List<Int> {
+  pages.tunes_in(typed_book(typed)).map(tune => Int(tune.shift))
+}
 
 test "a shift moves every stave of its own tune, and no other" {
   // The comment leaves room for the staves to be read all at once.
@@ -278,9 +258,6 @@ test "a shift may have a sign, leading zeros, and spaces and tabs around it" {
   expect shifts_in("tune: a\n\n# up\n{line}\n\nC4 x") == [2]
   expect shifts_in("shift: {each("0", "-0", "+00")}\nC4 x") == [0]
 }
-
-const bad_shift = "a shift has to be fit, or a whole number from -36 to 36"
-const late_shift = "a shift has to come before its tune's first row"
 
 test "any other value is a mistake" {
   value = each(
@@ -341,8 +318,7 @@ test "fitting looks at all of a tune's staves, and stops at the next title" {
 
 test "fitting counts a row with no marks or with another mistake, but not a comment" {
   expect shifts_in("shift: fit\nC4 x\nB3 .\n# C2 x") == [5]
-  expect problems_in("shift: fit\nC4 x\nB3 ?")
-    == ["3:4: expected x for a mark, . or - for a rest, or a bar line"]
+  expect problems_in("shift: fit\nC4 x\nB3 ?") == ["3:4: {stray}"]
 }
 
 test "fitting counts each of a note's rows" {
