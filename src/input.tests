@@ -35,6 +35,8 @@ fn with_mistakes(input: [u8], count: Int) -> List<u8> {
   changed
 }
 
+// Cutting the input into pieces
+
 test "a songbook that's read in pieces is the plain version's" (size: u8, piece: u8, mistakes: u8) {
   typed = "{samples.any_songbook(size)}\n{"tune: a\nC4 x.\n\nD4 .\n".repeat(size % 32)}"
   input = with_mistakes(typed, mistakes % 3)
@@ -47,55 +49,6 @@ test "strips that are read in pieces are the plain version's" (size: u8, piece: 
   input = with_mistakes(samples.with_any_line_ends(strips), mistakes % 3)
   trace(input.utf8_lossy())
   check(read_back.Reader(), input, 1 + 8 * Int(piece), retype.add_page, plain.recover(input))
-}
-
-test "whatever the line endings, every row is punched or there's a mistake" (size: u8, piece: u8) {
-  tunes = "tune: a\n# verse\nC4 x.\nE4 .x\n\n# chorus\nD4 x\n".repeat(size % 16)
-  typed = "{samples.any_songbook(size).trim_end()}\n{tunes}"
-  input = samples.with_mixed_line_ends(typed)
-  trace(input)
-  expected = plain.punch(input)
-  with_line_feeds = input.replace("\r\n", "\n")
-  if with_line_feeds.has('\r') {
-    expect not expected.problems.is_empty()
-  } else {
-    expect expected == plain.punch(with_line_feeds)
-  }
-
-  check(songbook.Reader(), input, 1 + 3 * Int(piece), paper.add_page, expected)
-}
-
-test "byte-order marks that start lines change no strip or report" (
-  size: u8,
-  piece: u8,
-  mistakes: u8,
-) {
-  typed = "{samples.any_songbook(size)}\n{"tune: a\nC4 x.\n\nD4 .\n".repeat(size % 32)}"
-  unmarked = with_mistakes(typed, mistakes % 3)
-  input = samples.with_byte_order_marks(unmarked)
-  trace(input.utf8_lossy())
-  check(songbook.Reader(), input, 1 + 3 * Int(piece), paper.add_page, plain.punch(unmarked))
-}
-
-test "byte-order marks that start lines change nothing for --back" (
-  size: u8,
-  piece: u8,
-  mistakes: u8,
-) {
-  strips = plain.punch(
-    "tune: a\nC4 x.\nD6 xx\ntune: b\nG4 {"x..".repeat(25)}\n".repeat(1 + size % 4)
-  ).printed
-  unmarked = with_mistakes(samples.with_any_line_ends(strips), mistakes % 3)
-  input = samples.with_byte_order_marks(unmarked)
-  trace(input.utf8_lossy())
-  check(read_back.Reader(), input, 1 + 8 * Int(piece), retype.add_page, plain.recover(unmarked))
-}
-
-test "a strip that's cut short is reported in the same place if byte-order marks follow it" {
-  strip = plain.punch("C4 x.").printed.lines()
-  unmarked = "{strip[..each(1..=strip.size)].join("\n")}\n"
-  input = "{unmarked}{"\u{feff}".repeat(each(1, 2))}"
-  check(read_back.Reader(), input, each(1, 100), retype.add_page, plain.recover(unmarked))
 }
 
 test "mistakes keep their order and their lines beside tunes that other cores have read" {
@@ -118,6 +71,41 @@ test "a file that has become shorter isn't taken for a whole songbook" {
   io.save("book", "C4 x\n")
   expect read_file(songbook.Reader(), io.open("book"), 9, 2) fails io.Error { reason: :busy, .. }
 }
+
+// Rows
+
+test "sharing a row's marks out doesn't change the strip" (size: u8, piece: u8, fits_all: Bool) {
+  typed = samples.any_songbook(size).replace("shift: ", if fits_all { "# " } else { "shift: " })
+  input = samples.with_marks_shared_out(typed)
+  trace(input)
+  expected = plain.punch(typed, fits_all)
+  expect expected.problems.is_empty()
+  check(songbook.Reader(fits_all), input, 1 + 9 * Int(piece), paper.add_page, expected)
+}
+
+test "mistakes among a note's rows are the plain version's" (size: u8, piece: u8, mistakes: u8) {
+  var input = with_mistakes(samples.with_marks_shared_out(samples.any_songbook(size)), mistakes % 3)
+
+  // Another row may have these marks already.
+  for _ in 0..min(mistakes / 8, input.size) {
+    at = Sim.below(input.size)
+    if input[at] == '.' { input[at] = 'x' }
+  }
+
+  trace(input.utf8_lossy())
+  check(songbook.Reader(), input, 1 + 9 * Int(piece), paper.add_page, plain.punch(input))
+}
+
+test "a blank bar anywhere in a songbook is reported" (size: u8, piece: u8, fits_all: Bool) {
+  tunes = "tune: a\nC4 |x.|..|\nE4 |.x|x.|\n\n".repeat(size % 16)
+  input = samples.with_blank_bar("{samples.any_songbook(size).trim_end()}\n{tunes}")
+  trace(input)
+  expected = plain.punch(input, fits_all)
+  expect expected.problems.any(found => found.reason is :blank_bar)
+  check(songbook.Reader(fits_all), input, 1 + 9 * Int(piece), paper.add_page, expected)
+}
+
+// Fitting
 
 test "a tune is fitted as a whole, wherever the pieces are cut" {
   late_sharp = "tune: a\nshift: fit\nD4 x.\nF#4 .x\n\nG4 x\n\nC#5 x\n"
@@ -151,35 +139,22 @@ test "fitting every tune moves none in a songbook that's accepted already" (size
   )
 }
 
-test "sharing a row's marks out doesn't change the strip" (size: u8, piece: u8, fits_all: Bool) {
-  typed = samples.any_songbook(size).replace("shift: ", if fits_all { "# " } else { "shift: " })
-  input = samples.with_marks_shared_out(typed)
+// Line endings, indents and byte-order marks
+
+test "whatever the line endings, every row is punched or there's a mistake" (size: u8, piece: u8) {
+  tunes = "tune: a\n# verse\nC4 x.\nE4 .x\n\n# chorus\nD4 x\n".repeat(size % 16)
+  typed = "{samples.any_songbook(size).trim_end()}\n{tunes}"
+  input = samples.with_mixed_line_ends(typed)
   trace(input)
-  expected = plain.punch(typed, fits_all)
-  expect expected.problems.is_empty()
-  check(songbook.Reader(fits_all), input, 1 + 9 * Int(piece), paper.add_page, expected)
-}
-
-test "mistakes among a note's rows are the plain version's" (size: u8, piece: u8, mistakes: u8) {
-  var input = with_mistakes(samples.with_marks_shared_out(samples.any_songbook(size)), mistakes % 3)
-
-  // Another row may have these marks already.
-  for _ in 0..min(mistakes / 8, input.size) {
-    at = Sim.below(input.size)
-    if input[at] == '.' { input[at] = 'x' }
+  expected = plain.punch(input)
+  with_line_feeds = input.replace("\r\n", "\n")
+  if with_line_feeds.has('\r') {
+    expect not expected.problems.is_empty()
+  } else {
+    expect expected == plain.punch(with_line_feeds)
   }
 
-  trace(input.utf8_lossy())
-  check(songbook.Reader(), input, 1 + 9 * Int(piece), paper.add_page, plain.punch(input))
-}
-
-test "a blank bar anywhere in a songbook is reported" (size: u8, piece: u8, fits_all: Bool) {
-  tunes = "tune: a\nC4 |x.|..|\nE4 |.x|x.|\n\n".repeat(size % 16)
-  input = samples.with_blank_bar("{samples.any_songbook(size).trim_end()}\n{tunes}")
-  trace(input)
-  expected = plain.punch(input, fits_all)
-  expect expected.problems.any(found => found.reason is :blank_bar)
-  check(songbook.Reader(fits_all), input, 1 + 9 * Int(piece), paper.add_page, expected)
+  check(songbook.Reader(), input, 1 + 3 * Int(piece), paper.add_page, expected)
 }
 
 test "a row or a comment is only accepted after spaces and tabs" (
@@ -201,4 +176,37 @@ test "a row or a comment is only accepted after spaces and tabs" (
 
   input = samples.with_byte_order_marks(typed)
   check(songbook.Reader(fits_all), input, 1 + 3 * Int(piece), paper.add_page, expected)
+}
+
+test "byte-order marks that start lines change no strip or report" (
+  size: u8,
+  piece: u8,
+  mistakes: u8,
+) {
+  typed = "{samples.any_songbook(size)}\n{"tune: a\nC4 x.\n\nD4 .\n".repeat(size % 32)}"
+  unmarked = with_mistakes(typed, mistakes % 3)
+  input = samples.with_byte_order_marks(unmarked)
+  trace(input.utf8_lossy())
+  check(songbook.Reader(), input, 1 + 3 * Int(piece), paper.add_page, plain.punch(unmarked))
+}
+
+test "byte-order marks that start lines change nothing for --back" (
+  size: u8,
+  piece: u8,
+  mistakes: u8,
+) {
+  strips = plain.punch(
+    "tune: a\nC4 x.\nD6 xx\ntune: b\nG4 {"x..".repeat(25)}\n".repeat(1 + size % 4)
+  ).printed
+  unmarked = with_mistakes(samples.with_any_line_ends(strips), mistakes % 3)
+  input = samples.with_byte_order_marks(unmarked)
+  trace(input.utf8_lossy())
+  check(read_back.Reader(), input, 1 + 8 * Int(piece), retype.add_page, plain.recover(unmarked))
+}
+
+test "a strip that's cut short is reported in the same place if byte-order marks follow it" {
+  strip = plain.punch("C4 x.").printed.lines()
+  unmarked = "{strip[..each(1..=strip.size)].join("\n")}\n"
+  input = "{unmarked}{"\u{feff}".repeat(each(1, 2))}"
+  check(read_back.Reader(), input, each(1, 100), retype.add_page, plain.recover(unmarked))
 }
