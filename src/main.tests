@@ -1,7 +1,7 @@
 // These tests run the real main on a simulated machine.
 import sim
 import server/scenarios { CommandResult, run_command, start_command, write_file }
-import ./helpers { bad_title, blank_bar, form_feed, lone_return, reports_of }
+import ./helpers { bad_shift, bad_title, blank_bar, form_feed, lone_return, repeated, reports_of }
 import ./plain { Outcome }
 import ./samples
 
@@ -134,6 +134,24 @@ test "--back types out the tune on a strip" with scenarios {
   })
 }
 
+test "--back types 64 beats to a stave, from a strip with CR LF and no last line ending"
+    with scenarios {
+  strip = strip_under("tune: Long\nshift: +3", "C5 x{".".repeat(62)}x..")
+  typed = "tune: Long\nshift: +3\nA4  |x.......|{"........|".repeat(6)}.......x|\n\nA3  |..|\n"
+  with_tool(() => {
+    expect run_command("--back", input: strip.trim_end().replace("\n", "\r\n"))
+      == CommandResult { stdout: typed }
+  })
+}
+
+test "--back refuses a strip whose count of holes is wrong" with scenarios {
+  strip = strip_under("tune: A", "C4 x.\nD4 .x").replace("2 holes", "1 hole")
+  stderr = "<stdin>:9:10: this isn't a strip as it was printed: expected \"2 beats, 2 holes\"\n"
+  with_tool(() => {
+    expect run_command("--back", input: strip) == CommandResult { exit_code: 1, stderr }
+  })
+}
+
 test "--back recovers as the plain version does" (size: u8, is_damaged: Bool) with scenarios {
   strips = samples.with_any_line_ends(plain.punch(samples.any_songbook(size)).printed)
   input = if is_damaged { samples.damaged(strips) } else { copy strips.bytes }
@@ -164,6 +182,14 @@ test "a note can have several rows in a fitted or a shifted tune" with scenarios
   ]
   with_tool(() => {
     expect run_command("--fit", input: typed) == CommandResult { stdout: strips.join("\n") }
+  })
+}
+
+test "each row that repeats a mark is told which line had it first" with scenarios {
+  typed = "G4 xx\n\nG4 ...x\nA#4 .x..\nG4 .x..\n  Bb4 xx..\nG4 .x.x\n"
+  stderr = "<stdin>:6:3: {repeated(line: 4, beat: 2)}\n<stdin>:7:1: {repeated(line: 5, beat: 2)}\n"
+  with_tool(() => {
+    expect run_command("", input: typed) == CommandResult { exit_code: 1, stderr }
   })
 }
 
@@ -203,6 +229,15 @@ test "a row with a sharp before its letter is a comment" with scenarios {
 }
 
 // Titles
+
+test "white space around a title is dropped, and spaces beside one bar line take no time"
+    with scenarios {
+  typed = "tune:\u{c} Air \t\nC4     |x...|\nE4 |.x..|\n\ntune:\ng4 -\n"
+  strips = [strip_under("tune: Air", "C4 x...\nE4 .x.."), strip_under("tune: Untitled", "G4 .")]
+  with_tool(() => {
+    expect run_command("", input: typed) == CommandResult { stdout: strips.join("\n") }
+  })
+}
 
 test "a title keeps its direction marks, there and back" with scenarios {
   top = "tune: שלום\u{200f} \u{200e}2\u{61c}"
@@ -292,10 +327,26 @@ test "--back types a strip's shift, and its rows at the pitches that were typed"
   })
 }
 
+test "a tune's second shift line is refused, not counting one with a bad value" with scenarios {
+  stderr = "<stdin>:1:1: {bad_shift}\n<stdin>:3:2: line 2 already gives this tune's shift\n"
+  with_tool(() => {
+    expect run_command("", input: "shift: 99\nshift: 1\n shift: 2\nB3 x\n")
+      == CommandResult { exit_code: 1, stderr }
+  })
+}
+
 test "a fitted strip gives the shift that was chosen" with scenarios {
   with_tool(() => {
     expect run_command("", input: "shift: fit\nEb4 x.x\n")
       == CommandResult { stdout: strip_under("tune: Untitled\nshift: +1", "E4 x.x") }
+  })
+}
+
+test "a fitted tune ends at an indented title, and its comments aren't fitted" with scenarios {
+  typed = "shift: fit\nEb4 x.\n# C2 xx\n \ttune: Next\nF#4 .x\n"
+  strips = [strip_under("tune: Untitled\nshift: +1", "E4 x."), strip_under("tune: Next", "F#4 .x")]
+  with_tool(() => {
+    expect run_command("", input: typed) == CommandResult { stdout: strips.join("\n") }
   })
 }
 
@@ -325,6 +376,18 @@ test "--fit fits each tune that has no shift line" with scenarios {
   with_tool(() => {
     write_file("book.txt", typed)
     expect run_command("--fit book.txt") == CommandResult { stdout: strips.join("\n") }
+  })
+}
+
+test "--fit leaves a tune with a shift of zero, and fits one that asks as well" with scenarios {
+  typed = "tune: Kept\nshift: 0\nG4 x\ntune: Fitted\nAb4 x\ntune: Asked\nshift: fit\nB3 x\n"
+  strips = [
+    strip_under("tune: Kept", "G4 x"),
+    strip_under("tune: Fitted\nshift: +1", "A4 x"),
+    strip_under("tune: Asked\nshift: +1", "C4 x"),
+  ]
+  with_tool(() => {
+    expect run_command("--fit", input: typed) == CommandResult { stdout: strips.join("\n") }
   })
 }
 
@@ -370,6 +433,21 @@ test "two staves with a form feed between them aren't punched as one" with scena
       == CommandResult { exit_code: 1, stderr: "<stdin>:2:1: {form_feed}\n" }
     expect run_command("", input: "C4 x.\n  \u{c}# verse 2\nD4 .x\n")
       == CommandResult { exit_code: 1, stderr: "<stdin>:2:3: {form_feed}\n" }
+  })
+}
+
+test "a line's break is reported after missing rows, and not beside another mistake"
+    with scenarios {
+  stderr = """
+    <stdin>:1:1: this tune has no rows
+    <stdin>:1:1: {lone_return}
+    <stdin>:3:2: the box can't play Eb4 (nearest: D4 or E4)
+    <stdin>:4:1: {form_feed}
+
+    """
+  with_tool(() => {
+    expect run_command("", input: "\rtune: A\ntune: B\n\u{c}Eb4 x\n\u{c}\rC4 x\n")
+      == CommandResult { exit_code: 1, stderr }
   })
 }
 
