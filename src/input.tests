@@ -12,6 +12,17 @@ import ./songbook
 
 with Fs, Disk, FileInfo, FileControl = FakeDisk.new()
 
+// Small pieces cut lines at every place, but another core only reads from a piece that has a whole
+// tune in it. So the range of sizes that a test draws from goes with the size of its tunes.
+table Pieces     | step: Int {
+  for_fitting    | 1  // These are small, so that a tune is often held over several of them.
+  for_tunes      | 3
+  for_strips     | 8  // Even a strip of one beat takes nearly 300 bytes.
+  for_long_tunes | 9  // Sharing marks out, or adding blank bars, can make a tune much larger.
+}
+
+fn size_of(pieces: Pieces, drawn: u8) -> Size { 1 + pieces.step * Int(drawn) }
+
 // Reads the input both at offsets and in order.
 fn check<R: LineReader>(
   fresh: R,
@@ -24,6 +35,14 @@ fn check<R: LineReader>(
   expect outcome_of(() => read_file(fresh, io.open("book"), input.size, piece_size), add_page)
     == expected
   expect outcome_of(() => read_stream(fresh, io.reader("book"), piece_size), add_page) == expected
+}
+
+fn check_punch(typed: [u8], piece_size: Size, expected: Outcome, fits_all: Bool = false) {
+  check(songbook.Reader(fits_all), typed, piece_size, paper.add_page, expected)
+}
+
+fn check_back(strips: [u8], piece_size: Size, expected: Outcome) {
+  check(read_back.Reader(), strips, piece_size, retype.add_page, expected)
 }
 
 fn with_mistakes(input: [u8], count: Int) -> List<u8> {
@@ -41,21 +60,21 @@ test "a songbook that's read in pieces is the plain version's" (size: u8, piece:
   typed = "{samples.any_songbook(size)}\n{"tune: a\nC4 x.\n\nD4 .\n".repeat(size % 32)}"
   input = with_mistakes(typed, mistakes % 3)
   trace(input.utf8_lossy())
-  check(songbook.Reader(), input, 1 + 3 * Int(piece), paper.add_page, plain.punch(input))
+  check_punch(input, size_of(:for_tunes, piece), plain.punch(input))
 }
 
 test "strips that are read in pieces are the plain version's" (size: u8, piece: u8, mistakes: u8) {
   strips = plain.punch("tune: a\nC4 x.\nD6 xx\ntune: b\nG4 x\n".repeat(1 + size % 12)).printed
   input = with_mistakes(samples.with_any_line_ends(strips), mistakes % 3)
   trace(input.utf8_lossy())
-  check(read_back.Reader(), input, 1 + 8 * Int(piece), retype.add_page, plain.recover(input))
+  check_back(input, size_of(:for_strips, piece), plain.recover(input))
 }
 
 test "mistakes keep their order and their lines beside tunes that other cores have read" {
   tunes = "tune: a\nC4 x\n".repeat(4)
   typed = "{tunes}tune: bare\n{tunes}C4 x\n{tunes}D4 xx\n{tunes}tune: last"
   expect plain.punch(typed).problems.map(found => found.line) == [9, 18, 27, 36]
-  check(songbook.Reader(), typed, each(1..=80), paper.add_page, plain.punch(typed))
+  check_punch(typed, each(1..=80), plain.punch(typed))
 }
 
 test "the middle of an ordinary piece is read by the core that has it" {
@@ -80,7 +99,7 @@ test "sharing a row's marks out doesn't change the strip" (size: u8, piece: u8, 
   trace(input)
   expected = plain.punch(typed, fits_all)
   expect expected.problems.is_empty()
-  check(songbook.Reader(fits_all), input, 1 + 9 * Int(piece), paper.add_page, expected)
+  check_punch(input, size_of(:for_long_tunes, piece), expected, fits_all)
 }
 
 test "mistakes among a note's rows are the plain version's" (size: u8, piece: u8, mistakes: u8) {
@@ -93,7 +112,7 @@ test "mistakes among a note's rows are the plain version's" (size: u8, piece: u8
   }
 
   trace(input.utf8_lossy())
-  check(songbook.Reader(), input, 1 + 9 * Int(piece), paper.add_page, plain.punch(input))
+  check_punch(input, size_of(:for_long_tunes, piece), plain.punch(input))
 }
 
 test "a blank bar anywhere in a songbook is reported" (size: u8, piece: u8, fits_all: Bool) {
@@ -102,7 +121,7 @@ test "a blank bar anywhere in a songbook is reported" (size: u8, piece: u8, fits
   trace(input)
   expected = plain.punch(input, fits_all)
   expect expected.problems.any(found => found.reason is :blank_bar)
-  check(songbook.Reader(fits_all), input, 1 + 9 * Int(piece), paper.add_page, expected)
+  check_punch(input, size_of(:for_long_tunes, piece), expected, fits_all)
 }
 
 // Fitting
@@ -110,7 +129,7 @@ test "a blank bar anywhere in a songbook is reported" (size: u8, piece: u8, fits
 test "a tune is fitted as a whole, wherever the pieces are cut" {
   late_sharp = "tune: a\nshift: fit\nD4 x.\nF#4 .x\n\nG4 x\n\nC#5 x\n"
   typed = "{late_sharp}tune: b\nC4 x\ntune: c\nshift: 12\nG3 x\n".repeat(4) + each("", "C9 x")
-  check(songbook.Reader(), typed, 1 + 3 * each(0..50), paper.add_page, plain.punch(typed))
+  check_punch(typed, size_of(:for_tunes, u8(each(0..50))), plain.punch(typed))
 }
 
 test "fitting every tune, in pieces, is as the plain version does it" (
@@ -124,19 +143,13 @@ test "fitting every tune, in pieces, is as the plain version does it" (
   trace(input.utf8_lossy())
   expected = plain.punch(input, fits_all: true)
   if mistakes % 3 == 0 { expect expected.problems.is_empty() }
-  check(songbook.Reader(fits_all: true), input, 1 + Int(piece), paper.add_page, expected)
+  check_punch(input, size_of(:for_fitting, piece), expected, fits_all: true)
 }
 
 test "fitting every tune moves none in a songbook that's accepted already" (size: u8, piece: u8) {
   typed = samples.any_songbook(size)
   trace(typed)
-  check(
-    songbook.Reader(fits_all: true),
-    typed,
-    1 + 3 * Int(piece),
-    paper.add_page,
-    plain.punch(typed),
-  )
+  check_punch(typed, size_of(:for_tunes, piece), plain.punch(typed), fits_all: true)
 }
 
 // Line endings, indents and byte-order marks
@@ -154,7 +167,7 @@ test "whatever the line endings, every row is punched or there's a mistake" (siz
     expect expected == plain.punch(with_line_feeds)
   }
 
-  check(songbook.Reader(), input, 1 + 3 * Int(piece), paper.add_page, expected)
+  check_punch(input, size_of(:for_tunes, piece), expected)
 }
 
 test "a row or a comment is only accepted after spaces and tabs" (
@@ -175,7 +188,7 @@ test "a row or a comment is only accepted after spaces and tabs" (
   }
 
   input = samples.with_byte_order_marks(typed)
-  check(songbook.Reader(fits_all), input, 1 + 3 * Int(piece), paper.add_page, expected)
+  check_punch(input, size_of(:for_tunes, piece), expected, fits_all)
 }
 
 test "byte-order marks that start lines change no strip or report" (
@@ -187,7 +200,7 @@ test "byte-order marks that start lines change no strip or report" (
   unmarked = with_mistakes(typed, mistakes % 3)
   input = samples.with_byte_order_marks(unmarked)
   trace(input.utf8_lossy())
-  check(songbook.Reader(), input, 1 + 3 * Int(piece), paper.add_page, plain.punch(unmarked))
+  check_punch(input, size_of(:for_tunes, piece), plain.punch(unmarked))
 }
 
 test "byte-order marks that start lines change nothing for --back" (
@@ -201,12 +214,12 @@ test "byte-order marks that start lines change nothing for --back" (
   unmarked = with_mistakes(samples.with_any_line_ends(strips), mistakes % 3)
   input = samples.with_byte_order_marks(unmarked)
   trace(input.utf8_lossy())
-  check(read_back.Reader(), input, 1 + 8 * Int(piece), retype.add_page, plain.recover(unmarked))
+  check_back(input, size_of(:for_strips, piece), plain.recover(unmarked))
 }
 
 test "a strip that's cut short is reported in the same place if byte-order marks follow it" {
   strip = plain.punch("C4 x.").printed.lines()
   unmarked = "{strip[..each(1..=strip.size)].join("\n")}\n"
   input = "{unmarked}{"\u{feff}".repeat(each(1, 2))}"
-  check(read_back.Reader(), input, each(1, 100), retype.add_page, plain.recover(unmarked))
+  check_back(input, each(1, 100), plain.recover(unmarked))
 }
