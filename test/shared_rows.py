@@ -3,11 +3,8 @@
 program, $PROGRAM. The strips have to be those of the same melodies typed with one row for each
 note, which songbook.py and shifted.py check."""
 import random
-import subprocess
-import time
 
-NOTES = "C4 D4 E4 F4 F#4 G4 A4 Bb4 B4 C5 D5 E5 F5 F#5 G5 A5 Bb5 B5 C6 D6".split()
-MAX_SECONDS = 10
+from common import NOTES, check_output, check_refused, save_output, write
 
 rng = random.Random(2)
 
@@ -29,34 +26,17 @@ def make_stave(beats):
     return "".join(whole), "".join(shared)
 
 
-def run(command):
-    start = time.monotonic()
-    result = subprocess.run(command, shell=True, capture_output=True, text=True)
-    seconds = time.monotonic() - start
-    print(f"{command}: {seconds:.2f} s")
-    assert seconds < MAX_SECONDS
-    return result.returncode, result.stdout, result.stderr
-
-
-def write(name, text):
-    with open(name, "w") as file:
-        file.write(text)
-
-
 def check(whole, shared):
     write("whole", whole)
     write("shared", shared)
-    assert run('"$PROGRAM" whole > expected') == (0, "", "")
+    save_output('"$PROGRAM" whole', "expected")
     for command in ['"$PROGRAM" shared', 'cat shared | "$PROGRAM"', '"$PROGRAM" --fit shared']:
-        assert run(f"{command} > strip") == (0, "", "")
-        subprocess.run(["cmp", "expected", "strip"], check=True)
+        check_output(command, "expected")
 
 
-def check_refused(typed, repeats):
-    write("wrong", typed)
-    assert run('"$PROGRAM" wrong') == (1, "", "".join(
-        f"wrong:{line}:1: line {first_line} already has this note at beat {beat:,}"
-        " (a blank line starts a new stave)\n" for line, first_line, beat in repeats))
+def repeat(line, first_line, beat):
+    return (line, 1, f"line {first_line} already has this note at beat {beat:,}"
+                     " (a blank line starts a new stave)")
 
 
 staves = [make_stave(beats) for beats in range(5, 156)]
@@ -65,15 +45,15 @@ whole, shared = ("".join("tune:\n" + "\n".join(stave[way] for stave in tune) for
                  for way in (0, 1))
 check(whole, shared)
 lines = shared.count("\n")
-check_refused(f"{shared}\nG4 .x\nG4 xx\n{shared}", [(lines + 3, lines + 2, 2)])
+check_refused(f"{shared}\nG4 .x\nG4 xx\n{shared}", [repeat(lines + 3, lines + 2, 2)])
 
 # One long stave.
 shared = "".join(f"G4 {bar * 1_000_000}\n" for bar in ["..x|", "x..", ".|x ."])
 check(f"G4 {'x' * 3_000_000}\n", shared)
-check_refused(f"{shared}G4 {'.' * 2_999_998}xx\n", [(4, 3, 2_999_999)])
+check_refused(f"{shared}G4 {'.' * 2_999_998}xx\n", [repeat(4, 3, 2_999_999)])
 
 # One tall stave, where no row or report has time to look through all the rows before it.
 shared = "G4 ..\n" * 250_000 + "G4 .x\n" + "G4 ..\n" * 250_000
 check("G4 .x\n", shared)
 check_refused(shared + "G4 .x\n" * 100_000,
-              [(line, 250_001, 2) for line in range(500_002, 600_002)])
+              [repeat(line, 250_001, 2) for line in range(500_002, 600_002)])

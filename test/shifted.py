@@ -2,14 +2,12 @@
 """Runs a few million beats that are typed in other keys through the built program, $PROGRAM, as a
 songbook and as one tune. Apart from their shift lines, the strips have to be those of the same
 melodies typed in the box's own notes, which songbook.py checks."""
-import os
 import random
-import subprocess
-import time
+
+from common import check_output, save_output
 
 SCALE = "C C# D Eb E F F# G Ab A Bb B".split()
 BOX = [48, 50, 52, 53, 54, 55, 57, 58, 59, 60, 62, 64, 65, 66, 67, 69, 70, 71, 72, 74]
-MAX_SECONDS = 10
 
 rng = random.Random(36)
 
@@ -32,14 +30,6 @@ def rows(staves, up):
         yield "\n"
 
 
-def run(command):
-    start = time.monotonic()
-    subprocess.run(command, shell=True, check=True)
-    seconds = time.monotonic() - start
-    print(f"{command}: {seconds:.2f} s")
-    assert seconds < MAX_SECONDS
-
-
 def check(tunes):
     """Each tune comes with how far above the box it's typed."""
     shifts = []
@@ -53,7 +43,7 @@ def check(tunes):
             bare.writelines([title, typed])
             lined.writelines([title, f"shift: {shift if number % 2 else 'fit'}\n", typed])
 
-    run('"$PROGRAM" own > strip')
+    save_output('"$PROGRAM" own', "strip")
     with open("strip") as strip, open("expected", "w") as expected:
         for line in strip:
             expected.write(line)
@@ -62,9 +52,7 @@ def check(tunes):
 
     for command in ['"$PROGRAM" lined', 'cat lined | "$PROGRAM"', '"$PROGRAM" --fit bare',
                     'cat bare | "$PROGRAM" --fit', '"$PROGRAM" --back expected | "$PROGRAM"']:
-        os.remove("strip")
-        run(f"{command} > strip")
-        subprocess.run(["cmp", "expected", "strip"], check=True)
+        check_output(command, "expected")
 
 
 staves = [make_stave(beats, rng.randint(1, 6)) for beats in range(5, 156)]
