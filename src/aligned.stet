@@ -8,7 +8,7 @@ import masks
 import ./bars
 import ./bits { first_run, has_marks, picked, without_gap }
 import ./box { Tooth, tooth_count }
-import ./grid { Beats, Stave }
+import ./grid { Beats, Segment }
 import ./notation {
   after_lines, are_rows, beats_in, has_no_blank_bar, has_no_stray, keys_of, line_at, tooth_of,
   typed_for,
@@ -21,19 +21,19 @@ const window_size = 64
 const reach = max_label_size + 2 * window_size
 
 // `end` is after the stave's last row, and after the blank line that ends it, if one does.
-pub data Found { stave: Stave, end: Size, lines: Size }
+pub data Found { segment: Segment, end: Size, lines: Size }
 
-// The stave has exactly the marks of the rows at `start`, and a blank line or a title ends them.
+// The segment has exactly the marks of the rows at `start`, and a blank line or a title ends them.
 pub spec fn Found.is_typed_at(self, text: [u8], start: Int) -> Bool {
   ends_with_blank = line_at(text, after_lines(text, start, @lines - 1)).size == 0
   @end == after_lines(text, start, @lines)
-    and (ends_with_blank and is_typed(@stave, text, start, @lines - 1)
-      or appears_at(text, "tune:", @end) and is_typed(@stave, text, start, @lines))
+    and (ends_with_blank and is_typed(@segment, text, start, @lines - 1)
+      or appears_at(text, "tune:", @end) and is_typed(@segment, text, start, @lines))
 }
 
-spec fn is_typed(stave: Stave, text: [u8], start: Int, rows: Int) -> Bool {
-  rows > 0 and are_rows(text, start, rows, stave.beats) and every tooth in 0..tooth_count {
-    has_marks(stave.rows[tooth], typed_for(tooth, text, start, rows))
+spec fn is_typed(segment: Segment, text: [u8], start: Int, rows: Int) -> Bool {
+  rows > 0 and are_rows(text, start, rows, segment.beats) and every tooth in 0..tooth_count {
+    has_marks(segment.rows[tooth], typed_for(tooth, text, start, rows))
   }
 }
 
@@ -49,7 +49,7 @@ type Template {
 
 // Reads the stave whose first row is at `start`.
 pub inline fn read_stave(text: [u8], start: Size) -> Found? {
-  claim if result is some(found) { found.is_typed_at(text, start) and found.stave.is_trim() }
+  claim if result is some(found) { found.is_typed_at(text, start) and found.segment.is_trim() }
 
   if start + reach > text.size { return none }
   (_, label_size) = try read_label(text, start)
@@ -81,7 +81,7 @@ inline fn read_rows(
   proved require last < 2 * window_size and is_wide == (last >= window_size)
   proved require first_body[0] is '|' | ' ' | '0'..='9' and first_body[last] == '\n'
   proved require start + 8 <= text.size and read_label(text, start) is not none
-  claim if result is some(found) { found.is_typed_at(text, start) and found.stave.is_trim() }
+  claim if result is some(found) { found.is_typed_at(text, start) and found.segment.is_trim() }
 
   left = template_of(first_body[..window_size], min(last + 1, window_size))
   right = template_of(first_body[window_size..], if is_wide { last + 1 - window_size } else { 0 })
@@ -144,7 +144,7 @@ inline fn read_rows(
   prove count > 0
   proof if blank_size > 0 { notation.blank_line(text, at, blank_size) }
   lines = teeth.count_ones() + Int(blank_size > 0)
-  Found { stave: Stave { beats, rows }, end: at + blank_size, lines }
+  Found { segment: Segment { beats, rows }, end: at + blank_size, lines }
 }
 
 // The other rows have the first one's gaps, so only it has to be searched.

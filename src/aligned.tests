@@ -12,10 +12,10 @@ test "ordinary staves are read at once" {
   var rows = [u64(0); tooth_count]
   (rows[0], rows[4], rows[16]) = (0b10001, 0b00100, 0b01000)
   expect read_stave("{narrow}\n{filler}", 0)
-    == Found { stave: Stave { beats: 5, rows }, end: narrow.size + 1, lines: 4 }
+    == Found { segment: Segment { beats: 5, rows }, end: narrow.size + 1, lines: 4 }
   expect read_stave("{narrow}tune: b\n{filler}", 0)?.end == narrow.size
-  expect read_stave("{wide}\r\n{filler}", 0)?.stave.rows[4] == 0x8080_8080_8080_8080
-  expect read_stave("C4 x..x\nD4  ....\n\n{filler}", 0)?.stave.rows[0] == 0b1001
+  expect read_stave("{wide}\r\n{filler}", 0)?.segment.rows[4] == 0x8080_8080_8080_8080
+  expect read_stave("C4 x..x\nD4  ....\n\n{filler}", 0)?.segment.rows[0] == 0b1001
 }
 
 test "so are staves with spaces and double bar lines, even just before a blank bar" {

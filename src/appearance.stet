@@ -1,7 +1,7 @@
 // What's printed for a strip, a mark at a time. Only claims use this, and the code shares none of
 // it.
 import ./box { tooth_count }
-import ./grid { Holes, Melody, Stave, Strip }
+import ./grid { Holes, Melody, Segment, Strip }
 
 // A chord says for each tooth whether it's played at a beat.
 pub spec fn chord_of(holes: Holes) -> [Bool] {
@@ -16,12 +16,12 @@ pub spec fn strip_chords(strip: Strip, from: Int, to: Int) -> [[Bool]] {
   range_list(from, to).map(beat => strip_chord(strip, beat))
 }
 
-pub spec fn stave_chord(stave: Stave, beat: Int) -> [Bool] {
-  range_list(0, tooth_count).map(tooth => has_bit(stave.rows[tooth], beat))
+pub spec fn segment_chord(segment: Segment, beat: Int) -> [Bool] {
+  range_list(0, tooth_count).map(tooth => has_bit(segment.rows[tooth], beat))
 }
 
-pub spec fn stave_chords(stave: Stave) -> [[Bool]] {
-  range_list(0, stave.beats).map(beat => stave_chord(stave, beat))
+pub spec fn segment_chords(segment: Segment) -> [[Bool]] {
+  range_list(0, segment.beats).map(beat => segment_chord(segment, beat))
 }
 
 pub spec fn melody_chord(melody: Melody, beat: Int) -> [Bool] {
@@ -101,7 +101,7 @@ pub proof fn new_beat_adds_line(
 }
 
 // Two melodies never print alike. So what --back stores, which is proved to print as the lines that
-// it read, is the melody that those lines were printed from, however it was cut into staves.
+// it read, is the melody that those lines were printed from, however it was cut into segments.
 pub proof fn lines_give_back_melody(punched: [[Bool]], read: [[Bool]], beats_before: Int) {
   require every chord in punched { chord.size == tooth_count }
   require every chord in read { chord.size == tooth_count }
@@ -144,7 +144,7 @@ proof fn same_lines_have_same_chords(a: [[Bool]], b: [[Bool]], beats_before: Int
   }
 }
 
-// Cutting a tune into staves doesn't change its lines.
+// Cutting a tune into segments doesn't change its lines.
 pub proof fn lines_join(first: [[Bool]], second: [[Bool]], beats_before: Int) {
   claim beat_lines(first + second, beats_before)
     == beat_lines(first, beats_before) + beat_lines(second, beats_before + first.size)

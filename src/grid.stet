@@ -10,11 +10,12 @@ import ./tiles { Tiles, tile_count, transposed }
 pub const max_beats = 64
 pub type Beats = Int where 1 <= it <= max_beats
 
-// The marks of each tooth. A row's lowest bit is the first beat.
-pub data Stave { beats: Beats, rows: [u64; tooth_count] }
+// The marks of each tooth at up to 64 beats. Tunes are stored and transposed a segment at a time,
+// however long their staves were typed. A row's lowest bit is the first beat.
+pub data Segment { beats: Beats, rows: [u64; tooth_count] }
 
 // It has no mark after its last beat.
-pub spec fn Stave.is_trim(self) -> Bool {
+pub spec fn Segment.is_trim(self) -> Bool {
   every tooth in 0..tooth_count {
     every beat in @beats..64 { not has_bit(@rows[tooth], beat) }
   }
@@ -27,8 +28,8 @@ pub const tooth_columns: u32 = (1 << (tooth_count + 1)) - 2
 
 pub spec fn is_on_teeth(holes: Holes) -> Bool { holes & ~tooth_columns == 0 }
 
-// A stave's marks, ready to be transposed. The tiles of each eight columns are next to each other,
-// so a tooth's row is one word.
+// A segment's marks, ready to be transposed. The tiles of each eight columns are next to each
+// other, so a tooth's row is one word.
 pub type Marks { tiles: Tiles }
   // The padding has no marks.
   claim every column in 0..32 {
@@ -46,7 +47,7 @@ pub type Strip { tiles: Tiles }
     }
   }
 
-// A stave as it's typed, which can have any number of beats. A row may stop after its last mark.
+// The marks of a stave, which can have any number of beats. A row may stop after its last mark.
 pub type Melody { pub readonly beats: Size = 0, rows: [List<u64>; tooth_count] }
   // The padding has no marks.
   claim every tooth in 0..tooth_count {
@@ -160,10 +161,10 @@ inline fn marks_across(low: u64, high: u64, shift: Int) -> u64 {
   (low >> shift) | ((high <<% 1) <<% (63 - shift))
 }
 
-pub fn Melody.stave_count(self) -> Size { @beats.ceil_div(max_beats) }
+pub fn Melody.segment_count(self) -> Size { @beats.ceil_div(max_beats) }
 
 // Returns the beats from `64 * at` on.
-pub inline fn Melody.stave(self, at: Size) -> Stave {
+pub inline fn Melody.segment(self, at: Size) -> Segment {
   require max_beats * at < @beats
 
   claim result.beats == min(64, @beats - 64 * at), result.is_trim()
@@ -178,7 +179,7 @@ pub inline fn Melody.stave(self, at: Size) -> Stave {
     if at < @rows[tooth].size { rows[tooth] = @rows[tooth][at] }
   }
 
-  Stave { beats: min(max_beats, @beats - max_beats * at), rows }
+  Segment { beats: min(max_beats, @beats - max_beats * at), rows }
 }
 
 pub inline fn Marks.new() -> Marks {
@@ -277,7 +278,7 @@ pub inline fn Strip.set(edit self, bar: Int, beat_in_bar: Int, holes: Holes) {
 }
 
 // Transposes the first beats back. Whatever is in the padding is left out.
-pub inline fn Strip.to_stave(self, beats: Beats) -> Stave {
+pub inline fn Strip.to_segment(self, beats: Beats) -> Segment {
   claim result.beats == beats, result.is_trim()
   claim every tooth in 0..tooth_count {
     every beat in 0..64 {
@@ -289,7 +290,7 @@ pub inline fn Strip.to_stave(self, beats: Beats) -> Stave {
   var rows = [u64(0); tooth_count]
   for tooth in 0..tooth_count { rows[tooth] = first_beats(row_of(tiles, tooth), beats) }
 
-  Stave { beats, rows }
+  Segment { beats, rows }
 }
 
 inline fn transposed_back(tiles: Tiles) -> Tiles {
@@ -319,7 +320,7 @@ pub inline fn first_beats(row: u64, beats: Beats) -> u64 {
 pub proof fn transposing_back_recovers(marks: Marks, beats: Beats) {
   claim every tooth in 0..tooth_count {
     every beat in 0..beats {
-      has_bit(marks.to_strip().to_stave(beats).rows[tooth], beat)
+      has_bit(marks.to_strip().to_segment(beats).rows[tooth], beat)
         == has_cell(marks.tiles, tooth + 1, beat)
     }
   }

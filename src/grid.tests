@@ -8,17 +8,19 @@ fn melody_of(runs: [Run]) -> Melody {
   melody
 }
 
-fn strip_of(stave: Stave) -> Strip {
+fn strip_of(segment: Segment) -> Strip {
   var marks = Marks()
-  for tooth, row in stave.rows { marks.set(tooth, row) }
+  for tooth, row in segment.rows { marks.set(tooth, row) }
   marks.to_strip()
 }
 
-fn staves_of(melody: Melody) -> List<Stave> {
-  List.filled_by(melody.stave_count(), at => melody.stave(at))
+fn segments_of(melody: Melody) -> List<Segment> {
+  List.filled_by(melody.segment_count(), at => melody.segment(at))
 }
 
-fn strips_of(melody: Melody) -> List<Strip> { staves_of(melody).map(stave => strip_of(stave)) }
+fn strips_of(melody: Melody) -> List<Strip> {
+  segments_of(melody).map(segment => strip_of(segment))
+}
 
 fn holes_of(strip: Strip, beat: Size) -> Holes { strip.holes_at(beat / 8, beat % 8) }
 
@@ -30,7 +32,7 @@ fn count_holes(strips: [Strip]) -> Int {
 test "the strip is the one made by moving marks one at a time" (runs: List<Run>) {
   melody = melody_of(runs)
   strips = strips_of(melody)
-  expect staves_of(melody).sum(stave => stave.beats) == melody.beats
+  expect segments_of(melody).sum(segment => segment.beats) == melody.beats
   var expected = List.filled(melody.beats, u32(0))
   for run in runs {
     for bit in 0..64 {
@@ -51,11 +53,13 @@ test "a tooth's marks can be read from any beat" (run: Run, first_beat: u8) {
 }
 
 test "transposing back recovers the melody" (runs: List<Run>) {
-  for stave in staves_of(melody_of(runs)) { expect strip_of(stave).to_stave(stave.beats) == stave }
+  for segment in segments_of(melody_of(runs)) {
+    expect strip_of(segment).to_segment(segment.beats) == segment
+  }
 }
 
-test "a strip that's read a beat at a time is the same strip" (stave: Stave) {
-  strip = strip_of(stave)
+test "a strip that's read a beat at a time is the same strip" (segment: Segment) {
+  strip = strip_of(segment)
   var read = Strip()
   for beat in 0..max_beats { read.set(beat / 8, beat % 8, holes_of(strip, beat)) }
   expect read == strip
@@ -64,7 +68,7 @@ test "a strip that's read a beat at a time is the same strip" (stave: Stave) {
 test "holes in the padding aren't transposed back" (beats: Beats) {
   var full = Strip()
   for beat in 0..max_beats { full.set(beat / 8, beat % 8, tooth_columns) }
-  expect full.to_stave(beats).rows.sum(row => row.count_ones()) == tooth_count * beats
+  expect full.to_segment(beats).rows.sum(row => row.count_ones()) == tooth_count * beats
 }
 
 test "padding stays empty beside a melody that's all marks" {

@@ -3,11 +3,11 @@
 // themselves.
 //
 // A page is a series of entries, and an entry's first byte says what it is:
-// - 1 to 64 is a stave of that many beats. Three bytes follow with a bit for each tooth that's
+// - 1 to 64 is a segment of that many beats. Three bytes follow with a bit for each tooth that's
 //   played, and then those teeth's rows, from the lowest, in as few bytes as hold the beats.
 // - `title_tag` starts a tune, and is followed by its title and a line feed.
-// - `shift_tag` comes before the first stave of a shifted tune. One byte follows, with how far its
-//   shift is above the lowest.
+// - `shift_tag` comes before the first segment of a shifted tune. One byte follows, with how far
+//   its shift is above the lowest.
 // - `tally_tag` ends a tune, and is followed by its number of holes, in LEB128.
 part proofs/pages
 
@@ -15,7 +15,7 @@ import leb128
 import masks
 import ./box { Shift, max_shift, tooth_count }
 import ./buffer { Buffer }
-import ./grid { Beats, Marks, Melody, Stave }
+import ./grid { Beats, Marks, Melody, Segment }
 
 const title_tag = 0
 const tally_tag = 65
@@ -23,7 +23,7 @@ const shift_tag = 66
 
 // Rows are loaded and stored by whole words, which can reach this far past the last of them.
 const margin = 8
-const max_stave_size = 4 + 8 * tooth_count + margin
+const max_segment_size = 4 + 8 * tooth_count + margin
 
 // Of the sizes that were measured, the allocator wastes least on this one. Only a long title makes
 // a page larger.
@@ -35,7 +35,7 @@ const lines_around_strip = 8
 
 // What was put in a book. Only the claims have these, and the code has just their bytes.
 pub spec data Stored { beats_before: Int, shift: Shift, content: Content }
-pub spec type Content = title(List<u8>) | shift(Shift) | stave(Stave) | tally(holes: Int)
+pub spec type Content = title(List<u8>) | shift(Shift) | segment(Segment) | tally(holes: Int)
 
 pub type Page {
   bytes: List<u8>,
@@ -117,59 +117,59 @@ pub fn Book.shift_tune(edit self, shift: Shift) {
   @shift = shift
 }
 
-pub inline fn Book.add_stave(edit self, stave: Stave) {
-  proved require @is_in_tune and stave.is_trim()
+pub inline fn Book.add_segment(edit self, segment: Segment) {
+  proved require @is_in_tune and segment.is_trim()
   claim @stored()
     == (old self).stored()
-      + [Stored { beats_before: old @beats, shift: @shift, content: :stave(stave) }]
-  claim @beats == old @beats + stave.beats
-  claim @holes == old @holes + stave.rows.sum(row => row.count_ones())
+      + [Stored { beats_before: old @beats, shift: @shift, content: :segment(segment) }]
+  claim @beats == old @beats + segment.beats
+  claim @holes == old @holes + segment.rows.sum(row => row.count_ones())
   claim @is_in_tune and @shift == old @shift
 
-  teeth = played_teeth(stave)
-  @make_room(4 + teeth.count_ones() * row_size(stave.beats))
-  spec entry = Stored { beats_before: @beats, shift: @shift, content: :stave(stave) }
+  teeth = played_teeth(segment)
+  @make_room(4 + teeth.count_ones() * packed_row_size(segment.beats))
+  spec entry = Stored { beats_before: @beats, shift: @shift, content: :segment(segment) }
   @in_open_page = proof_only(@in_open_page + [entry])
-  add_packed(edit @open_page, stave, teeth)
-  @lines += stave.beats
-  @beats += stave.beats
-  @holes += count_marks(stave)
+  add_packed(edit @open_page, segment, teeth)
+  @lines += segment.beats
+  @beats += segment.beats
+  @holes += count_marks(segment)
 }
 
-inline fn played_teeth(stave: Stave) -> u32 {
-  claim result == teeth_of(stave, tooth_count)
+inline fn played_teeth(segment: Segment) -> u32 {
+  claim result == teeth_of(segment, tooth_count)
 
-  masks.bitmask_x32(tooth => tooth < tooth_count and stave.rows[tooth] != 0)
+  masks.bitmask_x32(tooth => tooth < tooth_count and segment.rows[tooth] != 0)
 }
 
-inline fn count_marks(stave: Stave) -> Size {
-  claim result == stave.rows.sum(row => row.count_ones())
+inline fn count_marks(segment: Segment) -> Size {
+  claim result == segment.rows.sum(row => row.count_ones())
 
   var count = 0
-  for tooth in 0..tooth_count { count += stave.rows[tooth].count_ones() }
+  for tooth in 0..tooth_count { count += segment.rows[tooth].count_ones() }
   count
 }
 
-inline fn add_packed(edit page: Buffer, stave: Stave, teeth: u32) {
-  proved require teeth == teeth_of(stave, tooth_count)
-  claim page.written() == (old page).written() + packed(stave)
+inline fn add_packed(edit page: Buffer, segment: Segment, teeth: u32) {
+  proved require teeth == teeth_of(segment, tooth_count)
+  claim page.written() == (old page).written() + packed(segment)
 
-  size = put_packed(edit page.room(max_stave_size), stave, teeth)
+  size = put_packed(edit page.room(max_segment_size), segment, teeth)
   page.keep(size)
 }
 
 // There's no branch on which teeth are played, since that can't be predicted.
-inline fn put_packed(edit entry: [u8], stave: Stave, teeth: u32) -> Size {
-  require entry.size == max_stave_size
-  proved require teeth == teeth_of(stave, tooth_count)
-  claim result <= entry.size and entry[..result] == packed(stave)
+inline fn put_packed(edit entry: [u8], segment: Segment, teeth: u32) -> Size {
+  require entry.size == max_segment_size
+  proved require teeth == teeth_of(segment, tooth_count)
+  claim result <= entry.size and entry[..result] == packed(segment)
 
-  size = row_size(stave.beats)
-  entry.store_le32(0, u32(stave.beats) | (teeth << 8))
+  size = packed_row_size(segment.beats)
+  entry.store_le32(0, u32(segment.beats) | (teeth << 8))
   var end = 4
-  for tooth, marks in stave.rows {
+  for tooth, marks in segment.rows {
     invariant 4 <= end <= 4 + 8 * tooth
-      and entry[..end] == head_of(stave) + packed_rows(stave, tooth)
+      and entry[..end] == head_of(segment) + packed_rows(segment, tooth)
 
     spec before = entry[..end]
     entry.store_le64(end, marks)
@@ -180,32 +180,32 @@ inline fn put_packed(edit entry: [u8], stave: Stave, teeth: u32) -> Size {
   end
 }
 
-// Adds a stave of any length, 64 beats at a time.
+// Adds a melody of any length, as a segment for each 64 beats.
 pub inline fn Book.add_melody(edit self, melody: Melody) {
   proved require @is_in_tune
   claim @stored()
-    == (old self).stored() + staves_of(melody, old @beats, @shift, melody.stave_count())
+    == (old self).stored() + segments_of(melody, old @beats, @shift, melody.segment_count())
   claim @beats == old @beats + melody.beats and @is_in_tune and @shift == old @shift
 
-  for at in 0..melody.stave_count() {
+  for at in 0..melody.segment_count() {
     invariant @beats == old @beats + min(64 * at, melody.beats)
       and @is_in_tune
       and @shift == old @shift
 
-    @add_stave(melody.stave(at))
+    @add_segment(melody.segment(at))
   }
 }
 
-// The first `count` staves of a melody.
-pub spec fn staves_of(melody: Melody, beats_before: Int, shift: Shift, count: Int) -> [Stored] {
+// The first `count` segments of a melody.
+pub spec fn segments_of(melody: Melody, beats_before: Int, shift: Shift, count: Int) -> [Stored] {
   if count <= 0 or 64 * (count - 1) >= melody.beats { return [] }
   last = Stored {
     beats_before: beats_before + 64 * (count - 1),
     shift,
-    content: :stave(melody.stave(count - 1)),
+    content: :segment(melody.segment(count - 1)),
   }
 
-  staves_of(melody, beats_before, shift, count - 1) + [last]
+  segments_of(melody, beats_before, shift, count - 1) + [last]
 }
 
 // The pages have to hold whole tunes.
@@ -281,43 +281,45 @@ fn Book.turn_page(edit self) {
   (@lines, @beats_before, @shift_before, @in_open_page) = (0, @beats, @shift, proof_only([]))
 }
 
-inline fn row_size(beats: Beats) -> Int { (beats + 7) / 8 }
+inline fn packed_row_size(beats: Beats) -> Int { (beats + 7) / 8 }
 
-pub type PackedStave {
+pub type PackedSegment {
   pub readonly beats: Beats,
   pub readonly teeth: u32,
   rows: [u8],
-  pub readonly stave: ProofOnly<Stave>,
+  pub readonly segment: ProofOnly<Segment>,
 }
-  claim @beats == @stave.beats and @stave.is_trim()
+  claim @beats == @segment.beats and @segment.is_trim()
   claim every tooth in 0..32 {
-    has_bit(@teeth, tooth) == (tooth < tooth_count and @stave.rows[tooth] != 0)
+    has_bit(@teeth, tooth) == (tooth < tooth_count and @segment.rows[tooth] != 0)
   }
-  claim @teeth == teeth_of(@stave, tooth_count)
-    and appears_at(@rows, packed_rows(@stave, tooth_count), 0)
+  claim @teeth == teeth_of(@segment, tooth_count)
+    and appears_at(@rows, packed_rows(@segment, tooth_count), 0)
 
 // Returns the marks of the tooth that has `rank` played teeth below it.
-pub inline fn PackedStave.row(self, rank: Size) -> u64 {
+pub inline fn PackedSegment.row(self, rank: Size) -> u64 {
   claim every tooth in 0..tooth_count {
-    if has_bit(@teeth, tooth) and rank == count_ones(@teeth, tooth) { result == @stave.rows[tooth] }
+    if has_bit(@teeth, tooth) and rank == count_ones(@teeth, tooth) {
+      result == @segment.rows[tooth]
+    }
   }
 
-  start = rank * row_size(@beats)
+  start = rank * packed_row_size(@beats)
   row = grid.first_beats(@rows.load_le64(start), @beats)
   prove every tooth in 0..tooth_count {
-    if has_bit(@teeth, tooth) and rank == count_ones(@teeth, tooth) { row == @stave.rows[tooth] }
+    if has_bit(@teeth, tooth) and rank == count_ones(@teeth, tooth) { row == @segment.rows[tooth] }
   } by {
-    row_reads_back(@stave, @rows, tooth, start)
+    row_reads_back(@segment, @rows, tooth, start)
   }
 
   row
 }
 
-pub inline fn PackedStave.unpack(self) -> Marks {
+pub inline fn PackedSegment.unpack(self) -> Marks {
   // The tiles get the marks that were stored, and none after the last beat.
   claim every tooth in 0..tooth_count {
     every beat in 0..64 {
-      result.plays(tooth, beat) == (beat < @beats and has_bit(@stave.rows[tooth], beat))
+      result.plays(tooth, beat) == (beat < @beats and has_bit(@segment.rows[tooth], beat))
     }
   }
 
@@ -331,7 +333,7 @@ pub inline fn PackedStave.unpack(self) -> Marks {
 
     invariant every tooth in 0..tooth_count {
       every beat in 0..64 {
-        marks.plays(tooth, beat) == (tooth < from and has_bit(@stave.rows[tooth], beat))
+        marks.plays(tooth, beat) == (tooth < from and has_bit(@segment.rows[tooth], beat))
       }
     }
 
@@ -349,15 +351,15 @@ pub inline fn PackedStave.unpack(self) -> Marks {
 pub type Entry =
   | title([u8])
   | shift(Shift)
-  | stave(PackedStave, beats_before: Size, shift: Shift)
+  | segment(PackedSegment, beats_before: Size, shift: Shift)
   | tally(beats: Size, holes: Size)
 
 pub spec fn Entry.is_stored(self, stored: Stored) -> Bool {
   match self {
     :title(title) => stored.content is :title(own) and title == own
     :shift(shift) => stored.content is :shift(own) and shift == own
-    :stave(packed, before, shift) => stored.content is :stave(own)
-      and packed.stave == own
+    :segment(packed, before, shift) => stored.content is :segment(own)
+      and packed.segment == own
       and before == stored.beats_before
       and shift == stored.shift
     :tally(beats, holes) =>
@@ -400,7 +402,7 @@ pub Entries is Iterator {
     match entry {
       :title(_) => {}
       :shift(shift) => @shift = shift
-      :stave(stave, _, _) => @beats_before += stave.beats
+      :segment(segment, _, _) => @beats_before += segment.beats
       :tally(_, _) => (@beats_before, @shift) = (0, 0)
     }
 
@@ -433,9 +435,15 @@ inline fn read_entry(
     }
     else => {
       (beats, teeth) = (Beats(bytes[0]), bytes.load_le32(0) >> 8)
-      proof stave_reads_back(bytes, stored)
-      stave = PackedStave { beats, teeth, rows: bytes[4..], stave: proof_only(stave_in(stored)) }
-      (:stave(stave, beats_before, shift), 4 + teeth.count_ones() * row_size(beats))
+      proof segment_reads_back(bytes, stored)
+      segment = PackedSegment {
+        beats,
+        teeth,
+        rows: bytes[4..],
+        segment: proof_only(segment_in(stored)),
+      }
+
+      (:segment(segment, beats_before, shift), 4 + teeth.count_ones() * packed_row_size(beats))
     }
   }
 }

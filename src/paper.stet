@@ -3,12 +3,12 @@ part proofs/paper
 
 import masks
 import ./appearance {
-  beat_line, beat_lines, chord_of, edged, line_end, stave_chords, strip_chord, strip_chords,
+  beat_line, beat_lines, chord_of, edged, line_end, segment_chords, strip_chord, strip_chords,
 }
 import ./box { Shift, note_names, tooth_count }
 import ./buffer { Buffer }
 import ./grid { Beats, Holes, Melody, Strip, max_beats }
-import ./pages { Entry, Page, PackedStave, Stored }
+import ./pages { Entry, Page, PackedSegment, Stored }
 import ./songbook { shift_prefix, title_prefix }
 
 const hole = "O "
@@ -103,8 +103,8 @@ pub spec fn printed(stored: Stored) -> [u8] {
   match stored.content {
     :title(title) => appearance.title_lines(title)
     :shift(shift) => appearance.shift_line(shift)
-    :stave(stave) =>
-      heading_at(stored.beats_before) + beat_lines(stave_chords(stave), stored.beats_before)
+    :segment(segment) =>
+      heading_at(stored.beats_before) + beat_lines(segment_chords(segment), stored.beats_before)
     :tally(holes) => last_edge.bytes + ['\n'] + appearance.tally_line(stored.beats_before, holes)
   }
 }
@@ -117,12 +117,12 @@ spec fn heading_at(beats_before: Int) -> [u8] {
 // What's stored of a melody prints as if its marks had been moved one at a time: a line for each of
 // its beats, with a hole for each of its marks.
 pub proof fn melody_is_punched(melody: Melody, beats_before: Size, shift: Shift) {
-  claim pages.staves_of(melody, beats_before, shift, melody.stave_count())
+  claim pages.segments_of(melody, beats_before, shift, melody.segment_count())
       .flat_map(stored => printed(stored))
     == (if melody.beats > 0 { heading_at(beats_before) } else { [] })
       + beat_lines(appearance.melody_chords(melody, melody.beats), beats_before)
 
-  first_staves_are_punched(melody, beats_before, shift, melody.stave_count())
+  first_segments_are_punched(melody, beats_before, shift, melody.segment_count())
 }
 
 // Prints a page. Each tune has a blank line before it.
@@ -148,9 +148,9 @@ inline fn add_entry(edit out: Buffer, entry: Entry, stored: ProofOnly<Stored>) {
   match entry {
     :title(title) => add_title(edit out, title)
     :shift(shift) => add_shift(edit out, shift)
-    :stave(stave, beats_before, _) => {
+    :segment(segment, beats_before, _) => {
       if beats_before == 0 { out.add(heading_text) }
-      add_beats(edit out, strip_of(stave), stave.beats, beats_before)
+      add_beats(edit out, strip_of(segment), segment.beats, beats_before)
     }
     :tally(beats, holes) => {
       out.add(last_edge)
@@ -160,15 +160,16 @@ inline fn add_entry(edit out: Buffer, entry: Entry, stored: ProofOnly<Stored>) {
   }
 }
 
-inline fn strip_of(packed: PackedStave) -> Strip {
+inline fn strip_of(packed: PackedSegment) -> Strip {
   // There's a hole for each stored mark, and no other, not even after the last beat.
   claim every tooth in 0..tooth_count {
     every beat in 0..64 {
-      result.plays(tooth, beat) == (beat < packed.beats and has_bit(packed.stave.rows[tooth], beat))
+      result.plays(tooth, beat)
+        == (beat < packed.beats and has_bit(packed.segment.rows[tooth], beat))
     }
   }
 
-  claim strip_chords(result, 0, packed.beats) == stave_chords(packed.stave)
+  claim strip_chords(result, 0, packed.beats) == segment_chords(packed.segment)
 
   packed.unpack().to_strip()
 }
@@ -333,7 +334,7 @@ pub spec fn has_read(
     }
 }
 
-// Reads beats' lines from `at` on, as far as the end of a stave, and returns how many it read. It
+// Reads beats' lines from `at` on, as far as the end of a segment, and returns how many it read. It
 // stops at a line that isn't exactly as it would be printed, and may leave others too.
 pub inline fn read_beats(text: [u8], edit at: Size, beats_before: Size, edit strip: Strip) -> Size {
   proved require at <= text.size

@@ -1,6 +1,6 @@
 // Reads printed strips, a line at a time. It stops at the first line that differs from what would
 // have been printed, so that a damaged strip isn't taken for another tune.
-import ./appearance { beat_lines, stave_chords, strip_chords }
+import ./appearance { beat_lines, segment_chords, strip_chords }
 import ./box { Shift }
 import ./buffer { Buffer }
 import ./grid { Beats, Strip, max_beats }
@@ -34,8 +34,8 @@ spec fn Reader.lines_of_beats(self) -> [u8] {
 spec fn stored_lines(book: Book) -> [u8] { book.stored().flat_map(stored => lines_of(stored)) }
 
 spec fn lines_of(stored: Stored) -> [u8] {
-  if stored.content is :stave(stave) {
-    beat_lines(stave_chords(stave), stored.beats_before)
+  if stored.content is :segment(segment) {
+    beat_lines(segment_chords(segment), stored.beats_before)
   } else {
     []
   }
@@ -106,7 +106,7 @@ simd fn Reader.add_printed_beats(edit self, text: [u8], start: Size) -> Size {
     @line += count
     @beats += count
     if @beats - @book.beats < max_beats { return at }
-    store_stave(edit @book, @strip, max_beats)
+    store_segment(edit @book, @strip, max_beats)
   }
 }
 
@@ -147,7 +147,7 @@ fn Reader.add_line(edit self, line: [u8]) fails Rejected {
     }
     :beat_or_edge => if line.starts_with("+") and @beats > 0 {
       @check(line, paper.last_edge)
-      if @beats > @book.beats { store_stave(edit @book, @strip, @beats - @book.beats) }
+      if @beats > @book.beats { store_segment(edit @book, @strip, @beats - @book.beats) }
       @next = :tally
     } else {
       @add_beat(line)
@@ -212,19 +212,19 @@ fn Reader.add_beat(edit self, line: [u8]) {
   @strip.set(@beats % max_beats / 8, @beats % 8, holes)
   proof appearance.new_beat_adds_line(was, @strip, 0, @beats - @book.beats, holes, @book.beats)
   @beats += 1
-  if @beats - @book.beats == max_beats { store_stave(edit @book, @strip, max_beats) }
+  if @beats - @book.beats == max_beats { store_segment(edit @book, @strip, max_beats) }
 }
 
 // Transposes the latest beats back into their melody.
-simd fn store_stave(edit book: Book, strip: Strip, beats: Beats) {
+simd fn store_segment(edit book: Book, strip: Strip, beats: Beats) {
   proved require book.is_in_tune
   claim book.is_in_tune and book.beats == old book.beats + beats
   claim stored_lines(book) == all_lines(old book, strip, book.beats)
 
-  stave = strip.to_stave(beats)
+  segment = strip.to_segment(beats)
 
-  prove stave_chords(stave) == strip_chords(strip, 0, beats)
-  book.add_stave(stave)
+  prove segment_chords(segment) == strip_chords(strip, 0, beats)
+  book.add_segment(segment)
 }
 
 // Compares a line with the reprinted one, apart from its line feed.

@@ -1,20 +1,20 @@
 // Writes a songbook as it might have been typed. A strip doesn't record bar lines or staves, so
-// they're put at regular places.
+// each segment becomes a stave, with its bar lines at regular places.
 part proofs/retype
 
 import ./appearance
 import ./box { Pitch, Shift, spellings, tooth_count, typed_pitch }
 import ./buffer { Buffer }
-import ./grid { Beats, Stave }
+import ./grid { Beats, Segment }
 import ./notation
-import ./pages { Entry, PackedStave, Page, Stored }
+import ./pages { Entry, PackedSegment, Page, Stored }
 import ./paper
 
 const beats_in_bar = 8
 
 const label_size = 5
 const labels: List<u64> = spellings.map(name => "{name.pad_end(3)} |".bytes.load_le64_padded())
-const max_row_size = label_size + 8 * (beats_in_bar + 1) + 1
+const max_typed_row_size = label_size + 8 * (beats_in_bar + 1) + 1
 
 // How far ahead the output is fetched into the nearest cache, which makes storing it quicker.
 const look_ahead = 512
@@ -55,22 +55,22 @@ spec fn typed_row(pitch: Int, marks: u64, beats: Int) -> [u8] {
 }
 
 // The rows of the played teeth, from the highest down to `lowest`.
-spec fn typed_rows(stave: Stave, shift: Shift, lowest: Int) -> [u8] {
+spec fn typed_rows(segment: Segment, shift: Shift, lowest: Int) -> [u8] {
   require 0 <= lowest
   decreases tooth_count - lowest
 
   if lowest >= tooth_count { return [] }
-  marks = stave.rows[lowest]
-  typed_rows(stave, shift, lowest + 1)
-    + if marks != 0 { typed_row(typed_pitch(lowest, shift), marks, stave.beats) } else { [] }
+  marks = segment.rows[lowest]
+  typed_rows(segment, shift, lowest + 1)
+    + if marks != 0 { typed_row(typed_pitch(lowest, shift), marks, segment.beats) } else { [] }
 }
 
-spec fn typed_stave(stave: Stave, shift: Shift) -> [u8] {
-  is_silent = every tooth in 0..tooth_count { stave.rows[tooth] == 0 }
+spec fn typed_stave(segment: Segment, shift: Shift) -> [u8] {
+  is_silent = every tooth in 0..tooth_count { segment.rows[tooth] == 0 }
   if is_silent {
-    typed_row(typed_pitch(0, shift), 0, stave.beats)
+    typed_row(typed_pitch(0, shift), 0, segment.beats)
   } else {
-    typed_rows(stave, shift, 0)
+    typed_rows(segment, shift, 0)
   }
 }
 
@@ -78,8 +78,8 @@ spec fn typed(stored: Stored) -> [u8] {
   match stored.content {
     :title(title) => appearance.title_lines(title)
     :shift(shift) => appearance.shift_line(shift)
-    :stave(stave) =>
-      (if stored.beats_before > 0 { "\n".bytes } else { [] }) + typed_stave(stave, stored.shift)
+    :segment(segment) =>
+      (if stored.beats_before > 0 { "\n".bytes } else { [] }) + typed_stave(segment, stored.shift)
     :tally(_) => []
   }
 }
@@ -119,74 +119,77 @@ inline fn add_entry(edit out: Buffer, entry: Entry, stored: ProofOnly<Stored>) {
   match entry {
     :title(title) => paper.add_title(edit out, title)
     :shift(shift) => paper.add_shift(edit out, shift)
-    :stave(stave, beats_before, shift) => {
+    :segment(segment, beats_before, shift) => {
       if beats_before > 0 { out.add("\n") }
-      add_stave(edit out, stave, shift)
+      add_stave(edit out, segment, shift)
     }
     :tally(_, _) => {}
   }
 }
 
-inline fn add_stave(edit out: Buffer, stave: PackedStave, shift: Shift) {
-  claim out.written() == (old out).written() + typed_stave(stave.stave, shift)
+inline fn add_stave(edit out: Buffer, packed: PackedSegment, shift: Shift) {
+  claim out.written() == (old out).written() + typed_stave(packed.segment, shift)
 
-  size = put_stave(edit out.room(tooth_count * max_row_size + 2 * look_ahead), stave, shift)
+  size = put_stave(edit out.room(tooth_count * max_typed_row_size + 2 * look_ahead), packed, shift)
   out.keep(size)
 }
 
 // Writes a row for each note that's played, from the highest down, and returns their size.
-inline fn put_stave(edit room: [u8], stave: PackedStave, shift: Shift) -> Size {
-  claim result <= room.size and room[..result] == typed_stave(stave.stave, shift)
+inline fn put_stave(edit room: [u8], packed: PackedSegment, shift: Shift) -> Size {
+  claim result <= room.size and room[..result] == typed_stave(packed.segment, shift)
 
-  size = row_size(stave.beats)
+  size = typed_row_size(packed.beats)
 
   // Without a row, the stave's beats would be lost.
-  if stave.teeth == 0 {
-    put_row(edit room, typed_pitch(0, shift), 0, stave.beats)
+  if packed.teeth == 0 {
+    put_row(edit room, typed_pitch(0, shift), 0, packed.beats)
     return size
   }
 
-  var teeth = stave.teeth, at = 0
+  var teeth = packed.teeth, at = 0
   spec var lowest = tooth_count
 
   for rank in reverse 0..teeth.count_ones() {
-    invariant 0 <= lowest <= tooth_count and rank == count_ones(stave.teeth, lowest)
+    invariant 0 <= lowest <= tooth_count and rank == count_ones(packed.teeth, lowest)
     invariant every tooth in 0..32 {
-      has_bit(teeth, tooth) == (tooth < lowest and has_bit(stave.teeth, tooth))
+      has_bit(teeth, tooth) == (tooth < lowest and has_bit(packed.teeth, tooth))
     }
 
-    invariant 0 <= at <= room.size and room[..at] == typed_rows(stave.stave, shift, lowest)
+    invariant 0 <= at <= room.size and room[..at] == typed_rows(packed.segment, shift, lowest)
 
     tooth = teeth.bit_width() - 1
-    proof highest_tooth(stave.teeth, teeth, lowest)
-    proof silent_teeth_have_no_rows(stave.stave, shift, tooth + 1, lowest)
+    proof highest_tooth(packed.teeth, teeth, lowest)
+    proof silent_teeth_have_no_rows(packed.segment, shift, tooth + 1, lowest)
     room.prefetch(at + look_ahead)
     room.prefetch(at + look_ahead + 64)
     put_row(
-      edit room[at..at + max_row_size],
+      edit room[at..at + max_typed_row_size],
       typed_pitch(tooth, shift),
-      stave.row(rank),
-      stave.beats,
+      packed.row(rank),
+      packed.beats,
     )
     teeth ^= u32(1) << tooth
     at += size
     spec lowest = tooth
   }
 
-  proof no_teeth_are_left(stave.teeth, lowest)
-  proof silent_teeth_have_no_rows(stave.stave, shift, 0, lowest)
-  prove has_bit(stave.teeth, stave.teeth.trailing_zeros())
+  proof no_teeth_are_left(packed.teeth, lowest)
+  proof silent_teeth_have_no_rows(packed.segment, shift, 0, lowest)
+  prove has_bit(packed.teeth, packed.teeth.trailing_zeros())
   at
 }
 
-inline fn row_size(beats: Beats) -> Size { label_size + beats + (beats - 1) / beats_in_bar + 2 }
+inline fn typed_row_size(beats: Beats) -> Size {
+  label_size + beats + (beats - 1) / beats_in_bar + 2
+}
 
 // Writes all eight bars, and then ends the row after its last beat.
 inline fn put_row(edit row: [u8], pitch: Pitch, marks: u64, beats: Beats) {
-  claim row_size(beats) <= row.size and row[..row_size(beats)] == typed_row(pitch, marks, beats)
+  claim typed_row_size(beats) <= row.size
+    and row[..typed_row_size(beats)] == typed_row(pitch, marks, beats)
 
   (keys, last_bar) = (first_keys(marks), last_keys(marks))
-  size = row_size(beats)
+  size = typed_row_size(beats)
   row.store_le64(0, labels[pitch])
   row[label_size..label_size + 64].copy_from(keys)
   row[label_size + 63..label_size + 71].copy_from(last_bar)

@@ -22,7 +22,7 @@ const printable_ascii = ascii_set_where(char => char is ' '..='~')
 const blanks = ascii_set(" \t")
 const name_ends = ascii_set("| \t")
 
-// Rows that are played together. The first whose beats can be counted is at `first_line`, and sets
+// Rows that are typed together. The first whose beats can be counted is at `first_line`, and sets
 // their number. Until then, the stave's melody has none.
 type Stave { first_line: Size = 0 }
 
@@ -66,7 +66,7 @@ pub type Reader {
 // What the book will have once the latest stave has been stored.
 spec fn Reader.gathered(self) -> [Stored] {
   if @stave is none { return @book.stored() }
-  @book.stored() + pages.staves_of(@melody, @book.beats, @book.shift, @melody.stave_count())
+  @book.stored() + pages.segments_of(@melody, @book.beats, @book.shift, @melody.segment_count())
 }
 
 spec fn has_lone_return(text: [u8]) -> Bool { not has_plain_line_ends(text, 0, text.size) }
@@ -221,7 +221,7 @@ spec fn has_gained(stored: [Stored], before: [Stored], text: [u8], start: Int, e
     any last_start: Size {
       found.is_typed_at(text, last_start)
         and found.end == end
-        and stored[stored.size - 1].content == :stave(found.stave)
+        and stored[stored.size - 1].content == :segment(found.segment)
         and has_gained(stored[..stored.size - 1], before, text, start, last_start)
     }
   }
@@ -237,7 +237,7 @@ simd fn Reader.add_aligned_staves(edit self, text: [u8], start: Size) -> Size {
   var at = start
   while aligned.read_stave(text, at) is some(found) {
     proof aligned.stave_has_plain_line_ends(found, text, at)
-    @book.add_stave(found.stave)
+    @book.add_segment(found.segment)
     @line += found.lines
     @line_of_bare_title = none
     at = found.end

@@ -176,7 +176,7 @@ pub proof fn stave_has_plain_line_ends(found: Found, text: [u8], start: Int) {
   require found.is_typed_at(text, start)
   claim notation.has_plain_line_ends(text, start, found.end)
 
-  beats = found.stave.beats
+  beats = found.segment.beats
   if are_rows(text, start, found.lines, beats) {
     notation.rows_have_plain_line_ends(text, start, found.lines, beats)
   } else {

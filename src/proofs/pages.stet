@@ -8,30 +8,32 @@ spec fn bytes_of(word: u64, size: Int) -> [u8] {
 }
 
 // A bit for each of the first `count` teeth that's played.
-spec fn teeth_of(stave: Stave, count: Int) -> u32 {
+spec fn teeth_of(segment: Segment, count: Int) -> u32 {
   require 0 <= count <= tooth_count
   claim every tooth in 0..64 {
-    has_bit(result, tooth) == (tooth < count and stave.rows[tooth] != 0)
+    has_bit(result, tooth) == (tooth < count and segment.rows[tooth] != 0)
   }
 
   if count == 0 { return 0 }
-  teeth_of(stave, count - 1) | if stave.rows[count - 1] != 0 { u32(1) <<% (count - 1) } else { 0 }
+  teeth_of(segment, count - 1)
+    | if segment.rows[count - 1] != 0 { u32(1) <<% (count - 1) } else { 0 }
 }
 
-spec fn head_of(stave: Stave) -> [u8] {
-  [u8(stave.beats)] + bytes_of(teeth_of(stave, tooth_count), 3)
+spec fn head_of(segment: Segment) -> [u8] {
+  [u8(segment.beats)] + bytes_of(teeth_of(segment, tooth_count), 3)
 }
 
 // The rows of the first `count` teeth.
-spec fn packed_rows(stave: Stave, count: Int) -> [u8] {
+spec fn packed_rows(segment: Segment, count: Int) -> [u8] {
   require 0 <= count <= tooth_count
 
   if count == 0 { return [] }
-  row = stave.rows[count - 1]
-  packed_rows(stave, count - 1) + if row != 0 { bytes_of(row, row_size(stave.beats)) } else { [] }
+  row = segment.rows[count - 1]
+  packed_rows(segment, count - 1)
+    + if row != 0 { bytes_of(row, packed_row_size(segment.beats)) } else { [] }
 }
 
-spec fn packed(stave: Stave) -> [u8] { head_of(stave) + packed_rows(stave, tooth_count) }
+spec fn packed(segment: Segment) -> [u8] { head_of(segment) + packed_rows(segment, tooth_count) }
 
 spec fn encoded(stored: Stored) -> [u8] {
   claim result.size > 0
@@ -39,7 +41,7 @@ spec fn encoded(stored: Stored) -> [u8] {
   match stored.content {
     :title(title) => [u8(title_tag)] + title + ['\n']
     :shift(shift) => [u8(shift_tag), u8(shift + max_shift)]
-    :stave(stave) => packed(stave)
+    :segment(segment) => packed(segment)
     :tally(holes) => [u8(tally_tag)] + leb128.encoding(max(holes, 0))
   }
 }
@@ -48,7 +50,7 @@ spec fn Stored.is_valid(self) -> Bool {
   match @content {
     :title(title) => not title.has('\n')
     :shift(_) => true
-    :stave(stave) => stave.is_trim()
+    :segment(segment) => segment.is_trim()
     :tally(holes) => 0 <= holes <= 1 << 56
   }
 }
@@ -56,7 +58,7 @@ spec fn Stored.is_valid(self) -> Bool {
 spec fn Stored.beats_after(self) -> Int {
   match @content {
     :title(_) | :shift(_) => @beats_before
-    :stave(stave) => @beats_before + stave.beats
+    :segment(segment) => @beats_before + segment.beats
     :tally(_) => 0
   }
 }
@@ -76,7 +78,7 @@ spec fn are_in_order(entries: [Stored], beats_before: Int) -> Bool {
 
 spec fn Stored.shift_after(self) -> Int {
   match @content {
-    :title(_) | :stave(_) => @shift
+    :title(_) | :segment(_) => @shift
     :shift(shift) => shift
     :tally(_) => 0
   }
@@ -88,7 +90,7 @@ spec fn shift_after(entries: [Stored], count: Int, shift_before: Int) -> Int {
   if count == 0 { shift_before } else { entries[count - 1].shift_after() }
 }
 
-// A shift lasts from its own entry to the end of its tune, so a stave's bytes needn't have it.
+// A shift lasts from its own entry to the end of its tune, so a segment's bytes needn't have it.
 spec fn keep_shift(entries: [Stored], shift_before: Int) -> Bool {
   every at in 0..entries.size { entries[at].shift == shift_after(entries, at, shift_before) }
 }
@@ -127,66 +129,71 @@ proof fn first_of_page(bytes: [u8], entries: [Stored], beats_before: Int, shift:
   prove entries == [entries[0]] + entries[1..]
 }
 
-spec fn stave_in(stored: Stored) -> Stave {
-  if stored.content is :stave(stave) { stave } else { Stave { beats: 1, rows: [0; tooth_count] } }
+spec fn segment_in(stored: Stored) -> Segment {
+  if stored.content is :segment(segment) {
+    segment
+  } else {
+    Segment { beats: 1, rows: [0; tooth_count] }
+  }
 }
 
-proof fn stave_reads_back(bytes: [u8], stored: Stored) {
-  spec stave = stave_in(stored)
+proof fn segment_reads_back(bytes: [u8], stored: Stored) {
+  spec segment = segment_in(stored)
 
   require appears_at(bytes, encoded(stored), 0)
   require bytes[0] != title_tag, bytes[0] != shift_tag, bytes[0] != tally_tag
 
-  claim stored.content is :stave(_) and bytes.size >= 4 and bytes[0] == stave.beats
-  claim bytes.load_le32(0) >> 8 == teeth_of(stave, tooth_count)
-  claim appears_at(bytes[4..], packed_rows(stave, tooth_count), 0)
+  claim stored.content is :segment(_) and bytes.size >= 4 and bytes[0] == segment.beats
+  claim bytes.load_le32(0) >> 8 == teeth_of(segment, tooth_count)
+  claim appears_at(bytes[4..], packed_rows(segment, tooth_count), 0)
   claim encoded(stored).size
-    == 4 + teeth_of(stave, tooth_count).count_ones() * row_size(stave.beats)
+    == 4 + teeth_of(segment, tooth_count).count_ones() * packed_row_size(segment.beats)
 
   prove bytes[0] == encoded(stored)[0]
-  prove encoded(stored) == packed(stave)
-  teeth = teeth_of(stave, tooth_count)
+  prove encoded(stored) == packed(segment)
+  teeth = teeth_of(segment, tooth_count)
   prove teeth < 1 << 24 by bits
   prove bytes[1] == byte_of(teeth, 0)
     and bytes[2] == byte_of(teeth, 1)
     and bytes[3] == byte_of(teeth, 2)
-  prove every at in 0..packed_rows(stave, tooth_count).size {
-    bytes[4..][at] == packed(stave)[4 + at]
+  prove every at in 0..packed_rows(segment, tooth_count).size {
+    bytes[4..][at] == packed(segment)[4 + at]
   }
 
-  size_of_rows(stave, tooth_count)
+  size_of_rows(segment, tooth_count)
   prove every count in tooth_count..=64 {
     count_ones(teeth, count) == count_ones(teeth, tooth_count)
   }
 }
 
-proof fn size_of_rows(stave: Stave, count: Int) {
+proof fn size_of_rows(segment: Segment, count: Int) {
   require 0 <= count <= tooth_count
-  claim packed_rows(stave, count).size
-    == count_ones(teeth_of(stave, tooth_count), count) * row_size(stave.beats)
+  claim packed_rows(segment, count).size
+    == count_ones(teeth_of(segment, tooth_count), count) * packed_row_size(segment.beats)
 
-  if count > 0 { size_of_rows(stave, count - 1) }
+  if count > 0 { size_of_rows(segment, count - 1) }
 }
 
-proof fn row_reads_back(stave: Stave, rows: [u8], tooth: Int, start: Int) {
-  require stave.is_trim(), appears_at(rows, packed_rows(stave, tooth_count), 0)
-  require 0 <= tooth < tooth_count, stave.rows[tooth] != 0
-  require start == count_ones(teeth_of(stave, tooth_count), tooth) * row_size(stave.beats),
+proof fn row_reads_back(segment: Segment, rows: [u8], tooth: Int, start: Int) {
+  require segment.is_trim(), appears_at(rows, packed_rows(segment, tooth_count), 0)
+  require 0 <= tooth < tooth_count, segment.rows[tooth] != 0
+  require start
+      == count_ones(teeth_of(segment, tooth_count), tooth) * packed_row_size(segment.beats),
     start + 8 <= rows.size
-  claim grid.first_beats(rows.load_le64(start), stave.beats) == stave.rows[tooth]
+  claim grid.first_beats(rows.load_le64(start), segment.beats) == segment.rows[tooth]
 
-  (row, word, size) = (stave.rows[tooth], rows.load_le64(start), row_size(stave.beats))
-  size_of_rows(stave, tooth)
+  (row, word, size) = (segment.rows[tooth], rows.load_le64(start), packed_row_size(segment.beats))
+  size_of_rows(segment, tooth)
   prove every count in tooth + 1..=tooth_count {
-    packed_rows(stave, tooth + 1).is_prefix_of(packed_rows(stave, count))
+    packed_rows(segment, tooth + 1).is_prefix_of(packed_rows(segment, count))
   }
 
   prove every at in 0..size {
-    packed_rows(stave, tooth + 1)[start + at] == byte_of(row, at)
+    packed_rows(segment, tooth + 1)[start + at] == byte_of(row, at)
   }
 
   loaded_word_has_bytes(rows, start)
-  same_first_beats(word, row, stave.beats)
+  same_first_beats(word, row, segment.beats)
 }
 
 proof fn same_first_beats(word: u64, row: u64, beats: Beats) {

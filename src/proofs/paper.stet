@@ -150,18 +150,19 @@ proof fn one_more_is_read(
   appearance.new_beat_adds_line(strip, new_strip, first, first + count, holes, beats_before)
 }
 
-proof fn first_staves_are_punched(melody: Melody, beats_before: Size, shift: Shift, count: Int) {
-  require 0 <= count <= melody.stave_count()
-  claim pages.staves_of(melody, beats_before, shift, count).flat_map(stored => printed(stored))
+proof fn first_segments_are_punched(melody: Melody, beats_before: Size, shift: Shift, count: Int) {
+  require 0 <= count <= melody.segment_count()
+  claim pages.segments_of(melody, beats_before, shift, count).flat_map(stored => printed(stored))
     == (if count > 0 { heading_at(beats_before) } else { [] })
       + beat_lines(appearance.melody_chords(melody, min(64 * count, melody.beats)), beats_before)
 
   if count > 0 {
-    first_staves_are_punched(melody, beats_before, shift, count - 1)
-    (stave, start) = (melody.stave(count - 1), 64 * (count - 1))
+    first_segments_are_punched(melody, beats_before, shift, count - 1)
+    (segment, start) = (melody.segment(count - 1), 64 * (count - 1))
     before = appearance.melody_chords(melody, start)
 
-    prove appearance.melody_chords(melody, start + stave.beats) == before + stave_chords(stave)
-    appearance.lines_join(before, stave_chords(stave), beats_before)
+    prove appearance.melody_chords(melody, start + segment.beats)
+      == before + segment_chords(segment)
+    appearance.lines_join(before, segment_chords(segment), beats_before)
   }
 }

@@ -53,9 +53,9 @@ proof fn no_teeth_are_left(all: u32, lowest: Int) {
   if lowest > 0 { no_teeth_are_left(all, lowest - 1) }
 }
 
-proof fn silent_teeth_have_no_rows(stave: Stave, shift: Shift, from: Int, to: Int) {
-  require 0 <= from <= to <= tooth_count, every tooth in from..to { stave.rows[tooth] == 0 }
-  claim typed_rows(stave, shift, from) == typed_rows(stave, shift, to)
+proof fn silent_teeth_have_no_rows(segment: Segment, shift: Shift, from: Int, to: Int) {
+  require 0 <= from <= to <= tooth_count, every tooth in from..to { segment.rows[tooth] == 0 }
+  claim typed_rows(segment, shift, from) == typed_rows(segment, shift, to)
 
-  if from < to { silent_teeth_have_no_rows(stave, shift, from + 1, to) }
+  if from < to { silent_teeth_have_no_rows(segment, shift, from + 1, to) }
 }
