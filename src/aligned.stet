@@ -1,7 +1,10 @@
-// Reads a whole stave at once, if it's typed in the usual way: up to 64 beats, with the bar lines
-// of every row in the same places. The first row then serves as a template for the others, and the
-// bar lines are taken out of all of them together. Anything else, including every mistake, is left
-// to songbook.stet, which reads a line at a time.
+// Reads a whole stave at once, if it's typed in the usual way: up to 64 beats, one row for each
+// note, and the bar lines of every row in the same places. The first row then serves as a template
+// for the others, and the bar lines are taken out of all of them together.
+//
+// Any other stave is left to songbook.stet, which reads it a row at a time. That includes one with
+// several rows for a note, an indent, a comment or a mistake, and one that's too near the end of
+// the text. A shifted tune never comes here, since names are looked up at their typed pitches.
 part proofs/aligned
 
 import masks
@@ -298,7 +301,12 @@ type Names { keys: [u64; 256], teeth: [Tooth; 256] }
 const names = all_names()
 const spaces: u64 = 0x2020_2020_2020_2020
 
-inline fn slot_of(key: u64) -> u8 { u8((key *% 0x4efb_c8d6_0b21_fbac) >> 56) }
+// Any number will do that gives each name a slot of its own, as about one in 75 does. This is the
+// first such from Python's `random.Random(1).getrandbits(64)`. If the box's notes change and two
+// names collide, `all_names` stops the build. Then try other random numbers until it doesn't.
+const multiplier: u64 = 0x4efb_c8d6_0b21_fbac
+
+inline fn slot_of(key: u64) -> u8 { u8((key *% multiplier) >> 56) }
 
 fn all_names() -> Names {
   var found = Names { keys: [u64.max_value(); 256], teeth: [0; 256] }
