@@ -16,6 +16,7 @@ import ./notation {
   after_lines, are_rows, beats_in, has_no_blank_bar, has_no_stray, keys_of, line_at, tooth_of,
   typed_for,
 }
+import ./top_lines { title_prefix }
 
 // A row's label is its note and any spaces after it. The rest, up to and including its line feed,
 // is its body, which has to fit in two windows.
@@ -136,7 +137,7 @@ inline fn read_rows(
   }
 
   blank_size = if text[at] == '\n' { 1 } else if text[at..].starts_with("\r\n") { 2 } else { 0 }
-  if blank_size == 0 and not text[at..].starts_with("tune:") { return none }
+  if blank_size == 0 and not text[at..].starts_with(title_prefix) { return none }
 
   join_halves(edit rows, left.beats, edit right_rows, right.beats, is_wide)
   prove every tooth in 0..tooth_count {

@@ -9,7 +9,7 @@ import ./box { Shift, note_names, tooth_count }
 import ./buffer { Buffer }
 import ./grid { Beats, Holes, Melody, Strip, max_beats }
 import ./pages { Entry, Page, PackedSegment, Stored }
-import ./songbook { shift_prefix, title_prefix }
+import ./top_lines { shift_prefix, title_prefix }
 
 const hole = "O "
 const no_hole = ". "

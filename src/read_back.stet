@@ -8,7 +8,7 @@ import ./lines { LineReader, Tunes }
 import ./pages { Book, Stored }
 import ./paper
 import ./problem { Problem, Reason, Rejected }
-import ./songbook { shift_prefix, title_prefix }
+import ./top_lines { shift_prefix, title_prefix }
 
 // The part of a strip that the next line should be.
 type Part = title | heading(Size) | beat_or_edge | tally
@@ -169,7 +169,7 @@ fn Reader.start_tune(edit self, line: [u8]) {
 
   typed_title =
     line.strip_prefix(title_prefix) else fail rejection(@line, 1, :damaged_strip(title_prefix))
-  title = songbook.parse_title(typed_title) catch bad {
+  title = top_lines.parse_title(typed_title) catch bad {
     fail rejection(@line, 1 + title_prefix.size + bad.offset, :bad_title)
   }
 
@@ -180,7 +180,7 @@ fn Reader.start_tune(edit self, line: [u8]) {
 
 // Returns the shift that a line is meant to give. A shift of zero has no line.
 fn shift_in(line: [u8]) -> Shift? {
-  shift = try songbook.parse_shift((try line.strip_prefix(shift_prefix)).trim())
+  shift = try top_lines.parse_shift((try line.strip_prefix(shift_prefix)).trim())
   if shift == 0 { none } else { shift }
 }
 

@@ -13,12 +13,9 @@ import ./origins { Origins }
 import ./pages { Book, Stored }
 import ./problem { Problem, Reason, Rejected }
 import ./row
+import ./top_lines { shift_prefix, title_prefix, untitled }
 
-pub const title_prefix = "tune:"
-pub const shift_prefix = "shift:"
 const title_line = "\n{title_prefix}"
-const untitled = "Untitled"
-const printable_ascii = ascii_set_where(char => char is ' '..='~')
 const blanks = ascii_set(" \t")
 const name_ends = ascii_set("| \t")
 
@@ -294,34 +291,8 @@ fn Reader.report_break(edit self, line: [u8], at: Size) {
   @report(at + 1, if line[at] == '\r' { :lone_return } else { :form_feed })
 }
 
-// Where the first character or byte is that couldn't be printed safely.
-pub data BadTitle { offset: Size }
-
-pub fn parse_title(typed: [u8]) -> [u8] {
-  claim if succeeds { not result.has('\n') }
-
-  title = typed.trim()
-  indent = typed.size - typed.trim_start().size
-  var at = title.skip(0, printable_ascii)
-  while at < title.size {
-    invariant not title[..at].has('\n')
-
-    (char, size) = title.decode_char(at) else fail BadTitle { offset: indent + at }
-    if char.is_unsafe_to_print() and not is_direction_mark(char) {
-      fail BadTitle { offset: indent + at }
-    }
-
-    at += size
-  }
-
-  if title.is_empty() { untitled.bytes } else { title }
-}
-
-// Text that's pasted in Hebrew or Arabic often has these, unseen.
-fn is_direction_mark(char: Char) -> Bool { char is '\u{200e}' | '\u{200f}' | '\u{61c}' }
-
 fn Reader.add_title(edit self, typed: [u8], column: Size) {
-  title = parse_title(typed) catch bad {
+  title = top_lines.parse_title(typed) catch bad {
     @start_tune(untitled)
     return @report(column + bad.offset, :bad_title)
   }
@@ -348,13 +319,11 @@ fn Reader.end_tune(edit self) {
   }
 }
 
-pub fn parse_shift(typed: [u8]) -> Shift? { Shift.of(try typed.to_int()) }
-
 fn Reader.set_shift(edit self, value: [u8]) fails Reason {
   // A line that's refused does no more than a comment.
   claim if fails { identical(self, old self) }
 
-  number = parse_shift(value)
+  number = top_lines.parse_shift(value)
   if number is none and value != "fit".bytes { fail :bad_shift }
   if @book.is_in_tune and @line_of_bare_title is none { fail :late_shift }
   if @line_of_shift is some(line) { fail :repeated_shift(line) }

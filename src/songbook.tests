@@ -18,11 +18,6 @@ fn shifts_in(typed: Str) -> List<Int> {
   pages.tunes_in(typed_book(typed)).map(tune => Int(tune.shift))
 }
 
-fn is_refused(title: [u8]) -> Bool {
-  _ = parse_title(title) catch _ { return true }
-  false
-}
-
 // Rows and their mistakes
 
 test "a stave's rows sound together, and staves follow each other" {
@@ -160,19 +155,6 @@ test "a title's first fault is reported at its byte, whether it's a character or
   )
 
   expect problems_in(concat(["\u{feff} tune:", title, "\nC4 x"])) == ["1:{column}: {bad_title}"]
-}
-
-test "a title can have any character that the plain version doesn't list" {
-  for code in 0..=0x10_ffff {
-    char = Char.of(u32(code)) else continue
-    expect is_refused("a{char}b") == plain.is_refused_in_title(char)
-  }
-}
-
-test "of ASCII, a title can have exactly what's safe to print" {
-  for byte in 0..128 {
-    expect is_refused(concat(["a", [u8(byte)], "b"])) == Char(u8(byte)).is_unsafe_to_print()
-  }
 }
 
 // Shift lines
