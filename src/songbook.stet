@@ -13,11 +13,10 @@ import ./origins { Origins }
 import ./pages { Book, Stored }
 import ./problem { Problem, Reason, Rejected }
 import ./row
-import ./top_lines { shift_prefix, title_prefix, untitled }
+import ./top_lines { title_prefix, untitled }
+import ./typed_line { Line, name_in }
 
 const title_line = "\n{title_prefix}"
-const blanks = ascii_set(" \t")
-const name_ends = ascii_set("| \t")
 
 // Rows that are typed together. The first whose beats can be counted is at `first_line`, and sets
 // their number. Until then, the stave's melody has none.
@@ -161,7 +160,7 @@ fn next_title(text: [u8], start: Size) -> Size {
   loop {
     line_start = at
     line = lines.next_line(text, edit at) else return text.size
-    if line.trim_start().starts_with(title_prefix) { return line_start }
+    if Line(line).kind is :title(_) { return line_start }
   }
 }
 
@@ -183,17 +182,16 @@ fn Reader.fit_tune(edit self) {
   }
 }
 
-// Returns the pitch of each row whose note can be read. No other line begins with a note.
+// Returns the pitch of each row whose note can be read.
 fn pitches_in(text: [u8]) -> List<Pitch> {
   var pitches = List<Pitch>(), at: Size = 0
   while lines.next_line(text, edit at) is some(line) {
-    if box.parse_pitch(name_in(line.trim_start())) is some(pitch) { pitches.push(pitch) }
+    :row(typed) = Line(line).kind else continue
+    if box.parse_pitch(name_in(typed)) is some(pitch) { pitches.push(pitch) }
   }
 
   pitches
 }
-
-inline fn name_in(typed_row: [u8]) -> [u8] { typed_row[..typed_row.find_in_or_end(name_ends)] }
 
 // Reads any staves that can be read at once, and then one line. Returns where that ends.
 inline fn Reader.read_next(edit self, text: [u8], start: Size) -> Size {
@@ -259,29 +257,29 @@ fn Reader.add_line(edit self, line: [u8]) {
   }
 
   @line += 1
-  text = line.trim_start()
-  column = line.size - text.size + 1
+  Line { column, kind, .. } = Line(line)
   prove every start in 0..line.size {
     not notation.is_row_or_comment(line, start) or start == column - 1
   }
 
-  if text.is_empty() {
-    @end_stave()
-  } else if text.strip_prefix(title_prefix) is some(title) {
-    @add_title(title, column + title_prefix.size)
-    (@shift, @line_of_shift, @is_fitting) = (0, none, @fits_all)
-  } else if text.strip_prefix(shift_prefix) is some(value) {
-    @set_shift(value.trim_chars(blanks)) catch reason { @report(column, reason) }
-  } else {
-    is_row = not text.starts_with("#")
-    if is_row { @add_row(text, column) }
+  match kind {
+    :blank => @end_stave()
+    :title(title) => {
+      @add_title(title, column + title_prefix.size)
+      (@shift, @line_of_shift, @is_fitting) = (0, none, @fits_all)
+    }
+    :shift(value) => @set_shift(value) catch reason { @report(column, reason) }
+    :comment => {}
+    :row(text) => @add_row(text, column)
+  }
+
+  if kind is :row(_) | :comment {
     if line[..column - 1].find_where(byte => byte is '\r' | '\u{c}') is some(at) {
       return @report_break(line, at)
     }
-
-    if is_row { return }  // Only its indent could have a carriage return and be accepted.
   }
 
+  if kind is :row(_) { return }  // Only its indent could have a carriage return and be accepted.
   if line.find('\r') is some(at) { @report_break(line, at) }
 }
 

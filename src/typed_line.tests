@@ -1,0 +1,13 @@
+test "a line's kind goes by what follows its indent" {
+  indent = each("", " \t", "\r\u{c}")
+  expect Line(indent).kind is :blank
+  expect Line("{indent}tune: a").kind is :title(title) and title == " a".bytes
+  expect Line("{indent}shift:\t2 ").kind is :shift(value) and value == "2".bytes
+  expect Line("{indent}#F4 x").kind is :comment
+  expect Line("{indent}C4 x").column == indent.size + 1
+}
+
+test "any other line is a row, even if it has no note" {
+  text = each("C4 x", "Tune: a", "shift 2", "\u{b}")
+  expect Line(" {text}").kind is :row(row) and row == text.bytes
+}
