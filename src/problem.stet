@@ -27,6 +27,14 @@ pub type Reason =
   | damaged_strip(expected: Text)
   | unfinished_strip
 
+// Problems are reported in this order, and otherwise as they were found. That rows are missing is
+// only found after later lines, and so after any break in its own. But a break is the least of a
+// line's mistakes, so it still comes last.
+pub fn Problem.rank(self) -> (Size, Bool) { (@line, @reason.is_break()) }
+
+// `typed_line.Line.first_break` says what a break is.
+fn Reason.is_break(self) -> Bool { self is :lone_return | :form_feed }
+
 pub fn Reason.message(self) -> Text {
   match self {
     :unplayable(name, pitch, shift) => {

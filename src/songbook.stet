@@ -117,8 +117,7 @@ pub Reader is LineReader {
       @problems.push(Problem { line: 1, column: 1, reason: :no_tunes })
     }
 
-    // That rows are missing is only found after the lines where they should have been.
-    @problems.sort_by(found => (found.line, found.reason is :lone_return | :form_feed))
+    @problems.sort_by(found => found.rank())
     if not @problems.is_empty() { fail Rejected { problems: take @problems } }
     Tunes { lines: @line, pages: (take @book).finish() }
   }
@@ -257,36 +256,26 @@ fn Reader.add_line(edit self, line: [u8]) {
   }
 
   @line += 1
-  Line { column, kind, .. } = Line(line)
+  typed = Line(line)
   prove every start in 0..line.size {
-    not notation.is_row_or_comment(line, start) or start == column - 1
+    not notation.is_row_or_comment(line, start) or start == typed.column - 1
   }
 
-  match kind {
+  match typed.kind {
     :blank => @end_stave()
     :title(title) => {
-      @add_title(title, column + title_prefix.size)
+      @add_title(title, typed.column + title_prefix.size)
       (@shift, @line_of_shift, @is_fitting) = (0, none, @fits_all)
     }
-    :shift(value) => @set_shift(value) catch reason { @report(column, reason) }
+    :shift(value) => @set_shift(value) catch reason { @report(typed.column, reason) }
     :comment => {}
-    :row(text) => @add_row(text, column)
+    :row(text) => @add_row(text, typed.column)
   }
 
-  if kind is :row(_) | :comment {
-    if line[..column - 1].find_where(byte => byte is '\r' | '\u{c}') is some(at) {
-      return @report_break(line, at)
-    }
+  // A break is only reported if its line hasn't been refused for another mistake.
+  if typed.first_break() is some(at) and @problems.last()?.line != @line {
+    @report(at + 1, if line[at] == '\r' { :lone_return } else { :form_feed })
   }
-
-  if kind is :row(_) { return }  // Only its indent could have a carriage return and be accepted.
-  if line.find('\r') is some(at) { @report_break(line, at) }
-}
-
-// An editor may break the line there, and show rows or staves that weren't read as such.
-fn Reader.report_break(edit self, line: [u8], at: Size) {
-  if @problems.last()?.line == @line { return }
-  @report(at + 1, if line[at] == '\r' { :lone_return } else { :form_feed })
 }
 
 fn Reader.add_title(edit self, typed: [u8], column: Size) {
