@@ -1,35 +1,28 @@
 // Reads typed tunes, a line at a time. README.md describes the format.
 import ./aligned
-import ./bits { is_marked }
-import ./box { Pitch, Shift, Tooth, tooth_count }
+import ./box { Pitch, Shift }
 import ./fit
-import ./grid { Melody }
 import ./lines { LineReader, Tunes }
 import ./notation {
   beats_in, has_no_blank_bar, has_no_stray, has_plain_line_ends, keys_of, pitch_of,
   shifted_tooth_of,
 }
-import ./origins { Origins }
 import ./pages { Book, Stored }
 import ./problem { Problem, Reason, Rejected }
 import ./row
+import ./stave { Stave }
 import ./top_lines { title_prefix, untitled }
 import ./typed_line { Line, name_in }
 
 const title_line = "\n{title_prefix}"
-
-// Rows that are typed together. The first whose beats can be counted is at `first_line`, and sets
-// their number. Until then, the stave's melody has none.
-type Stave { first_line: Size = 0 }
 
 pub type Reader {
   fits_all: Bool,  // Each tune is fitted first, and then a number on its shift line overrules that.
   book: Book = Book(),
   problems: List<Problem> = [],
   line: Size = 0,
-  stave: Stave? = none,
-  melody: Melody = Melody(),  // The marks of that stave.
-  origins: Origins = Origins(),  // Of those marks.
+  is_in_stave: Bool = false,
+  stave: Stave = Stave(),  // The latest that was read a row at a time.
   line_of_bare_title: Size? = none,  // The latest title, until a row follows it.
   runs: List<row.Run> = [],  // The latest row's beats.
   shift: Shift = 0,  // Of the latest tune. The book is given it with the first stave.
@@ -39,20 +32,12 @@ pub type Reader {
   is_fitting: Bool = false,
   held: List<u8> = [],
 }
-  claim @stave is none or @book.is_in_tune
+  claim not @is_in_stave or @book.is_in_tune
   claim @line_of_bare_title is none or @book.is_in_tune
   // Once a tune has a stave, its rows are read under just one shift, which is the one on its strip.
   claim @book.shift == @shift and not @is_fitting and @line_of_bare_title is none
-    or @stave is none and @book.beats == 0 and @book.shift == 0
+    or not @is_in_stave and @book.beats == 0 and @book.shift == 0
   claim @is_fitting or @held.is_empty()
-  // A tooth has no marks until it has had a row.
-  claim if @stave is not none {
-    every tooth in 0..tooth_count {
-      every beat in 0..@melody.beats {
-        @origins.has_row_for(tooth) or not @melody.plays(tooth, beat)
-      }
-    }
-  }
   // No problem is on a line that hasn't been read.
   claim every found in @problems { found.line <= @line }
   claim if @line_of_bare_title is some(line) { line <= @line }
@@ -61,8 +46,9 @@ pub type Reader {
 
 // What the book will have once the latest stave has been stored.
 spec fn Reader.gathered(self) -> [Stored] {
-  if @stave is none { return @book.stored() }
-  @book.stored() + pages.segments_of(@melody, @book.beats, @book.shift, @melody.segment_count())
+  if not @is_in_stave { return @book.stored() }
+  melody = @stave.melody
+  @book.stored() + pages.segments_of(melody, @book.beats, @book.shift, melody.segment_count())
 }
 
 spec fn has_lone_return(text: [u8]) -> Bool { not has_plain_line_ends(text, 0, text.size) }
@@ -200,7 +186,7 @@ inline fn Reader.read_next(edit self, text: [u8], start: Size) -> Size {
   claim (old @book).stored().is_prefix_of(@book.stored())
 
   var at = start
-  if @book.is_in_tune and @stave is none and @shift == 0 { at = @add_aligned_staves(text, at) }
+  if @book.is_in_tune and not @is_in_stave and @shift == 0 { at = @add_aligned_staves(text, at) }
   if lines.next_line(text, edit at) is some(line) { @add_line(line) }
   at
 }
@@ -244,7 +230,7 @@ fn Reader.add_line(edit self, line: [u8]) {
   proved require not @is_fitting
 
   // A line that ends a stave doesn't lose it.
-  claim if @stave is none { (old self).gathered().is_prefix_of(@gathered()) }
+  claim if not @is_in_stave { (old self).gathered().is_prefix_of(@gathered()) }
   claim (old @book).stored().is_prefix_of(@book.stored())
   claim if line.has('\r') { @problems.size > old @problems.size }
 
@@ -289,7 +275,7 @@ fn Reader.add_title(edit self, typed: [u8], column: Size) {
 
 fn Reader.start_tune(edit self, title: [u8]) {
   proved require not title.has('\n')
-  claim @book.is_in_tune and @stave is none and @line == old @line
+  claim @book.is_in_tune and not @is_in_stave and @line == old @line
   claim (old self).gathered().is_prefix_of(@gathered())
   claim (old @book).stored().is_prefix_of(@book.stored())
   claim if not old @book.is_in_tune { @problems == old @problems }
@@ -336,11 +322,12 @@ fn Reader.add_row(edit self, text: [u8], column: Size) {
 
   // A row that's accepted adds exactly its marks to its stave, at its own note.
   spec beats = beats_in(keys_of(text))
-  spec had_beats = old @stave is not none and old @melody.beats > 0
+  spec had_beats = old @is_in_stave and old @stave.melody.beats > 0
   claim if @problems.size == old @problems.size {
     shifted_tooth_of(text, @shift) is some(tooth)
       and has_no_stray(keys_of(text))
-      and @has_added(tooth, beats, old @melody, had_beats)
+      and @is_in_stave
+      and @stave.has_added(tooth, beats, old @stave.melody, had_beats)
   }
 
   // No bar is dropped from the tune for being left blank.
@@ -348,13 +335,13 @@ fn Reader.add_row(edit self, text: [u8], column: Size) {
 
   // However many rows its note has had, one that's otherwise right is refused only if it repeats
   // a mark.
-  spec fits_stave = beats.size > 0 and (not had_beats or beats.size == old @melody.beats)
+  spec fits_stave = beats.size > 0 and (not had_beats or beats.size == old @stave.melody.beats)
   claim if shifted_tooth_of(text, @shift) is some(tooth)
       and has_no_stray(keys_of(text))
       and has_no_blank_bar(keys_of(text))
       and fits_stave {
     (@problems.size == old @problems.size)
-      == (not had_beats or row.has_no_repeat(old @melody, tooth, beats, beats.size))
+      == (not had_beats or row.has_no_repeat(old @stave.melody, tooth, beats, beats.size))
   }
 
   if not @book.is_in_tune { @start_tune(untitled) }
@@ -370,7 +357,7 @@ fn Reader.add_row(edit self, text: [u8], column: Size) {
     @report(column, :unplayable(name.utf8_lossy(), pitch, @shift))
   }
 
-  if @stave is none { @start_stave() }
+  if not @is_in_stave { @start_stave() }
   row.pack(text[name.size..], edit @runs) catch mistake {
     return @report(column + name.size + mistake.offset, mistake.reason)
   }
@@ -381,84 +368,25 @@ fn Reader.add_row(edit self, text: [u8], column: Size) {
     @problems.size > old @problems.size
   }
 
-  @place_row(tooth) catch reason { @report(column, reason) }
-}
-
-// The stave is as long as `beats`, and has those marks as well as any that it had before. No two
-// of them share a hole.
-spec fn Reader.has_added(
-  self,
-  tooth: Tooth,
-  beats: [Bool],
-  before: Melody,
-  had_beats: Bool,
-) -> Bool {
-  @stave is not none
-    and @melody.beats == beats.size
-    and (not had_beats or before.beats == beats.size)
-    and every other in 0..tooth_count {
-      every beat in 0..beats.size {
-        is_new = other == tooth and is_marked(beats, beat)
-        is_old = had_beats and before.plays(other, beat)
-        @melody.plays(other, beat) == (is_new or is_old) and not (is_new and is_old)
-      }
-    }
-}
-
-// Puts the latest row in its stave. A row with no tooth only has its length checked.
-fn Reader.place_row(edit self, playable: Tooth?) fails Reason {
-  proved require @book.is_in_tune and row.are_trim(@runs)
-
-  spec typed = row.beats_of(old @runs)
-  claim @problems == old @problems and @line == old @line
-  claim if succeeds and playable is some(tooth) {
-    @has_added(tooth, typed, old @melody, old @melody.beats > 0)
-  }
-
-  claim if playable is some(tooth) and typed.size > 0 {
-    succeeds
-      == (old @melody.beats == 0
-        or old @melody.beats == typed.size
-          and row.has_no_repeat(old @melody, tooth, typed, typed.size))
-  }
-
-  beats = @runs.sum(run => run.beats)
-  if beats == 0 { fail :empty_row }
-  edit stave = @stave else panic("a row is in a stave")
-  if @melody.beats == 0 {
-    stave.first_line = @line
-    @melody.reset(beats)
-  }
-
-  if beats != @melody.beats { fail :uneven_row(beats, stave.first_line, @melody.beats) }
-
-  tooth = playable else return
-  is_later_row = @origins.has_row_for(tooth)
-  repeat = if is_later_row { row.first_repeat(@melody, tooth, @runs) } else { none }
-  @origins.add_row(@line, @melody, tooth, @runs)
-  row.add_to(edit @melody, tooth, @runs)
-
-  // Two marks can't share a hole. The row was still added, so later ones are checked against it.
-  if repeat is some(beat) { fail :repeated_mark(@origins.line_of(tooth, beat), beat + 1) }
+  @stave.add_row(@line, tooth, @runs) catch reason { @report(column, reason) }
 }
 
 fn Reader.start_stave(edit self) {
   proved require @book.is_in_tune and not @is_fitting and @line_of_bare_title is none
 
   if @book.shift != @shift { @book.shift_tune(@shift) }
-  @stave = Stave {}
-  @melody.reset(0)
-  @origins.clear()
+  @is_in_stave = true
+  @stave.clear()
 }
 
 simd fn Reader.end_stave(edit self) {
   // A stave is stored once, and whole.
   claim @book.stored() == (old self).gathered()
-  claim @stave is none
+  claim not @is_in_stave
 
-  if @stave is none { return }
-  @book.add_melody(@melody)
-  @stave = none
+  if not @is_in_stave { return }
+  @book.add_melody(@stave.melody)
+  @is_in_stave = false
 }
 
 fn Reader.report(edit self, column: Size, take reason: Reason) {
