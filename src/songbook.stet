@@ -1,7 +1,6 @@
 // Reads typed tunes, a line at a time. README.md describes the format.
 import ./aligned
-import ./box { Pitch, Shift }
-import ./fit
+import ./box
 import ./lines { LineReader, Tunes }
 import ./notation {
   beats_in, has_no_blank_bar, has_no_stray, has_plain_line_ends, keys_of, pitch_of,
@@ -12,12 +11,13 @@ import ./problem { Problem, Reason, Rejected }
 import ./row
 import ./stave { Stave }
 import ./top_lines { title_prefix, untitled }
+import ./tune_shift { TuneShift }
 import ./typed_line { Line, name_in }
 
 const title_line = "\n{title_prefix}"
 
 pub type Reader {
-  fits_all: Bool,  // Each tune is fitted first, and then a number on its shift line overrules that.
+  fits_all: Bool,  // Whether a tune is fitted without asking to be.
   book: Book = Book(),
   problems: List<Problem> = [],
   line: Size = 0,
@@ -25,19 +25,13 @@ pub type Reader {
   stave: Stave = Stave(),  // The latest that was read a row at a time.
   line_of_bare_title: Size? = none,  // The latest title, until a row follows it.
   runs: List<row.Run> = [],  // The latest row's beats.
-  shift: Shift = 0,  // Of the latest tune. The book is given it with the first stave.
-  line_of_shift: Size? = none,
-  // No row of a tune that's to be fitted can be placed before its last is seen, so its lines wait
-  // here, unread.
-  is_fitting: Bool = false,
-  held: List<u8> = [],
+  shift: TuneShift,  // Of the latest tune. The book is given it with the first stave.
 }
   claim not @is_in_stave or @book.is_in_tune
   claim @line_of_bare_title is none or @book.is_in_tune
   // Once a tune has a stave, its rows are read under just one shift, which is the one on its strip.
-  claim @book.shift == @shift and not @is_fitting and @line_of_bare_title is none
+  claim @book.shift == @shift.semitones and not @shift.is_holding() and @line_of_bare_title is none
     or not @is_in_stave and @book.beats == 0 and @book.shift == 0
-  claim @is_fitting or @held.is_empty()
   // No problem is on a line that hasn't been read.
   claim every found in @problems { found.line <= @line }
   claim if @line_of_bare_title is some(line) { line <= @line }
@@ -53,24 +47,28 @@ spec fn Reader.gathered(self) -> [Stored] {
 
 spec fn has_lone_return(text: [u8]) -> Bool { not has_plain_line_ends(text, 0, text.size) }
 
-pub fn Reader.new(fits_all: Bool = false) -> Reader { Reader { fits_all, is_fitting: fits_all } }
+pub fn Reader.new(fits_all: Bool = false) -> Reader {
+  Reader { fits_all, shift: TuneShift(fits_all) }
+}
 
 pub Reader is LineReader {
   fn add_lines(edit self, text: [u8]) {
     // Either I see the lines that were read, whatever my editor, or I'm told of a mistake.
     // A carriage return in lines that are held stays there until it's told.
-    spec was_held = has_lone_return(old @held) and (old @held).ends_with("\n")
+    spec was_held = has_lone_return(old @shift.held()) and (old @shift.held()).ends_with("\n")
     claim if has_lone_return(text) or was_held {
-      @problems.size > old @problems.size or has_lone_return(@held)
+      @problems.size > old @problems.size or has_lone_return(@shift.held())
     }
 
     var at: Size = 0
     while at < text.size {
       invariant has_plain_line_ends(text, 0, at) or @problems.size > old @problems.size
-      invariant not was_held or @held == old @held or @problems.size > old @problems.size
+      invariant not was_held
+        or @shift.held() == old @shift.held()
+        or @problems.size > old @problems.size
 
-      if @is_fitting {
-        at = @hold_tune(text, at)
+      if @shift.is_holding() {
+        at = @shift.hold(text, at)
         if at == text.size { return }
         @fit_tune()
       }
@@ -81,7 +79,7 @@ pub Reader is LineReader {
 
   fn finish(take self) -> Tunes fails Rejected {
     // There's no book to print if there was a problem.
-    claim if succeeds { @problems.is_empty() and not has_lone_return(@held) }
+    claim if succeeds { @problems.is_empty() and not has_lone_return(@shift.held()) }
 
     // Every problem is told, in the order of the lines.
     claim if fails rejected {
@@ -129,64 +127,34 @@ pub Reader is LineReader {
   }
 }
 
-// Holds the lines before the next title, and returns where they end.
-fn Reader.hold_tune(edit self, text: [u8], start: Size) -> Size {
-  proved require @is_fitting and start <= text.size
-  claim start <= result <= text.size and @held == old @held + text[start..result]
-
-  end = next_title(text, start)
-  @held.extend(text[start..end])
-  end
-}
-
-// Returns where the next title's line begins, or else where the text ends.
-fn next_title(text: [u8], start: Size) -> Size {
-  var at = start
-  loop {
-    line_start = at
-    line = lines.next_line(text, edit at) else return text.size
-    if Line(line).kind is :title(_) { return line_start }
-  }
-}
-
 // Reads the lines that were held, if there are any, under the shift that suits them best.
 fn Reader.fit_tune(edit self) {
-  claim @held.is_empty() and (old self).gathered().is_prefix_of(@gathered())
-  claim if has_lone_return(old @held) { @problems.size > old @problems.size }
+  claim @shift.held().is_empty() and (old self).gathered().is_prefix_of(@gathered())
+  claim if has_lone_return(old @shift.held()) { @problems.size > old @problems.size }
 
-  if not @is_fitting { return }
-  text = replace(edit @held, [])
-  @is_fitting = false
-  @shift = fit.best_shift(pitches_in(text))
-
+  if not @shift.is_holding() { return }
+  text = @shift.fit()
   var at: Size = 0
   while at < text.size {
     invariant has_plain_line_ends(text, 0, at) or @problems.size > old @problems.size
+    invariant @shift.held().is_empty()
 
     at = @read_next(text, at)
   }
 }
 
-// Returns the pitch of each row whose note can be read.
-fn pitches_in(text: [u8]) -> List<Pitch> {
-  var pitches = List<Pitch>(), at: Size = 0
-  while lines.next_line(text, edit at) is some(line) {
-    :row(typed) = Line(line).kind else continue
-    if box.parse_pitch(name_in(typed)) is some(pitch) { pitches.push(pitch) }
-  }
-
-  pitches
-}
-
 // Reads any staves that can be read at once, and then one line. Returns where that ends.
 inline fn Reader.read_next(edit self, text: [u8], start: Size) -> Size {
-  require not @is_fitting
+  require not @shift.is_holding()
 
   claim has_plain_line_ends(text, start, result) or @problems.size > old @problems.size
-  claim (old @book).stored().is_prefix_of(@book.stored())
+  claim (old @book).stored().is_prefix_of(@book.stored()) and @shift.held().is_empty()
 
   var at = start
-  if @book.is_in_tune and not @is_in_stave and @shift == 0 { at = @add_aligned_staves(text, at) }
+  if @book.is_in_tune and not @is_in_stave and @shift.semitones == 0 {
+    at = @add_aligned_staves(text, at)
+  }
+
   if lines.next_line(text, edit at) is some(line) { @add_line(line) }
   at
 }
@@ -210,7 +178,10 @@ spec fn has_gained(stored: [Stored], before: [Stored], text: [u8], start: Int, e
 // Returns where the first line is that has to be read by itself.
 simd fn Reader.add_aligned_staves(edit self, text: [u8], start: Size) -> Size {
   // These staves are read at their typed pitches.
-  proved require @book.is_in_tune and @shift == 0 and @book.shift == 0 and not @is_fitting
+  proved require @book.is_in_tune
+    and @shift.semitones == 0
+    and @book.shift == 0
+    and not @shift.is_holding()
   claim has_gained(@book.stored(), (old @book).stored(), text, start, result)
   claim has_plain_line_ends(text, start, result)
 
@@ -227,11 +198,11 @@ simd fn Reader.add_aligned_staves(edit self, text: [u8], start: Size) -> Size {
 }
 
 fn Reader.add_line(edit self, line: [u8]) {
-  proved require not @is_fitting
+  proved require not @shift.is_holding()
 
   // A line that ends a stave doesn't lose it.
   claim if not @is_in_stave { (old self).gathered().is_prefix_of(@gathered()) }
-  claim (old @book).stored().is_prefix_of(@book.stored())
+  claim (old @book).stored().is_prefix_of(@book.stored()) and @shift.held().is_empty()
   claim if line.has('\r') { @problems.size > old @problems.size }
 
   // No editor shows a break in the indent of a row or a comment that's accepted.
@@ -249,10 +220,7 @@ fn Reader.add_line(edit self, line: [u8]) {
 
   match typed.kind {
     :blank => @end_stave()
-    :title(title) => {
-      @add_title(title, typed.column + title_prefix.size)
-      (@shift, @line_of_shift, @is_fitting) = (0, none, @fits_all)
-    }
+    :title(title) => @add_title(title, typed.column + title_prefix.size)
     :shift(value) => @set_shift(value) catch reason { @report(typed.column, reason) }
     :comment => {}
     :row(text) => @add_row(text, typed.column)
@@ -283,6 +251,19 @@ fn Reader.start_tune(edit self, title: [u8]) {
   @end_tune()
   @book.start_tune(title)
   @line_of_bare_title = @line
+  @shift = TuneShift(@fits_all)
+}
+
+// Starts the first tune at a row or a shift line that comes before any title. It keeps the shift
+// that the reader began with, which may have been fitted to it already.
+fn Reader.start_untitled_tune(edit self) {
+  proved require not @book.is_in_tune
+  claim @book.is_in_tune and not @is_in_stave and @line == old @line and @problems == old @problems
+  claim (old self).gathered().is_prefix_of(@gathered())
+  claim (old @book).stored().is_prefix_of(@book.stored())
+
+  @book.start_tune(untitled)
+  @line_of_bare_title = @line
 }
 
 fn Reader.end_tune(edit self) {
@@ -296,27 +277,23 @@ fn Reader.set_shift(edit self, value: [u8]) fails Reason {
   // A line that's refused does no more than a comment.
   claim if fails { identical(self, old self) }
 
-  number = top_lines.parse_shift(value)
-  if number is none and value != "fit".bytes { fail :bad_shift }
+  request = tune_shift.parse_request(value) else fail :bad_shift
   if @book.is_in_tune and @line_of_bare_title is none { fail :late_shift }
-  if @line_of_shift is some(line) { fail :repeated_shift(line) }
-
-  if not @book.is_in_tune { @start_tune(untitled) }
-  @line_of_shift = @line
-  if number is some(shift) { @shift = shift } else if not @fits_all { @is_fitting = true }
+  @shift.set(request, @line)
+  if not @book.is_in_tune { @start_untitled_tune() }
 }
 
 fn Reader.add_row(edit self, text: [u8], column: Size) {
-  proved require not @is_fitting
+  proved require not @shift.is_holding()
 
   // A note that the box can't play is reported where it was typed.
-  claim if pitch_of(text) is some(pitch) and shifted_tooth_of(text, @shift) is none {
+  claim if pitch_of(text) is some(pitch) and shifted_tooth_of(text, @shift.semitones) is none {
     any found in @problems {
       found.line == @line
         and found.column == column
         and found.reason is :unplayable(_, named, shift)
         and named == pitch
-        and shift == @shift
+        and shift == @shift.semitones
     }
   }
 
@@ -324,7 +301,7 @@ fn Reader.add_row(edit self, text: [u8], column: Size) {
   spec beats = beats_in(keys_of(text))
   spec had_beats = old @is_in_stave and old @stave.melody.beats > 0
   claim if @problems.size == old @problems.size {
-    shifted_tooth_of(text, @shift) is some(tooth)
+    shifted_tooth_of(text, @shift.semitones) is some(tooth)
       and has_no_stray(keys_of(text))
       and @is_in_stave
       and @stave.has_added(tooth, beats, old @stave.melody, had_beats)
@@ -336,7 +313,7 @@ fn Reader.add_row(edit self, text: [u8], column: Size) {
   // However many rows its note has had, one that's otherwise right is refused only if it repeats
   // a mark.
   spec fits_stave = beats.size > 0 and (not had_beats or beats.size == old @stave.melody.beats)
-  claim if shifted_tooth_of(text, @shift) is some(tooth)
+  claim if shifted_tooth_of(text, @shift.semitones) is some(tooth)
       and has_no_stray(keys_of(text))
       and has_no_blank_bar(keys_of(text))
       and fits_stave {
@@ -344,17 +321,17 @@ fn Reader.add_row(edit self, text: [u8], column: Size) {
       == (not had_beats or row.has_no_repeat(old @stave.melody, tooth, beats, beats.size))
   }
 
-  if not @book.is_in_tune { @start_tune(untitled) }
+  if not @book.is_in_tune { @start_untitled_tune() }
   @line_of_bare_title = none
 
   name = name_in(text)
   prove name.size == notation.name_size(text)
   pitch = box.parse_pitch(name) else return @report(column, :not_a_note)
-  tooth = box.tooth_for(pitch + @shift)
-  prove pitch_of(text) == pitch and shifted_tooth_of(text, @shift) == tooth
+  tooth = box.tooth_for(pitch + @shift.semitones)
+  prove pitch_of(text) == pitch and shifted_tooth_of(text, @shift.semitones) == tooth
   prove text[name.size..] == keys_of(text)
   if tooth is none {
-    @report(column, :unplayable(name.utf8_lossy(), pitch, @shift))
+    @report(column, :unplayable(name.utf8_lossy(), pitch, @shift.semitones))
   }
 
   if not @is_in_stave { @start_stave() }
@@ -372,9 +349,9 @@ fn Reader.add_row(edit self, text: [u8], column: Size) {
 }
 
 fn Reader.start_stave(edit self) {
-  proved require @book.is_in_tune and not @is_fitting and @line_of_bare_title is none
+  proved require @book.is_in_tune and not @shift.is_holding() and @line_of_bare_title is none
 
-  if @book.shift != @shift { @book.shift_tune(@shift) }
+  if @book.shift != @shift.semitones { @book.shift_tune(@shift.semitones) }
   @is_in_stave = true
   @stave.clear()
 }
