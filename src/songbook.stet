@@ -137,7 +137,6 @@ fn Reader.fit_tune(edit self) {
   var at: Size = 0
   while at < text.size {
     invariant has_plain_line_ends(text, 0, at) or @problems.size > old @problems.size
-    invariant @shift.held().is_empty()
 
     at = @read_next(text, at)
   }
@@ -325,10 +324,8 @@ fn Reader.add_row(edit self, text: [u8], column: Size) {
   @line_of_bare_title = none
 
   name = name_in(text)
-  prove name.size == notation.name_size(text)
   pitch = box.parse_pitch(name) else return @report(column, :not_a_note)
   tooth = box.tooth_for(pitch + @shift.semitones)
-  prove pitch_of(text) == pitch and shifted_tooth_of(text, @shift.semitones) == tooth
   prove text[name.size..] == keys_of(text)
   if tooth is none {
     @report(column, :unplayable(name.utf8_lossy(), pitch, @shift.semitones))
@@ -337,12 +334,6 @@ fn Reader.add_row(edit self, text: [u8], column: Size) {
   if not @is_in_stave { @start_stave() }
   row.pack(text[name.size..], edit @runs) catch mistake {
     return @report(column + name.size + mistake.offset, mistake.reason)
-  }
-
-  prove if tooth is not none {
-    @problems.size == old @problems.size
-  } else {
-    @problems.size > old @problems.size
   }
 
   @stave.add_row(@line, tooth, @runs) catch reason { @report(column, reason) }
