@@ -8,7 +8,7 @@ import re
 import subprocess
 import sys
 
-CALLERS = {"add_page", "store_stave"}
+CALLERS = {"add_page", "store_segment"}
 
 # Each copy that every caller has to have, and the bytes in its vectors.
 COPIES = {"SSE": 16, "AVX2": 32}
